@@ -1,0 +1,101 @@
+// The caller's table of tags, checked so that every tag can be given a place in a tree.
+import ./tags { Tag }
+
+// A tag's position in its table.
+internal type TagId = Size
+
+// The characters that end a tag's name, in either syntax.
+internal const name_enders = ascii_set(" \t\r\n\u{c}<>[]/=\"'")
+
+pub type Schema {
+  pub readonly tags: List<Tag>,
+  links: List<Links>,     // There's one for each tag.
+  ids: Map<Text, TagId>,  // The keys are in lower case.
+}
+
+// The tags that one tag names as its parents and as its only children.
+type Links { parents: List<TagId>, children: List<TagId> }
+
+pub type SchemaError =
+  | bad_name(Text)
+  | duplicate(Text)
+  | unknown(Text)
+  | contradiction(Nesting)
+  | circular(Text)
+
+pub data Nesting { parent: Text, child: Text }
+
+SchemaError is Shown {
+  fn text(self) -> Text {
+    match self {
+      :bad_name(name) => "\"{name}\" can't be written as a tag's name"
+      :duplicate(name) => "the table describes {name} twice"
+      :unknown(name) => "the table mentions {name}, but has no tag that's spelled that way"
+      :contradiction(pair) => "the table both puts {pair.child} in {pair.parent} and forbids it"
+      :circular(name) => "the elements that are implied for {name} would never end"
+    }
+  }
+}
+
+pub fn Schema.new(take tags: List<Tag>) -> Schema fails SchemaError {
+  var ids = Map<Text, TagId>()
+  for id, tag in tags {
+    if tag.name.is_empty() or tag.name.find_in(name_enders) is not none { fail :bad_name(tag.name) }
+    if ids.put(tag.name.lower_ascii(), id) is not none { fail :duplicate(tag.name) }
+  }
+
+  var links = List<Links>()
+  for tag in tags { links.push(links_of(tag, tags, ids)) }
+
+  for id, tag in tags {
+    if not chain_ends(id, tags.size, each_id => links[each_id].parents.first())
+        or not chain_ends(id, tags.size, each_id => links[each_id].children.first()) {
+      fail :circular(tag.name)
+    }
+  }
+
+  Schema { tags, links, ids }
+}
+
+// Finds a tag by its name, ignoring the case of ASCII letters.
+internal fn Schema.find(self, name: Str) -> TagId? {
+  @ids.get(name) else @ids.get(name.lower_ascii())
+}
+
+fn links_of(tag: Tag, tags: [Tag], ids: Map<Text, TagId>) -> Links fails SchemaError {
+  var links = Links { parents: [], children: [] }
+  for name in tag.parents {
+    parent = resolve(name, tags, ids)
+    check_nesting(tags[parent], tag)
+    links.parents.push(parent)
+  }
+
+  if tag.holds is :only(names) {
+    for name in names {
+      child = resolve(name, tags, ids)
+      check_nesting(tag, tags[child])
+      links.children.push(child)
+    }
+  }
+
+  links
+}
+
+fn resolve(name: Str, tags: [Tag], ids: Map<Text, TagId>) -> TagId fails SchemaError {
+  id = ids.get(name.lower_ascii()) else fail :unknown(name)
+  if tags[id].name != name { fail :unknown(name) }
+  id
+}
+
+fn check_nesting(parent: Tag, child: Tag) fails SchemaError {
+  if not parent.may_contain(child) {
+    fail :contradiction(Nesting { parent: parent.name, child: child.name })
+  }
+}
+
+// A chain that's longer than the table has met some tag twice.
+fn chain_ends(start: TagId, tag_count: Size, next: fn(TagId) -> TagId?) -> Bool {
+  var id = start
+  for _ in 0..tag_count { id = next(id) else return true }
+  false
+}
