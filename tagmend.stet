@@ -3,7 +3,9 @@
 pub module
 
 import ./src/schema
+import ./src/syntax
 import ./src/tags
+import ./src/tokens
 
 pub type Tag = tags.Tag
 pub type Kind = tags.Kind
@@ -11,3 +13,5 @@ pub type Content = tags.Content
 pub type Schema = schema.Schema
 pub type SchemaError = schema.SchemaError
 pub type Nesting = schema.Nesting
+pub type Syntax = syntax.Syntax
+pub type Span = tokens.Span
