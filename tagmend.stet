@@ -2,6 +2,7 @@
 
 pub module
 
+import ./src/attributes
 import ./src/schema
 import ./src/syntax
 import ./src/tags
@@ -15,3 +16,5 @@ pub type SchemaError = schema.SchemaError
 pub type Nesting = schema.Nesting
 pub type Syntax = syntax.Syntax
 pub type Span = tokens.Span
+pub type Attribute = attributes.Attribute
+pub type Attributes = attributes.Attributes

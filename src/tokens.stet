@@ -1,4 +1,5 @@
 // Splits the input into tags and text. Whatever isn't a whole tag from the table is text.
+import ./attributes { attributes_in }
 import ./schema { Schema, TagId, name_enders }
 import ./syntax { Syntax, spaces }
 
@@ -9,6 +10,9 @@ internal data Token { kind: TokenKind, span: Span }
 internal type TokenKind = text | start_tag(StartTag) | end_tag(TagId)
 internal data StartTag { id: TagId, is_self_closing: Bool }
 
+// What an opening bracket turned out to begin.
+type Reading = token(Token) | text_until(Size)
+
 type Lexer { source: Str, schema: read Schema, syntax: Syntax }
 
 internal fn tokenize(source: Str, schema: Schema, syntax: Syntax) -> List<Token> {
@@ -17,15 +21,15 @@ internal fn tokenize(source: Str, schema: Schema, syntax: Syntax) -> List<Token>
   while at < source.size {
     at = lexer.next_opener(at)
     if at == source.size { break }
-    token = lexer.tag_at(at) else {
-      at += 1
-      continue
+    match lexer.read_bracket(at) {
+      :text_until(end) => at = end
+      :token(token) => {
+        add_text(edit tokens, text_start, at)
+        tokens.push(token)
+        text_start = token.span.end
+        at = lexer.skip_raw_text(token)
+      }
     }
-
-    add_text(edit tokens, text_start, at)
-    tokens.push(token)
-    text_start = token.span.end
-    at = lexer.skip_raw_text(token)
   }
 
   add_text(edit tokens, text_start, source.size)
@@ -43,32 +47,35 @@ fn Lexer.next_opener(self, from: Size) -> Size {
   from + @source.bytes[from..].find_or_end(@syntax.opener)
 }
 
-fn Lexer.tag_at(self, start: Size) -> Token? {
-  if @source.get(start + 1) == '/' { @end_tag_at(start) } else { @start_tag_at(start) }
+fn Lexer.read_bracket(self, start: Size) -> Reading {
+  if @source.get(start + 1) != '/' { return @read_start_tag(start) }
+  :token(@end_tag_at(start) else return :text_until(start + 1))
 }
 
-fn Lexer.start_tag_at(self, start: Size) -> Token? {
-  (id, name_end) = try @name_at(start + 1)
-  rest = @source.bytes.skip(name_end, spaces)
-  is_self_closing = @source.get(rest) == '/'
-  end = try @after_closer(rest + Int(is_self_closing))
-  Token { kind: :start_tag(StartTag { id, is_self_closing }), span: Span { start, end } }
+fn Lexer.read_start_tag(self, start: Size) -> Reading {
+  (id, name_end) = @name_at(start + 1) else return :text_until(start + 1)
+  (size, is_self_closing) = match attributes_in(@source[name_end..], @syntax).ending() {
+    :open(size) => (size, false)
+    :self_closing(size) => (size, true)
+    // Looking for tags in its quoted values would read the same input again and again.
+    :malformed(size) => return :text_until(name_end + size)
+  }
+
+  span = Span { start, end: name_end + size }
+  :token(Token { kind: :start_tag(StartTag { id, is_self_closing }), span })
 }
 
 fn Lexer.end_tag_at(self, start: Size) -> Token? {
   (id, name_end) = try @name_at(start + 2)
-  end = try @after_closer(@source.bytes.skip(name_end, spaces))
-  Token { kind: :end_tag(id), span: Span { start, end } }
+  last = @source.bytes.skip(name_end, spaces)
+  if @source.get(last) != @syntax.closer { return none }
+  Token { kind: :end_tag(id), span: Span { start, end: last + 1 } }
 }
 
 // Returns the tag that's named here, and where its name ends.
 fn Lexer.name_at(self, start: Size) -> (TagId, Size)? {
   end = start + @source.bytes[start..].find_in_or_end(name_enders)
   (try @schema.find(@source[start..end]), end)
-}
-
-fn Lexer.after_closer(self, at: Size) -> Size? {
-  if @source.get(at) == @syntax.closer { at + 1 } else { none }
 }
 
 // Returns the first place after this token where a tag counts.

@@ -40,3 +40,12 @@ test "raw text runs to its own end tag, or else to the end of the input" {
   expect split("<code></code>") == "(code)|(/code)"
   expect split("<code/><b>") == "(code/)|(b)"
 }
+
+test "a start tag includes its attributes, even one with brackets in it" {
+  expect split(`<b title="<b>" x>a`) == "(b)|a"
+  expect split(`[b=Ann Lee]a[b think so]`, :square) == "(b)|a[b think so]"
+}
+
+test "a start tag that never ends is text, along with what's in its quotes" {
+  expect split(`<b title="<b>" <b>a`) == `<b title="<b>" |(b)|a`
+}

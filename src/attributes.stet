@@ -1,0 +1,97 @@
+// Reads the part of a start tag that follows its name.
+import ./schema { name_enders }
+import ./syntax { Syntax, spaces }
+
+// Both parts are as they were written, less any quotes. The value in [url=value] has an empty
+// name, and an attribute that's only a name, as in <td nowrap>, has an empty value.
+pub data Attribute { name: Str, value: Str }
+
+// An iterator over a start tag's attributes.
+pub type Attributes { text: Str, syntax: Syntax, at: Size }
+
+const angle_word_enders = ascii_set(" \t\r\n\u{c}<>")
+const square_word_enders = ascii_set(" \t\r\n\u{c}[]")
+
+// The text begins just after the tag's name, and may go on past the tag's end.
+internal fn attributes_in(text: Str, syntax: Syntax) -> Attributes {
+  Attributes { text, syntax, at: 0 }
+}
+
+pub Attributes is Iterator {
+  fn next(edit self) -> Attribute? {
+    start = @text.bytes.skip(@at, spaces)
+    end = @name_end(start)
+    name = @text[start..end]
+    if name.is_empty() and @at > 0 { return none }
+
+    if @after_equals(end) is some(value_start) {
+      (value, value_end) = @quoted_value(value_start) else @unquoted_value(value_start)
+      @at = value_end
+      return Attribute { name, value }
+    }
+
+    // Square brackets need a value, or else "[i think so]" would be a tag, and its words be hidden.
+    if name.is_empty() or @syntax == :square { return none }
+    @at = end
+    Attribute { name, value: "" }
+  }
+}
+
+// How a start tag's attributes end. Each size is counted from the tag's name.
+internal type Ending = open(Size) | self_closing(Size) | malformed(Size)
+
+internal fn Attributes.ending(take self) -> Ending {
+  while @next() is not none {}
+  @tag_end(@text.bytes.skip(@at, spaces)) else :malformed(@at)
+}
+
+fn Attributes.tag_end(self, at: Size) -> Ending? {
+  if @text.get(at) == @syntax.closer { return :open(at + 1) }
+  if @text.get(at) == '/' and @text.get(at + 1) == @syntax.closer { return :self_closing(at + 2) }
+  none
+}
+
+fn Attributes.name_end(self, start: Size) -> Size {
+  start + @text.bytes[start..].find_in_or_end(name_enders)
+}
+
+// If an equals sign comes next, returns where its value starts.
+fn Attributes.after_equals(self, at: Size) -> Size? {
+  sign = @text.bytes.skip(at, spaces)
+  if @text.get(sign) == '=' { @text.bytes.skip(sign + 1, spaces) } else { none }
+}
+
+// Returns whether the tag ends here, or else another name and its equals sign begin.
+fn Attributes.can_follow_value(self, at: Size) -> Bool {
+  end = @name_end(at)
+  @tag_end(at) is not none or (end > at and @after_equals(end) is not none)
+}
+
+// Returns the value and where it ends. A quote only counts if its partner could end a value, so
+// that the one in <a href="x> doesn't swallow the text up to the next link.
+fn Attributes.quoted_value(self, start: Size) -> (Str, Size)? {
+  quote = try @text.get(start)
+  if quote is not ('"' | '\'') { return none }
+  end = start + 1 + try @text.bytes[start + 1..].find(quote)
+  if not spaces.has(try @text.get(end + 1)) and not @can_follow_value(end + 1) { return none }
+  (@text[start + 1..end], end + 1)
+}
+
+// Between square brackets, a value can be several words on one line, as in [quote=Ann Lee].
+fn Attributes.unquoted_value(self, start: Size) -> (Str, Size) {
+  var end = @word_end(start)
+  while @syntax == :square {
+    word = @text.bytes.skip(end, " ")
+    if @word_end(word) == word or @can_follow_value(word) { break }
+    end = @word_end(word)
+  }
+
+  (@text[start..end], end)
+}
+
+fn Attributes.word_end(self, start: Size) -> Size {
+  start + match @syntax {
+    :angle => @text.bytes[start..].find_in_or_end(angle_word_enders)
+    :square => @text.bytes[start..].find_in_or_end(square_word_enders)
+  }
+}

@@ -1,0 +1,43 @@
+fn listed(text: Str, syntax: Syntax) -> Text {
+  attributes_in(text, syntax).map(found => "{found.name}:{found.value}").join("|")
+}
+
+test "a value may be quoted, unquoted or missing" {
+  text = ` href="a > b" alt='say "é"' width = 5 nowrap src=/x/?a=b>rest`
+  expect listed(text, :angle) == `href:a > b|alt:say "é"|width:5|nowrap:|src:/x/?a=b`
+  expect attributes_in(text, :angle).ending() == :open(text.size - "rest".size)
+}
+
+test "a quoted value needs no space after it" {
+  expect listed(` a="1"b="2"/>`, :angle) == "a:1|b:2"
+  expect attributes_in(` a="1"b="2"/>`, :angle).ending() == :self_closing(13)
+}
+
+test "a tag can have a value of its own" {
+  expect listed("=http://example.com/?a=b/]", :square) == ":http://example.com/?a=b/"
+  expect listed(`="[clan] Bob" post=7]`, :square) == ":[clan] Bob|post:7"
+  expect listed("=]", :square) == ":"
+  expect listed("=3>", :angle) == ":3"
+}
+
+test "between square brackets, an unquoted value can be several words on one line" {
+  expect listed("=Ann O'Neil post=7 alt=a cat /]", :square) == ":Ann O'Neil|post:7|alt:a cat"
+  expect attributes_in("=red\nand more]", :square).ending() == :malformed(4)
+}
+
+test "between square brackets, words alone aren't attributes" {
+  expect attributes_in(" think so]", :square).ending() == :malformed(0)
+}
+
+test "a quote that's never closed doesn't swallow what follows" {
+  text = each(` href="x>one</a>`, ` href="x>one</a> <a href="/y">`)
+  expect listed(text, :angle) == `href:"x`
+  expect attributes_in(text, :angle).ending() == :open(9)
+}
+
+test "a tag that meets another bracket or the end of the input is malformed" {
+  expect attributes_in(" a=1 <b>", :angle).ending() == :malformed(4)
+  expect attributes_in("=x[b]", :square).ending() == :malformed(2)
+  expect attributes_in(` a="1"`, :angle).ending() == :malformed(6)
+  expect attributes_in(` a="1" =2>`, :angle).ending() == :malformed(6)
+}
