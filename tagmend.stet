@@ -7,6 +7,7 @@ import ./src/schema
 import ./src/syntax
 import ./src/tags
 import ./src/tokens
+import ./src/tree
 
 pub type Tag = tags.Tag
 pub type Kind = tags.Kind
@@ -18,3 +19,11 @@ pub type Syntax = syntax.Syntax
 pub type Span = tokens.Span
 pub type Attribute = attributes.Attribute
 pub type Attributes = attributes.Attributes
+pub type NodeId = tree.NodeId
+pub type Node = tree.Node
+pub type Item = tree.Item
+pub type Element = tree.Element
+pub type Origin = tree.Origin
+pub type Tree = tree.Tree
+pub type Step = tree.Step
+pub type Walk = tree.Walk

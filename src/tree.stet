@@ -1,0 +1,110 @@
+// The tree that the parser returns. It's a flat list, so reading it takes no recursion, however
+// deeply the input is nested.
+import ./attributes { Attributes }
+import ./tags { Tag }
+import ./tokens { Span }
+
+// A node's position in its tree's list of nodes.
+pub type NodeId = Size
+
+pub data Node {
+  parent: NodeId?,  // This is none at the top level.
+  item: Item,
+
+  // A written element's span is its start tag. Any other element's is empty, at the place where it
+  // was needed.
+  span: Span,
+}
+
+pub type Item = text(Str) | element(Element)
+
+pub type Element { pub tag: read Tag, pub origin: Origin, internal unread: Attributes }
+
+pub type Origin =
+  | written           // Its start tag is in the input.
+  | implied           // The parser invented it, to hold something that needed it.
+  | reopened(NodeId)  // It carries on that written element, and has the same attributes.
+
+// Returns the attributes in the order that they were written.
+pub fn Element.attributes(self) -> Attributes { @unread }
+
+// Returns the first attribute with this name, ignoring the case of ASCII letters.
+pub fn Element.attribute(self, name: Str) -> Str? {
+  from self
+
+  @attributes().first_where(found => found.name.equals_no_case_ascii(name))?.value
+}
+
+// Returns the tag's own value, as in [color=red].
+pub fn Element.value(self) -> Str? { @attribute("") }
+
+pub type Tree {
+  pub readonly nodes: List<Node>,  // They're in reading order, with a parent before its children.
+  sizes: List<Size>,               // Each counts a node and all that's inside it.
+}
+
+internal fn Tree.new(take nodes: List<Node>) -> Tree {
+  var sizes: List<Size> = List.filled(nodes.size, 1)
+  for id, node in reverse nodes {
+    if node.parent is some(parent) { sizes[parent] += sizes[id] }
+  }
+
+  Tree { nodes, sizes }
+}
+
+// Returns the nodes that have no parent.
+pub fn Tree.top_level(self) -> List<NodeId> { @siblings(0, @nodes.size) }
+
+pub fn Tree.children(self, id: NodeId) -> List<NodeId> {
+  require id < @nodes.size
+
+  @siblings(id + 1, id + @sizes[id])
+}
+
+fn Tree.siblings(self, first: NodeId, end: NodeId) -> List<NodeId> {
+  var ids = List<NodeId>(), id = first
+  while id < end {
+    ids.push(id)
+    id += @sizes[id]
+  }
+
+  ids
+}
+
+// Returns all of the text, without the tags.
+pub fn Tree.plain_text(self) -> Text {
+  var all = ""
+  for node in @nodes {
+    if node.item is :text(text) { all.add(text) }
+  }
+
+  all
+}
+
+pub type Step = enter(Element) | text(Str) | leave(Element)
+
+// An iterator over a tree in reading order. Every element is entered and later left.
+pub type Walk { nodes: [Node], next_id: NodeId, inside: NodeId? }
+
+pub fn Tree.walk(self) -> Walk { Walk { nodes: @nodes, next_id: 0, inside: none } }
+
+pub Walk is Iterator {
+  fn next(edit self) -> Step? {
+    if @inside is some(id) and @nodes.get(@next_id)?.parent != id {
+      :element(element) = @nodes[id].item else panic("only an element is entered")
+      @inside = @nodes[id].parent
+      return :leave(element)
+    }
+
+    id = @next_id
+    node = try @nodes.get(id)
+    @next_id += 1
+    match node.item {
+      :text(text) => :text(text)
+      :element(element) => {
+        @inside = id
+        :enter(element)
+      }
+    }
+  }
+}
