@@ -3,6 +3,7 @@
 pub module
 
 import ./src/attributes
+import ./src/repairs
 import ./src/schema
 import ./src/syntax
 import ./src/tags
@@ -27,3 +28,6 @@ pub type Origin = tree.Origin
 pub type Tree = tree.Tree
 pub type Step = tree.Step
 pub type Walk = tree.Walk
+pub type Repair = repairs.Repair
+pub type Action = repairs.Action
+pub type Position = repairs.Position

@@ -1,0 +1,56 @@
+// What the parser changed, and where.
+import ./tree { NodeId }
+
+pub data Repair {
+  action: Action,
+  tag: Str,      // This is the name as the table spells it.
+  at: Position,  // This is the start of the tag or text that called for it, or the input's end.
+}
+
+// Each NodeId is the element that was affected.
+pub type Action =
+  | implied(NodeId)  // It was invented.
+  | closed(NodeId)   // It was ended without an end tag of its own.
+  | dropped_end_tag  // An end tag had nothing to end.
+
+// The offset counts bytes from 0. Lines and columns count from 1, a line ends at a line feed, and
+// a column is one character.
+pub data Position { offset: Size, line: Int, column: Int }
+
+Repair is Shown {
+  fn text(self) -> Text {
+    change = match @action {
+      :implied(_) => "inserted a missing {@tag}"
+      :closed(_) => "closed {@tag}"
+      :dropped_end_tag => "dropped a stray end tag for {@tag}"
+    }
+
+    "{@at.line}:{@at.column}: {change}"
+  }
+}
+
+// Collects repairs in the order of the input, so that lines and columns are only counted once.
+internal type RepairLog {
+  source: Str,
+  counted: Position = Position { offset: 0, line: 1, column: 1 },
+  internal repairs: List<Repair> = [],
+}
+
+internal fn RepairLog.new(source: Str) -> RepairLog { RepairLog { source } }
+
+internal fn RepairLog.add(edit self, action: Action, tag: Str, offset: Size) {
+  from tag
+  require @counted.offset <= offset
+
+  for character in @source[@counted.offset..offset].chars {
+    if character == '\n' {
+      @counted.line += 1
+      @counted.column = 1
+    } else {
+      @counted.column += 1
+    }
+  }
+
+  @counted.offset = offset
+  @repairs.push(Repair { action, tag, at: @counted })
+}
