@@ -3,9 +3,10 @@
 pub module
 
 import ./src/attributes
+import ./src/builder
 import ./src/repairs
-import ./src/schema
-import ./src/syntax
+import ./src/schema as schemas
+import ./src/syntax as syntaxes
 import ./src/tags
 import ./src/tokens
 import ./src/tree
@@ -13,10 +14,10 @@ import ./src/tree
 pub type Tag = tags.Tag
 pub type Kind = tags.Kind
 pub type Content = tags.Content
-pub type Schema = schema.Schema
-pub type SchemaError = schema.SchemaError
-pub type Nesting = schema.Nesting
-pub type Syntax = syntax.Syntax
+pub type Schema = schemas.Schema
+pub type SchemaError = schemas.SchemaError
+pub type Nesting = schemas.Nesting
+pub type Syntax = syntaxes.Syntax
 pub type Span = tokens.Span
 pub type Attribute = attributes.Attribute
 pub type Attributes = attributes.Attributes
@@ -31,3 +32,9 @@ pub type Walk = tree.Walk
 pub type Repair = repairs.Repair
 pub type Action = repairs.Action
 pub type Position = repairs.Position
+pub type Parsed = builder.Parsed
+
+// Returns a tree that obeys the table, and the repairs that it took. No input is refused.
+pub fn parse(source: Str, schema: Schema, syntax: Syntax) -> Parsed {
+  builder.parse(source, schema, syntax)
+}

@@ -16,6 +16,9 @@ pub type Schema {
 // The tags that one tag names as its parents and as its only children.
 type Links { parents: List<TagId>, children: List<TagId> }
 
+// Something that needs a place in a tree.
+internal type Child = text | blank_text | element(TagId)
+
 pub type SchemaError =
   | bad_name(Text)
   | duplicate(Text)
@@ -61,6 +64,18 @@ pub fn Schema.new(take tags: List<Tag>) -> Schema fails SchemaError {
 internal fn Schema.find(self, name: Str) -> TagId? {
   @ids.get(name) else @ids.get(name.lower_ascii())
 }
+
+// A parent of none is the top level, which holds whatever doesn't need a particular parent.
+internal fn Schema.allows(self, parent: TagId?, child: Child) -> Bool {
+  holder = parent else return child is not :element(id) or @tags[id].parents.is_empty()
+  match child {
+    :text => @tags[holder].may_contain_text(is_blank: false)
+    :blank_text => @tags[holder].may_contain_text(is_blank: true)
+    :element(id) => @tags[holder].may_contain(@tags[id])
+  }
+}
+
+internal fn Schema.parents_of(self, id: TagId) -> [TagId] { @links[id].parents }
 
 fn links_of(tag: Tag, tags: [Tag], ids: Map<Text, TagId>) -> Links fails SchemaError {
   var links = Links { parents: [], children: [] }

@@ -1,0 +1,121 @@
+// Decides what to close and what to imply, so that each token has a place that the table allows.
+import ./attributes { attributes_in }
+import ./draft { Draft }
+import ./repairs { Action, Repair, RepairLog }
+import ./schema { Child, Schema, TagId }
+import ./syntax { Syntax }
+import ./tokens { Span, StartTag, Token, tokenize }
+import ./tree { Tree }
+
+// It borrows from the input and from the table.
+pub data Parsed { tree: Tree, repairs: List<Repair> }
+
+type Builder {
+  source: Str,
+  schema: read Schema,
+  syntax: Syntax,
+  draft: Draft,
+  log: RepairLog,
+  offset: Size = 0,  // This is where the current token starts.
+}
+
+pub fn parse(source: Str, schema: Schema, syntax: Syntax) -> Parsed {
+  tokens = tokenize(source, schema, syntax)
+  var builder = Builder {
+    source,
+    schema,
+    syntax,
+    draft: Draft.new(schema),
+    log: RepairLog.new(source),
+  }
+
+  for token in tokens { builder.add(token) }
+
+  builder.offset = source.size
+  builder.close_down_to(0)
+  Builder { draft, log, .. } = take builder
+  Parsed { tree: Tree.new(draft.into_nodes()), repairs: take log.repairs }
+}
+
+fn Builder.add(edit self, token: Token) {
+  @offset = token.span.start
+  match token.kind {
+    :text => @add_text(token.span)
+    :start_tag(tag) => @start_element(tag, token.span)
+    :end_tag(id) => @end_element(id)
+  }
+}
+
+fn Builder.add_text(edit self, span: Span) {
+  text = @source[span.start..span.end]
+  @make_room(if text.is_blank() { :blank_text } else { :text })
+  @draft.add_text(text, span)
+}
+
+fn Builder.start_element(edit self, start: StartTag, span: Span) {
+  @make_room_for_element(start.id)
+
+  tag = @schema.tags[start.id]
+  attributes = attributes_in(@source[span.start + 1 + tag.name.size..span.end], @syntax)
+  _ = @draft.open_element(start.id, :written, attributes, span)
+  if start.is_self_closing or tag.holds is :nothing { _ = @draft.close_innermost() }
+}
+
+fn Builder.end_element(edit self, id: TagId) {
+  depth = @draft.depth_of(id)
+  if depth == 0 { return @report(:dropped_end_tag, id) }
+
+  @close_down_to(depth)
+  _ = @draft.close_innermost()
+}
+
+// Makes room for a child that needs no particular parent.
+fn Builder.make_room(edit self, child: Child) {
+  while not @draft.accepts(child) { @close_early() }
+}
+
+// An element that needs a parent goes back to one that's open, which is how a list item ends the
+// one before it. But a cell in an inner table gets a new row there, and doesn't end that table.
+fn Builder.make_room_for_element(edit self, id: TagId) {
+  parents = @schema.parents_of(id)
+  usual_parent = parents.first() else return @make_room(:element(id))
+
+  var depth = 0
+  for parent in parents { depth = max(depth, @draft.depth_of(parent)) }
+
+  if depth > @depth_of_usual_ancestors(usual_parent) {
+    @close_down_to(depth)
+  } else {
+    @make_room_for_element(usual_parent)
+    @imply(usual_parent)
+  }
+}
+
+// Returns the greatest depth of this tag's first parent, that one's first parent, and so on.
+fn Builder.depth_of_usual_ancestors(self, id: TagId) -> Size {
+  parent = @schema.parents_of(id).first() else return 0
+  max(@draft.depth_of(parent), @depth_of_usual_ancestors(parent))
+}
+
+fn Builder.imply(edit self, id: TagId) {
+  span = Span { start: @offset, end: @offset }
+  node = @draft.open_element(id, :implied, attributes_in("", @syntax), span)
+  @report(:implied(node), id)
+}
+
+fn Builder.close_down_to(edit self, depth: Size) {
+  while @draft.open.size > depth { @close_early() }
+}
+
+// Closes the innermost element, though its end tag hasn't come.
+fn Builder.close_early(edit self) {
+  closed = @draft.close_innermost()
+
+  // No end tag was due for an element that nobody wrote.
+  if closed.origin is :implied { return }
+  @report(:closed(closed.node), closed.id)
+}
+
+fn Builder.report(edit self, action: Action, id: TagId) {
+  @log.add(action, @schema.tags[id].name, @offset)
+}

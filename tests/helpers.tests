@@ -1,0 +1,48 @@
+import tagmend { Parsed, Schema, Tag }
+
+// A part of HTML, with a tag of each sort.
+pub fn help_page_tags() -> List<Tag> {
+  [
+    Tag { name: "b", kind: :formatting },
+    Tag { name: "i", kind: :formatting },
+    Tag { name: "font", kind: :formatting, holds: :anything },
+    Tag { name: "span", kind: :inline },
+    Tag { name: "br", kind: :inline, holds: :nothing },
+    Tag { name: "code", kind: :inline, holds: :raw_text },
+    Tag { name: "p", kind: :block },
+    Tag { name: "div", kind: :block, holds: :anything },
+    Tag { name: "ul", kind: :block, holds: :only(["li"]) },
+    Tag { name: "ol", kind: :block, holds: :only(["li"]) },
+    Tag { name: "li", kind: :block, holds: :anything, parents: ["ul", "ol"] },
+    Tag { name: "table", kind: :block, holds: :only(["tr", "caption"]) },
+    Tag { name: "caption", kind: :block, parents: ["table"] },
+    Tag { name: "tr", kind: :block, holds: :only(["td"]), parents: ["table"] },
+    Tag { name: "td", kind: :block, holds: :anything, parents: ["tr"] },
+    Tag { name: "menu", kind: :block, holds: :only(["p"]) },
+  ]
+}
+
+// Writes an element as <name contents>, with + before an implied one and ~ before a reopened one.
+pub fn outline(parsed: Parsed) -> Text {
+  steps = parsed.tree.walk().map(step => match step {
+    :text(text) => "{text}"
+    :leave(_) => ">"
+    :enter(element) => match element.origin {
+      :written => "<{element.tag.name} "
+      :implied => "<+{element.tag.name} "
+      :reopened(_) => "<~{element.tag.name} "
+    }
+  })
+
+  steps.join("")
+}
+
+pub fn mended(source: Str, take tags: List<Tag> = help_page_tags()) -> Text {
+  schema = Schema.new(tags)
+  outline(tagmend.parse(source, schema, :angle))
+}
+
+pub fn repairs(source: Str, take tags: List<Tag> = help_page_tags()) -> List<Text> {
+  schema = Schema.new(tags)
+  tagmend.parse(source, schema, :angle).repairs.map(repair => "{repair}")
+}

@@ -1,0 +1,72 @@
+import tagmend { Schema, Span, Tag }
+import ./helpers { help_page_tags, mended, outline, repairs }
+
+test "valid input is left as it is" {
+  source = "a<ul>\n<li><p>b<br><b>c</b></p></li> </ul><code><b></code><div/>d"
+  expect mended(source) == "a<ul \n<li <p b<br ><b c>>> ><code <b>><div >d"
+  expect repairs(source).is_empty()
+  expect mended("") == "" and repairs("").is_empty()
+}
+
+test "whatever is open at the end is closed" {
+  expect mended("<div><code>a\nb") == "<div <code a\nb>>"
+  expect repairs("<div><code>a\nb") == ["2:2: closed code", "2:2: closed div"]
+}
+
+test "an end tag closes what's inside its element" {
+  expect mended("<div><p><span>a</div>b") == "<div <p <span a>>>b"
+  expect repairs("<div><p><span>a</div>b") == ["1:16: closed span", "1:16: closed p"]
+}
+
+test "an end tag with nothing to end is dropped" {
+  expect mended("a</p>b<br></br>") == "ab<br >"
+  expect repairs("a</p>b<br></br>")
+    == ["1:2: dropped a stray end tag for p", "1:11: dropped a stray end tag for br"]
+}
+
+test "a block closes the elements that can't hold it" {
+  expect mended("<div><p><span>a<p>b</p></div>") == "<div <p <span a>><p b>>"
+}
+
+test "a list item ends when the next begins" {
+  expect mended("<ol><li><div>a<li>b</li></ol>") == "<ol <li <div a>><li b>>"
+  expect repairs("<ol><li>a<li>b</li></ol>") == ["1:10: closed li"]
+  expect mended("<ul><li>a<ol><li>b<li>c</ol><li>d</ul>") == "<ul <li a<ol <li b><li c>>><li d>>"
+}
+
+test "missing parents are inserted" {
+  expect mended("<p>a<td>b</td>") == "<p a><+table <+tr <td b>>>"
+  expect repairs("<td>b</td>") == ["1:1: inserted a missing table", "1:1: inserted a missing tr"]
+}
+
+test "an inserted parent lasts until its end tag, or something that it can't hold" {
+  expect mended("<li>a</li>\n<li>b</li>c") == "<+ul <li a>\n<li b>>c"
+  expect mended("<li>a</li></ul><li>b</li>") == "<+ul <li a>><+ul <li b>>"
+  expect repairs("<li>a</li></ul>") == ["1:1: inserted a missing ul"]
+}
+
+test "a cell goes to the innermost table" {
+  expect mended("<table><td>a<table><td>b<tr><td>c</table><td>d</table>")
+    == "<table <+tr <td a<table <+tr <td b>><tr <td c>>>><td d>>>"
+}
+
+test "an item ends the last one even if it could hold a list of its own" {
+  tags: List<Tag> = [
+    Tag { name: "body", kind: :block, holds: :anything },
+    Tag { name: "ul", kind: :block, holds: :only(["li"]), parents: ["body", "li"] },
+    Tag { name: "li", kind: :block, holds: :anything, parents: ["ul"] },
+  ]
+
+  expect mended("<li>a<li>b<ul><li>c", tags) == "<+body <+ul <li a><li b<ul <li c>>>>>"
+}
+
+test "nodes and repairs point to each other and to the input" {
+  schema = Schema.new(help_page_tags())
+  parsed = tagmend.parse("é[LI Value=3]a", schema, :square)
+  expect outline(parsed) == "é<+ul <li a>>"
+  expect parsed.repairs.map(repair => (repair.action, repair.at.offset))
+    == [(:implied(1), 2), (:closed(2), 15)]
+  expect parsed.tree.nodes.map(node => (node.span.start, node.span.end))
+    == [(0, 2), (2, 2), (2, 14), (14, 15)]
+  expect parsed.tree.nodes[2].item is :element(item) and item.attribute("value") == "3"
+}
