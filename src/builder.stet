@@ -69,9 +69,23 @@ fn Builder.end_element(edit self, id: TagId) {
   _ = @draft.close_innermost()
 }
 
-// Makes room for a child that needs no particular parent.
+// Makes room for a child that needs no particular parent. A list that the author started is kept
+// open, by giving the child an item of its own. One that was only implied just ends.
 fn Builder.make_room(edit self, child: Child) {
-  while not @draft.accepts(child) { @close_early() }
+  while not @draft.accepts(child) {
+    innermost = @draft.open.last() else panic("the top level takes whatever needs no parent")
+    if innermost.origin is not :implied and @schema.wrapper_for(innermost.id, child) is not none {
+      return @imply_wrappers(innermost.id, child)
+    }
+
+    @close_early()
+  }
+}
+
+fn Builder.imply_wrappers(edit self, holder: TagId, child: Child) {
+  wrapper = @schema.wrapper_for(holder, child) else panic("the holder has a wrapper")
+  @imply(wrapper)
+  if not @draft.accepts(child) { @imply_wrappers(wrapper, child) }
 }
 
 // An element that needs a parent goes back to one that's open, which is how a list item ends the

@@ -77,6 +77,13 @@ internal fn Schema.allows(self, parent: TagId?, child: Child) -> Bool {
 
 internal fn Schema.parents_of(self, id: TagId) -> [TagId] { @links[id].parents }
 
+// If the holder is limited to certain children, returns the first of them, provided that it allows
+// this child, or that its own first child does, and so on.
+internal fn Schema.wrapper_for(self, holder: TagId, child: Child) -> TagId? {
+  wrapper = try @links[holder].children.first()
+  if @allows(wrapper, child) or @wrapper_for(wrapper, child) is not none { wrapper } else { none }
+}
+
 fn links_of(tag: Tag, tags: [Tag], ids: Map<Text, TagId>) -> Links fails SchemaError {
   var links = Links { parents: [], children: [] }
   for name in tag.parents {

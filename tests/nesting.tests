@@ -70,3 +70,18 @@ test "nodes and repairs point to each other and to the input" {
     == [(0, 2), (2, 2), (2, 14), (14, 15)]
   expect parsed.tree.nodes[2].item is :element(item) and item.attribute("value") == "3"
 }
+
+test "what's loose in a list or a table is given an item or a cell" {
+  expect mended("<ul>a<li>b</li> <ul><li>c</ul></ul>") == "<ul <+li a><li b> <+li <ul <li c>>>>"
+  expect mended("<table><p>a</p><td>b</table>") == "<table <+tr <+td <p a>><td b>>>"
+  expect repairs("<table>a</table>") == ["1:8: inserted a missing tr", "1:8: inserted a missing td"]
+}
+
+test "a parent that's missing can itself be given a place" {
+  expect mended("<ul><td>a") == "<ul <+li <+table <+tr <td a>>>>>"
+  expect mended("<table><caption>a<div>b") == "<table <caption a><+tr <+td <div b>>>>"
+}
+
+test "a list is closed if its first child couldn't hold the newcomer either" {
+  expect mended("<menu>a<div>b") == "<menu <+p a>><div b>"
+}
