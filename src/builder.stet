@@ -1,4 +1,4 @@
-// Decides what to close and what to imply, so that each token has a place that the table allows.
+// Decides what to close, imply and reopen, so that each token has a place that the table allows.
 import ./attributes { attributes_in }
 import ./draft { Draft }
 import ./repairs { Action, Repair, RepairLog }
@@ -6,6 +6,7 @@ import ./schema { Child, Schema, TagId }
 import ./syntax { Syntax }
 import ./tokens { Span, StartTag, Token, tokenize }
 import ./tree { Tree }
+import ./waiting { Formatting, Waiting }
 
 // It borrows from the input and from the table.
 pub data Parsed { tree: Tree, repairs: List<Repair> }
@@ -16,6 +17,7 @@ type Builder {
   syntax: Syntax,
   draft: Draft,
   log: RepairLog,
+  waiting: Waiting = Waiting.new(),
   offset: Size = 0,  // This is where the current token starts.
 }
 
@@ -31,8 +33,7 @@ pub fn parse(source: Str, schema: Schema, syntax: Syntax) -> Parsed {
 
   for token in tokens { builder.add(token) }
 
-  builder.offset = source.size
-  builder.close_down_to(0)
+  builder.finish()
   Builder { draft, log, .. } = take builder
   Parsed { tree: Tree.new(draft.into_nodes()), repairs: take log.repairs }
 }
@@ -48,25 +49,42 @@ fn Builder.add(edit self, token: Token) {
 
 fn Builder.add_text(edit self, span: Span) {
   text = @source[span.start..span.end]
-  @make_room(if text.is_blank() { :blank_text } else { :text })
+  child: Child = if text.is_blank() { :blank_text } else { :text }
+  @make_room(child)
+  @reopen_around(child)
   @draft.add_text(text, span)
 }
 
 fn Builder.start_element(edit self, start: StartTag, span: Span) {
-  @make_room_for_element(start.id)
-
   tag = @schema.tags[start.id]
+  @make_room_for_element(start.id)
+  if tag.kind != :block { @reopen_around(:element(start.id)) }
+
   attributes = attributes_in(@source[span.start + 1 + tag.name.size..span.end], @syntax)
   _ = @draft.open_element(start.id, :written, attributes, span)
   if start.is_self_closing or tag.holds is :nothing { _ = @draft.close_innermost() }
 }
 
+// An end tag belongs to the innermost open element with its name, unless a later one is waiting.
 fn Builder.end_element(edit self, id: TagId) {
   depth = @draft.depth_of(id)
-  if depth == 0 { return @report(:dropped_end_tag, id) }
+  if @waiting.find(id) is some(index)
+      and (depth == 0 or @waiting.items[index].original > @draft.open[depth - 1].original()) {
+    _ = @waiting.remove(index)
+  } else if depth > 0 {
+    @close_down_to(depth)
+    _ = @draft.close_innermost()
+  } else {
+    @report(:dropped_end_tag, id)
+  }
+}
 
-  @close_down_to(depth)
-  _ = @draft.close_innermost()
+fn Builder.finish(edit self) {
+  @offset = @source.size
+  while not @draft.open.is_empty() {
+    closed = @draft.close_innermost()
+    if closed.origin is not :implied { @report(:closed(closed.node), closed.id) }
+  }
 }
 
 // Makes room for a child that needs no particular parent. A list that the author started is kept
@@ -112,9 +130,32 @@ fn Builder.depth_of_usual_ancestors(self, id: TagId) -> Size {
 }
 
 fn Builder.imply(edit self, id: TagId) {
-  span = Span { start: @offset, end: @offset }
-  node = @draft.open_element(id, :implied, attributes_in("", @syntax), span)
+  node = @draft.open_element(id, :implied, attributes_in("", @syntax), @here())
   @report(:implied(node), id)
+}
+
+// Formatting that can't go between the innermost element and this child keeps waiting.
+fn Builder.reopen_around(edit self, child: Child) {
+  var index = 0
+  while index < @waiting.items.size {
+    id = @waiting.items[index].id
+    if @draft.accepts(:element(id)) and @schema.allows(id, child) {
+      @reopen(@waiting.remove(index))
+    } else {
+      index += 1
+    }
+  }
+}
+
+fn Builder.reopen(edit self, formatting: Formatting) {
+  :element(original) = @draft.nodes[formatting.original].item else panic("formatting is an element")
+  node = @draft.open_element(
+    formatting.id,
+    :reopened(formatting.original),
+    original.attributes(),
+    @here(),
+  )
+  @report(:reopened(node), formatting.id)
 }
 
 fn Builder.close_down_to(edit self, depth: Size) {
@@ -127,8 +168,13 @@ fn Builder.close_early(edit self) {
 
   // No end tag was due for an element that nobody wrote.
   if closed.origin is :implied { return }
-  @report(:closed(closed.node), closed.id)
+  if @schema.tags[closed.id].kind != :formatting { return @report(:closed(closed.node), closed.id) }
+
+  @report(:cut_short(closed.node), closed.id)
+  @waiting.add(Formatting { id: closed.id, original: closed.original() })
 }
+
+fn Builder.here(self) -> Span { Span { start: @offset, end: @offset } }
 
 fn Builder.report(edit self, action: Action, id: TagId) {
   @log.add(action, @schema.tags[id].name, @offset)

@@ -6,6 +6,11 @@ import ./tree { Element, Node, NodeId, Origin }
 
 internal data Open { node: NodeId, id: TagId, origin: Origin }
 
+// Returns the element that this one carries on, or else this one.
+internal fn Open.original(self) -> NodeId {
+  if @origin is :reopened(original) { original } else { @node }
+}
+
 // An open element's depth is 1 at the top level.
 internal type Draft {
   schema: read Schema,

@@ -9,9 +9,11 @@ pub data Repair {
 
 // Each NodeId is the element that was affected.
 pub type Action =
-  | implied(NodeId)  // It was invented.
-  | closed(NodeId)   // It was ended without an end tag of its own.
-  | dropped_end_tag  // An end tag had nothing to end.
+  | implied(NodeId)    // It was invented.
+  | closed(NodeId)     // It was ended without an end tag of its own.
+  | cut_short(NodeId)  // The same happened to formatting, which then waits to be reopened.
+  | reopened(NodeId)   // It carries on formatting that was cut short.
+  | dropped_end_tag    // An end tag had nothing to end.
 
 // The offset counts bytes from 0. Lines and columns count from 1, a line ends at a line feed, and
 // a column is one character.
@@ -22,6 +24,8 @@ Repair is Shown {
     change = match @action {
       :implied(_) => "inserted a missing {@tag}"
       :closed(_) => "closed {@tag}"
+      :cut_short(_) => "cut {@tag} short"
+      :reopened(_) => "reopened {@tag}"
       :dropped_end_tag => "dropped a stray end tag for {@tag}"
     }
 

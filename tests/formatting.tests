@@ -1,0 +1,63 @@
+import tagmend { Schema, Tag }
+import ./helpers { help_page_tags, mended, repairs }
+
+test "formatting that overlaps is cut short and reopened" {
+  expect mended("<b>1<i>2</b>3</i>4") == "<b 1<i 2>><~i 3>4"
+  expect repairs("<b>1<i>2</b>3</i>4") == ["1:9: cut i short", "1:13: reopened i"]
+}
+
+test "formatting isn't reopened if it has nothing left to cover" {
+  expect mended("<b><i>1</b></i>2") == "<b <i 1>>2"
+  expect repairs("<b><i>1</b></i>2") == ["1:8: cut i short"]
+  expect mended("<p><b>1</p>") == "<p <b 1>>"
+}
+
+test "formatting carries on inside a block and after it, in its first order" {
+  expect mended("<i><b>1<p>2</p>3</b>4") == "<i <b 1>><p <~i <~b 2>>><~i <~b 3>4>"
+}
+
+test "formatting that may hold blocks is still only reopened inside them" {
+  expect mended("<div><font>1</div><p>2") == "<div <font 1>><p <~font 2>>"
+}
+
+test "formatting carries on through a list, but not between its items" {
+  expect mended("<ul><li><b>1</li> <li>2</b></ul>") == "<ul <li <b 1>> <li <~b 2>>>"
+}
+
+test "formatting is reopened around an inline element, but never in raw text" {
+  expect mended("<p><b></p><code>1</code><br>") == "<p <b >><~b <code 1><br >>"
+
+  tags = help_page_tags() + [Tag { name: "pre", kind: :block, holds: :raw_text }]
+  expect mended("<b><pre>1</pre>2", tags) == "<b ><pre 1><~b 2>"
+}
+
+test "an inline element that isn't formatting stays closed" {
+  expect mended("<b><span>1</b>2</span>") == "<b <span 1>>2"
+}
+
+test "formatting that was only implied stays closed" {
+  tags = help_page_tags() + [Tag { name: "note", kind: :inline, parents: ["i"] }]
+  expect mended("<p><note>1</p>2", tags) == "<p <+i <note 1>>>2"
+}
+
+test "an end tag ends the latest start tag, whether that's open or waiting" {
+  expect mended("<font><p><font>1</p></font>2</font>3") == "<font <p <font 1>>2>3"
+  expect mended("<b><p><b>1</b>2</b>3") == "<b ><p <~b <b 1>2>3>"
+}
+
+test "a reopened element has its original's attributes, and points to it" {
+  schema = Schema.new(help_page_tags())
+  parsed = tagmend.parse("[b=1][p]a[p]b", schema, :square)
+  expect parsed.tree.nodes[5].item is :element(bold)
+    and bold.origin == :reopened(0)
+    and bold.value() == "1"
+  expect parsed.repairs.map(repair => repair.action) == [
+    :cut_short(0),
+    :reopened(2),
+    :cut_short(2),
+    :closed(1),
+    :reopened(5),
+    :closed(5),
+    :closed(4),
+  ]
+}
