@@ -35,6 +35,9 @@ pub type Position = repairs.Position
 pub type Parsed = builder.Parsed
 
 // Returns a tree that obeys the table, and the repairs that it took. No input is refused.
-pub fn parse(source: Str, schema: Schema, syntax: Syntax) -> Parsed {
-  builder.parse(source, schema, syntax)
+//
+// At most `max_reopened` elements with the same tag wait to be reopened at once, and the latest
+// ones are kept. That keeps the tree's size in proportion to the input's.
+pub fn parse(source: Str, schema: Schema, syntax: Syntax, max_reopened: Size = 3) -> Parsed {
+  builder.parse(source, schema, syntax, max_reopened)
 }

@@ -17,11 +17,11 @@ type Builder {
   syntax: Syntax,
   draft: Draft,
   log: RepairLog,
-  waiting: Waiting = Waiting.new(),
+  waiting: Waiting,
   offset: Size = 0,  // This is where the current token starts.
 }
 
-pub fn parse(source: Str, schema: Schema, syntax: Syntax) -> Parsed {
+pub fn parse(source: Str, schema: Schema, syntax: Syntax, max_reopened: Size) -> Parsed {
   tokens = tokenize(source, schema, syntax)
   var builder = Builder {
     source,
@@ -29,6 +29,7 @@ pub fn parse(source: Str, schema: Schema, syntax: Syntax) -> Parsed {
     syntax,
     draft: Draft.new(schema),
     log: RepairLog.new(source),
+    waiting: Waiting.new(max_reopened),
   }
 
   for token in tokens { builder.add(token) }
@@ -171,7 +172,9 @@ fn Builder.close_early(edit self) {
   if @schema.tags[closed.id].kind != :formatting { return @report(:closed(closed.node), closed.id) }
 
   @report(:cut_short(closed.node), closed.id)
-  @waiting.add(Formatting { id: closed.id, original: closed.original() })
+  if @waiting.add(Formatting { id: closed.id, original: closed.original() }) is some(earliest) {
+    @report(:abandoned(earliest.original), earliest.id)
+  }
 }
 
 fn Builder.here(self) -> Span { Span { start: @offset, end: @offset } }

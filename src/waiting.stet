@@ -6,12 +6,16 @@ import ./tree { NodeId }
 internal data Formatting { id: TagId, original: NodeId }
 
 // The items are in the order of their start tags.
-internal type Waiting { internal readonly items: List<Formatting> = [] }
+internal type Waiting { max_per_tag: Size, internal readonly items: List<Formatting> }
 
-internal fn Waiting.new() -> Waiting { Waiting {} }
+internal fn Waiting.new(max_per_tag: Size) -> Waiting { Waiting { max_per_tag, items: [] } }
 
-internal fn Waiting.add(edit self, formatting: Formatting) {
+// If that makes too many with one tag, removes the earliest of them and returns it. Otherwise a
+// post that leaves bold open in each of n paragraphs would need n * n / 2 reopened elements.
+internal fn Waiting.add(edit self, formatting: Formatting) -> Formatting? {
   @items.insert(@items.partition_point(item => item.original < formatting.original), formatting)
+  if @items.count(item => item.id == formatting.id) <= @max_per_tag { return none }
+  @items.remove(try @items.find_where(item => item.id == formatting.id))
 }
 
 internal fn Waiting.remove(edit self, index: Size) -> Formatting { @items.remove(index) }
