@@ -1,6 +1,6 @@
 // Decides what to close, imply and reopen, so that each token has a place that the table allows.
 import ./attributes { attributes_in }
-import ./draft { Draft }
+import ./draft { Draft, Open }
 import ./repairs { Action, Repair, RepairLog }
 import ./schema { Child, Schema, TagId }
 import ./syntax { Syntax }
@@ -82,10 +82,7 @@ fn Builder.end_element(edit self, id: TagId) {
 
 fn Builder.finish(edit self) {
   @offset = @source.size
-  while not @draft.open.is_empty() {
-    closed = @draft.close_innermost()
-    if closed.origin is not :implied { @report(:closed(closed.node), closed.id) }
-  }
+  while not @draft.open.is_empty() { @report_closed(@draft.close_innermost()) }
 }
 
 // Makes room for a child that needs no particular parent. A list that the author started is kept
@@ -166,15 +163,20 @@ fn Builder.close_down_to(edit self, depth: Size) {
 // Closes the innermost element, though its end tag hasn't come.
 fn Builder.close_early(edit self) {
   closed = @draft.close_innermost()
-
-  // No end tag was due for an element that nobody wrote.
-  if closed.origin is :implied { return }
-  if @schema.tags[closed.id].kind != :formatting { return @report(:closed(closed.node), closed.id) }
+  if closed.origin is :implied or @schema.tags[closed.id].kind != :formatting {
+    return @report_closed(closed)
+  }
 
   @report(:cut_short(closed.node), closed.id)
   if @waiting.add(Formatting { id: closed.id, original: closed.original() }) is some(earliest) {
     @report(:abandoned(earliest.original), earliest.id)
   }
+}
+
+// No end tag was due for an element that nobody wrote, or whose end tag is optional.
+fn Builder.report_closed(edit self, closed: Open) {
+  if closed.origin is :implied or @schema.tags[closed.id].is_end_optional { return }
+  @report(:closed(closed.node), closed.id)
 }
 
 fn Builder.here(self) -> Span { Span { start: @offset, end: @offset } }

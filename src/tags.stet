@@ -21,6 +21,9 @@ pub data Tag {
 
   // If there are any, the element has to be directly inside one. The first is the one to imply.
   parents: List<Text> = [],
+
+  // If this is set, as it would be for [*], closing the element isn't counted as a repair.
+  is_end_optional: Bool = false,
 }
 
 pub fn Tag.may_contain(self, child: Tag) -> Bool {

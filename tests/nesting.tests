@@ -85,3 +85,11 @@ test "a parent that's missing can itself be given a place" {
 test "a list is closed if its first child couldn't hold the newcomer either" {
   expect mended("<menu>a<div>b") == "<menu <+p a>><div b>"
 }
+
+test "leaving out an optional end tag is no repair, but leaving out any other still is" {
+  tags = help_page_tags().map(tag => Tag { ..tag, is_end_optional: tag.name is "li" | "p" })
+  source = "<ul><li>a<li><p>b</li><li>c</ul><p>d<p>e"
+  expect mended(source, tags) == "<ul <li a><li <p b>><li c>><p d><p e>"
+  expect repairs(source, tags).is_empty()
+  expect repairs("<ul><li><div>a<li>", tags) == ["1:15: closed div", "1:19: closed ul"]
+}
