@@ -43,6 +43,7 @@ fn Builder.add(edit self, token: Token) {
   @offset = token.span.start
   match token.kind {
     :text => @add_text(token.span)
+    :comment => @draft.add_comment(@source[token.span.start..token.span.end], token.span)
     :start_tag(tag) => @start_element(tag, token.span)
     :end_tag(id) => @end_element(id)
   }

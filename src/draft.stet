@@ -35,6 +35,12 @@ internal fn Draft.add_text(edit self, text: Str, span: Span) {
   @nodes.push(Node { parent: @open.last()?.node, item: :text(text), span })
 }
 
+internal fn Draft.add_comment(edit self, text: Str, span: Span) {
+  from text
+
+  @nodes.push(Node { parent: @open.last()?.node, item: :comment(text), span })
+}
+
 internal fn Draft.open_element(
   edit self,
   id: TagId,

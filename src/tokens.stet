@@ -1,4 +1,5 @@
-// Splits the input into tags and text. Whatever isn't a whole tag from the table is text.
+// Splits the input into tags, comments and text. Whatever isn't a whole comment, or a whole tag
+// from the table, is text.
 import ./attributes { attributes_in }
 import ./schema { Schema, TagId, name_enders }
 import ./syntax { Syntax, spaces }
@@ -7,16 +8,26 @@ import ./syntax { Syntax, spaces }
 pub data Span { start: Size, end: Size }
 
 internal data Token { kind: TokenKind, span: Span }
-internal type TokenKind = text | start_tag(StartTag) | end_tag(TagId)
+internal type TokenKind = text | comment | start_tag(StartTag) | end_tag(TagId)
 internal data StartTag { id: TagId, is_self_closing: Bool }
 
 // What an opening bracket turned out to begin.
 type Reading = token(Token) | text_until(Size)
 
-type Lexer { source: Str, schema: read Schema, syntax: Syntax }
+type Lexer {
+  source: Str,
+  schema: read Schema,
+  syntax: Syntax,
+
+  // No comment ends after this, which saves each unfinished one from searching the whole input.
+  comments_end: Size,
+}
+
+const angle_brackets = ascii_set("<>")
 
 internal fn tokenize(source: Str, schema: Schema, syntax: Syntax) -> List<Token> {
-  lexer = Lexer { source, schema, syntax }
+  comments_end = source.bytes.find_last_bytes("-->").map(last => last + "-->".size) else 0
+  lexer = Lexer { source, schema, syntax, comments_end }
   var tokens = List<Token>(), text_start = 0, at = 0
   while at < source.size {
     at = lexer.next_opener(at)
@@ -48,8 +59,25 @@ fn Lexer.next_opener(self, from: Size) -> Size {
 }
 
 fn Lexer.read_bracket(self, start: Size) -> Reading {
+  if @comment_end(start) is some(end) {
+    return :token(Token { kind: :comment, span: Span { start, end } })
+  }
+
   if @source.get(start + 1) != '/' { return @read_start_tag(start) }
   :token(@end_tag_at(start) else return :text_until(start + 1))
+}
+
+// A doctype counts as a comment. Both begin with <, so square brackets have neither.
+fn Lexer.comment_end(self, start: Size) -> Size? {
+  rest = @source.bytes[start..]
+  if rest.starts_with("<!--") and start + 2 <= @comments_end {
+    // As in HTML, the two ends can share their dashes, so <!--> is a whole comment.
+    return start + 2 + (try @source.bytes[start + 2..@comments_end].find_bytes("-->")) + 3
+  }
+
+  if not rest.starts_with_no_case_ascii("<!doctype") { return none }
+  last = 1 + try rest[1..].find_in(angle_brackets)
+  if rest[last] == '>' { start + last + 1 } else { none }
 }
 
 fn Lexer.read_start_tag(self, start: Size) -> Reading {

@@ -10,6 +10,7 @@ fn split(source: Str, syntax: Syntax = :angle) -> Text {
 
   parts = tokenize(source, schema, syntax).map(token => match token.kind {
     :text => "{source[token.span.start..token.span.end]}"
+    :comment => "(!)"
     :start_tag(tag) => "({schema.tags[tag.id].name}{if tag.is_self_closing { "/" } else { "" }})"
     :end_tag(id) => "(/{schema.tags[id].name})"
   })
@@ -48,4 +49,15 @@ test "a start tag includes its attributes, even one with brackets in it" {
 
 test "a start tag that never ends is text, along with what's in its quotes" {
   expect split(`<b title="<b>" <b>a`) == `<b title="<b>" |(b)|a`
+}
+
+test "a comment hides the tags in it, and a doctype is a comment" {
+  expect split("a<!-- <b> -- --><b><!-->b-->") == "a|(!)|(b)|(!)|b-->"
+  expect split(`<!DOCTYPE html PUBLIC "-//W3C//DTD HTML 3.2//EN">a`) == "(!)|a"
+}
+
+test "a comment that never ends is text, and so is one in raw text or a forum post" {
+  expect split("--><!-- <b><!doctype <b><!doctype") == "--><!-- |(b)|<!doctype |(b)|<!doctype"
+  expect split("<code><!--</code>-->") == "(code)|<!--|(/code)|-->"
+  expect split("<!--[b]-->", :square) == "<!--|(b)|-->"
 }

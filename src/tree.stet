@@ -16,7 +16,8 @@ pub data Node {
   span: Span,
 }
 
-pub type Item = text(Str) | element(Element)
+// Text is exactly as it was written, and a comment includes its brackets.
+pub type Item = text(Str) | comment(Str) | element(Element)
 
 pub type Element { pub tag: read Tag, pub origin: Origin, internal unread: Attributes }
 
@@ -71,7 +72,7 @@ fn Tree.siblings(self, first: NodeId, end: NodeId) -> List<NodeId> {
   ids
 }
 
-// Returns all of the text, without the tags.
+// Returns all of the text, without the tags and comments.
 pub fn Tree.plain_text(self) -> Text {
   var all = ""
   for node in @nodes {
@@ -81,7 +82,7 @@ pub fn Tree.plain_text(self) -> Text {
   all
 }
 
-pub type Step = enter(Element) | text(Str) | leave(Element)
+pub type Step = enter(Element) | text(Str) | comment(Str) | leave(Element)
 
 // An iterator over a tree in reading order. Every element is entered and later left.
 pub type Walk { nodes: [Node], next_id: NodeId, inside: NodeId? }
@@ -101,6 +102,7 @@ pub Walk is Iterator {
     @next_id += 1
     match node.item {
       :text(text) => :text(text)
+      :comment(text) => :comment(text)
       :element(element) => {
         @inside = id
         :enter(element)

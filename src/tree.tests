@@ -35,7 +35,7 @@ test "a walk leaves every element that it enters" {
   tree = sample(bold)
   steps = tree.walk().map(step => match step {
     :enter(_) => "("
-    :text(text) => "{text}"
+    :text(text) | :comment(text) => "{text}"
     :leave(_) => ")"
   })
 

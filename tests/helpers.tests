@@ -25,7 +25,7 @@ pub fn help_page_tags() -> List<Tag> {
 // Writes an element as <name contents>, with + before an implied one and ~ before a reopened one.
 pub fn outline(parsed: Parsed) -> Text {
   steps = parsed.tree.walk().map(step => match step {
-    :text(text) => "{text}"
+    :text(text) | :comment(text) => "{text}"
     :leave(_) => ">"
     :enter(element) => match element.origin {
       :written => "<{element.tag.name} "

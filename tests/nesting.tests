@@ -93,3 +93,11 @@ test "leaving out an optional end tag is no repair, but leaving out any other st
   expect repairs(source, tags).is_empty()
   expect repairs("<ul><li><div>a<li>", tags) == ["1:15: closed div", "1:19: closed ul"]
 }
+
+test "a comment stays where it is, and isn't text" {
+  source = "<ul><!-- <li> --><li>a</li></ul>"
+  expect mended(source) == "<ul <!-- <li> --><li a>>" and repairs(source).is_empty()
+
+  schema = Schema.new(help_page_tags())
+  expect tagmend.parse(source, schema, :angle).tree.plain_text() == "a"
+}
