@@ -114,7 +114,7 @@ fn Builder.make_room_for_element(edit self, id: TagId) {
   var depth = 0
   for parent in parents { depth = max(depth, @draft.depth_of(parent)) }
 
-  if depth > @depth_of_usual_ancestors(usual_parent) {
+  if depth > 0 and depth >= @depth_of_usual_ancestors(usual_parent) {
     @close_down_to(depth)
   } else {
     @make_room_for_element(usual_parent)

@@ -101,3 +101,14 @@ test "a comment stays where it is, and isn't text" {
   schema = Schema.new(help_page_tags())
   expect tagmend.parse(source, schema, :angle).tree.plain_text() == "a"
 }
+
+test "the usual parent isn't inserted where another of the parents is already open" {
+  tags: List<Tag> = [
+    Tag { name: "table", kind: :block, holds: :only(["tbody", "tr"]) },
+    Tag { name: "tbody", kind: :block, holds: :only(["tr"]), parents: ["table"] },
+    Tag { name: "tr", kind: :block, parents: ["tbody", "table"] },
+  ]
+
+  expect repairs("<table><tr>a</tr></table>", tags).is_empty()
+  expect mended("<tr>a", tags) == "<+table <+tbody <tr a>>>"
+}
