@@ -87,3 +87,46 @@ test "bold that's left open in every paragraph doesn't pile up" {
   source = "<p><b>a".repeat(1000)
   expect tagmend.parse(source, schema, :angle).tree.nodes.size == 3 * 1000 + 3 * 997 + 2 + 1
 }
+
+type Name = b | i | span | p | div | ul | li | td
+type Piece = start(Name) | end(Name) | word
+
+// Whatever the blocks do, a word should be bold if some <b> before it has had no </b>.
+test "formatting covers just the words between its tags" (pieces: List<Piece>) {
+  var source = "", bold = 0, italic = 0, expected = List<(Int, Int)>()
+  for piece in pieces {
+    match piece {
+      :word => {
+        source.add("w")
+        expected.push((bold, italic))
+      }
+      :start(name) => {
+        source.add("<{name.name}>")
+        bold += Int(name == :b)
+        italic += Int(name == :i)
+      }
+      :end(name) => {
+        source.add("</{name.name}>")
+        bold -= Int(name == :b and bold > 0)
+        italic -= Int(name == :i and italic > 0)
+      }
+    }
+  }
+
+  schema = Schema.new(help_page_tags())
+  var around = List<Text>(), found = List<(Int, Int)>()
+  for step in tagmend.parse(source, schema, :angle, max_reopened: pieces.size).tree.walk() {
+    match step {
+      :enter(element) => around.push(element.tag.name)
+      :leave(_) => _ = around.pop()
+      :text(words) | :comment(words) => {
+        found.grow_by(
+          words.size,
+          (around.count(name => name == "b"), around.count(name => name == "i")),
+        )
+      }
+    }
+  }
+
+  expect found == expected
+}
