@@ -4,6 +4,7 @@ pub module
 
 import ./src/attributes
 import ./src/builder
+import ./src/promises
 import ./src/repairs
 import ./src/schema as schemas
 import ./src/syntax as syntaxes
@@ -39,5 +40,7 @@ pub type Parsed = builder.Parsed
 // At most `max_reopened` elements with the same tag wait to be reopened at once, and the latest
 // ones are kept. That keeps the tree's size in proportion to the input's.
 pub fn parse(source: Str, schema: Schema, syntax: Syntax, max_reopened: Size = 3) -> Parsed {
+  claim promises.obeys_table(result.tree.nodes)
+
   builder.parse(source, schema, syntax, max_reopened)
 }

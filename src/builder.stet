@@ -1,8 +1,9 @@
 // Decides what to close, imply and reopen, so that each token has a place that the table allows.
 import ./attributes { attributes_in }
 import ./draft { Draft, Open }
+import ./promises { obeys_table }
 import ./repairs { Action, Repair, RepairLog }
-import ./schema { Child, Schema, TagId }
+import ./schema { Child, Schema, TagId, permits }
 import ./syntax { Syntax }
 import ./tokens { Span, StartTag, Token, tokenize }
 import ./tree { Tree }
@@ -20,8 +21,11 @@ type Builder {
   waiting: Waiting,
   offset: Size = 0,  // This is where the current token starts.
 }
+  claim identical(@schema, @draft.schema)
 
 pub fn parse(source: Str, schema: Schema, syntax: Syntax, max_reopened: Size) -> Parsed {
+  claim obeys_table(result.tree.nodes)
+
   tokens = tokenize(source, schema, syntax)
   var builder = Builder {
     source,
@@ -89,6 +93,8 @@ fn Builder.finish(edit self) {
 // Makes room for a child that needs no particular parent. A list that the author started is kept
 // open, by giving the child an item of its own. One that was only implied just ends.
 fn Builder.make_room(edit self, child: Child) {
+  claim @draft.has_room_for(child)
+
   while not @draft.accepts(child) {
     innermost = @draft.open.last() else panic("the top level takes whatever needs no parent")
     if innermost.origin is not :implied and @schema.wrapper_for(innermost.id, child) is not none {
@@ -100,23 +106,37 @@ fn Builder.make_room(edit self, child: Child) {
 }
 
 fn Builder.imply_wrappers(edit self, holder: TagId, child: Child) {
+  proved require @draft.open.last()?.id == holder
+  claim @draft.has_room_for(child)
+
   wrapper = @schema.wrapper_for(holder, child) else panic("the holder has a wrapper")
   @imply(wrapper)
+
+  // allow(may-not-terminate): `Schema.new` refuses a circle of first children.
   if not @draft.accepts(child) { @imply_wrappers(wrapper, child) }
 }
 
 // An element that needs a parent goes back to one that's open, which is how a list item ends the
 // one before it. But a cell in an inner table gets a new row there, and doesn't end that table.
 fn Builder.make_room_for_element(edit self, id: TagId) {
+  claim @draft.has_room_for(:element(id))
+
   parents = @schema.parents_of(id)
   usual_parent = parents.first() else return @make_room(:element(id))
 
   var depth = 0
-  for parent in parents { depth = max(depth, @draft.depth_of(parent)) }
+  for parent in parents {
+    invariant depth == 0
+      or (depth <= @draft.open.size
+        and permits(@schema.tags, @draft.open[depth - 1].id, :element(id)))
+
+    depth = max(depth, @draft.depth_of(parent))
+  }
 
   if depth > 0 and depth >= @depth_of_usual_ancestors(usual_parent) {
     @close_down_to(depth)
   } else {
+    // allow(may-not-terminate): `Schema.new` refuses a circle of first parents.
     @make_room_for_element(usual_parent)
     @imply(usual_parent)
   }
@@ -125,18 +145,28 @@ fn Builder.make_room_for_element(edit self, id: TagId) {
 // Returns the greatest depth of this tag's first parent, that one's first parent, and so on.
 fn Builder.depth_of_usual_ancestors(self, id: TagId) -> Size {
   parent = @schema.parents_of(id).first() else return 0
+
+  // allow(may-not-terminate): `Schema.new` refuses a circle of first parents.
   max(@draft.depth_of(parent), @depth_of_usual_ancestors(parent))
 }
 
 fn Builder.imply(edit self, id: TagId) {
+  proved require @draft.has_room_for(:element(id))
+  claim @draft.open.last()?.id == id
+
   node = @draft.open_element(id, :implied, attributes_in("", @syntax), @here())
   @report(:implied(node), id)
 }
 
 // Formatting that can't go between the innermost element and this child keeps waiting.
 fn Builder.reopen_around(edit self, child: Child) {
+  proved require @draft.has_room_for(child)
+  claim @draft.has_room_for(child)
+
   var index = 0
   while index < @waiting.items.size {
+    invariant @draft.has_room_for(child)
+
     id = @waiting.items[index].id
     if @draft.accepts(:element(id)) and @schema.allows(id, child) {
       @reopen(@waiting.remove(index))
@@ -147,6 +177,9 @@ fn Builder.reopen_around(edit self, child: Child) {
 }
 
 fn Builder.reopen(edit self, formatting: Formatting) {
+  proved require @draft.has_room_for(:element(formatting.id))
+  claim @draft.open.last()?.id == formatting.id
+
   :element(original) = @draft.nodes[formatting.original].item else panic("formatting is an element")
   node = @draft.open_element(
     formatting.id,
@@ -158,7 +191,14 @@ fn Builder.reopen(edit self, formatting: Formatting) {
 }
 
 fn Builder.close_down_to(edit self, depth: Size) {
-  while @draft.open.size > depth { @close_early() }
+  proved require depth <= @draft.open.size
+  claim @draft.open == (old @draft.open)[..depth]
+
+  while @draft.open.size > depth {
+    invariant depth <= @draft.open.size and @draft.open.is_prefix_of(old @draft.open)
+
+    @close_early()
+  }
 }
 
 // Closes the innermost element, though its end tag hasn't come.

@@ -1,6 +1,7 @@
 // A tree that's being built. Nodes are only ever added, inside the innermost open element.
 import ./attributes { Attributes }
-import ./schema { Child, Schema, TagId }
+import ./promises { obeys_table }
+import ./schema { Child, Schema, TagId, permits }
 import ./tokens { Span }
 import ./tree { Element, Node, NodeId, Origin }
 
@@ -13,24 +14,52 @@ internal fn Open.original(self) -> NodeId {
 
 // An open element's depth is 1 at the top level.
 internal type Draft {
-  schema: read Schema,
+  internal readonly schema: read Schema,
   internal readonly nodes: List<Node>,
   internal readonly open: List<Open>,  // The outermost is first.
   depths: List<List<Size>>,            // For each tag, these are the depths at which it's open.
 }
+  claim obeys_table(@nodes)
+  claim every entry in @open {
+    entry.node < @nodes.size
+      and entry.id < @schema.tags.size
+      and @nodes[entry.node].item is :element(element)
+      and element.tag == @schema.tags[entry.id]
+  }
+  claim every id, depths in @depths {
+    every depth in depths { 1 <= depth <= @open.size and @open[depth - 1].id == id }
+  }
+  claim every depths in @depths {
+    every j in 0..depths.size {
+      every i in 0..j { depths[i] < depths[j] }
+    }
+  }
 
 internal fn Draft.new(schema: Schema) -> Draft {
   Draft { schema, nodes: [], open: [], depths: List.filled(schema.tags.size, List<Size>()) }
 }
 
 // Returns whether the child may be the next thing that's added.
-internal fn Draft.accepts(self, child: Child) -> Bool { @schema.allows(@open.last()?.id, child) }
+internal fn Draft.accepts(self, child: Child) -> Bool {
+  claim result == @has_room_for(child)
+
+  @schema.allows(@open.last()?.id, child)
+}
+
+internal spec fn Draft.has_room_for(self, child: Child) -> Bool {
+  permits(@schema.tags, @open.last()?.id, child)
+}
 
 // Returns the depth of the innermost open element with this tag, or 0 if there's none.
-internal fn Draft.depth_of(self, id: TagId) -> Size { @depths[id].last() else 0 }
+internal fn Draft.depth_of(self, id: TagId) -> Size {
+  claim result == 0 or (result <= @open.size and @open[result - 1].id == id)
+
+  @depths[id].last() else 0
+}
 
 internal fn Draft.add_text(edit self, text: Str, span: Span) {
   from text
+  proved require @has_room_for(if text.is_blank() { :blank_text } else { :text })
 
   @nodes.push(Node { parent: @open.last()?.node, item: :text(text), span })
 }
@@ -49,6 +78,8 @@ internal fn Draft.open_element(
   span: Span,
 ) -> NodeId {
   from attributes
+  proved require @has_room_for(:element(id))
+  claim @open == old @open + [Open { node: result, id, origin }]
 
   node = @nodes.size
   element = Element { tag: @schema.tags[id], origin, unread: attributes }
@@ -60,10 +91,15 @@ internal fn Draft.open_element(
 
 internal fn Draft.close_innermost(edit self) -> Open {
   require not @open.is_empty()
+  claim old @open == @open + [result]
 
   closed = @open.remove(@open.size - 1)
   _ = @depths[closed.id].pop()
   closed
 }
 
-internal fn Draft.into_nodes(take self) -> List<Node> { take @nodes }
+internal fn Draft.into_nodes(take self) -> List<Node> {
+  claim result == old @nodes
+
+  take @nodes
+}

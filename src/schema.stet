@@ -1,4 +1,5 @@
 // The caller's table of tags, checked so that every tag can be given a place in a tree.
+import ./promises { permits_tag, permits_text }
 import ./tags { Tag }
 
 // A tag's position in its table.
@@ -12,9 +13,16 @@ pub type Schema {
   links: List<Links>,     // There's one for each tag.
   ids: Map<Text, TagId>,  // The keys are in lower case.
 }
+  claim @links.size == @tags.size
+  claim every id, links in @links { are_sound(links, @tags[id], @tags) }
 
 // The tags that one tag names as its parents and as its only children.
 type Links { parents: List<TagId>, children: List<TagId> }
+
+spec fn are_sound(links: Links, tag: Tag, tags: [Tag]) -> Bool {
+  (every parent in links.parents { parent < tags.size and permits_tag(tags[parent], tag) })
+    and (every child in links.children { child < tags.size and permits_tag(tag, tags[child]) })
+}
 
 // Something that needs a place in a tree.
 internal type Child = text | blank_text | element(TagId)
@@ -41,6 +49,8 @@ SchemaError is Shown {
 }
 
 pub fn Schema.new(take tags: List<Tag>) -> Schema fails SchemaError {
+  claim if succeeds { result.tags == old tags }
+
   var ids = Map<Text, TagId>()
   for id, tag in tags {
     if tag.name.is_empty() or tag.name.find_in(name_enders) is not none { fail :bad_name(tag.name) }
@@ -48,7 +58,12 @@ pub fn Schema.new(take tags: List<Tag>) -> Schema fails SchemaError {
   }
 
   var links = List<Links>()
-  for tag in tags { links.push(links_of(tag, tags, ids)) }
+  for id, tag in tags {
+    invariant links.size == id
+    invariant every done, found in links { are_sound(found, tags[done], tags) }
+
+    links.push(links_of(tag, tags, ids))
+  }
 
   for id, tag in tags {
     if not chain_ends(id, tags.size, each_id => links[each_id].parents.first())
@@ -67,6 +82,8 @@ internal fn Schema.find(self, name: Str) -> TagId? {
 
 // A parent of none is the top level, which holds whatever doesn't need a particular parent.
 internal fn Schema.allows(self, parent: TagId?, child: Child) -> Bool {
+  claim result == permits(@tags, parent, child)
+
   holder = parent else return child is not :element(id) or @tags[id].parents.is_empty()
   match child {
     :text => @tags[holder].may_contain_text(is_blank: false)
@@ -75,16 +92,37 @@ internal fn Schema.allows(self, parent: TagId?, child: Child) -> Bool {
   }
 }
 
-internal fn Schema.parents_of(self, id: TagId) -> [TagId] { @links[id].parents }
+// This is the table's rule, for tags that are given by their ids.
+internal spec fn permits(tags: [Tag], parent: TagId?, child: Child) -> Bool {
+  holder =
+    parent else return child is not :element(id) or (id < tags.size and tags[id].parents.size == 0)
+
+  holder < tags.size and match child {
+    :element(id) => id < tags.size and permits_tag(tags[holder], tags[id])
+    else => permits_text(tags[holder], child is :blank_text)
+  }
+}
+
+internal fn Schema.parents_of(self, id: TagId) -> [TagId] {
+  claim every parent in result { permits(@tags, parent, :element(id)) }
+
+  @links[id].parents
+}
 
 // If the holder is limited to certain children, returns the first of them, provided that it allows
 // this child, or that its own first child does, and so on.
 internal fn Schema.wrapper_for(self, holder: TagId, child: Child) -> TagId? {
+  claim if result is some(id) { permits(@tags, holder, :element(id)) }
+
   wrapper = try @links[holder].children.first()
+
+  // allow(may-not-terminate): `Schema.new` refuses a circle of first children.
   if @allows(wrapper, child) or @wrapper_for(wrapper, child) is not none { wrapper } else { none }
 }
 
 fn links_of(tag: Tag, tags: [Tag], ids: Map<Text, TagId>) -> Links fails SchemaError {
+  claim if succeeds { are_sound(result, tag, tags) }
+
   var links = Links { parents: [], children: [] }
   for name in tag.parents {
     parent = resolve(name, tags, ids)
