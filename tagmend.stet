@@ -42,5 +42,10 @@ pub type Parsed = builder.Parsed
 pub fn parse(source: Str, schema: Schema, syntax: Syntax, max_reopened: Size = 3) -> Parsed {
   claim promises.obeys_table(result.tree.nodes)
 
+  // The input's text, comments and start tags are all in the tree, in order, and are the only nodes
+  // there that aren't marked as implied or reopened.
+  claim promises.pieces_in_tree(result.tree.nodes)
+    == promises.pieces_in_input(tokens.tokenize(source, schema, syntax), source.bytes, schema.tags)
+
   builder.parse(source, schema, syntax, max_reopened)
 }

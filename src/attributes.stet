@@ -41,6 +41,11 @@ pub Attributes is Iterator {
 internal type Ending = open(Size) | self_closing(Size) | malformed(Size)
 
 internal fn Attributes.ending(take self) -> Ending {
+  claim match result {
+    :open(size) | :self_closing(size) => (old @text).get(size - 1) == (old @syntax).closer
+    :malformed(size) => size <= (old @text).size
+  }
+
   while @next() is not none {}
   @tag_end(@text.bytes.skip(@at, spaces)) else :malformed(@at)
 }

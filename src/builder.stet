@@ -1,7 +1,7 @@
 // Decides what to close, imply and reopen, so that each token has a place that the table allows.
 import ./attributes { attributes_in }
 import ./draft { Draft, Open }
-import ./promises { obeys_table }
+import ./promises { Piece, obeys_table, pieces_in_input, pieces_in_tree, pieces_of_token }
 import ./repairs { Action, Repair, RepairLog }
 import ./schema { Child, Schema, TagId, permits }
 import ./syntax { Syntax }
@@ -25,6 +25,8 @@ type Builder {
 
 pub fn parse(source: Str, schema: Schema, syntax: Syntax, max_reopened: Size) -> Parsed {
   claim obeys_table(result.tree.nodes)
+  claim pieces_in_tree(result.tree.nodes)
+    == pieces_in_input(tokenize(source, schema, syntax), source.bytes, schema.tags)
 
   tokens = tokenize(source, schema, syntax)
   var builder = Builder {
@@ -36,14 +38,22 @@ pub fn parse(source: Str, schema: Schema, syntax: Syntax, max_reopened: Size) ->
     waiting: Waiting.new(max_reopened),
   }
 
-  for token in tokens { builder.add(token) }
+  for index, token in tokens {
+    invariant builder.pieces() == pieces_in_input(tokens[..index], source.bytes, schema.tags)
+
+    builder.add(token)
+  }
 
   builder.finish()
   Builder { draft, log, .. } = take builder
   Parsed { tree: Tree.new(draft.into_nodes()), repairs: take log.repairs }
 }
 
+spec fn Builder.pieces(self) -> [(Piece, Span)] { pieces_in_tree(@draft.nodes) }
+
 fn Builder.add(edit self, token: Token) {
+  claim @pieces() == (old self).pieces() + pieces_of_token(token, @source.bytes, @schema.tags)
+
   @offset = token.span.start
   match token.kind {
     :text => @add_text(token.span)
@@ -93,6 +103,7 @@ fn Builder.finish(edit self) {
 // Makes room for a child that needs no particular parent. A list that the author started is kept
 // open, by giving the child an item of its own. One that was only implied just ends.
 fn Builder.make_room(edit self, child: Child) {
+  claim @pieces() == (old self).pieces()
   claim @draft.has_room_for(child)
 
   while not @draft.accepts(child) {
@@ -107,6 +118,7 @@ fn Builder.make_room(edit self, child: Child) {
 
 fn Builder.imply_wrappers(edit self, holder: TagId, child: Child) {
   proved require @draft.open.last()?.id == holder
+  claim @pieces() == (old self).pieces()
   claim @draft.has_room_for(child)
 
   wrapper = @schema.wrapper_for(holder, child) else panic("the holder has a wrapper")
@@ -119,6 +131,7 @@ fn Builder.imply_wrappers(edit self, holder: TagId, child: Child) {
 // An element that needs a parent goes back to one that's open, which is how a list item ends the
 // one before it. But a cell in an inner table gets a new row there, and doesn't end that table.
 fn Builder.make_room_for_element(edit self, id: TagId) {
+  claim @pieces() == (old self).pieces()
   claim @draft.has_room_for(:element(id))
 
   parents = @schema.parents_of(id)
@@ -161,11 +174,13 @@ fn Builder.imply(edit self, id: TagId) {
 // Formatting that can't go between the innermost element and this child keeps waiting.
 fn Builder.reopen_around(edit self, child: Child) {
   proved require @draft.has_room_for(child)
+  claim @pieces() == (old self).pieces()
   claim @draft.has_room_for(child)
 
   var index = 0
   while index < @waiting.items.size {
     invariant @draft.has_room_for(child)
+    invariant @pieces() == (old self).pieces()
 
     id = @waiting.items[index].id
     if @draft.accepts(:element(id)) and @schema.allows(id, child) {

@@ -1,6 +1,8 @@
 // The terms that the parser's claims are stated in. Nothing here is run, or shared with the code.
+import ./syntax { Syntax }
 import ./tags { Tag }
-import ./tree { Item, Node }
+import ./tokens { Span, Token }
+import ./tree { Node }
 
 pub spec fn permits_tag(parent: Tag, child: Tag) -> Bool {
   is_held = parent.holds is :anything
@@ -25,4 +27,57 @@ pub spec fn is_well_placed(node: Node, earlier: [Node]) -> Bool {
 
 pub spec fn obeys_table(nodes: [Node]) -> Bool {
   every id, node in nodes { is_well_placed(node, nodes[..id]) }
+}
+
+// Each token starts where the one before it ends, and together they reach from 0 to this offset.
+pub spec fn covers(tokens: [Token], end: Int) -> Bool {
+  (tokens.last()?.span.end else 0) == end and every index, token in tokens {
+    token.span.start < token.span.end <= end
+      and token.span.start == if index == 0 { 0 } else { tokens[index - 1].span.end }
+  }
+}
+
+// Whatever isn't counted as text is in brackets.
+pub spec fn is_text_or_bracketed(token: Token, source: [u8], syntax: Syntax) -> Bool {
+  token.kind is :text
+    or (token.span.start < token.span.end <= source.size
+      and source[token.span.start] == syntax.opener
+      and source[token.span.end - 1] == syntax.closer)
+}
+
+// Something that the author wrote, and that the tree has to keep.
+pub spec type Piece = text(List<u8>) | comment(List<u8>) | start_tag(Tag)
+
+pub spec fn pieces_in_tree(nodes: [Node]) -> [(Piece, Span)] {
+  nodes.flat_map(node => pieces_of_node(node))
+}
+
+spec fn pieces_of_node(node: Node) -> [(Piece, Span)] {
+  match node.item {
+    :text(text) => [(:text(text.bytes), node.span)]
+    :comment(text) => [(:comment(text.bytes), node.span)]
+    :element(element) => if element.origin is :written {
+      [(:start_tag(element.tag), node.span)]
+    } else {
+      []
+    }
+  }
+}
+
+pub spec fn pieces_in_input(tokens: [Token], source: [u8], tags: [Tag]) -> [(Piece, Span)] {
+  tokens.flat_map(token => pieces_of_token(token, source, tags))
+}
+
+pub spec fn pieces_of_token(token: Token, source: [u8], tags: [Tag]) -> [(Piece, Span)] {
+  bytes = source.slice(token.span.start, token.span.end) else []
+  match token.kind {
+    :text => [(:text(bytes), token.span)]
+    :comment => [(:comment(bytes), token.span)]
+    :start_tag(start) => if start.id < tags.size {
+      [(:start_tag(tags[start.id]), token.span)]
+    } else {
+      []
+    }
+    :end_tag(_) => []
+  }
 }

@@ -3,7 +3,7 @@ import ./promises { permits_tag, permits_text }
 import ./tags { Tag }
 
 // A tag's position in its table.
-internal type TagId = Size
+pub type TagId = Size
 
 // The characters that end a tag's name, in either syntax.
 internal const name_enders = ascii_set(" \t\r\n\u{c}<>[]/=\"'")

@@ -1,15 +1,16 @@
 // Splits the input into tags, comments and text. Whatever isn't a whole comment, or a whole tag
 // from the table, is text.
 import ./attributes { attributes_in }
+import ./promises { covers, is_text_or_bracketed }
 import ./schema { Schema, TagId, name_enders }
 import ./syntax { Syntax, spaces }
 
 // A range of bytes in the input.
 pub data Span { start: Size, end: Size }
 
-internal data Token { kind: TokenKind, span: Span }
-internal type TokenKind = text | comment | start_tag(StartTag) | end_tag(TagId)
-internal data StartTag { id: TagId, is_self_closing: Bool }
+pub data Token { kind: TokenKind, span: Span }
+pub type TokenKind = text | comment | start_tag(StartTag) | end_tag(TagId)
+pub data StartTag { id: TagId, is_self_closing: Bool }
 
 // What an opening bracket turned out to begin.
 type Reading = token(Token) | text_until(Size)
@@ -25,11 +26,17 @@ type Lexer {
 
 const angle_brackets = ascii_set("<>")
 
-internal fn tokenize(source: Str, schema: Schema, syntax: Syntax) -> List<Token> {
+pub fn tokenize(source: Str, schema: Schema, syntax: Syntax) -> List<Token> {
+  claim covers(result, source.size)
+  claim every token in result { is_text_or_bracketed(token, source.bytes, syntax) }
+
   comments_end = source.bytes.find_last_bytes("-->").map(last => last + "-->".size) else 0
   lexer = Lexer { source, schema, syntax, comments_end }
   var tokens = List<Token>(), text_start = 0, at = 0
   while at < source.size {
+    invariant text_start <= at <= source.size and covers(tokens, text_start)
+    invariant every token in tokens { is_text_or_bracketed(token, source.bytes, syntax) }
+
     at = lexer.next_opener(at)
     if at == source.size { break }
     match lexer.read_bracket(at) {
@@ -59,6 +66,14 @@ fn Lexer.next_opener(self, from: Size) -> Size {
 }
 
 fn Lexer.read_bracket(self, start: Size) -> Reading {
+  proved require @source.get(start) == @syntax.opener
+  claim match result {
+    :text_until(end) => start < end <= @source.size
+    :token(token) => token.kind is not :text
+      and token.span.start == start
+      and is_text_or_bracketed(token, @source.bytes, @syntax)
+  }
+
   if @comment_end(start) is some(end) {
     return :token(Token { kind: :comment, span: Span { start, end } })
   }
@@ -108,6 +123,9 @@ fn Lexer.name_at(self, start: Size) -> (TagId, Size)? {
 
 // Returns the first place after this token where a tag counts.
 fn Lexer.skip_raw_text(self, token: Token) -> Size {
+  proved require token.span.end <= @source.size
+  claim token.span.end <= result <= @source.size
+
   :start_tag(tag) = token.kind else return token.span.end
   if tag.is_self_closing or @schema.tags[tag.id].holds is not :raw_text { return token.span.end }
 
