@@ -47,5 +47,9 @@ pub fn parse(source: Str, schema: Schema, syntax: Syntax, max_reopened: Size = 3
   claim promises.pieces_in_tree(result.tree.nodes)
     == promises.pieces_in_input(tokens.tokenize(source, schema, syntax), source.bytes, schema.tags)
 
+  claim if promises.is_valid(tokens.tokenize(source, schema, syntax), source, schema.tags) {
+    result.repairs.is_empty()
+  }
+
   builder.parse(source, schema, syntax, max_reopened)
 }

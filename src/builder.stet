@@ -1,7 +1,10 @@
 // Decides what to close, imply and reopen, so that each token has a place that the table allows.
 import ./attributes { attributes_in }
 import ./draft { Draft, Open }
-import ./promises { Piece, obeys_table, pieces_in_input, pieces_in_tree, pieces_of_token }
+import ./promises {
+  Piece, is_valid, obeys_table, open_after, read_strictly, pieces_in_input, pieces_in_tree,
+  pieces_of_token,
+}
 import ./repairs { Action, Repair, RepairLog }
 import ./schema { Child, Schema, TagId, permits }
 import ./syntax { Syntax }
@@ -27,6 +30,9 @@ pub fn parse(source: Str, schema: Schema, syntax: Syntax, max_reopened: Size) ->
   claim obeys_table(result.tree.nodes)
   claim pieces_in_tree(result.tree.nodes)
     == pieces_in_input(tokenize(source, schema, syntax), source.bytes, schema.tags)
+  claim if is_valid(tokenize(source, schema, syntax), source, schema.tags) {
+    result.repairs.is_empty()
+  }
 
   tokens = tokenize(source, schema, syntax)
   var builder = Builder {
@@ -41,6 +47,10 @@ pub fn parse(source: Str, schema: Schema, syntax: Syntax, max_reopened: Size) ->
   for index, token in tokens {
     invariant builder.pieces() == pieces_in_input(tokens[..index], source.bytes, schema.tags)
 
+    invariant if open_after(tokens[..index], source, schema.tags) is some(open) {
+      builder.is_unrepaired() and builder.open_tags() == open
+    }
+
     builder.add(token)
   }
 
@@ -51,8 +61,16 @@ pub fn parse(source: Str, schema: Schema, syntax: Syntax, max_reopened: Size) ->
 
 spec fn Builder.pieces(self) -> [(Piece, Span)] { pieces_in_tree(@draft.nodes) }
 
+spec fn Builder.is_unrepaired(self) -> Bool { @log.repairs.size == 0 and @waiting.items.size == 0 }
+
+spec fn Builder.open_tags(self) -> [TagId] { @draft.open.map(entry => entry.id) }
+
 fn Builder.add(edit self, token: Token) {
   claim @pieces() == (old self).pieces() + pieces_of_token(token, @source.bytes, @schema.tags)
+  claim if (old self).is_unrepaired()
+      and read_strictly((old self).open_tags(), token, @source, @schema.tags) is some(open) {
+    @is_unrepaired() and @open_tags() == open
+  }
 
   @offset = token.span.start
   match token.kind {
@@ -103,6 +121,7 @@ fn Builder.finish(edit self) {
 // Makes room for a child that needs no particular parent. A list that the author started is kept
 // open, by giving the child an item of its own. One that was only implied just ends.
 fn Builder.make_room(edit self, child: Child) {
+  claim if (old self).draft.has_room_for(child) { identical(self, old self) }
   claim @pieces() == (old self).pieces()
   claim @draft.has_room_for(child)
 
@@ -131,8 +150,11 @@ fn Builder.imply_wrappers(edit self, holder: TagId, child: Child) {
 // An element that needs a parent goes back to one that's open, which is how a list item ends the
 // one before it. But a cell in an inner table gets a new row there, and doesn't end that table.
 fn Builder.make_room_for_element(edit self, id: TagId) {
+  claim if (old self).draft.has_room_for(:element(id)) { identical(self, old self) }
   claim @pieces() == (old self).pieces()
   claim @draft.has_room_for(:element(id))
+
+  if @draft.accepts(:element(id)) { return }
 
   parents = @schema.parents_of(id)
   usual_parent = parents.first() else return @make_room(:element(id))
@@ -174,6 +196,7 @@ fn Builder.imply(edit self, id: TagId) {
 // Formatting that can't go between the innermost element and this child keeps waiting.
 fn Builder.reopen_around(edit self, child: Child) {
   proved require @draft.has_room_for(child)
+  claim if (old @waiting).items.size == 0 { identical(self, old self) }
   claim @pieces() == (old self).pieces()
   claim @draft.has_room_for(child)
 
@@ -208,6 +231,7 @@ fn Builder.reopen(edit self, formatting: Formatting) {
 fn Builder.close_down_to(edit self, depth: Size) {
   proved require depth <= @draft.open.size
   claim @draft.open == (old @draft.open)[..depth]
+  claim if depth == old @draft.open.size { identical(self, old self) }
 
   while @draft.open.size > depth {
     invariant depth <= @draft.open.size and @draft.open.is_prefix_of(old @draft.open)

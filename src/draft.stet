@@ -29,6 +29,7 @@ internal type Draft {
   claim every id, depths in @depths {
     every depth in depths { 1 <= depth <= @open.size and @open[depth - 1].id == id }
   }
+  claim every index, entry in @open { entry.id < @depths.size and @depths[entry.id].has(index + 1) }
   claim every depths in @depths {
     every j in 0..depths.size {
       every i in 0..j { depths[i] < depths[j] }
@@ -53,6 +54,7 @@ internal spec fn Draft.has_room_for(self, child: Child) -> Bool {
 // Returns the depth of the innermost open element with this tag, or 0 if there's none.
 internal fn Draft.depth_of(self, id: TagId) -> Size {
   claim result == 0 or (result <= @open.size and @open[result - 1].id == id)
+  claim if @open.last()?.id == id { result == @open.size }
 
   @depths[id].last() else 0
 }

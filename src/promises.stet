@@ -1,4 +1,5 @@
 // The terms that the parser's claims are stated in. Nothing here is run, or shared with the code.
+import ./schema { TagId, permits }
 import ./syntax { Syntax }
 import ./tags { Tag }
 import ./tokens { Span, Token }
@@ -79,5 +80,39 @@ pub spec fn pieces_of_token(token: Token, source: [u8], tags: [Tag]) -> [(Piece,
       []
     }
     :end_tag(_) => []
+  }
+}
+
+// Every end tag is there and in its place, and the table allows each element and text where it is.
+pub spec fn is_valid(tokens: [Token], source: Str, tags: [Tag]) -> Bool {
+  open_after(tokens, source, tags) is some(open) and open.size == 0
+}
+
+// A strict reader. Returns the tags that are still open, or none if it has met a fault.
+pub spec fn open_after(tokens: [Token], source: Str, tags: [Tag]) -> [TagId]? {
+  last = tokens.last() else return some([])
+  read_strictly(try open_after(tokens[..tokens.size - 1], source, tags), last, source, tags)
+}
+
+pub spec fn read_strictly(open: [TagId], token: Token, source: Str, tags: [Tag]) -> [TagId]? {
+  match token.kind {
+    :comment => open
+    :text => {
+      text = try source.slice(token.span.start, token.span.end)
+      if permits(tags, open.last(), if text.is_blank() { :blank_text } else { :text }) {
+        open
+      } else {
+        none
+      }
+    }
+    :start_tag(start) => {
+      if not permits(tags, open.last(), :element(start.id)) { return none }
+      if start.is_self_closing or tags[start.id].holds is :nothing {
+        open
+      } else {
+        open + [start.id]
+      }
+    }
+    :end_tag(id) => if open.last() == id { open[..open.size - 1] } else { none }
   }
 }
