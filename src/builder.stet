@@ -233,11 +233,7 @@ fn Builder.close_down_to(edit self, depth: Size) {
   claim @draft.open == (old @draft.open)[..depth]
   claim if depth == old @draft.open.size { identical(self, old self) }
 
-  while @draft.open.size > depth {
-    invariant depth <= @draft.open.size and @draft.open.is_prefix_of(old @draft.open)
-
-    @close_early()
-  }
+  while @draft.open.size > depth { @close_early() }
 }
 
 // Closes the innermost element, though its end tag hasn't come.

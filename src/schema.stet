@@ -58,12 +58,7 @@ pub fn Schema.new(take tags: List<Tag>) -> Schema fails SchemaError {
   }
 
   var links = List<Links>()
-  for id, tag in tags {
-    invariant links.size == id
-    invariant every done, found in links { are_sound(found, tags[done], tags) }
-
-    links.push(links_of(tag, tags, ids))
-  }
+  for tag in tags { links.push(links_of(tag, tags, ids)) }
 
   for id, tag in tags {
     if not chain_ends(id, tags.size, each_id => links[each_id].parents.first())

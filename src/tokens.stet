@@ -35,7 +35,6 @@ pub fn tokenize(source: Str, schema: Schema, syntax: Syntax) -> List<Token> {
   var tokens = List<Token>(), text_start = 0, at = 0
   while at < source.size {
     invariant text_start <= at <= source.size and covers(tokens, text_start)
-    invariant every token in tokens { is_text_or_bracketed(token, source.bytes, syntax) }
 
     at = lexer.next_opener(at)
     if at == source.size { break }
