@@ -12,3 +12,19 @@
 5. Every change is in the list of repairs, with the place in my input that caused it.
 6. Formatting covers the text that I put between its tags, wherever the table and `max_reopened` allow it, and no other text.
 7. No post, however hostile, crashes the parser, or takes time or memory out of proportion to its size.
+
+## Other rules
+- The top level holds text, and any element that doesn't need a particular parent.
+- Containment is about direct children, so a table can't forbid a link anywhere inside a link.
+- An end tag ends the latest element with its name that's open or waiting to be reopened, and closes all that's inside it, blocks included. If there's no such element, it's dropped.
+- An element that needs a parent goes back to the innermost open one, and closes what's between. But if a first parent of its first parent (and so on up) is open deeper than that, the missing parents are inserted there, so a cell stays in an inner table.
+- An implied element ends, with no further repair, at an end tag with its name or at something that it can't hold. It's never reopened.
+- An `:only` element is closed if its first child (and so on down) couldn't hold the newcomer either.
+- Formatting is reopened just before the next text or inline element that it may hold, in the order of its start tags. It carries on across blocks and cells until its end tag.
+- Whitespace means Unicode spaces, line breaks and zero-width characters.
+- `<b/>` is an empty element, whatever the tag. A slash that touches an unquoted value is part of that value.
+- Raw text with no end tag runs to the end of the input.
+- These are text, and get no repair: a tag or comment that never ends (along with what's in the tag's quotes), and an end tag with attributes.
+- Between square brackets every attribute needs a value, so `[i think so]` is text. An unquoted value there may be several words on one line, as in `[quote=Ann Lee]`.
+- A quote only counts if its partner is followed by whitespace, another `name=` or the tag's end. Otherwise it's part of an unquoted value.
+- With angle brackets, `<!-- … -->` and a doctype are comments. They stay where they are, and need no repair.
