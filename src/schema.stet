@@ -14,6 +14,7 @@ pub type Schema {
   ids: Map<Text, TagId>,  // The keys are in lower case.
 }
   claim @links.size == @tags.size
+  claim every _, id in @ids { id < @tags.size }
   claim every id, links in @links { are_sound(links, @tags[id], @tags) }
 
 // The tags that one tag names as its parents and as its only children.

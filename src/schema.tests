@@ -49,6 +49,10 @@ test "what's implied can't go round in a circle" {
 
 test "an error names the tags at fault" {
   expect "{SchemaError.bad_name("a b")}" == "\"a b\" can't be written as a tag's name"
+  expect "{SchemaError.duplicate("b")}" == "the table describes b twice"
+  expect "{SchemaError.unknown("LI")}"
+    == "the table mentions LI, but has no tag that's spelled that way"
+  expect "{SchemaError.circular("ul")}" == "the elements that are implied for ul would never end"
   expect "{SchemaError.contradiction(Nesting { parent: "p", child: "li" })}"
     == "the table both puts li in p and forbids it"
 }
