@@ -1,5 +1,5 @@
 import tagmend { Schema, Tag }
-import ./helpers { help_page_tags, mended, outline, repairs }
+import ./helpers { fussy_tags, help_page_tags, mended, outline, repairs }
 
 test "formatting that overlaps is cut short and reopened" {
   expect mended("<b>1<i>2</b>3</i>4") == "<b 1<i 2>><~i 3>4"
@@ -31,6 +31,20 @@ test "formatting is reopened around an inline element, but never in raw text" {
   expect mended("<b><pre>1</pre>2", tags) == "<b ><pre 1><~b 2>"
 }
 
+test "formatting is reopened around whitespace" {
+  expect mended("<b><i>1</b> </i>2") == "<b <i 1>><~i  >2"
+}
+
+test "formatting that has to keep waiting doesn't hold up later formatting" {
+  expect mended("<c><a><b></c>1<c>2", fussy_tags()) == "<c <a <b >>><~b 1><c <~a <~b 2>>>"
+}
+
+test "formatting is reopened even if its end tag is optional" {
+  tags = help_page_tags().map(tag => Tag { ..tag, is_end_optional: tag.name == "b" })
+  expect mended("<p><b>1</p>2", tags) == "<p <b 1>><~b 2>"
+  expect repairs("<p><b>1</p>2", tags) == ["1:8: cut b short", "1:12: reopened b"]
+}
+
 test "an inline element that isn't formatting stays closed" {
   expect mended("<b><span>1</b>2</span>") == "<b <span 1>>2"
 }
@@ -43,6 +57,11 @@ test "formatting that was only implied stays closed" {
 test "an end tag ends the latest start tag, whether that's open or waiting" {
   expect mended("<font><p><font>1</p></font>2</font>3") == "<font <p <font 1>>2>3"
   expect mended("<b><p><b>1</b>2</b>3") == "<b ><p <~b <b 1>2>3>"
+}
+
+test "a reopened element is only as late as its start tag" {
+  expect mended("<c><a x=1><a x=2></c><c>w</a>v", fussy_tags())
+    == "<c <a(x=1) ><a(x=2) >><c <~a(x=1) wv>>"
 }
 
 test "a reopened element has its original's attributes, and points to it" {

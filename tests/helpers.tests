@@ -1,4 +1,4 @@
-import tagmend { Parsed, Schema, Tag }
+import tagmend { Element, Parsed, Schema, Tag }
 
 // A part of HTML, with a tag of each sort.
 pub fn help_page_tags() -> List<Tag> {
@@ -22,15 +22,29 @@ pub fn help_page_tags() -> List<Tag> {
   ]
 }
 
-// Writes an element as <name contents>, with + before an implied one and ~ before a reopened one.
+// Here a can't be directly inside itself, so one can be left waiting while another is open.
+pub fn fussy_tags() -> List<Tag> {
+  [
+    Tag { name: "a", kind: :formatting, holds: :anything, parents: ["c"] },
+    Tag { name: "b", kind: :formatting },
+    Tag { name: "c", kind: :block, holds: :anything },
+  ]
+}
+
+fn label(element: Element) -> Text {
+  element.tag.name + element.attributes().map(found => "({found.name}={found.value})").join("")
+}
+
+// Writes an element as <name(attribute=value) contents>, with + before an implied one and ~ before
+// a reopened one.
 pub fn outline(parsed: Parsed) -> Text {
   steps = parsed.tree.walk().map(step => match step {
     :text(text) | :comment(text) => "{text}"
     :leave(_) => ">"
     :enter(element) => match element.origin {
-      :written => "<{element.tag.name} "
-      :implied => "<+{element.tag.name} "
-      :reopened(_) => "<~{element.tag.name} "
+      :written => "<{label(element)} "
+      :implied => "<+{label(element)} "
+      :reopened(_) => "<~{label(element)} "
     }
   })
 

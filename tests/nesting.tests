@@ -50,6 +50,18 @@ test "a cell goes to the innermost table" {
     == "<table <+tr <td a<table <+tr <td b>><tr <td c>>>><td d>>>"
 }
 
+test "a cell goes to the innermost table, however many parents it lacks there" {
+  tags: List<Tag> = [
+    Tag { name: "table", kind: :block, holds: :only(["tbody"]) },
+    Tag { name: "tbody", kind: :block, holds: :only(["tr"]), parents: ["table"] },
+    Tag { name: "tr", kind: :block, holds: :only(["td"]), parents: ["tbody"] },
+    Tag { name: "td", kind: :block, holds: :anything, parents: ["tr"] },
+  ]
+
+  expect mended("<table><td>a<table><td>b", tags)
+    == "<table <+tbody <+tr <td a<table <+tbody <+tr <td b>>>>>>>>"
+}
+
 test "an item ends the last one even if it could hold a list of its own" {
   tags: List<Tag> = [
     Tag { name: "body", kind: :block, holds: :anything },
@@ -63,7 +75,7 @@ test "an item ends the last one even if it could hold a list of its own" {
 test "nodes and repairs point to each other and to the input" {
   schema = Schema.new(help_page_tags())
   parsed = tagmend.parse("é[LI Value=3]a", schema, :square)
-  expect outline(parsed) == "é<+ul <li a>>"
+  expect outline(parsed) == "é<+ul <li(Value=3) a>>"
   expect parsed.repairs.map(repair => (repair.action, repair.at.offset))
     == [(:implied(1), 2), (:closed(2), 15)]
   expect parsed.tree.nodes.map(node => (node.span.start, node.span.end))
