@@ -1,19 +1,9 @@
 // Checks the rules in NOTES.md on generated tables and input. The checks share no code with the
 // parser, and work from the pieces that the input was written from.
 import random
-import tagmend { Content, Kind, Parsed, Schema, Tag }
+import tagmend { Parsed, Schema, Syntax, Tag }
 import ./helpers { help_page_tags, outline }
-
-type Piece = start(Size) | end(Size) | word(Size) | space
-
-fn written(piece: Piece, tags: [Tag]) -> Text {
-  match piece {
-    :start(id) => "<{tags[id].name}>"
-    :end(id) => "</{tags[id].name}>"
-    :word(number) => "é{number};"
-    :space => " "
-  }
-}
+import ./samples { Piece, Post, Start, bracketed, post_of, random_post, random_schema }
 
 // The top level is a parent of none, and holds anything.
 fn can_nest(parent: Tag?, child: Tag) -> Bool {
@@ -26,40 +16,34 @@ fn can_nest(parent: Tag?, child: Tag) -> Bool {
 
 fn can_hold_text(parent: Tag?, text: Str) -> Bool {
   holder = parent else return true
-  holder.holds != :nothing and (holder.holds is not :only(_) or text.trim().is_empty())
-}
-
-// Turns the tags that are inside raw text into none.
-fn without_raw_tags(pieces: [Piece], tags: [Tag]) -> List<Piece?> {
-  var raw: Size? = none, kept = List<Piece?>()
-  for piece in pieces {
-    if raw is some(id) and piece != :end(id) {
-      kept.push(none)
-    } else {
-      raw = if piece is :start(id) and tags[id].holds == :raw_text { id } else { none }
-      kept.push(piece)
-    }
-  }
-
-  kept
+  holder.holds != :nothing and (holder.holds is not :only(_) or text.is_blank())
 }
 
 // A strict reader, which repairs nothing. Returns the outline of valid input.
 fn strict_outline(pieces: [Piece], tags: [Tag]) -> Text? {
   var open = List<Size>(), result = ""
-  for index, piece in without_raw_tags(pieces, tags) {
+  for piece in pieces {
     parent = open.last().map(id => tags[id])
-    if piece is some(:start(id)) {
-      if not can_nest(parent, tags[id]) { return none }
-      result.add("<{tags[id].name} ")
-      if tags[id].holds == :nothing { result.add(">") } else { open.push(id) }
-    } else if piece is some(:end(id)) {
-      if open.pop() != id { return none }
-      result.add(">")
-    } else {
-      text = written(pieces[index], tags)
-      if not can_hold_text(parent, text) { return none }
-      result.add(text)
+    match piece.role {
+      :start(start) => {
+        tag = tags[start.id]
+        if not can_nest(parent, tag) { return none }
+        result.add("<{tag.name}{start.attributes} ")
+        if start.is_self_closing or tag.holds == :nothing {
+          result.add(">")
+        } else {
+          open.push(start.id)
+        }
+      }
+      :end(id) => {
+        if open.pop() != id { return none }
+        result.add(">")
+      }
+      :text => {
+        if not can_hold_text(parent, piece.text) { return none }
+        result.add(piece.text)
+      }
+      :comment => result.add(piece.text)
     }
   }
 
@@ -67,22 +51,24 @@ fn strict_outline(pieces: [Piece], tags: [Tag]) -> Text? {
 }
 
 // Writes the tree out with every tag in place, and checks it against the table on the way.
-fn checked_markup(parsed: Parsed) -> Text {
+fn checked_markup(parsed: Parsed, syntax: Syntax) -> Text {
   var open = List<Tag>(), markup = ""
   for step in parsed.tree.walk() {
     match step {
       :enter(element) => {
         expect can_nest(open.last(), element.tag)
         open.push(element.tag)
-        markup.add("<{element.tag.name}>")
+        attributes = element.attributes().map(found => " {found.name}='{found.value}'")
+        markup.add(bracketed(element.tag.name + attributes.join(""), syntax))
       }
-      :text(text) | :comment(text) => {
+      :text(text) => {
         expect can_hold_text(open.last(), text)
         markup.add(text)
       }
+      :comment(text) => markup.add(text)
       :leave(element) => {
         expect open.pop() == element.tag
-        if element.tag.holds != :nothing { markup.add("</{element.tag.name}>") }
+        if element.tag.holds != :nothing { markup.add(bracketed("/{element.tag.name}", syntax)) }
       }
     }
   }
@@ -114,95 +100,61 @@ fn check_origins(parsed: Parsed, start_tags: [Text], source: Str) {
   expect actions.filter(action => action is :implied(_) | :reopened(_)) == invented
 }
 
-fn check_rules(pieces: [Piece], schema: Schema) {
-  tags = schema.tags[..]
-  var source = "", text = "", start_tags = List<Text>(), boundaries: List<Int> = [0]
-  for index, piece in without_raw_tags(pieces, tags) {
-    part = written(pieces[index], tags)
-    source.add(part)
-    boundaries.push(source.size)
-    if piece is some(:start(_)) {
-      start_tags.push(part)
-    } else if piece is not some(:end(_)) {
-      text.add(part)
-    }
-  }
+fn texts_where(pieces: [Piece], is_wanted: fn(Piece) -> Bool) -> List<Text> {
+  pieces.filter(is_wanted).map(piece => piece.text)
+}
 
-  parsed = tagmend.parse(source, schema, :angle)
-  markup = checked_markup(parsed)
-  expect parsed.tree.plain_text() == text
-  check_origins(parsed, start_tags, source)
+fn check_rules(post: Post, schema: Schema) {
+  tags = schema.tags[..]
+  parsed = tagmend.parse(post.source, schema, post.syntax, post.max_reopened)
+  markup = checked_markup(parsed, post.syntax)
+  expect parsed.tree.plain_text() == texts_where(post.pieces, piece => piece.role == :text).join("")
+  check_origins(parsed, texts_where(post.pieces, piece => piece.role is :start(_)), post.source)
+
+  boundaries = post.pieces.map(piece => piece.offset) + [post.source.size]
   expect parsed.repairs.all(repair => boundaries.has(repair.at.offset))
 
-  // Valid input is left alone, and no other input is changed in silence.
-  expected = strict_outline(pieces, tags)
-  expect parsed.repairs.is_empty() == (expected is not none)
-  if expected is some(valid) { expect outline(parsed) == valid }
+  // Valid input is left alone. No other input is changed in silence, unless it may have left out
+  // an optional end tag.
+  if strict_outline(post.pieces, tags) is some(valid) {
+    expect parsed.repairs.is_empty() and outline(parsed) == valid
+  } else {
+    expect not parsed.repairs.is_empty()
+      or post.pieces.any(piece => piece.role is :start(start) and tags[start.id].is_end_optional)
+  }
 
   // What was repaired is valid, which also tries far larger valid input than chance would.
-  again = tagmend.parse(markup, schema, :angle)
+  again = tagmend.parse(markup, schema, post.syntax, post.max_reopened)
   expect again.repairs.is_empty()
   expect outline(again) == outline(parsed).replace("<+", "<").replace("<~", "<")
-}
-
-fn random_pieces(edit rng: random.Rng, tag_count: Size) -> List<Piece> {
-  List.filled_by(rng.below(40), number => match rng.below(10) {
-    0..=3 => :start(rng.below(tag_count))
-    4..=6 => :end(rng.below(tag_count))
-    7 | 8 => :word(number)
-    else => :space
-  })
-}
-
-fn random_names(edit rng: random.Rng, names: [Text]) -> List<Text> {
-  List.filled_by(rng.below(3), _ => names[rng.below(names.size)])
-}
-
-// Draws tables until one is accepted.
-fn random_schema(edit rng: random.Rng) -> Schema {
-  names: List<Text> = ["a", "b", "c", "d", "e"]
-  loop {
-    tags = names.map(name => {
-      holds: Content = match rng.below(10) {
-        0..=2 => :anything
-        3 | 4 => :inline
-        5..=7 => :only(random_names(edit rng, names))
-        8 => :raw_text
-        else => :nothing
-      }
-
-      parents = random_names(edit rng, names)
-      Tag { name, kind: Kind.all[rng.below(3)], holds, parents }
-    })
-
-    return Schema.new(tags) catch _ { continue }
-  }
 }
 
 test "the rules hold for any table" (seed: u32) {
   var rng = random.new(seed)
   schema = random_schema(edit rng)
-  for _ in 0..10 {
-    check_rules(random_pieces(edit rng, schema.tags.size), schema)
-  }
+  for _ in 0..10 { check_rules(random_post(edit rng, schema.tags), schema) }
 }
 
 test "the rules hold for help pages" (seed: u32) {
   var rng = random.new(seed)
   schema = Schema.new(help_page_tags())
-  for _ in 0..10 {
-    check_rules(random_pieces(edit rng, schema.tags.size), schema)
-  }
+  for _ in 0..10 { check_rules(random_post(edit rng, schema.tags), schema) }
 }
 
 test "the rules hold for every help page of three pieces" {
   set_time_limit(120s)
   schema = Schema.new(help_page_tags())
-  var all: List<Piece> = [:word(0), :space]
-  for id in 0..schema.tags.size { all.extend([:start(id), :end(id)]) }
+  var all: List<Piece> = [Piece { role: :text, text: "é" }, Piece { role: :text, text: " " }]
+  for id, tag in schema.tags {
+    all.push(Piece { role: :start(Start { id }), text: "<{tag.name}>" })
+    all.push(Piece { role: :end(id), text: "</{tag.name}>" })
+  }
+
   for first in all {
     for second in all {
-      for third in all { check_rules([first, second, third], schema) }
+      for third in all {
+        check_rules(post_of([first, second, third], schema.tags, :angle, max_reopened: 3), schema)
+      }
     }
   }
 }

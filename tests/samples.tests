@@ -1,0 +1,108 @@
+// Generates tables and posts. A post keeps the pieces that it was written from, so that a check
+// knows what it says without asking the parser.
+import random
+import tagmend { Content, Kind, Schema, Syntax, Tag }
+
+// The attributes are written as an outline shows them.
+pub data Start { id: Size, is_self_closing: Bool = false, attributes: Text = "" }
+
+pub type Role = start(Start) | end(Size) | text | comment
+pub data Piece { role: Role, text: Text, offset: Size = 0 }
+pub data Post { source: Text, pieces: List<Piece>, syntax: Syntax, max_reopened: Size }
+
+pub fn bracketed(inside: Str, syntax: Syntax) -> Text {
+  "{Char(syntax.opener)}{inside}{Char(syntax.closer)}"
+}
+
+// Whatever is inside raw text becomes text, and texts that touch become one.
+pub fn post_of(parts: [Piece], tags: [Tag], syntax: Syntax, max_reopened: Size) -> Post {
+  var source = "", pieces = List<Piece>(), raw: Size? = none
+  for part in parts {
+    role: Role = if raw is some(id) and part.role != :end(id) { :text } else { part.role }
+    if role is :end(_) { raw = none }
+    if role is :start(start) and tags[start.id].holds == :raw_text and not start.is_self_closing {
+      raw = start.id
+    }
+
+    if role == :text and edit pieces.last() is some(last) and last.role == :text {
+      last.text.add(part.text)
+    } else {
+      pieces.push(Piece { role, text: part.text, offset: source.size })
+    }
+
+    source.add(part.text)
+  }
+
+  Post { source, pieces, syntax, max_reopened }
+}
+
+// Each is a way to write attributes in either syntax, and what they say.
+const attribute_forms: List<(Text, Text)> = [
+  ("", ""),
+  (" ", ""),
+  ("=# ", "(=#)"),
+  (" x=#\n", "(x=#)"),
+  (` x="#<a>[b]"`, "(x=#<a>[b])"),
+  (` x = 'é #' Y="/"`, "(x=é #)(Y=/)"),
+]
+
+fn random_piece(edit rng: random.Rng, number: Int, tags: [Tag], syntax: Syntax) -> Piece {
+  id = rng.below(tags.size)
+  name = if rng.chance(0.2) { tags[id].name.upper_ascii() } else { tags[id].name }
+  match rng.below(24) {
+    0..=9 => {
+      (written, meant) = attribute_forms[rng.below(attribute_forms.size)]
+      is_self_closing = rng.chance(0.1)
+      slash = if is_self_closing { "/" } else { "" }
+      Piece {
+        role: :start(Start { id, is_self_closing, attributes: meant.replace("#", "{number}") }),
+        text: bracketed(name + written.replace("#", "{number}") + slash, syntax),
+      }
+    }
+    10..=15 => Piece {
+      role: :end(id),
+      text: bracketed("/{name}{" ".repeat(rng.below(2))}", syntax),
+    }
+    16..=19 => Piece { role: :text, text: "é{number};" }
+    20 | 21 => Piece { role: :text, text: [" ", "\n", "\u{a0}"][rng.below(3)] }
+    22 => Piece {
+      role: :text,
+      text: bracketed(["grin", "/grin", "/{name} x"][rng.below(3)], syntax),
+    }
+    else => Piece { role: if syntax == :angle { :comment } else { :text }, text: "<!--<a>-->" }
+  }
+}
+
+pub fn random_post(edit rng: random.Rng, tags: [Tag]) -> Post {
+  syntax = Syntax.all[rng.below(2)]
+  parts = List.filled_by(rng.below(50), number => random_piece(edit rng, number, tags, syntax))
+  post_of(parts, tags, syntax, max_reopened: [0, 1, 2, 3, 50][rng.below(5)])
+}
+
+fn random_names(edit rng: random.Rng, names: [Text]) -> List<Text> {
+  List.filled_by(rng.below(3), _ => names[rng.below(names.size)])
+}
+
+// Draws tables until one is accepted. With fewer tags, a post uses each of them more often.
+pub fn random_schema(edit rng: random.Rng) -> Schema {
+  all_names: List<Text> = ["a", "b", "c", "d", "e"]
+  names = all_names[..rng.between(2, 5)]
+  has_optional_ends = rng.chance(0.5)
+  loop {
+    tags = names.map(name => {
+      holds: Content = match rng.below(10) {
+        0..=2 => :anything
+        3 | 4 => :inline
+        5..=7 => :only(random_names(edit rng, names))
+        8 => :raw_text
+        else => :nothing
+      }
+
+      parents = random_names(edit rng, names)
+      is_end_optional = has_optional_ends and rng.chance(0.4)
+      Tag { name, kind: Kind.all[rng.below(3)], holds, parents, is_end_optional }
+    })
+
+    return Schema.new(tags) catch _ { continue }
+  }
+}
