@@ -16,9 +16,10 @@
 ## Other rules
 - The top level holds text, and any element that doesn't need a particular parent.
 - Containment is about direct children, so a table can't forbid a link anywhere inside a link.
-- An end tag ends the latest element with its name that's open or waiting to be reopened, and closes all that's inside it, blocks included. If there's no such element, it's dropped.
+- An end tag for formatting belongs to the latest start tag with its name that hasn't had one, whether that element is open, waiting to be reopened or abandoned. Any other end tag belongs to the innermost open element with its name, which may be an implied one.
+- An end tag closes all that's inside its element, blocks included. If it has no element, or an abandoned one, it's dropped.
 - An element that needs a parent goes back to the innermost open one, and closes what's between. But if a first parent of its first parent (and so on up) is open deeper than that, the missing parents are inserted there, so a cell stays in an inner table.
-- An implied element ends, with no further repair, at an end tag with its name or at something that it can't hold. It's never reopened.
+- An implied element ends, with no further repair, at an end tag that belongs to it or at something that it can't hold. It's never reopened.
 - An `:only` element is closed if its first child (and so on down) couldn't hold the newcomer either.
 - Formatting is reopened just before the next text or inline element that it may hold, in the order of its start tags. It carries on across blocks and cells until its end tag.
 - Whitespace means Unicode spaces, line breaks and zero-width characters.

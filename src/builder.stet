@@ -9,7 +9,7 @@ import ./repairs { Action, Repair, RepairLog }
 import ./schema { Child, Schema, TagId, permits }
 import ./syntax { Syntax }
 import ./tokens { Span, StartTag, Token, tokenize }
-import ./tree { Tree }
+import ./tree { NodeId, Tree }
 import ./waiting { Formatting, Waiting }
 
 // It borrows from the input and from the table.
@@ -21,8 +21,13 @@ type Builder {
   syntax: Syntax,
   draft: Draft,
   log: RepairLog,
-  waiting: Waiting,
   offset: Size = 0,  // This is where the current token starts.
+
+  // For each formatting tag, these are the written elements whose end tags haven't come, with the
+  // latest last. Each of them is open, waiting or abandoned.
+  unended: List<List<NodeId>>,
+  waiting: Waiting,
+  is_abandoned: List<Bool> = [],  // It's indexed by node, and only grown when one is abandoned.
 }
   claim identical(@schema, @draft.schema)
 
@@ -41,6 +46,7 @@ pub fn parse(source: Str, schema: Schema, syntax: Syntax, max_reopened: Size) ->
     syntax,
     draft: Draft.new(schema),
     log: RepairLog.new(source),
+    unended: List.filled(schema.tags.size, List<NodeId>()),
     waiting: Waiting.new(max_reopened),
   }
 
@@ -95,22 +101,34 @@ fn Builder.start_element(edit self, start: StartTag, span: Span) {
   if tag.kind != :block { @reopen_around(:element(start.id)) }
 
   attributes = attributes_in(@source[span.start + 1 + tag.name.size..span.end], @syntax)
-  _ = @draft.open_element(start.id, :written, attributes, span)
-  if start.is_self_closing or tag.holds is :nothing { _ = @draft.close_innermost() }
+  node = @draft.open_element(start.id, :written, attributes, span)
+  if start.is_self_closing or tag.holds is :nothing {
+    _ = @draft.close_innermost()
+  } else if tag.kind == :formatting {
+    @unended[start.id].push(node)
+  }
 }
 
-// An end tag belongs to the innermost open element with its name, unless a later one is waiting.
+// Formatting is paired with its end tag as the author wrote them, whatever has become of the
+// element since. Any other end tag belongs to the innermost open element with its name.
 fn Builder.end_element(edit self, id: TagId) {
-  depth = @draft.depth_of(id)
-  if @waiting.find(id) is some(index)
-      and (depth == 0 or @waiting.items[index].original > @draft.open[depth - 1].original()) {
+  original = @unended[id].pop() else return @end_at(@draft.depth_of(id), id)
+  if @waiting.find(original) is some(index) {
     _ = @waiting.remove(index)
-  } else if depth > 0 {
-    @close_down_to(depth)
-    _ = @draft.close_innermost()
-  } else {
+  } else if @is_abandoned.get(original) == true {
     @report(:dropped_end_tag, id)
+  } else {
+    @end_at(@draft.depth_of_original(original), id)
   }
+}
+
+// A depth of 0 means that the end tag has nothing to end.
+fn Builder.end_at(edit self, depth: Size, id: TagId) {
+  proved require depth <= @draft.open.size
+
+  if depth == 0 { return @report(:dropped_end_tag, id) }
+  @close_down_to(depth)
+  _ = @draft.close_innermost()
 }
 
 fn Builder.finish(edit self) {
@@ -245,6 +263,8 @@ fn Builder.close_early(edit self) {
 
   @report(:cut_short(closed.node), closed.id)
   if @waiting.add(Formatting { id: closed.id, original: closed.original() }) is some(earliest) {
+    @is_abandoned.grow_to(earliest.original + 1, false)
+    @is_abandoned[earliest.original] = true
     @report(:abandoned(earliest.original), earliest.id)
   }
 }

@@ -59,6 +59,12 @@ internal fn Draft.depth_of(self, id: TagId) -> Size {
   @depths[id].last() else 0
 }
 
+// Returns the depth of this written element, or of the one that carries it on, or 0 if neither is
+// open. It looks at every element that's deeper, so only call it to close those.
+internal fn Draft.depth_of_original(self, original: NodeId) -> Size {
+  @open.find_last_where(entry => entry.original() == original).map(index => index + 1) else 0
+}
+
 internal fn Draft.add_text(edit self, text: Str, span: Span) {
   from text
   proved require @has_room_for(if text.is_blank() { :blank_text } else { :text })

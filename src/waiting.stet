@@ -20,5 +20,7 @@ internal fn Waiting.add(edit self, formatting: Formatting) -> Formatting? {
 
 internal fn Waiting.remove(edit self, index: Size) -> Formatting { @items.remove(index) }
 
-// Returns the index of the latest one with this tag.
-internal fn Waiting.find(self, id: TagId) -> Size? { @items.find_last_where(item => item.id == id) }
+// Returns the index of this written element, if it's waiting.
+internal fn Waiting.find(self, original: NodeId) -> Size? {
+  @items.find_last_where(item => item.original == original)
+}

@@ -15,6 +15,7 @@ const shapes: List<Shape> = [
   Shape { first: "<b>", second: "<p>a" },
   Shape { first: "<p><b><i>a", second: "</b>" },
   Shape { first: "<i><b>", second: "</i>a" },
+  Shape { first: "<b>", second: "<div><div></b>" },
   Shape { first: "<ul>", second: "<td>" },
   Shape { first: `<b x="`, second: `<b x='` },
   Shape { first: `<b x="<b y=1 z=" `, second: " " },

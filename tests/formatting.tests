@@ -64,6 +64,23 @@ test "a reopened element is only as late as its start tag" {
     == "<c <a(x=1) ><a(x=2) >><c <~a(x=1) wv>>"
 }
 
+test "an end tag ends the latest start tag, even if an earlier one was reopened inside it" {
+  expect mended("<c><a x=1><a x=2><c>w</a>v", fussy_tags())
+    == "<c <a(x=1) ><a(x=2) <c <~a(x=1) w>>><~a(x=1) v>>"
+}
+
+test "an implied element doesn't take the end tag of formatting that the author wrote" {
+  tags = help_page_tags() + [Tag { name: "pre", kind: :block, holds: :raw_text, parents: ["font"] }]
+  expect mended("<p><font>1</p><pre>2</pre></font></font>3", tags) == "<p <font 1>><+font <pre 2>>3"
+  expect mended("<p><font>1</p><pre>2</pre></font>3", tags) == "<p <font 1>><+font <pre 2>3>"
+}
+
+test "the end tag of abandoned formatting doesn't end an earlier element" {
+  source = "<font x=1><p>{"<font>".repeat(4)}</p>{"</font>".repeat(4)}a</font>b"
+  expect mended(source) == "<font(x=1) <p <font <font <font <font >>>>>a>b"
+  expect repairs(source).last() == "1:63: dropped a stray end tag for font"
+}
+
 test "a reopened element has its original's attributes, and points to it" {
   schema = Schema.new(help_page_tags())
   parsed = tagmend.parse("[b=1][p]a[p]b", schema, :square)

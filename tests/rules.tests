@@ -1,8 +1,8 @@
 // Checks the rules in NOTES.md on generated tables and input. The checks share no code with the
 // parser, and work from the pieces that the input was written from.
 import random
-import tagmend { Parsed, Schema, Syntax, Tag }
-import ./helpers { help_page_tags, outline }
+import tagmend { Node, Parsed, Schema, Syntax, Tag }
+import ./helpers { fussy_tags, help_page_tags, outline }
 import ./samples { Piece, Post, Start, bracketed, post_of, random_post, random_schema }
 
 // The top level is a parent of none, and holds anything.
@@ -100,6 +100,47 @@ fn check_origins(parsed: Parsed, start_tags: [Text], source: Str) {
   expect actions.filter(action => action is :implied(_) | :reopened(_)) == invented
 }
 
+// Returns where the formatting that has had no end tag by this offset starts. It pairs the tags as
+// their author would, knowing nothing of any repair.
+fn unended_formatting(pieces: [Piece], tags: [Tag], offset: Size) -> List<Size> {
+  var unended = List<(Size, Size)>()
+  for piece in pieces {
+    if piece.offset >= offset { break }
+    if piece.role is :start(start) and tags[start.id].kind == :formatting {
+      if start.is_self_closing or tags[start.id].holds == :nothing { continue }
+      unended.push((start.id, piece.offset))
+    } else if piece.role is :end(id) and unended.find_last_where(pair => pair.0 == id) is some(at) {
+      _ = unended.remove(at)
+    }
+  }
+
+  unended.map(pair => pair.1)
+}
+
+// Returns where the start tags are of the author's formatting that's around this node.
+fn formatting_around(node: Node, nodes: [Node]) -> List<Size> {
+  id = node.parent else return []
+  outer = formatting_around(nodes[id], nodes)
+  :element(parent) = nodes[id].item else panic("a parent is an element")
+  if parent.tag.kind != :formatting { return outer }
+  match parent.origin {
+    :written => outer + [nodes[id].span.start]
+    :reopened(original) => outer + [nodes[original].span.start]
+    :implied => outer
+  }
+}
+
+// Formatting only covers text that's between its tags, and only once.
+fn check_formatting(parsed: Parsed, pieces: [Piece], tags: [Tag]) {
+  nodes = parsed.tree.nodes[..]
+  for node in nodes {
+    if node.item is not :text(_) { continue }
+    wanted = unended_formatting(pieces, tags, node.span.start)
+    found = formatting_around(node, nodes)
+    expect found.sorted() == wanted.filter(start => found.has(start))
+  }
+}
+
 fn texts_where(pieces: [Piece], is_wanted: fn(Piece) -> Bool) -> List<Text> {
   pieces.filter(is_wanted).map(piece => piece.text)
 }
@@ -110,6 +151,7 @@ fn check_rules(post: Post, schema: Schema) {
   markup = checked_markup(parsed, post.syntax)
   expect parsed.tree.plain_text() == texts_where(post.pieces, piece => piece.role == :text).join("")
   check_origins(parsed, texts_where(post.pieces, piece => piece.role is :start(_)), post.source)
+  check_formatting(parsed, post.pieces, tags)
 
   boundaries = post.pieces.map(piece => piece.offset) + [post.source.size]
   expect parsed.repairs.all(repair => boundaries.has(repair.at.offset))
@@ -138,6 +180,12 @@ test "the rules hold for any table" (seed: u32) {
 test "the rules hold for help pages" (seed: u32) {
   var rng = random.new(seed)
   schema = Schema.new(help_page_tags())
+  for _ in 0..10 { check_rules(random_post(edit rng, schema.tags), schema) }
+}
+
+test "the rules hold for formatting that needs a parent" (seed: u32) {
+  var rng = random.new(seed)
+  schema = Schema.new(fussy_tags())
   for _ in 0..10 { check_rules(random_post(edit rng, schema.tags), schema) }
 }
 
