@@ -21,7 +21,7 @@
 - An element that needs a parent goes back to the innermost open one, and closes what's between. But if a first parent of its first parent (and so on up) is open deeper than that, the missing parents are inserted there, so a cell stays in an inner table.
 - An implied element ends, with no further repair, at an end tag that belongs to it or at something that it can't hold. It's never reopened.
 - An `:only` element is closed if its first child (and so on down) couldn't hold the newcomer either.
-- Formatting is reopened just before the next text or inline element that it may hold, in the order of its start tags. It carries on across blocks and cells until its end tag.
+- Formatting is reopened just before the next text or inline element that it may hold, in the order of its start tags, except that one which the table doesn't allow there yet lets later ones go first. It carries on across blocks and cells until its end tag.
 - Whitespace means Unicode spaces, line breaks and zero-width characters.
 - `<b/>` is an empty element, whatever the tag. A slash that touches an unquoted value is part of that value.
 - Raw text with no end tag runs to the end of the input.

@@ -218,18 +218,20 @@ fn Builder.reopen_around(edit self, child: Child) {
   claim @pieces() == (old self).pieces()
   claim @draft.has_room_for(child)
 
-  var index = 0
-  while index < @waiting.items.size {
+  while @first_to_reopen(child) is some(index) {
     invariant @draft.has_room_for(child)
     invariant @pieces() == (old self).pieces()
 
-    id = @waiting.items[index].id
-    if @draft.accepts(:element(id)) and @schema.allows(id, child) {
-      @reopen(@waiting.remove(index))
-    } else {
-      index += 1
-    }
+    @reopen(@waiting.remove(index))
   }
+}
+
+// The search starts afresh each time, since what was just reopened may be the parent that earlier
+// formatting was waiting for.
+fn Builder.first_to_reopen(self, child: Child) -> Size? {
+  @waiting.items.find_where(
+    item => @draft.accepts(:element(item.id)) and @schema.allows(item.id, child)
+  )
 }
 
 fn Builder.reopen(edit self, formatting: Formatting) {

@@ -39,6 +39,11 @@ test "formatting that has to keep waiting doesn't hold up later formatting" {
   expect mended("<c><a><b></c>1<c>2", fussy_tags()) == "<c <a <b >>><~b 1><c <~a <~b 2>>>"
 }
 
+test "formatting that needs a parent is reopened inside later formatting that is one" {
+  tags = fussy_tags() + [Tag { name: "u", kind: :formatting, parents: ["c", "b"] }]
+  expect mended("<c><u><b></c>w", tags) == "<c <u <b >>><~b <~u w>>"
+}
+
 test "formatting is reopened even if its end tag is optional" {
   tags = help_page_tags().map(tag => Tag { ..tag, is_end_optional: tag.name == "b" })
   expect mended("<p><b>1</p>2", tags) == "<p <b 1>><~b 2>"

@@ -117,6 +117,11 @@ fn unended_formatting(pieces: [Piece], tags: [Tag], offset: Size) -> List<Size> 
   unended.map(pair => pair.1)
 }
 
+fn tag_of(node: Node) -> Tag {
+  :element(element) = node.item else panic("a parent is an element")
+  element.tag
+}
+
 // Returns where the start tags are of the author's formatting that's around this node.
 fn formatting_around(node: Node, nodes: [Node]) -> List<Size> {
   id = node.parent else return []
@@ -130,14 +135,29 @@ fn formatting_around(node: Node, nodes: [Node]) -> List<Size> {
   }
 }
 
-// Formatting only covers text that's between its tags, and only once.
+// Formatting only covers text that's between its tags, and only once. If it misses any, then it
+// was abandoned, or the table wouldn't let it go around that text.
 fn check_formatting(parsed: Parsed, pieces: [Piece], tags: [Tag]) {
   nodes = parsed.tree.nodes[..]
   for node in nodes {
-    if node.item is not :text(_) { continue }
+    :text(text) = node.item else continue
     wanted = unended_formatting(pieces, tags, node.span.start)
     found = formatting_around(node, nodes)
     expect found.sorted() == wanted.filter(start => found.has(start))
+
+    abandoned = parsed.repairs.filter_map(repair => {
+      :abandoned(id) = repair.action else return none
+      if repair.at.offset <= node.span.start { nodes[id].span.start } else { none }
+    })
+
+    parent = node.parent.map(id => tag_of(nodes[id]))
+    for piece in pieces {
+      :start(start) = piece.role else continue
+      if wanted.has(piece.offset) and not found.has(piece.offset) {
+        expect abandoned.has(piece.offset)
+          or not (can_nest(parent, tags[start.id]) and can_hold_text(tags[start.id], text))
+      }
+    }
   }
 }
 
