@@ -1,9 +1,14 @@
-// Parses large inputs, each shaped to make some part of a parser quadratic. Any that was would take
-// minutes, and not the fraction of a second that these do.
+// Parses large inputs, each shaped to make some part of a parser quadratic. Each is timed against
+// a sample of the same shape, since a quadratic part that's quick could stay under any fixed limit.
 import tagmend { Schema, Syntax, Tag }
 
 const input_size = 2_000_000
 const time_limit = 20s
+
+// The input is 20 times the sample, so linear work takes 20 times as long, and quadratic work 400.
+const sample_size = input_size / 20
+const max_slowdown = 150
+const noise = 1s  // A busy machine can add this much to any run.
 
 // The input is the first half repeated, and then the second.
 data Shape { first: Text, second: Text, syntax: Syntax = :angle }
@@ -41,14 +46,14 @@ fn main() -> u8 {
 
   var exit_code: u8 = 0
   for shape in shapes {
-    source = half(shape.first) + half(shape.second)
-    start = Clock.monotonic()
-    parsed = tagmend.parse(source, schema, shape.syntax)
-    elapsed = Clock.monotonic() - start
-
-    is_fine = elapsed < time_limit and parsed.tree.nodes.size <= source.size
+    sample = measure(shape, sample_size, schema)
+    run = measure(shape, input_size, schema)
+    is_fine = run.elapsed < time_limit
+      and run.elapsed < sample.elapsed * max_slowdown + noise
+      and run.nodes <= run.bytes
+      and run.repairs <= 2 * run.bytes
     if not is_fine { exit_code = 1 }
-    counts = "{parsed.tree.nodes.size} nodes and {parsed.repairs.size} repairs in {elapsed}"
+    counts = "{run.nodes} nodes and {run.repairs} repairs in {run.elapsed}"
     Console.print(
       "{if is_fine { "ok" } else { "FAILED" }} {shape.first.trim()} {shape.second}: {counts}"
     )
@@ -57,4 +62,14 @@ fn main() -> u8 {
   exit_code
 }
 
-fn half(part: Str) -> Text { part.repeat(input_size / 2 / part.size) }
+data Run { bytes: Size, nodes: Size, repairs: Size, elapsed: Duration }
+
+fn measure(shape: Shape, size: Size, schema: Schema) -> Run {
+  source = fill(shape.first, size / 2) + fill(shape.second, size / 2)
+  start = Clock.monotonic()
+  parsed = tagmend.parse(source, schema, shape.syntax)
+  elapsed = Clock.monotonic() - start
+  Run { bytes: source.size, nodes: parsed.tree.nodes.size, repairs: parsed.repairs.size, elapsed }
+}
+
+fn fill(part: Str, size: Size) -> Text { part.repeat(size / part.size) }
