@@ -31,6 +31,20 @@ pub fn fussy_tags() -> List<Tag> {
   ]
 }
 
+// The top level is a parent of none, and holds anything.
+pub fn can_nest(parent: Tag?, child: Tag) -> Bool {
+  holder = parent else return child.parents.is_empty()
+  is_held = holder.holds == :anything
+    or (holder.holds == :inline and child.kind is :inline | :formatting)
+    or (holder.holds is :only(names) and names.has(child.name))
+  is_held and (child.parents.is_empty() or child.parents.has(holder.name))
+}
+
+pub fn can_hold_text(parent: Tag?, text: Str) -> Bool {
+  holder = parent else return true
+  holder.holds != :nothing and (holder.holds is not :only(_) or text.is_blank())
+}
+
 fn label(element: Element) -> Text {
   element.tag.name + element.attributes().map(found => "({found.name}={found.value})").join("")
 }

@@ -2,22 +2,8 @@
 // parser, and work from the pieces that the input was written from.
 import random
 import tagmend { Node, Parsed, Schema, Syntax, Tag }
-import ./helpers { fussy_tags, help_page_tags, outline }
+import ./helpers { can_hold_text, can_nest, fussy_tags, help_page_tags, outline }
 import ./samples { Piece, Post, Start, bracketed, post_of, random_post, random_schema }
-
-// The top level is a parent of none, and holds anything.
-fn can_nest(parent: Tag?, child: Tag) -> Bool {
-  holder = parent else return child.parents.is_empty()
-  is_held = holder.holds == :anything
-    or (holder.holds == :inline and child.kind is :inline | :formatting)
-    or (holder.holds is :only(names) and names.has(child.name))
-  is_held and (child.parents.is_empty() or child.parents.has(holder.name))
-}
-
-fn can_hold_text(parent: Tag?, text: Str) -> Bool {
-  holder = parent else return true
-  holder.holds != :nothing and (holder.holds is not :only(_) or text.is_blank())
-}
 
 // A strict reader, which repairs nothing. Returns the outline of valid input.
 fn strict_outline(pieces: [Piece], tags: [Tag]) -> Text? {

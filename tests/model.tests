@@ -1,0 +1,210 @@
+// Compares the parser with a slow, plain reading of NOTES.md, down to each repair and its place.
+// It shares no code with the parser, and has no indexes: every question is a search.
+import random
+import tagmend { Action, NodeId, Origin, Schema, Tag }
+import ./helpers { can_hold_text, can_nest, fussy_tags, help_page_tags, outline }
+import ./samples { Piece, Post, Start, random_post, random_schema }
+
+type Newcomer = text(Text) | element(Tag)
+
+// The original is the element's own node, unless it was reopened.
+data Entry { tag: Tag, origin: Origin, node: NodeId, original: NodeId, attributes: Text }
+
+type Model {
+  tags: List<Tag>,
+  max_reopened: Size,
+  offset: Size = 0,
+  node_count: Size = 0,
+  open: List<Entry> = [],
+  waiting: List<Entry> = [],
+  unended: List<Entry> = [],
+  outline: Text = "",
+  repairs: List<(Action, Text, Size)> = [],
+}
+
+fn holds(parent: Tag?, newcomer: Newcomer) -> Bool {
+  match newcomer {
+    :text(text) => can_hold_text(parent, text)
+    :element(tag) => can_nest(parent, tag)
+  }
+}
+
+fn Model.accepts(self, newcomer: Newcomer) -> Bool { holds(@open.last()?.tag, newcomer) }
+
+fn Model.named(self, name: Str) -> Tag {
+  @tags.first_where(tag => tag.name == name) else panic("the table has every name that it uses")
+}
+
+fn Model.depth_of(self, names: [Text]) -> Size {
+  @open.find_last_where(entry => names.has(entry.tag.name)).map(index => index + 1) else 0
+}
+
+fn Model.report(edit self, action: Action, tag: Tag) { @repairs.push((action, tag.name, @offset)) }
+
+fn Model.enter(edit self, tag: Tag, origin: Origin, attributes: Str) -> Entry {
+  node = @node_count
+  original = if origin is :reopened(first) { first } else { node }
+  entry = Entry { tag, origin, node, original, attributes }
+  @node_count += 1
+  @open.push(entry)
+  mark = match origin {
+    :written => ""
+    :implied => "+"
+    :reopened(_) => "~"
+  }
+
+  @outline.add("<{mark}{tag.name}{attributes} ")
+  if origin is :implied { @report(:implied(node), tag) }
+  if origin is :reopened(_) { @report(:reopened(node), tag) }
+  entry
+}
+
+fn Model.leave(edit self) -> Entry {
+  @outline.add(">")
+  @open.pop() else panic("an element is open")
+}
+
+fn Model.close_without_end_tag(edit self, is_input_over: Bool = false) {
+  entry = @leave()
+  if entry.origin is :implied { return }
+  if entry.tag.kind != :formatting or is_input_over {
+    if not entry.tag.is_end_optional { @report(:closed(entry.node), entry.tag) }
+    return
+  }
+
+  @report(:cut_short(entry.node), entry.tag)
+  @waiting.push(entry)
+  @waiting.sort_by(other => other.original)
+  alike = @waiting.filter(other => other.tag == entry.tag)
+  if alike.size > @max_reopened {
+    @waiting.retain(other => other != alike[0])
+    @report(:abandoned(alike[0].original), entry.tag)
+  }
+}
+
+// Returns the first child, its first child and so on, as far as one that may hold the newcomer.
+fn Model.wrappers(self, holder: Tag, newcomer: Newcomer) -> List<Tag>? {
+  :only(names) = holder.holds else return none
+  wrapper = @named(try names.first())
+  if holds(wrapper, newcomer) { [wrapper] } else { [wrapper] + try @wrappers(wrapper, newcomer) }
+}
+
+// Returns the first parent's name, that of its first parent, and so on.
+fn Model.first_parents(self, tag: Tag) -> List<Text> {
+  name = tag.parents.first() else return []
+  [name] + @first_parents(@named(name))
+}
+
+fn Model.make_room(edit self, newcomer: Newcomer) {
+  if @accepts(newcomer) { return }
+  if newcomer is :element(tag) and not tag.parents.is_empty() {
+    depth = @depth_of(tag.parents)
+    if depth == 0 or @depth_of(@first_parents(tag)[1..]) > depth {
+      parent = @named(tag.parents[0])
+      @make_room(:element(parent))
+      _ = @enter(parent, :implied, "")
+    } else {
+      while @open.size > depth { @close_without_end_tag() }
+    }
+
+    return
+  }
+
+  innermost = @open[@open.size - 1]
+  if innermost.origin is not :implied and @wrappers(innermost.tag, newcomer) is some(wrappers) {
+    for wrapper in wrappers { _ = @enter(wrapper, :implied, "") }
+  } else {
+    @close_without_end_tag()
+    @make_room(newcomer)
+  }
+}
+
+fn Model.reopen(edit self, newcomer: Newcomer) {
+  fitting = @waiting.filter(entry => @accepts(:element(entry.tag)) and holds(entry.tag, newcomer))
+  first = fitting.first() else return
+  @waiting.retain(entry => entry != first)
+  _ = @enter(first.tag, :reopened(first.original), first.attributes)
+  @reopen(newcomer)
+}
+
+fn Model.start(edit self, start: Start) {
+  tag = @tags[start.id]
+  @make_room(:element(tag))
+  if tag.kind != :block { @reopen(:element(tag)) }
+  entry = @enter(tag, :written, start.attributes)
+  if start.is_self_closing or tag.holds == :nothing {
+    _ = @leave()
+  } else if tag.kind == :formatting {
+    @unended.push(entry)
+  }
+}
+
+fn Model.end(edit self, tag: Tag) {
+  var index = @open.find_last_where(entry => entry.tag == tag)
+  if @unended.find_last_where(entry => entry.tag == tag) is some(latest) {
+    original = @unended.remove(latest).original
+    if @waiting.any(entry => entry.original == original) {
+      return @waiting.retain(entry => entry.original != original)
+    }
+
+    index = @open.find_where(entry => entry.original == original)
+  }
+
+  outside = index else return @report(:dropped_end_tag, tag)
+  while @open.size > outside + 1 { @close_without_end_tag() }
+  _ = @leave()
+}
+
+fn Model.add(edit self, piece: Piece) {
+  @offset = piece.offset
+  match piece.role {
+    :start(start) => @start(start)
+    :end(id) => @end(@tags[id])
+    :text | :comment => {
+      if piece.role == :text {
+        @make_room(:text(piece.text))
+        @reopen(:text(piece.text))
+      }
+
+      @node_count += 1
+      @outline.add(piece.text)
+    }
+  }
+}
+
+fn check_against_model(post: Post, schema: Schema) {
+  var model = Model { tags: schema.tags, max_reopened: post.max_reopened }
+  for piece in post.pieces { model.add(piece) }
+  model.offset = post.source.size
+  while not model.open.is_empty() { model.close_without_end_tag(is_input_over: true) }
+
+  parsed = tagmend.parse(post.source, schema, post.syntax, post.max_reopened)
+  expect outline(parsed) == model.outline
+  expect parsed.repairs.map(repair => (repair.action, "{repair.tag}", repair.at.offset))
+    == model.repairs
+}
+
+test "the parser agrees with the model on any table" (seed: u32) {
+  var rng = random.new(seed)
+  schema = random_schema(edit rng)
+  for _ in 0..10 {
+    check_against_model(random_post(edit rng, schema.tags), schema)
+  }
+}
+
+test "the parser agrees with the model on tables with long chains of parents" (seed: u32) {
+  var rng = random.new(seed)
+  nested_tables: List<Tag> = [
+    Tag { name: "table", kind: :block, holds: :only(["tbody"]) },
+    Tag { name: "tbody", kind: :block, holds: :only(["tr"]), parents: ["table"] },
+    Tag { name: "tr", kind: :block, holds: :only(["td"]), parents: ["tbody"] },
+    Tag { name: "td", kind: :block, holds: :anything, parents: ["tr"] },
+  ]
+
+  for tags in [help_page_tags(), fussy_tags() + nested_tables] {
+    schema = Schema.new(tags)
+    for _ in 0..5 {
+      check_against_model(random_post(edit rng, schema.tags), schema)
+    }
+  }
+}
