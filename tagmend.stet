@@ -47,8 +47,10 @@ pub fn parse(source: Str, schema: Schema, syntax: Syntax, max_reopened: Size = 3
   claim promises.pieces_in_tree(result.tree.nodes)
     == promises.pieces_in_input(tokens.tokenize(source, schema, syntax), source.bytes, schema.tags)
 
-  claim if promises.is_valid(tokens.tokenize(source, schema, syntax), source, schema.tags) {
-    result.repairs.is_empty()
+  // Valid input gets no repairs, and its tree is nested as it was written.
+  claim if promises.parents_if_valid(tokens.tokenize(source, schema, syntax), source, schema.tags)
+      is some(parents) {
+    result.repairs.is_empty() and promises.parents_in_tree(result.tree.nodes) == parents
   }
 
   builder.parse(source, schema, syntax, max_reopened)

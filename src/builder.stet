@@ -2,8 +2,8 @@
 import ./attributes { attributes_in }
 import ./draft { Draft, Open }
 import ./promises {
-  Piece, is_valid, obeys_table, open_after, read_strictly, pieces_in_input, pieces_in_tree,
-  pieces_of_token,
+  Piece, Strict, obeys_table, parents_if_valid, parents_in_tree, read_all_strictly, read_strictly,
+  pieces_in_input, pieces_in_tree, pieces_of_token,
 }
 import ./repairs { Action, Repair, RepairLog }
 import ./schema { Child, Schema, TagId, permits }
@@ -30,13 +30,15 @@ type Builder {
   is_abandoned: List<Bool> = [],  // It's indexed by node, and only grown when one is abandoned.
 }
   claim identical(@schema, @draft.schema)
+  claim @unended.size == @schema.tags.size
 
 pub fn parse(source: Str, schema: Schema, syntax: Syntax, max_reopened: Size) -> Parsed {
   claim obeys_table(result.tree.nodes)
   claim pieces_in_tree(result.tree.nodes)
     == pieces_in_input(tokenize(source, schema, syntax), source.bytes, schema.tags)
-  claim if is_valid(tokenize(source, schema, syntax), source, schema.tags) {
-    result.repairs.is_empty()
+  claim if parents_if_valid(tokenize(source, schema, syntax), source, schema.tags)
+      is some(parents) {
+    result.repairs.is_empty() and parents_in_tree(result.tree.nodes) == parents
   }
 
   tokens = tokenize(source, schema, syntax)
@@ -53,8 +55,8 @@ pub fn parse(source: Str, schema: Schema, syntax: Syntax, max_reopened: Size) ->
   for index, token in tokens {
     invariant builder.pieces() == pieces_in_input(tokens[..index], source.bytes, schema.tags)
 
-    invariant if open_after(tokens[..index], source, schema.tags) is some(open) {
-      builder.is_unrepaired() and builder.open_tags() == open
+    invariant if read_all_strictly(tokens[..index], source, schema.tags) is some(strict) {
+      builder.is_unrepaired() and builder.as_strict() == strict
     }
 
     builder.add(token)
@@ -67,15 +69,34 @@ pub fn parse(source: Str, schema: Schema, syntax: Syntax, max_reopened: Size) ->
 
 spec fn Builder.pieces(self) -> [(Piece, Span)] { pieces_in_tree(@draft.nodes) }
 
-spec fn Builder.is_unrepaired(self) -> Bool { @log.repairs.size == 0 and @waiting.items.size == 0 }
+// Until the first repair, all that's open was written, and all unended formatting is open.
+spec fn Builder.is_unrepaired(self) -> Bool {
+  @log.repairs.size == 0
+    and @waiting.items.size == 0
+    and @is_abandoned.size == 0
+    and (every entry in @draft.open { entry.origin is :written })
+    and every id, originals in @unended {
+      originals
+        == if @schema.tags[id].kind == :formatting { nodes_with_tag(@draft.open, id) } else { [] }
+    }
+}
 
-spec fn Builder.open_tags(self) -> [TagId] { @draft.open.map(entry => entry.id) }
+spec fn nodes_with_tag(open: [Open], id: Int) -> [NodeId] {
+  open.filter(entry => entry.id == id).map(entry => entry.node)
+}
+
+spec fn Builder.as_strict(self) -> Strict {
+  Strict {
+    open: @draft.open.map(entry => (entry.id, Int(entry.node))),
+    parents: parents_in_tree(@draft.nodes),
+  }
+}
 
 fn Builder.add(edit self, token: Token) {
   claim @pieces() == (old self).pieces() + pieces_of_token(token, @source.bytes, @schema.tags)
   claim if (old self).is_unrepaired()
-      and read_strictly((old self).open_tags(), token, @source, @schema.tags) is some(open) {
-    @is_unrepaired() and @open_tags() == open
+      and read_strictly((old self).as_strict(), token, @source, @schema.tags) is some(strict) {
+    @is_unrepaired() and @as_strict() == strict
   }
 
   @offset = token.span.start

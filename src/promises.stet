@@ -83,36 +83,54 @@ pub spec fn pieces_of_token(token: Token, source: [u8], tags: [Tag]) -> [(Piece,
   }
 }
 
-// Every end tag is there and in its place, and the table allows each element and text where it is.
-pub spec fn is_valid(tokens: [Token], source: Str, tags: [Tag]) -> Bool {
-  open_after(tokens, source, tags) is some(open) and open.size == 0
+// What a strict reader has made of the input so far. It repairs nothing.
+pub spec data Strict {
+  open: List<(TagId, Int)>,  // Each is an element's tag and its node. The outermost is first.
+  parents: List<Int?>,       // There's one for each text, comment and start tag.
 }
 
-// A strict reader. Returns the tags that are still open, or none if it has met a fault.
-pub spec fn open_after(tokens: [Token], source: Str, tags: [Tag]) -> [TagId]? {
-  last = tokens.last() else return some([])
-  read_strictly(try open_after(tokens[..tokens.size - 1], source, tags), last, source, tags)
+pub spec fn parents_in_tree(nodes: [Node]) -> [Int?] {
+  nodes.map(node => node.parent.map(id => Int(id)))
 }
 
-pub spec fn read_strictly(open: [TagId], token: Token, source: Str, tags: [Tag]) -> [TagId]? {
+// Returns each piece's parent as the author wrote it, if the input is valid. That means that every
+// end tag is there and in its place, and that the table allows each element and text where it is.
+pub spec fn parents_if_valid(tokens: [Token], source: Str, tags: [Tag]) -> [Int?]? {
+  strict = try read_all_strictly(tokens, source, tags)
+  if strict.open.size == 0 { strict.parents } else { none }
+}
+
+pub spec fn read_all_strictly(tokens: [Token], source: Str, tags: [Tag]) -> Strict? {
+  last = tokens.last() else return Strict { open: [], parents: [] }
+  read_strictly(try read_all_strictly(tokens[..tokens.size - 1], source, tags), last, source, tags)
+}
+
+// Returns none if the token is a fault.
+pub spec fn read_strictly(before: Strict, token: Token, source: Str, tags: [Tag]) -> Strict? {
+  open = before.open
+  holder = open.last()?.0
+  parents = before.parents + [open.last()?.1]
   match token.kind {
-    :comment => open
+    :comment => Strict { open, parents }
     :text => {
       text = try source.slice(token.span.start, token.span.end)
-      if permits(tags, open.last(), if text.is_blank() { :blank_text } else { :text }) {
-        open
-      } else {
-        none
+      if not permits(tags, holder, if text.is_blank() { :blank_text } else { :text }) {
+        return none
       }
+
+      Strict { open, parents }
     }
     :start_tag(start) => {
-      if not permits(tags, open.last(), :element(start.id)) { return none }
+      if not permits(tags, holder, :element(start.id)) { return none }
       if start.is_self_closing or tags[start.id].holds is :nothing {
-        open
-      } else {
-        open + [start.id]
+        return Strict { open, parents }
       }
+
+      Strict { open: open + [(start.id, before.parents.size)], parents }
     }
-    :end_tag(id) => if open.last() == id { open[..open.size - 1] } else { none }
+    :end_tag(id) => {
+      if holder != id { return none }
+      Strict { open: open[..open.size - 1], parents: before.parents }
+    }
   }
 }
