@@ -47,6 +47,11 @@ pub fn parse(source: Str, schema: Schema, syntax: Syntax, max_reopened: Size = 3
   claim promises.pieces_in_tree(result.tree.nodes)
     == promises.pieces_in_input(tokens.tokenize(source, schema, syntax), source.bytes, schema.tags)
 
+  // Each implied or reopened element has a repair with its id, its tag and its offset, and no
+  // repair says that of any other node.
+  claim promises.are_inventions_reported(result.tree.nodes, result.repairs)
+  claim promises.are_reports_true(result.tree.nodes, result.repairs)
+
   // Valid input gets no repairs, and its tree is nested as it was written.
   claim if promises.parents_if_valid(tokens.tokenize(source, schema, syntax), source, schema.tags)
       is some(parents) {

@@ -1,15 +1,16 @@
 // Decides what to close, imply and reopen, so that each token has a place that the table allows.
-import ./attributes { attributes_in }
+import ./attributes { Attributes, attributes_in }
 import ./draft { Draft, Open }
 import ./promises {
-  Piece, Strict, obeys_table, parents_if_valid, parents_in_tree, read_all_strictly, read_strictly,
-  pieces_in_input, pieces_in_tree, pieces_of_token,
+  Piece, Strict, are_inventions_reported, are_reports_true, obeys_table, parents_if_valid,
+  parents_in_tree, read_all_strictly, read_strictly, pieces_in_input, pieces_in_tree,
+  pieces_of_token,
 }
 import ./repairs { Action, Repair, RepairLog }
 import ./schema { Child, Schema, TagId, permits }
 import ./syntax { Syntax }
 import ./tokens { Span, StartTag, Token, tokenize }
-import ./tree { NodeId, Tree }
+import ./tree { NodeId, Origin, Tree }
 import ./waiting { Formatting, Waiting }
 
 // It borrows from the input and from the table.
@@ -31,9 +32,13 @@ type Builder {
 }
   claim identical(@schema, @draft.schema)
   claim @unended.size == @schema.tags.size
+  claim are_inventions_reported(@draft.nodes, @log.repairs)
+  claim are_reports_true(@draft.nodes, @log.repairs)
 
 pub fn parse(source: Str, schema: Schema, syntax: Syntax, max_reopened: Size) -> Parsed {
   claim obeys_table(result.tree.nodes)
+  claim are_inventions_reported(result.tree.nodes, result.repairs)
+  claim are_reports_true(result.tree.nodes, result.repairs)
   claim pieces_in_tree(result.tree.nodes)
     == pieces_in_input(tokenize(source, schema, syntax), source.bytes, schema.tags)
   claim if parents_if_valid(tokenize(source, schema, syntax), source, schema.tags)
@@ -228,8 +233,7 @@ fn Builder.imply(edit self, id: TagId) {
   proved require @draft.has_room_for(:element(id))
   claim @draft.open.last()?.id == id
 
-  node = @draft.open_element(id, :implied, attributes_in("", @syntax), @here())
-  @report(:implied(node), id)
+  @invent(id, :implied, attributes_in("", @syntax))
 }
 
 // Formatting that can't go between the innermost element and this child keeps waiting.
@@ -260,13 +264,17 @@ fn Builder.reopen(edit self, formatting: Formatting) {
   claim @draft.open.last()?.id == formatting.id
 
   :element(original) = @draft.nodes[formatting.original].item else panic("formatting is an element")
-  node = @draft.open_element(
-    formatting.id,
-    :reopened(formatting.original),
-    original.attributes(),
-    @here(),
-  )
-  @report(:reopened(node), formatting.id)
+  @invent(formatting.id, :reopened(formatting.original), original.attributes())
+}
+
+// Opens an element that the author didn't write, and reports it.
+fn Builder.invent(edit self, id: TagId, origin: Origin, attributes: Attributes) {
+  from attributes
+  proved require @draft.has_room_for(:element(id)) and origin is not :written
+
+  node = @draft.open_element(id, origin, attributes, Span { start: @offset, end: @offset })
+  action: Action = if origin is :implied { :implied(node) } else { :reopened(node) }
+  @log.add(action, @schema.tags[id].name, @offset)
 }
 
 fn Builder.close_down_to(edit self, depth: Size) {
@@ -298,8 +306,8 @@ fn Builder.report_closed(edit self, closed: Open) {
   @report(:closed(closed.node), closed.id)
 }
 
-fn Builder.here(self) -> Span { Span { start: @offset, end: @offset } }
-
 fn Builder.report(edit self, action: Action, id: TagId) {
+  proved require action is not (:implied(_) | :reopened(_))
+
   @log.add(action, @schema.tags[id].name, @offset)
 }

@@ -1,4 +1,5 @@
 // The terms that the parser's claims are stated in. Nothing here is run, or shared with the code.
+import ./repairs { Repair }
 import ./schema { TagId, permits }
 import ./syntax { Syntax }
 import ./tags { Tag }
@@ -28,6 +29,36 @@ pub spec fn is_well_placed(node: Node, earlier: [Node]) -> Bool {
 
 pub spec fn obeys_table(nodes: [Node]) -> Bool {
   every id, node in nodes { is_well_placed(node, nodes[..id]) }
+}
+
+// A repair says that this node was implied or reopened, and gives its tag and its place.
+pub spec fn announces(repair: Repair, id: Int, node: Node) -> Bool {
+  node.item is :element(element)
+    and repair.tag == element.tag.name
+    and repair.at.offset == node.span.start
+    and match repair.action {
+      :implied(named) => named == id and element.origin is :implied
+      :reopened(named) => named == id and element.origin is :reopened(_)
+      else => false
+    }
+}
+
+// Every element that the author didn't write has its repair.
+pub spec fn are_inventions_reported(nodes: [Node], repairs: [Repair]) -> Bool {
+  every id, node in nodes {
+    if node.item is :element(element) and element.origin is not :written {
+      any repair in repairs { announces(repair, id, node) }
+    }
+  }
+}
+
+// A repair that says that an element was implied or reopened is right.
+pub spec fn are_reports_true(nodes: [Node], repairs: [Repair]) -> Bool {
+  every repair in repairs {
+    if repair.action is :implied(id) | :reopened(id) {
+      id < nodes.size and announces(repair, id, nodes[id])
+    }
+  }
 }
 
 // Each token starts where the one before it ends, and together they reach from 0 to this offset.
