@@ -58,5 +58,11 @@ pub fn parse(source: Str, schema: Schema, syntax: Syntax, max_reopened: Size = 3
     result.repairs.is_empty() and promises.parents_in_tree(result.tree.nodes) == parents
   }
 
+  // Invalid input is never mended in silence, unless the table lets an end tag be left out.
+  claim if promises.needs_every_end_tag(schema.tags) and result.repairs.is_empty() {
+    promises.parents_if_valid(tokens.tokenize(source, schema, syntax), source, schema.tags)
+      is not none
+  }
+
   builder.parse(source, schema, syntax, max_reopened)
 }

@@ -2,9 +2,9 @@
 import ./attributes { Attributes, attributes_in }
 import ./draft { Draft, Open }
 import ./promises {
-  Piece, Strict, are_inventions_reported, are_reports_true, obeys_table, parents_if_valid,
-  parents_in_tree, read_all_strictly, read_strictly, pieces_in_input, pieces_in_tree,
-  pieces_of_token,
+  Piece, Strict, are_inventions_reported, are_reports_true, needs_every_end_tag, obeys_table,
+  parents_if_valid, parents_in_tree, read_all_strictly, read_strictly, pieces_in_input,
+  pieces_in_tree, pieces_of_token,
 }
 import ./repairs { Action, Repair, RepairLog }
 import ./schema { Child, Schema, TagId, permits }
@@ -34,6 +34,7 @@ type Builder {
   claim @unended.size == @schema.tags.size
   claim are_inventions_reported(@draft.nodes, @log.repairs)
   claim are_reports_true(@draft.nodes, @log.repairs)
+  claim every method { @log.repairs.size >= old @log.repairs.size }
 
 pub fn parse(source: Str, schema: Schema, syntax: Syntax, max_reopened: Size) -> Parsed {
   claim obeys_table(result.tree.nodes)
@@ -44,6 +45,10 @@ pub fn parse(source: Str, schema: Schema, syntax: Syntax, max_reopened: Size) ->
   claim if parents_if_valid(tokenize(source, schema, syntax), source, schema.tags)
       is some(parents) {
     result.repairs.is_empty() and parents_in_tree(result.tree.nodes) == parents
+  }
+
+  claim if needs_every_end_tag(schema.tags) and result.repairs.is_empty() {
+    parents_if_valid(tokenize(source, schema, syntax), source, schema.tags) is not none
   }
 
   tokens = tokenize(source, schema, syntax)
@@ -62,6 +67,10 @@ pub fn parse(source: Str, schema: Schema, syntax: Syntax, max_reopened: Size) ->
 
     invariant if read_all_strictly(tokens[..index], source, schema.tags) is some(strict) {
       builder.is_unrepaired() and builder.as_strict() == strict
+    }
+
+    invariant if needs_every_end_tag(schema.tags) and builder.log.repairs.size == 0 {
+      read_all_strictly(tokens[..index], source, schema.tags) is not none
     }
 
     builder.add(token)
@@ -86,8 +95,19 @@ spec fn Builder.is_unrepaired(self) -> Bool {
     }
 }
 
+// Closing any open element early would be a repair.
+spec fn Builder.must_report(self) -> Bool {
+  needs_every_end_tag(@schema.tags) and every entry in @draft.open { entry.origin is :written }
+}
+
 spec fn nodes_with_tag(open: [Open], id: Int) -> [NodeId] {
   open.filter(entry => entry.id == id).map(entry => entry.node)
+}
+
+proof fn last_has_tag(open: [Open], id: Int) {
+  claim if nodes_with_tag(open, id).last() is some(node) {
+    any entry in open { entry.id == id and entry.node == node }
+  }
 }
 
 spec fn Builder.as_strict(self) -> Strict {
@@ -102,6 +122,12 @@ fn Builder.add(edit self, token: Token) {
   claim if (old self).is_unrepaired()
       and read_strictly((old self).as_strict(), token, @source, @schema.tags) is some(strict) {
     @is_unrepaired() and @as_strict() == strict
+  }
+
+  claim if (old self).is_unrepaired()
+      and needs_every_end_tag(@schema.tags)
+      and @log.repairs.size == 0 {
+    read_strictly((old self).as_strict(), token, @source, @schema.tags) is not none
   }
 
   @offset = token.span.start
@@ -138,7 +164,19 @@ fn Builder.start_element(edit self, start: StartTag, span: Span) {
 // Formatting is paired with its end tag as the author wrote them, whatever has become of the
 // element since. Any other end tag belongs to the innermost open element with its name.
 fn Builder.end_element(edit self, id: TagId) {
+  claim if (old self).is_unrepaired()
+      and needs_every_end_tag(@schema.tags)
+      and @log.repairs.size == 0 {
+    (old @draft.open).last()?.id == id
+  }
+
+  proof last_has_tag(@draft.open, id)
+  spec before = self
   original = @unended[id].pop() else return @end_at(@draft.depth_of(id), id)
+  prove if before.is_unrepaired() {
+    any entry in @draft.open { entry.id == id and entry.node == original }
+  }
+
   if @waiting.find(original) is some(index) {
     _ = @waiting.remove(index)
   } else if @is_abandoned.get(original) == true {
@@ -151,6 +189,7 @@ fn Builder.end_element(edit self, id: TagId) {
 // A depth of 0 means that the end tag has nothing to end.
 fn Builder.end_at(edit self, depth: Size, id: TagId) {
   proved require depth <= @draft.open.size
+  claim if (old self).must_report() and @log.repairs.size == 0 { 0 < depth == old @draft.open.size }
 
   if depth == 0 { return @report(:dropped_end_tag, id) }
   @close_down_to(depth)
@@ -158,6 +197,8 @@ fn Builder.end_at(edit self, depth: Size, id: TagId) {
 }
 
 fn Builder.finish(edit self) {
+  claim if (old self).must_report() and @log.repairs.size == 0 { old @draft.open.size == 0 }
+
   @offset = @source.size
   while not @draft.open.is_empty() { @report_closed(@draft.close_innermost()) }
 }
@@ -166,6 +207,7 @@ fn Builder.finish(edit self) {
 // open, by giving the child an item of its own. One that was only implied just ends.
 fn Builder.make_room(edit self, child: Child) {
   claim if (old self).draft.has_room_for(child) { identical(self, old self) }
+  claim if (old self).must_report() and @log.repairs.size == 0 { identical(self, old self) }
   claim @pieces() == (old self).pieces()
   claim @draft.has_room_for(child)
 
@@ -181,6 +223,7 @@ fn Builder.make_room(edit self, child: Child) {
 
 fn Builder.imply_wrappers(edit self, holder: TagId, child: Child) {
   proved require @draft.open.last()?.id == holder
+  claim @log.repairs.size > 0
   claim @pieces() == (old self).pieces()
   claim @draft.has_room_for(child)
 
@@ -195,6 +238,7 @@ fn Builder.imply_wrappers(edit self, holder: TagId, child: Child) {
 // one before it. But a cell in an inner table gets a new row there, and doesn't end that table.
 fn Builder.make_room_for_element(edit self, id: TagId) {
   claim if (old self).draft.has_room_for(:element(id)) { identical(self, old self) }
+  claim if (old self).must_report() and @log.repairs.size == 0 { identical(self, old self) }
   claim @pieces() == (old self).pieces()
   claim @draft.has_room_for(:element(id))
 
@@ -281,6 +325,7 @@ fn Builder.close_down_to(edit self, depth: Size) {
   proved require depth <= @draft.open.size
   claim @draft.open == (old @draft.open)[..depth]
   claim if depth == old @draft.open.size { identical(self, old self) }
+  claim if (old self).must_report() and @log.repairs.size == 0 { identical(self, old self) }
 
   while @draft.open.size > depth { @close_early() }
 }

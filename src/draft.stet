@@ -26,6 +26,9 @@ internal type Draft {
       and @nodes[entry.node].item is :element(element)
       and element.tag == @schema.tags[entry.id]
   }
+  claim every j in 0..@open.size {
+    every i in 0..j { @open[i].node < @open[j].node }
+  }
   claim every id, depths in @depths {
     every depth in depths { 1 <= depth <= @open.size and @open[depth - 1].id == id }
   }

@@ -114,6 +114,10 @@ pub spec fn pieces_of_token(token: Token, source: [u8], tags: [Tag]) -> [(Piece,
   }
 }
 
+pub spec fn needs_every_end_tag(tags: [Tag]) -> Bool {
+  every tag in tags { not tag.is_end_optional }
+}
+
 // What a strict reader has made of the input so far. It repairs nothing.
 pub spec data Strict {
   open: List<(TagId, Int)>,  // Each is an element's tag and its node. The outermost is first.
