@@ -1,6 +1,6 @@
 // A tree that's being built. Nodes are only ever added, inside the innermost open element.
 import ./attributes { Attributes }
-import ./promises { obeys_table }
+import ./promises { encloses, is_in_reading_order, obeys_table }
 import ./schema { Child, Schema, TagId, permits }
 import ./tokens { Span }
 import ./tree { Element, Node, NodeId, Origin }
@@ -20,6 +20,8 @@ internal type Draft {
   depths: List<List<Size>>,            // For each tag, these are the depths at which it's open.
 }
   claim obeys_table(@nodes)
+  claim is_in_reading_order(@nodes)
+  claim every entry in @open { encloses(@nodes, entry.node, @nodes.size) }
   claim every entry in @open {
     entry.node < @nodes.size
       and entry.id < @schema.tags.size

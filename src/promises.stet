@@ -4,7 +4,7 @@ import ./schema { TagId, permits }
 import ./syntax { Syntax }
 import ./tags { Tag }
 import ./tokens { Span, Token }
-import ./tree { Node }
+import ./tree { Node, NodeId }
 
 pub spec fn permits_tag(parent: Tag, child: Tag) -> Bool {
   is_held = parent.holds is :anything
@@ -29,6 +29,35 @@ pub spec fn is_well_placed(node: Node, earlier: [Node]) -> Bool {
 
 pub spec fn obeys_table(nodes: [Node]) -> Bool {
   every id, node in nodes { is_well_placed(node, nodes[..id]) }
+}
+
+// The top level counts as -1, so that it comes before every node.
+pub spec fn parent_of(node: Node) -> Int {
+  if node.parent is some(id) { id } else { -1 }
+}
+
+// The nodes after this one and before the end are all inside it, since no parent of theirs is
+// earlier than it.
+pub spec fn encloses(nodes: [Node], id: Int, end: Int) -> Bool {
+  -1 <= id and end <= nodes.size and every inner in id + 1..end { parent_of(nodes[inner]) >= id }
+}
+
+// Each parent is an earlier element, and its contents follow it without a break.
+pub spec fn is_in_reading_order(nodes: [Node]) -> Bool {
+  every id, node in nodes {
+    if node.parent is some(parent) {
+      parent < id and nodes[parent].item is :element(_) and encloses(nodes, parent, id)
+    }
+  }
+}
+
+// These are all the nodes with this parent, in order.
+pub spec fn are_children(ids: [NodeId], parent: Int, nodes: [Node]) -> Bool {
+  (every id in ids { id < nodes.size and parent_of(nodes[id]) == parent })
+    and (every id, node in nodes {
+      if parent_of(node) == parent { ids.has(id) }
+    })
+    and every i in 1..ids.size { ids[i - 1] < ids[i] }
 }
 
 // A repair says that this node was implied or reopened, and gives its tag and its place.

@@ -1,6 +1,7 @@
 // The tree that the parser returns. It's a flat list, so reading it takes no recursion, however
 // deeply the input is nested.
 import ./attributes { Attributes }
+import ./promises { are_children, encloses, is_in_reading_order, parent_of }
 import ./tags { Tag }
 import ./tokens { Span }
 
@@ -41,32 +42,64 @@ pub fn Element.value(self) -> Str? { @attribute("") }
 
 pub type Tree {
   pub readonly nodes: List<Node>,  // They're in reading order, with a parent before its children.
-  sizes: List<Size>,               // Each counts a node and all that's inside it.
+  ends: List<NodeId>,              // For each node, this is the first one that isn't inside it.
+}
+  claim is_in_reading_order(@nodes)
+  claim @ends.size == @nodes.size and every id, end in @ends { ends_at(@nodes, id, end) }
+
+spec fn ends_at(nodes: [Node], id: Int, end: Int) -> Bool {
+  id < end and encloses(nodes, id, end) and (end == nodes.size or parent_of(nodes[end]) < id)
 }
 
 internal fn Tree.new(take nodes: List<Node>) -> Tree {
-  var sizes: List<Size> = List.filled(nodes.size, 1)
-  for id, node in reverse nodes {
-    if node.parent is some(parent) { sizes[parent] += sizes[id] }
+  proved require is_in_reading_order(nodes)
+
+  var ends: List<NodeId> = List.filled(nodes.size, 0)
+  for id in reverse 0..nodes.size {
+    invariant ends.size == nodes.size
+    invariant every later in id..nodes.size { ends_at(nodes, later, ends[later]) }
+
+    // Each child is stepped over once, so this takes linear time in all.
+    var end = id + 1
+    while end < nodes.size and nodes[end].parent == id {
+      invariant id < end and encloses(nodes, id, end)
+      invariant end == nodes.size or parent_of(nodes[end]) <= id
+
+      end = ends[end]
+    }
+
+    ends[id] = end
   }
 
-  Tree { nodes, sizes }
+  Tree { nodes, ends }
 }
 
 // Returns the nodes that have no parent.
-pub fn Tree.top_level(self) -> List<NodeId> { @siblings(0, @nodes.size) }
+pub fn Tree.top_level(self) -> List<NodeId> {
+  claim are_children(result, -1, @nodes)
+
+  @children_between(0, @nodes.size)
+}
 
 pub fn Tree.children(self, id: NodeId) -> List<NodeId> {
   require id < @nodes.size
+  claim are_children(result, id, @nodes)
 
-  @siblings(id + 1, id + @sizes[id])
+  @children_between(id + 1, @ends[id])
 }
 
-fn Tree.siblings(self, first: NodeId, end: NodeId) -> List<NodeId> {
+// The first node comes straight after the parent, and the end is the parent's.
+fn Tree.children_between(self, first: NodeId, end: NodeId) -> List<NodeId> {
+  proved require ends_at(@nodes, first - 1, end)
+  claim are_children(result, first - 1, @nodes)
+
   var ids = List<NodeId>(), id = first
   while id < end {
+    invariant first <= id <= end and (id == end or parent_of(@nodes[id]) == first - 1)
+    invariant are_children(ids, first - 1, @nodes[..id])
+
     ids.push(id)
-    id += @sizes[id]
+    id = @ends[id]
   }
 
   ids
