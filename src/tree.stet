@@ -107,6 +107,9 @@ fn Tree.children_between(self, first: NodeId, end: NodeId) -> List<NodeId> {
 
 // Returns all of the text, without the tags and comments.
 pub fn Tree.plain_text(self) -> Text {
+  claim result.bytes
+    == @nodes.flat_map(node => if node.item is :text(text) { text.bytes } else { [] })
+
   var all = ""
   for node in @nodes {
     if node.item is :text(text) { all.add(text) }
@@ -119,11 +122,53 @@ pub type Step = enter(Element) | text(Str) | comment(Str) | leave(Element)
 
 // An iterator over a tree in reading order. Every element is entered and later left.
 pub type Walk { nodes: [Node], next_id: NodeId, inside: NodeId? }
+  claim is_in_reading_order(@nodes) and @next_id <= @nodes.size
+  claim if @inside is some(id) {
+    id < @next_id and encloses(@nodes, id, @next_id) and @nodes[id].item is :element(_)
+  }
+  // The next node's parent hasn't been left.
+  claim if @nodes.get(@next_id)?.parent is some(parent) { @inside is some(id) and parent <= id }
 
-pub fn Tree.walk(self) -> Walk { Walk { nodes: @nodes, next_id: 0, inside: none } }
+pub fn Tree.walk(self) -> Walk {
+  claim identical(result.nodes, @nodes) and result.next_id == 0 and result.inside is none
+
+  Walk { nodes: @nodes, next_id: 0, inside: none }
+}
+
+spec fn Step.shows(self, item: Item) -> Bool {
+  match self {
+    :enter(element) => item is :element(same) and identical(element, same)
+    :text(text) => item is :text(same) and text == same
+    :comment(text) => item is :comment(same) and text == same
+    :leave(_) => false
+  }
+}
 
 pub Walk is Iterator {
   fn next(edit self) -> Step? {
+    claim identical(@nodes, old @nodes)
+
+    // It stops when it has visited every node and left every element, and no sooner.
+    claim (result is none) == (old @next_id == @nodes.size and old @inside is none)
+    claim if result is none { identical(self, old self) }
+
+    // Each node is visited in its turn, while its parent is the innermost element.
+    claim if result is some(step) and step is not :leave(_) {
+      @next_id == old @next_id + 1
+        and step.shows(@nodes[old @next_id].item)
+        and @nodes[old @next_id].parent == old @inside
+        and @inside == if step is :enter(_) { some(old @next_id) } else { old @inside }
+    }
+
+    // Only the innermost element is left, and only after all of its children.
+    claim if result is some(:leave(element)) {
+      old @inside is some(id)
+        and Step.enter(element).shows(@nodes[id].item)
+        and @inside == @nodes[id].parent
+        and @next_id == old @next_id
+        and every later in @next_id..@nodes.size { @nodes[later].parent != id }
+    }
+
     if @inside is some(id) and @nodes.get(@next_id)?.parent != id {
       :element(element) = @nodes[id].item else panic("only an element is entered")
       @inside = @nodes[id].parent
