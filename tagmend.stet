@@ -40,12 +40,21 @@ pub type Parsed = builder.Parsed
 // At most `max_reopened` elements with the same tag wait to be reopened at once, and the latest
 // ones are kept. That keeps the tree's size in proportion to the input's.
 pub fn parse(source: Str, schema: Schema, syntax: Syntax, max_reopened: Size = 3) -> Parsed {
+  spec input = tokens.tokenize(source, schema, syntax)
+
   claim promises.obeys_table(result.tree.nodes)
+
+  // Every byte of the input is in one token. An end tag is the only sort that the tree doesn't
+  // keep, and has nothing in its brackets but a slash, a name from the table and spaces.
+  claim promises.covers(input, source.size)
+  claim every token in input {
+    promises.is_text_or_markup(token, source.bytes, syntax, schema.tags)
+  }
 
   // The input's text, comments and start tags are all in the tree, in order, and are the only nodes
   // there that aren't marked as implied or reopened.
   claim promises.pieces_in_tree(result.tree.nodes)
-    == promises.pieces_in_input(tokens.tokenize(source, schema, syntax), source.bytes, schema.tags)
+    == promises.pieces_in_input(input, source.bytes, schema.tags)
 
   // Each implied or reopened element has a repair with its id, its tag and its offset, and no
   // repair says that of any other node.
@@ -53,15 +62,13 @@ pub fn parse(source: Str, schema: Schema, syntax: Syntax, max_reopened: Size = 3
   claim promises.are_reports_true(result.tree.nodes, result.repairs)
 
   // Valid input gets no repairs, and its tree is nested as it was written.
-  claim if promises.parents_if_valid(tokens.tokenize(source, schema, syntax), source, schema.tags)
-      is some(parents) {
+  claim if promises.parents_if_valid(input, source, schema.tags) is some(parents) {
     result.repairs.is_empty() and promises.parents_in_tree(result.tree.nodes) == parents
   }
 
   // Invalid input is never mended in silence, unless the table lets an end tag be left out.
   claim if promises.needs_every_end_tag(schema.tags) and result.repairs.is_empty() {
-    promises.parents_if_valid(tokens.tokenize(source, schema, syntax), source, schema.tags)
-      is not none
+    promises.parents_if_valid(input, source, schema.tags) is not none
   }
 
   builder.parse(source, schema, syntax, max_reopened)

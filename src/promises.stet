@@ -98,12 +98,59 @@ pub spec fn covers(tokens: [Token], end: Int) -> Bool {
   }
 }
 
-// Whatever isn't counted as text is in brackets.
-pub spec fn is_text_or_bracketed(token: Token, source: [u8], syntax: Syntax) -> Bool {
-  token.kind is :text
-    or (token.span.start < token.span.end <= source.size
-      and source[token.span.start] == syntax.opener
-      and source[token.span.end - 1] == syntax.closer)
+// Whatever isn't counted as text is in brackets, and is spelled as what it's taken for.
+pub spec fn is_text_or_markup(token: Token, source: [u8], syntax: Syntax, tags: [Tag]) -> Bool {
+  if token.kind is :text { return true }
+
+  start = token.span.start
+  end = token.span.end
+  start < end <= source.size
+    and source[start] == syntax.opener
+    and source[end - 1] == syntax.closer
+    and match token.kind {
+      :text => true
+      :comment => is_comment(source, start, end)
+      :start_tag(tag) => tag.id < tags.size
+        and has_name_at(source, start + 1, tags[tag.id].name)
+        and start + 1 + tags[tag.id].name.size < end
+        and (not tag.is_self_closing or source[end - 2] == '/')
+      :end_tag(id) => id < tags.size and is_end_tag(source, start, end, tags[id].name)
+    }
+}
+
+// The whole name is here, with its ASCII letters in either case.
+pub spec fn has_name_at(source: [u8], start: Int, name: [u8]) -> Bool {
+  end = start + name.size
+  0 <= start
+    and end <= source.size
+    and source[start..end].lower_ascii() == name.lower_ascii()
+    and (end == source.size
+      or is_space(source[end])
+      or source[end] is '<' | '>' | '[' | ']' | '/' | '=' | '"' | '\'')
+}
+
+// An end tag leaves nothing in the tree, so all that's between its brackets is accounted for here:
+// a slash, the name, and spaces.
+spec fn is_end_tag(source: [u8], start: Int, end: Int, name: [u8]) -> Bool {
+  source.get(start + 1) == '/'
+    and has_name_at(source, start + 2, name)
+    and start + 2 + name.size < end <= source.size
+    and every at in start + 2 + name.size..end - 1 { is_space(source[at]) }
+}
+
+spec fn is_space(byte: u8) -> Bool { byte is ' ' | '\t' | '\r' | '\n' | 0x0c }
+
+// A comment stops at its first -->, and a doctype has no brackets inside it.
+pub spec fn is_comment(source: [u8], start: Int, end: Int) -> Bool {
+  0 <= start < end <= source.size
+    and if appears_at(source, "<!--", start) {
+      start + 5 <= end
+        and appears_at(source, "-->", end - 3)
+        and every at in start + 2..end - 3 { not appears_at(source, "-->", at) }
+    } else {
+      source[start..].starts_with_no_case_ascii("<!doctype")
+        and every at in start + 1..end - 1 { source[at] is not ('<' | '>') }
+    }
 }
 
 // Something that the author wrote, and that the tree has to keep.

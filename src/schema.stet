@@ -14,7 +14,7 @@ pub type Schema {
   ids: Map<Text, TagId>,  // The keys are in lower case.
 }
   claim @links.size == @tags.size
-  claim every _, id in @ids { id < @tags.size }
+  claim every key, id in @ids { id < @tags.size and key == @tags[id].name.lower_ascii() }
   claim every id, links in @links { are_sound(links, @tags[id], @tags) }
 
 // The tags that one tag names as its parents and as its only children.
@@ -73,6 +73,10 @@ pub fn Schema.new(take tags: List<Tag>) -> Schema fails SchemaError {
 
 // Finds a tag by its name, ignoring the case of ASCII letters.
 internal fn Schema.find(self, name: Str) -> TagId? {
+  claim if result is some(id) {
+    id < @tags.size and @tags[id].name.bytes.lower_ascii() == name.bytes.lower_ascii()
+  }
+
   @ids.get(name) else @ids.get(name.lower_ascii())
 }
 

@@ -1,7 +1,7 @@
 // Splits the input into tags, comments and text. Whatever isn't a whole comment, or a whole tag
 // from the table, is text.
 import ./attributes { attributes_in }
-import ./promises { covers, is_text_or_bracketed }
+import ./promises { covers, has_name_at, is_comment, is_text_or_markup }
 import ./schema { Schema, TagId, name_enders }
 import ./syntax { Syntax, spaces }
 
@@ -28,7 +28,7 @@ const angle_brackets = ascii_set("<>")
 
 pub fn tokenize(source: Str, schema: Schema, syntax: Syntax) -> List<Token> {
   claim covers(result, source.size)
-  claim every token in result { is_text_or_bracketed(token, source.bytes, syntax) }
+  claim every token in result { is_text_or_markup(token, source.bytes, syntax, schema.tags) }
 
   comments_end = source.bytes.find_last_bytes("-->").map(last => last + "-->".size) else 0
   lexer = Lexer { source, schema, syntax, comments_end }
@@ -70,7 +70,7 @@ fn Lexer.read_bracket(self, start: Size) -> Reading {
     :text_until(end) => start < end <= @source.size
     :token(token) => token.kind is not :text
       and token.span.start == start
-      and is_text_or_bracketed(token, @source.bytes, @syntax)
+      and is_text_or_markup(token, @source.bytes, @syntax, @schema.tags)
   }
 
   if @comment_end(start) is some(end) {
@@ -83,6 +83,10 @@ fn Lexer.read_bracket(self, start: Size) -> Reading {
 
 // A doctype counts as a comment. Both begin with <, so square brackets have neither.
 fn Lexer.comment_end(self, start: Size) -> Size? {
+  claim if result is some(end) {
+    is_comment(@source.bytes, start, end) and @source[start] == '<' and @source[end - 1] == '>'
+  }
+
   rest = @source.bytes[start..]
   if rest.starts_with("<!--") and start + 2 <= @comments_end {
     // As in HTML, the two ends can share their dashes, so <!--> is a whole comment.
@@ -116,6 +120,12 @@ fn Lexer.end_tag_at(self, start: Size) -> Token? {
 
 // Returns the tag that's named here, and where its name ends.
 fn Lexer.name_at(self, start: Size) -> (TagId, Size)? {
+  claim if result is some((id, end)) {
+    id < @schema.tags.size
+      and has_name_at(@source.bytes, start, @schema.tags[id].name)
+      and end == start + @schema.tags[id].name.size
+  }
+
   end = start + @source.bytes[start..].find_in_or_end(name_enders)
   (try @schema.find(@source[start..end]), end)
 }
