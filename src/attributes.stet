@@ -7,7 +7,7 @@ import ./syntax { Syntax, spaces }
 pub data Attribute { name: Str, value: Str }
 
 // An iterator over a start tag's attributes.
-pub type Attributes { text: Str, syntax: Syntax, at: Size }
+pub type Attributes { text: Str, syntax: Syntax, at: Size } where text.is_boundary(at)
 
 const angle_word_enders = ascii_set(" \t\r\n\u{c}<>")
 const square_word_enders = ascii_set(" \t\r\n\u{c}[]")
@@ -19,6 +19,9 @@ internal fn attributes_in(text: Str, syntax: Syntax) -> Attributes {
 
 pub Attributes is Iterator {
   fn next(edit self) -> Attribute? {
+    claim @text == old @text and @syntax == old @syntax
+    claim result is none or @at > old @at
+
     start = @text.bytes.skip(@at, spaces)
     end = @name_end(start)
     name = @text[start..end]
@@ -43,10 +46,10 @@ internal type Ending = open(Size) | self_closing(Size) | malformed(Size)
 internal fn Attributes.ending(take self) -> Ending {
   claim match result {
     :open(size) | :self_closing(size) => (old @text).get(size - 1) == (old @syntax).closer
-    :malformed(size) => size <= (old @text).size
+    :malformed(size) => (old @text).is_boundary(size)
   }
 
-  while @next() is not none {}
+  while @next() is not none { decreases @text.size - @at }
   @tag_end(@text.bytes.skip(@at, spaces)) else :malformed(@at)
 }
 
@@ -57,17 +60,23 @@ fn Attributes.tag_end(self, at: Size) -> Ending? {
 }
 
 fn Attributes.name_end(self, start: Size) -> Size {
+  require start <= @text.size
+
   start + @text.bytes[start..].find_in_or_end(name_enders)
 }
 
 // If an equals sign comes next, returns where its value starts.
 fn Attributes.after_equals(self, at: Size) -> Size? {
+  require at <= @text.size
+
   sign = @text.bytes.skip(at, spaces)
   if @text.get(sign) == '=' { @text.bytes.skip(sign + 1, spaces) } else { none }
 }
 
 // Returns whether the tag ends here, or else another name and its equals sign begin.
 fn Attributes.can_follow_value(self, at: Size) -> Bool {
+  require at <= @text.size
+
   end = @name_end(at)
   @tag_end(at) is not none or (end > at and @after_equals(end) is not none)
 }
@@ -84,6 +93,9 @@ fn Attributes.quoted_value(self, start: Size) -> (Str, Size)? {
 
 // Between square brackets, a value can be several words on one line, as in [quote=Ann Lee].
 fn Attributes.unquoted_value(self, start: Size) -> (Str, Size) {
+  require @text.is_boundary(start)
+  claim start <= result.1 and @text.is_boundary(result.1)
+
   var end = @word_end(start)
   while @syntax == :square {
     word = @text.bytes.skip(end, " ")
@@ -95,6 +107,9 @@ fn Attributes.unquoted_value(self, start: Size) -> (Str, Size) {
 }
 
 fn Attributes.word_end(self, start: Size) -> Size {
+  require start <= @text.size
+  claim start <= result and @text.is_boundary(result)
+
   start + match @syntax {
     :angle => @text.bytes[start..].find_in_or_end(angle_word_enders)
     :square => @text.bytes[start..].find_in_or_end(square_word_enders)

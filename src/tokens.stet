@@ -22,11 +22,13 @@ type Lexer {
 
   // No comment ends after this, which saves each unfinished one from searching the whole input.
   comments_end: Size,
-}
+} where comments_end <= source.size
 
 const angle_brackets = ascii_set("<>")
 
 pub fn tokenize(source: Str, schema: Schema, syntax: Syntax) -> List<Token> {
+  claim never panics
+  claim terminates
   claim covers(result, source.size)
   claim every token in result { is_text_or_markup(token, source.bytes, syntax, schema.tags) }
 
@@ -61,6 +63,8 @@ fn add_text(edit tokens: List<Token>, start: Size, end: Size) {
 
 // Returns the end of the input if there's no opening bracket left.
 fn Lexer.next_opener(self, from: Size) -> Size {
+  require from <= @source.size
+
   from + @source.bytes[from..].find_or_end(@syntax.opener)
 }
 
@@ -83,6 +87,7 @@ fn Lexer.read_bracket(self, start: Size) -> Reading {
 
 // A doctype counts as a comment. Both begin with <, so square brackets have neither.
 fn Lexer.comment_end(self, start: Size) -> Size? {
+  require start < @source.size
   claim if result is some(end) {
     is_comment(@source.bytes, start, end) and @source[start] == '<' and @source[end - 1] == '>'
   }
@@ -99,6 +104,8 @@ fn Lexer.comment_end(self, start: Size) -> Size? {
 }
 
 fn Lexer.read_start_tag(self, start: Size) -> Reading {
+  require @source.get(start) == @syntax.opener
+
   (id, name_end) = @name_at(start + 1) else return :text_until(start + 1)
   (size, is_self_closing) = match attributes_in(@source[name_end..], @syntax).ending() {
     :open(size) => (size, false)
@@ -112,6 +119,8 @@ fn Lexer.read_start_tag(self, start: Size) -> Reading {
 }
 
 fn Lexer.end_tag_at(self, start: Size) -> Token? {
+  require @source.get(start + 1) == '/'
+
   (id, name_end) = try @name_at(start + 2)
   last = @source.bytes.skip(name_end, spaces)
   if @source.get(last) != @syntax.closer { return none }
@@ -120,6 +129,7 @@ fn Lexer.end_tag_at(self, start: Size) -> Token? {
 
 // Returns the tag that's named here, and where its name ends.
 fn Lexer.name_at(self, start: Size) -> (TagId, Size)? {
+  require @source.is_boundary(start)
   claim if result is some((id, end)) {
     id < @schema.tags.size
       and has_name_at(@source.bytes, start, @schema.tags[id].name)
@@ -132,7 +142,8 @@ fn Lexer.name_at(self, start: Size) -> (TagId, Size)? {
 
 // Returns the first place after this token where a tag counts.
 fn Lexer.skip_raw_text(self, token: Token) -> Size {
-  proved require token.span.end <= @source.size
+  require token.span.end <= @source.size
+  require token.kind is not :start_tag(start) or start.id < @schema.tags.size
   claim token.span.end <= result <= @source.size
 
   :start_tag(tag) = token.kind else return token.span.end
