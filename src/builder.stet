@@ -7,7 +7,7 @@ import ./promises {
   pieces_in_tree, pieces_of_token,
 }
 import ./repairs { Action, Repair, RepairLog }
-import ./schema { Child, Schema, TagId, permits }
+import ./schema { Child, Schema, TagId, leads_in, leads_out }
 import ./syntax { Syntax }
 import ./tokens { Span, StartTag, Token, tokenize }
 import ./tree { NodeId, Origin, Tree }
@@ -213,29 +213,30 @@ fn Builder.make_room(edit self, child: Child) {
 
   while not @draft.accepts(child) {
     innermost = @draft.open.last() else panic("the top level takes whatever needs no parent")
-    if innermost.origin is not :implied and @schema.wrapper_for(innermost.id, child) is not none {
-      return @imply_wrappers(innermost.id, child)
+    if innermost.origin is not :implied
+        and @schema.with_wrappers_for(innermost.id, child) is some(chain) {
+      return @imply_inward(chain)
     }
 
     @close_early()
   }
 }
 
-fn Builder.imply_wrappers(edit self, holder: TagId, child: Child) {
-  proved require @draft.open.last()?.id == holder
-  claim @log.repairs.size > 0
+// The first of the chain is the innermost open element already.
+fn Builder.imply_inward(edit self, chain: [TagId]) {
+  proved require @draft.open.last() is some(innermost)
+    and leads_in(chain, innermost.id, @schema.tags)
+  claim chain.size == 1 or @log.repairs.size > 0
   claim @pieces() == (old self).pieces()
-  claim @draft.has_room_for(child)
+  claim @draft.open.last()?.id == chain.last()
 
-  wrapper = @schema.wrapper_for(holder, child) else panic("the holder has a wrapper")
-  @imply(wrapper)
+  for index in 1..chain.size {
+    invariant @draft.open.last()?.id == chain[index - 1]
 
-  // allow(may-not-terminate): `Schema.new` refuses a circle of first children.
-  if not @draft.accepts(child) { @imply_wrappers(wrapper, child) }
+    @imply(chain[index])
+  }
 }
 
-// An element that needs a parent goes back to one that's open, which is how a list item ends the
-// one before it. But a cell in an inner table gets a new row there, and doesn't end that table.
 fn Builder.make_room_for_element(edit self, id: TagId) {
   claim if (old self).draft.has_room_for(:element(id)) { identical(self, old self) }
   claim if (old self).must_report() and @log.repairs.size == 0 { identical(self, old self) }
@@ -244,33 +245,38 @@ fn Builder.make_room_for_element(edit self, id: TagId) {
 
   if @draft.accepts(:element(id)) { return }
 
-  parents = @schema.parents_of(id)
-  usual_parent = parents.first() else return @make_room(:element(id))
+  chain = @schema.with_usual_ancestors(id)
+  outermost = @make_room_for_one_of(chain)
+  for index in reverse 0..outermost {
+    invariant @draft.has_room_for(:element(chain[index]))
 
-  var depth = 0
-  for parent in parents {
-    invariant depth == 0
-      or (depth <= @draft.open.size
-        and permits(@schema.tags, @draft.open[depth - 1].id, :element(id)))
-
-    depth = max(depth, @draft.depth_of(parent))
-  }
-
-  if depth > 0 and depth >= @depth_of_usual_ancestors(usual_parent) {
-    @close_down_to(depth)
-  } else {
-    // allow(may-not-terminate): `Schema.new` refuses a circle of first parents.
-    @make_room_for_element(usual_parent)
-    @imply(usual_parent)
+    @imply(chain[index + 1])
   }
 }
 
-// Returns the greatest depth of this tag's first parent, that one's first parent, and so on.
-fn Builder.depth_of_usual_ancestors(self, id: TagId) -> Size {
-  parent = @schema.parents_of(id).first() else return 0
+// Makes room for an element or else for one of its usual ancestors, and returns that one's index.
+//
+// An element that needs a parent goes back to one that's open, which is how a list item ends the
+// one before it. But a cell in an inner table gets a new row there, and doesn't end that table.
+fn Builder.make_room_for_one_of(edit self, chain: [TagId]) -> Size {
+  proved require chain.size > 0 and leads_out(chain, chain[0], @schema.tags)
+  claim if (old self).must_report() and @log.repairs.size == 0 { identical(self, old self) }
+  claim @pieces() == (old self).pieces()
+  claim result < chain.size and @draft.has_room_for(:element(chain[result]))
 
-  // allow(may-not-terminate): `Schema.new` refuses a circle of first parents.
-  max(@draft.depth_of(parent), @depth_of_usual_ancestors(parent))
+  last = chain.size - 1
+  for index, id in chain[..last] {
+    if @draft.accepts(:element(id)) { return index }
+
+    depth = @draft.depth_of_any(@schema.parents_of(id))
+    if depth > 0 and depth >= @draft.depth_of_any(chain[index + 2..]) {
+      @close_down_to(depth)
+      return index
+    }
+  }
+
+  @make_room(:element(chain[last]))
+  last
 }
 
 fn Builder.imply(edit self, id: TagId) {

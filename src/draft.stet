@@ -64,6 +64,15 @@ internal fn Draft.depth_of(self, id: TagId) -> Size {
   @depths[id].last() else 0
 }
 
+// Returns the depth of the innermost open element with one of these tags, or 0 if there's none.
+internal fn Draft.depth_of_any(self, ids: [TagId]) -> Size {
+  claim result == 0 or (result <= @open.size and ids.has(@open[result - 1].id))
+
+  var depth = 0
+  for id in ids { depth = max(depth, @depth_of(id)) }
+  depth
+}
+
 // Returns the depth of this written element, or of the one that carries it on, or 0 if neither is
 // open. It looks at every element that's deeper, so only call it to close those.
 internal fn Draft.depth_of_original(self, original: NodeId) -> Size {

@@ -11,17 +11,41 @@ internal const name_enders = ascii_set(" \t\r\n\u{c}<>[]/=\"'")
 pub type Schema {
   pub readonly tags: List<Tag>,
   links: List<Links>,     // There's one for each tag.
+  chains: List<Chains>,   // There's one for each tag.
   ids: Map<Text, TagId>,  // The keys are in lower case.
 }
-  claim @links.size == @tags.size
+  claim @links.size == @tags.size and @chains.size == @tags.size
   claim every key, id in @ids { id < @tags.size and key == @tags[id].name.lower_ascii() }
   claim every id, links in @links { are_sound(links, @tags[id], @tags) }
+  claim every id, chains in @chains {
+    leads_out(chains.outward, id, @tags) and leads_in(chains.inward, id, @tags)
+  }
 
 // The tags that one tag names as its parents and as its only children.
 type Links { parents: List<TagId>, children: List<TagId> }
 
+// What may be implied around a tag and inside it. Both start with the tag itself.
+type Chains {
+  outward: List<TagId>,  // Then come its first parent, that one's first parent, and so on.
+  inward: List<TagId>,   // Then come its first child, that one's first child, and so on.
+}
+
+// The chain starts at this tag, each may be inside the next, and the last needs no parent.
+internal spec fn leads_out(chain: [TagId], id: Int, tags: [Tag]) -> Bool {
+  chain.first() == id
+    and (every i in 1..chain.size { permits(tags, chain[i], :element(chain[i - 1])) })
+    and permits(tags, none, :element(chain[chain.size - 1]))
+}
+
+// The chain starts at this tag, and each may hold the next.
+internal spec fn leads_in(chain: [TagId], id: Int, tags: [Tag]) -> Bool {
+  chain.first() == id
+    and every i in 1..chain.size { permits(tags, chain[i - 1], :element(chain[i])) }
+}
+
 spec fn are_sound(links: Links, tag: Tag, tags: [Tag]) -> Bool {
-  (every parent in links.parents { parent < tags.size and permits_tag(tags[parent], tag) })
+  links.parents.size == tag.parents.size
+    and (every parent in links.parents { parent < tags.size and permits_tag(tags[parent], tag) })
     and (every child in links.children { child < tags.size and permits_tag(tag, tags[child]) })
 }
 
@@ -61,14 +85,16 @@ pub fn Schema.new(take tags: List<Tag>) -> Schema fails SchemaError {
   var links = List<Links>()
   for tag in tags { links.push(links_of(tag, tags, ids)) }
 
+  first_parents = links.map(row => row.parents.first())
+  first_children = links.map(row => row.children.first())
+  var chains = List<Chains>()
   for id, tag in tags {
-    if not chain_ends(id, tags.size, each_id => links[each_id].parents.first())
-        or not chain_ends(id, tags.size, each_id => links[each_id].children.first()) {
-      fail :circular(tag.name)
-    }
+    outward = chain_from(id, first_parents) else fail :circular(tag.name)
+    inward = chain_from(id, first_children) else fail :circular(tag.name)
+    chains.push(Chains { outward, inward })
   }
 
-  Schema { tags, links, ids }
+  Schema { tags, links, chains, ids }
 }
 
 // Finds a tag by its name, ignoring the case of ASCII letters.
@@ -109,15 +135,22 @@ internal fn Schema.parents_of(self, id: TagId) -> [TagId] {
   @links[id].parents
 }
 
-// If the holder is limited to certain children, returns the first of them, provided that it allows
-// this child, or that its own first child does, and so on.
-internal fn Schema.wrapper_for(self, holder: TagId, child: Child) -> TagId? {
-  claim if result is some(id) { permits(@tags, holder, :element(id)) }
+// Returns this tag, its first parent, that one's first parent, and so on.
+internal fn Schema.with_usual_ancestors(self, id: TagId) -> [TagId] {
+  claim leads_out(result, id, @tags)
 
-  wrapper = try @links[holder].children.first()
+  @chains[id].outward
+}
 
-  // allow(may-not-terminate): `Schema.new` refuses a circle of first children.
-  if @allows(wrapper, child) or @wrapper_for(wrapper, child) is not none { wrapper } else { none }
+// Returns the holder, its first child, that one's first child, and so on, as far as the first that
+// allows this child. Only a holder that's limited to certain children has a first one.
+internal fn Schema.with_wrappers_for(self, holder: TagId, child: Child) -> [TagId]? {
+  claim if result is some(chain) {
+    leads_in(chain, holder, @tags) and permits(@tags, chain[chain.size - 1], child)
+  }
+
+  chain = @chains[holder].inward[..]
+  chain[..1 + try chain.find_where(id => @allows(id, child))]
 }
 
 fn links_of(tag: Tag, tags: [Tag], ids: Map<Text, TagId>) -> Links fails SchemaError {
@@ -153,9 +186,19 @@ fn check_nesting(parent: Tag, child: Tag) fails SchemaError {
   }
 }
 
-// A chain that's longer than the table has met some tag twice.
-fn chain_ends(start: TagId, tag_count: Size, next: fn(TagId) -> TagId?) -> Bool {
-  var id = start
-  for _ in 0..tag_count { id = next(id) else return true }
-  false
+// Returns none for a chain that's longer than the table, since that has met some tag twice.
+fn chain_from(start: TagId, next: [TagId?]) -> List<TagId>? {
+  claim if result is some(chain) {
+    chain.first() == start
+      and (every i in 1..chain.size { next.get(chain[i - 1]) == some(some(chain[i])) })
+      and next.get(chain[chain.size - 1]) == some(none)
+  }
+
+  var chain: List<TagId> = [start]
+  while next[chain[chain.size - 1]] is some(id) {
+    if chain.size >= next.size { return none }
+    chain.push(id)
+  }
+
+  chain
 }
