@@ -56,6 +56,9 @@ pub fn parse(source: Str, schema: Schema, syntax: Syntax, max_reopened: Size = 3
   claim promises.pieces_in_tree(result.tree.nodes)
     == promises.pieces_in_input(input, source.bytes, schema.tags)
 
+  // A reopened element has the tag and attributes of the written formatting that it points to.
+  claim promises.are_copies_faithful(result.tree.nodes)
+
   // Each implied or reopened element has a repair with its id, its tag and its offset, and no
   // repair says that of any other node.
   claim promises.are_inventions_reported(result.tree.nodes, result.repairs)

@@ -2,9 +2,9 @@
 import ./attributes { Attributes, attributes_in }
 import ./draft { Draft, Open }
 import ./promises {
-  Piece, Strict, are_inventions_reported, are_reports_true, needs_every_end_tag, obeys_table,
-  parents_if_valid, parents_in_tree, read_all_strictly, read_strictly, pieces_in_input,
-  pieces_in_tree, pieces_of_token,
+  Piece, Strict, are_copies_faithful, is_original, are_inventions_reported, are_reports_true,
+  needs_every_end_tag, obeys_table, parents_if_valid, parents_in_tree, read_all_strictly,
+  read_strictly, pieces_in_input, pieces_in_tree, pieces_of_token,
 }
 import ./repairs { Action, Repair, RepairLog }
 import ./schema { Child, Schema, TagId, leads_in, leads_out }
@@ -34,10 +34,14 @@ type Builder {
   claim @unended.size == @schema.tags.size
   claim are_inventions_reported(@draft.nodes, @log.repairs)
   claim are_reports_true(@draft.nodes, @log.repairs)
+  claim every item in @waiting.items {
+    item.id < @schema.tags.size and is_original(@draft.nodes, item.original, @schema.tags[item.id])
+  }
   claim every method { @log.repairs.size >= old @log.repairs.size }
 
 pub fn parse(source: Str, schema: Schema, syntax: Syntax, max_reopened: Size) -> Parsed {
   claim obeys_table(result.tree.nodes)
+  claim are_copies_faithful(result.tree.nodes)
   claim are_inventions_reported(result.tree.nodes, result.repairs)
   claim are_reports_true(result.tree.nodes, result.repairs)
   claim pieces_in_tree(result.tree.nodes)
@@ -311,6 +315,7 @@ fn Builder.first_to_reopen(self, child: Child) -> Size? {
 
 fn Builder.reopen(edit self, formatting: Formatting) {
   proved require @draft.has_room_for(:element(formatting.id))
+  proved require is_original(@draft.nodes, formatting.original, @schema.tags[formatting.id])
   claim @draft.open.last()?.id == formatting.id
 
   :element(original) = @draft.nodes[formatting.original].item else panic("formatting is an element")
@@ -321,6 +326,11 @@ fn Builder.reopen(edit self, formatting: Formatting) {
 fn Builder.invent(edit self, id: TagId, origin: Origin, attributes: Attributes) {
   from attributes
   proved require @draft.has_room_for(:element(id)) and origin is not :written
+  proved require if origin is :reopened(original) {
+    is_original(@draft.nodes, original, @schema.tags[id])
+      and @draft.nodes[original].item is :element(first)
+      and identical(first.unread, attributes)
+  }
 
   node = @draft.open_element(id, origin, attributes, Span { start: @offset, end: @offset })
   action: Action = if origin is :implied { :implied(node) } else { :reopened(node) }

@@ -1,6 +1,6 @@
 // A tree that's being built. Nodes are only ever added, inside the innermost open element.
 import ./attributes { Attributes }
-import ./promises { encloses, is_in_reading_order, obeys_table }
+import ./promises { are_copies_faithful, encloses, is_in_reading_order, is_original, obeys_table }
 import ./schema { Child, Schema, TagId, permits }
 import ./tokens { Span }
 import ./tree { Element, Node, NodeId, Origin }
@@ -21,12 +21,14 @@ internal type Draft {
 }
   claim obeys_table(@nodes)
   claim is_in_reading_order(@nodes)
+  claim are_copies_faithful(@nodes)
   claim every entry in @open { encloses(@nodes, entry.node, @nodes.size) }
   claim every entry in @open {
     entry.node < @nodes.size
       and entry.id < @schema.tags.size
       and @nodes[entry.node].item is :element(element)
       and element.tag == @schema.tags[entry.id]
+      and element.origin == entry.origin
   }
   claim every j in 0..@open.size {
     every i in 0..j { @open[i].node < @open[j].node }
@@ -101,6 +103,12 @@ internal fn Draft.open_element(
 ) -> NodeId {
   from attributes
   proved require @has_room_for(:element(id))
+  proved require if origin is :reopened(original) {
+    is_original(@nodes, original, @schema.tags[id])
+      and @nodes[original].item is :element(first)
+      and identical(first.unread, attributes)
+  }
+
   claim @open == old @open + [Open { node: result, id, origin }]
 
   node = @nodes.size

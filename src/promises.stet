@@ -60,6 +60,27 @@ pub spec fn are_children(ids: [NodeId], parent: Int, nodes: [Node]) -> Bool {
     and every i in 1..ids.size { ids[i - 1] < ids[i] }
 }
 
+// This node is formatting with this tag, whose start tag the author wrote.
+pub spec fn is_original(nodes: [Node], id: NodeId, tag: Tag) -> Bool {
+  id < nodes.size
+    and nodes[id].item is :element(element)
+    and element.origin is :written
+    and element.tag == tag
+    and tag.kind == :formatting
+}
+
+// A reopened element points to earlier written formatting, and has its tag and its attributes.
+pub spec fn are_copies_faithful(nodes: [Node]) -> Bool {
+  every id, node in nodes {
+    if node.item is :element(element) and element.origin is :reopened(original) {
+      original < id
+        and is_original(nodes, original, element.tag)
+        and nodes[original].item is :element(first)
+        and identical(first.unread, element.unread)
+    }
+  }
+}
+
 // A repair says that this node was implied or reopened, and gives its tag and its place.
 pub spec fn announces(repair: Repair, id: Int, node: Node) -> Bool {
   node.item is :element(element)
