@@ -2,6 +2,10 @@
 
 pub module
 
+// No post can crash the parser or hang it.
+must not panic
+must terminate
+
 import ./src/attributes
 import ./src/builder
 import ./src/promises

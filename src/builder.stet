@@ -2,12 +2,12 @@
 import ./attributes { Attributes, attributes_in }
 import ./draft { Draft, Open }
 import ./promises {
-  Piece, Strict, are_copies_faithful, is_original, are_inventions_reported, are_reports_true,
-  needs_every_end_tag, obeys_table, parents_if_valid, parents_in_tree, read_all_strictly,
-  read_strictly, pieces_in_input, pieces_in_tree, pieces_of_token,
+  Piece, Strict, are_copies_faithful, is_original, is_text_or_markup, are_inventions_reported,
+  are_reports_true, needs_every_end_tag, obeys_table, parents_if_valid, parents_in_tree,
+  read_all_strictly, read_strictly, pieces_in_input, pieces_in_tree, pieces_of_token,
 }
 import ./repairs { Action, Repair, RepairLog }
-import ./schema { Child, Schema, TagId, leads_in, leads_out }
+import ./schema { Child, Schema, TagId, leads_in, leads_out, permits }
 import ./syntax { Syntax }
 import ./tokens { Span, StartTag, Token, tokenize }
 import ./tree { NodeId, Origin, Tree }
@@ -31,6 +31,7 @@ type Builder {
   is_abandoned: List<Bool> = [],  // It's indexed by node, and only grown when one is abandoned.
 }
   claim identical(@schema, @draft.schema)
+  claim @log.source == @source and @log.counted.offset <= @offset and @source.is_boundary(@offset)
   claim @unended.size == @schema.tags.size
   claim are_inventions_reported(@draft.nodes, @log.repairs)
   claim are_reports_true(@draft.nodes, @log.repairs)
@@ -67,6 +68,7 @@ pub fn parse(source: Str, schema: Schema, syntax: Syntax, max_reopened: Size) ->
   }
 
   for index, token in tokens {
+    invariant builder.offset <= if index == 0 { 0 } else { tokens[index - 1].span.end }
     invariant builder.pieces() == pieces_in_input(tokens[..index], source.bytes, schema.tags)
 
     invariant if read_all_strictly(tokens[..index], source, schema.tags) is some(strict) {
@@ -122,6 +124,10 @@ spec fn Builder.as_strict(self) -> Strict {
 }
 
 fn Builder.add(edit self, token: Token) {
+  proved require @offset <= token.span.start < token.span.end
+  proved require @source.is_boundary(token.span.start) and @source.is_boundary(token.span.end)
+  proved require is_text_or_markup(token, @source.bytes, @syntax, @schema.tags)
+  claim @offset == token.span.start
   claim @pieces() == (old self).pieces() + pieces_of_token(token, @source.bytes, @schema.tags)
   claim if (old self).is_unrepaired()
       and read_strictly((old self).as_strict(), token, @source, @schema.tags) is some(strict) {
@@ -144,6 +150,10 @@ fn Builder.add(edit self, token: Token) {
 }
 
 fn Builder.add_text(edit self, span: Span) {
+  require span.start <= span.end
+    and @source.is_boundary(span.start)
+    and @source.is_boundary(span.end)
+
   text = @source[span.start..span.end]
   child: Child = if text.is_blank() { :blank_text } else { :text }
   @make_room(child)
@@ -152,6 +162,15 @@ fn Builder.add_text(edit self, span: Span) {
 }
 
 fn Builder.start_element(edit self, start: StartTag, span: Span) {
+  require start.id < @schema.tags.size
+  proved require @source.is_boundary(span.end)
+  proved require is_text_or_markup(
+    Token { kind: :start_tag(start), span },
+    @source.bytes,
+    @syntax,
+    @schema.tags,
+  )
+
   tag = @schema.tags[start.id]
   @make_room_for_element(start.id)
   if tag.kind != :block { @reopen_around(:element(start.id)) }
@@ -168,6 +187,12 @@ fn Builder.start_element(edit self, start: StartTag, span: Span) {
 // Formatting is paired with its end tag as the author wrote them, whatever has become of the
 // element since. Any other end tag belongs to the innermost open element with its name.
 fn Builder.end_element(edit self, id: TagId) {
+  require id < @schema.tags.size
+  claim identical(@draft.nodes, old @draft.nodes)
+  claim if (old self).is_unrepaired() and (old @draft.open).last()?.id == id {
+    @is_unrepaired() and @draft.open == (old @draft.open)[..old @draft.open.size - 1]
+  }
+
   claim if (old self).is_unrepaired()
       and needs_every_end_tag(@schema.tags)
       and @log.repairs.size == 0 {
@@ -192,6 +217,7 @@ fn Builder.end_element(edit self, id: TagId) {
 
 // A depth of 0 means that the end tag has nothing to end.
 fn Builder.end_at(edit self, depth: Size, id: TagId) {
+  require id < @schema.tags.size
   proved require depth <= @draft.open.size
   claim if (old self).must_report() and @log.repairs.size == 0 { 0 < depth == old @draft.open.size }
 
@@ -210,13 +236,16 @@ fn Builder.finish(edit self) {
 // Makes room for a child that needs no particular parent. A list that the author started is kept
 // open, by giving the child an item of its own. One that was only implied just ends.
 fn Builder.make_room(edit self, child: Child) {
+  proved require permits(@schema.tags, none, child)
   claim if (old self).draft.has_room_for(child) { identical(self, old self) }
   claim if (old self).must_report() and @log.repairs.size == 0 { identical(self, old self) }
   claim @pieces() == (old self).pieces()
   claim @draft.has_room_for(child)
 
   while not @draft.accepts(child) {
-    innermost = @draft.open.last() else panic("the top level takes whatever needs no parent")
+    decreases @draft.open.size
+
+    innermost = @draft.open[@draft.open.size - 1]
     if innermost.origin is not :implied
         and @schema.with_wrappers_for(innermost.id, child) is some(chain) {
       return @imply_inward(chain)
@@ -242,6 +271,7 @@ fn Builder.imply_inward(edit self, chain: [TagId]) {
 }
 
 fn Builder.make_room_for_element(edit self, id: TagId) {
+  require id < @schema.tags.size
   claim if (old self).draft.has_room_for(:element(id)) { identical(self, old self) }
   claim if (old self).must_report() and @log.repairs.size == 0 { identical(self, old self) }
   claim @pieces() == (old self).pieces()
@@ -298,6 +328,7 @@ fn Builder.reopen_around(edit self, child: Child) {
   claim @draft.has_room_for(child)
 
   while @first_to_reopen(child) is some(index) {
+    decreases @waiting.items.size
     invariant @draft.has_room_for(child)
     invariant @pieces() == (old self).pieces()
 
@@ -308,6 +339,8 @@ fn Builder.reopen_around(edit self, child: Child) {
 // The search starts afresh each time, since what was just reopened may be the parent that earlier
 // formatting was waiting for.
 fn Builder.first_to_reopen(self, child: Child) -> Size? {
+  require child is not :element(id) or id < @schema.tags.size
+
   @waiting.items.find_where(
     item => @draft.accepts(:element(item.id)) and @schema.allows(item.id, child)
   )
@@ -318,7 +351,7 @@ fn Builder.reopen(edit self, formatting: Formatting) {
   proved require is_original(@draft.nodes, formatting.original, @schema.tags[formatting.id])
   claim @draft.open.last()?.id == formatting.id
 
-  :element(original) = @draft.nodes[formatting.original].item else panic("formatting is an element")
+  :element(original) = @draft.nodes[formatting.original].item else never
   @invent(formatting.id, :reopened(formatting.original), original.attributes())
 }
 
@@ -343,11 +376,17 @@ fn Builder.close_down_to(edit self, depth: Size) {
   claim if depth == old @draft.open.size { identical(self, old self) }
   claim if (old self).must_report() and @log.repairs.size == 0 { identical(self, old self) }
 
-  while @draft.open.size > depth { @close_early() }
+  while @draft.open.size > depth {
+    decreases @draft.open.size
+
+    @close_early()
+  }
 }
 
 // Closes the innermost element, though its end tag hasn't come.
 fn Builder.close_early(edit self) {
+  require not @draft.open.is_empty()
+
   closed = @draft.close_innermost()
   if closed.origin is :implied or @schema.tags[closed.id].kind != :formatting {
     return @report_closed(closed)
@@ -363,11 +402,14 @@ fn Builder.close_early(edit self) {
 
 // No end tag was due for an element that nobody wrote, or whose end tag is optional.
 fn Builder.report_closed(edit self, closed: Open) {
+  require closed.id < @schema.tags.size
+
   if closed.origin is :implied or @schema.tags[closed.id].is_end_optional { return }
   @report(:closed(closed.node), closed.id)
 }
 
 fn Builder.report(edit self, action: Action, id: TagId) {
+  require id < @schema.tags.size
   proved require action is not (:implied(_) | :reopened(_))
 
   @log.add(action, @schema.tags[id].name, @offset)

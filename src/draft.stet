@@ -19,6 +19,7 @@ internal type Draft {
   internal readonly open: List<Open>,  // The outermost is first.
   depths: List<List<Size>>,            // For each tag, these are the depths at which it's open.
 }
+  claim @depths.size == @schema.tags.size
   claim obeys_table(@nodes)
   claim is_in_reading_order(@nodes)
   claim are_copies_faithful(@nodes)
@@ -49,6 +50,7 @@ internal fn Draft.new(schema: Schema) -> Draft {
 
 // Returns whether the child may be the next thing that's added.
 internal fn Draft.accepts(self, child: Child) -> Bool {
+  require child is not :element(id) or id < @schema.tags.size
   claim result == @has_room_for(child)
 
   @schema.allows(@open.last()?.id, child)
@@ -60,6 +62,7 @@ internal spec fn Draft.has_room_for(self, child: Child) -> Bool {
 
 // Returns the depth of the innermost open element with this tag, or 0 if there's none.
 internal fn Draft.depth_of(self, id: TagId) -> Size {
+  require id < @schema.tags.size
   claim result == 0 or (result <= @open.size and @open[result - 1].id == id)
   claim if @open.last()?.id == id { result == @open.size }
 
@@ -68,6 +71,7 @@ internal fn Draft.depth_of(self, id: TagId) -> Size {
 
 // Returns the depth of the innermost open element with one of these tags, or 0 if there's none.
 internal fn Draft.depth_of_any(self, ids: [TagId]) -> Size {
+  proved require every id in ids { id < @schema.tags.size }
   claim result == 0 or (result <= @open.size and ids.has(@open[result - 1].id))
 
   var depth = 0

@@ -37,18 +37,23 @@ Repair is Shown {
 
 // Collects repairs in the order of the input, so that lines and columns are only counted once.
 internal type RepairLog {
-  source: Str,
-  counted: Position = Position { offset: 0, line: 1, column: 1 },
+  internal readonly source: Str,
+  internal readonly counted: Position = Position { offset: 0, line: 1, column: 1 },
   internal repairs: List<Repair> = [],
 }
+  claim @source.is_boundary(@counted.offset)
+  claim 1 <= @counted.line <= @counted.offset + 1 and 1 <= @counted.column <= @counted.offset + 1
 
 internal fn RepairLog.new(source: Str) -> RepairLog { RepairLog { source } }
 
 internal fn RepairLog.add(edit self, action: Action, tag: Str, offset: Size) {
   from tag
-  require @counted.offset <= offset
+  require @counted.offset <= offset and @source.is_boundary(offset)
 
   for character in @source[@counted.offset..offset].chars {
+    invariant 1 <= @counted.line <= offset - _rest.size + 1
+    invariant 1 <= @counted.column <= offset - _rest.size + 1
+
     if character == '\n' {
       @counted.line += 1
       @counted.column = 1

@@ -108,6 +108,8 @@ internal fn Schema.find(self, name: Str) -> TagId? {
 
 // A parent of none is the top level, which holds whatever doesn't need a particular parent.
 internal fn Schema.allows(self, parent: TagId?, child: Child) -> Bool {
+  require parent is not some(id) or id < @tags.size
+  require child is not :element(id) or id < @tags.size
   claim result == permits(@tags, parent, child)
 
   holder = parent else return child is not :element(id) or @tags[id].parents.is_empty()
@@ -130,6 +132,7 @@ internal spec fn permits(tags: [Tag], parent: TagId?, child: Child) -> Bool {
 }
 
 internal fn Schema.parents_of(self, id: TagId) -> [TagId] {
+  require id < @tags.size
   claim every parent in result { permits(@tags, parent, :element(id)) }
 
   @links[id].parents
@@ -137,6 +140,7 @@ internal fn Schema.parents_of(self, id: TagId) -> [TagId] {
 
 // Returns this tag, its first parent, that one's first parent, and so on.
 internal fn Schema.with_usual_ancestors(self, id: TagId) -> [TagId] {
+  require id < @tags.size
   claim leads_out(result, id, @tags)
 
   @chains[id].outward
@@ -145,6 +149,8 @@ internal fn Schema.with_usual_ancestors(self, id: TagId) -> [TagId] {
 // Returns the holder, its first child, that one's first child, and so on, as far as the first that
 // allows this child. Only a holder that's limited to certain children has a first one.
 internal fn Schema.with_wrappers_for(self, holder: TagId, child: Child) -> [TagId]? {
+  require holder < @tags.size
+  require child is not :element(id) or id < @tags.size
   claim if result is some(chain) {
     leads_in(chain, holder, @tags) and permits(@tags, chain[chain.size - 1], child)
   }
@@ -154,6 +160,7 @@ internal fn Schema.with_wrappers_for(self, holder: TagId, child: Child) -> [TagI
 }
 
 fn links_of(tag: Tag, tags: [Tag], ids: Map<Text, TagId>) -> Links fails SchemaError {
+  proved require every _, id in ids { id < tags.size }
   claim if succeeds { are_sound(result, tag, tags) }
 
   var links = Links { parents: [], children: [] }
@@ -175,6 +182,8 @@ fn links_of(tag: Tag, tags: [Tag], ids: Map<Text, TagId>) -> Links fails SchemaE
 }
 
 fn resolve(name: Str, tags: [Tag], ids: Map<Text, TagId>) -> TagId fails SchemaError {
+  proved require every _, id in ids { id < tags.size }
+
   id = ids.get(name.lower_ascii()) else fail :unknown(name)
   if tags[id].name != name { fail :unknown(name) }
   id
@@ -188,6 +197,8 @@ fn check_nesting(parent: Tag, child: Tag) fails SchemaError {
 
 // Returns none for a chain that's longer than the table, since that has met some tag twice.
 fn chain_from(start: TagId, next: [TagId?]) -> List<TagId>? {
+  require start < next.size
+  proved require every link in next { link is not some(id) or id < next.size }
   claim if result is some(chain) {
     chain.first() == start
       and (every i in 1..chain.size { next.get(chain[i - 1]) == some(some(chain[i])) })

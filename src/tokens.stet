@@ -30,6 +30,10 @@ pub fn tokenize(source: Str, schema: Schema, syntax: Syntax) -> List<Token> {
   claim never panics
   claim terminates
   claim covers(result, source.size)
+  claim every token in result {
+    source.is_boundary(token.span.start) and source.is_boundary(token.span.end)
+  }
+
   claim every token in result { is_text_or_markup(token, source.bytes, syntax, schema.tags) }
 
   comments_end = source.bytes.find_last_bytes("-->").map(last => last + "-->".size) else 0

@@ -170,7 +170,7 @@ pub Walk is Iterator {
     }
 
     if @inside is some(id) and @nodes.get(@next_id)?.parent != id {
-      :element(element) = @nodes[id].item else panic("only an element is entered")
+      :element(element) = @nodes[id].item else never
       @inside = @nodes[id].parent
       return :leave(element)
     }

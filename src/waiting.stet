@@ -18,7 +18,11 @@ internal fn Waiting.add(edit self, formatting: Formatting) -> Formatting? {
   @items.remove(try @items.find_where(item => item.id == formatting.id))
 }
 
-internal fn Waiting.remove(edit self, index: Size) -> Formatting { @items.remove(index) }
+internal fn Waiting.remove(edit self, index: Size) -> Formatting {
+  require index < @items.size
+
+  @items.remove(index)
+}
 
 // Returns the index of this written element, if it's waiting.
 internal fn Waiting.find(self, original: NodeId) -> Size? {
