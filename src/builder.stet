@@ -350,6 +350,7 @@ fn Builder.reopen(edit self, formatting: Formatting) {
   proved require @draft.has_room_for(:element(formatting.id))
   proved require is_original(@draft.nodes, formatting.original, @schema.tags[formatting.id])
   claim @draft.open.last()?.id == formatting.id
+  claim @waiting.items.size == old @waiting.items.size
 
   :element(original) = @draft.nodes[formatting.original].item else never
   @invent(formatting.id, :reopened(formatting.original), original.attributes())
@@ -386,6 +387,7 @@ fn Builder.close_down_to(edit self, depth: Size) {
 // Closes the innermost element, though its end tag hasn't come.
 fn Builder.close_early(edit self) {
   require not @draft.open.is_empty()
+  claim @draft.open.size < old @draft.open.size
 
   closed = @draft.close_innermost()
   if closed.origin is :implied or @schema.tags[closed.id].kind != :formatting {

@@ -126,6 +126,7 @@ internal fn Draft.open_element(
 internal fn Draft.close_innermost(edit self) -> Open {
   require not @open.is_empty()
   claim old @open == @open + [result]
+  claim @open.size == old @open.size - 1
 
   closed = @open.remove(@open.size - 1)
   _ = @depths[closed.id].pop()

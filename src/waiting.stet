@@ -20,6 +20,7 @@ internal fn Waiting.add(edit self, formatting: Formatting) -> Formatting? {
 
 internal fn Waiting.remove(edit self, index: Size) -> Formatting {
   require index < @items.size
+  claim @items.size == old @items.size - 1
 
   @items.remove(index)
 }
