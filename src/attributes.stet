@@ -40,6 +40,19 @@ pub Attributes is Iterator {
   }
 }
 
+// Returns the value of the first one with this name, ignoring the case of ASCII letters.
+internal fn Attributes.value_of(take self, name: Str) -> Str? {
+  from self
+
+  while @next() is some(found) {
+    decreases @text.size - @at
+
+    if found.name.equals_no_case_ascii(name) { return found.value }
+  }
+
+  none
+}
+
 // How a start tag's attributes end. Each size is counted from the tag's name.
 internal type Ending = open(Size) | self_closing(Size) | malformed(Size)
 

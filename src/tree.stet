@@ -34,7 +34,7 @@ pub fn Element.attributes(self) -> Attributes { @unread }
 pub fn Element.attribute(self, name: Str) -> Str? {
   from self
 
-  @attributes().first_where(found => found.name.equals_no_case_ascii(name))?.value
+  @attributes().value_of(name)
 }
 
 // Returns the tag's own value, as in [color=red].
@@ -43,7 +43,7 @@ pub fn Element.value(self) -> Str? { @attribute("") }
 pub type Tree {
   pub readonly nodes: List<Node>,  // They're in reading order, with a parent before its children.
   ends: List<NodeId>,              // For each node, this is the first one that isn't inside it.
-}
+} where every id in 0..ends.size { id < ends[id] }
   claim is_in_reading_order(@nodes)
   claim @ends.size == @nodes.size and every id, end in @ends { ends_at(@nodes, id, end) }
 
@@ -57,6 +57,7 @@ internal fn Tree.new(take nodes: List<Node>) -> Tree {
   var ends: List<NodeId> = List.filled(nodes.size, 0)
   for id in reverse 0..nodes.size {
     invariant ends.size == nodes.size
+    invariant every later in id..ends.size { later < ends[later] }
     invariant every later in id..nodes.size { ends_at(nodes, later, ends[later]) }
 
     // Each child is stepped over once, so this takes linear time in all.
