@@ -46,6 +46,8 @@ pub type Parsed = builder.Parsed
 pub fn parse(source: Str, schema: Schema, syntax: Syntax, max_reopened: Size = 3) -> Parsed {
   spec input = tokens.tokenize(source, schema, syntax)
 
+  claim never panics
+  claim terminates
   claim promises.obeys_table(result.tree.nodes)
 
   // Every byte of the input is in one token. An end tag is the only sort that the tree doesn't
