@@ -1,4 +1,5 @@
 // Reads the part of a start tag that follows its name.
+import ./promises { has_no_loose_closer }
 import ./schema { name_enders }
 import ./syntax { Syntax, spaces }
 
@@ -21,6 +22,7 @@ pub Attributes is Iterator {
   fn next(edit self) -> Attribute? {
     claim @text == old @text and @syntax == old @syntax
     claim result is none or @at > old @at
+    claim has_no_loose_closer(@text.bytes, old @at, @at, @syntax)
 
     start = @text.bytes.skip(@at, spaces)
     end = @name_end(start)
@@ -59,10 +61,15 @@ internal type Ending = open(Size) | self_closing(Size) | malformed(Size)
 internal fn Attributes.ending(take self) -> Ending {
   claim match result {
     :open(size) | :self_closing(size) => (old @text).get(size - 1) == (old @syntax).closer
+      and has_no_loose_closer((old @text).bytes, old @at, size - 1, old @syntax)
     :malformed(size) => (old @text).is_boundary(size)
   }
 
-  while @next() is not none { decreases @text.size - @at }
+  while @next() is not none {
+    decreases @text.size - @at
+    invariant old @at <= @at and has_no_loose_closer(@text.bytes, old @at, @at, @syntax)
+  }
+
   @tag_end(@text.bytes.skip(@at, spaces)) else :malformed(@at)
 }
 
@@ -108,6 +115,7 @@ fn Attributes.quoted_value(self, start: Size) -> (Str, Size)? {
 fn Attributes.unquoted_value(self, start: Size) -> (Str, Size) {
   require @text.is_boundary(start)
   claim start <= result.1 and @text.is_boundary(result.1)
+  claim every at in start..result.1 { @text[at] != @syntax.closer }
 
   var end = @word_end(start)
   while @syntax == :square {
@@ -122,6 +130,7 @@ fn Attributes.unquoted_value(self, start: Size) -> (Str, Size) {
 fn Attributes.word_end(self, start: Size) -> Size {
   require start <= @text.size
   claim start <= result and @text.is_boundary(result)
+  claim every at in start..result { @text[at] != @syntax.closer }
 
   start + match @syntax {
     :angle => @text.bytes[start..].find_in_or_end(angle_word_enders)

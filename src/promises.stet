@@ -134,9 +134,19 @@ pub spec fn is_text_or_markup(token: Token, source: [u8], syntax: Syntax, tags: 
       :start_tag(tag) => tag.id < tags.size
         and has_name_at(source, start + 1, tags[tag.id].name)
         and start + 1 + tags[tag.id].name.size < end
+        and has_no_loose_closer(source, start + 1, end - 1, syntax)
         and (not tag.is_self_closing or source[end - 2] == '/')
       :end_tag(id) => id < tags.size and is_end_tag(source, start, end, tags[id].name)
     }
+}
+
+// Only a quote can keep a start tag going past a closing bracket.
+pub spec fn has_no_loose_closer(text: [u8], start: Int, end: Int, syntax: Syntax) -> Bool {
+  0 <= start and end <= text.size and every at in start..end {
+    if text[at] == syntax.closer {
+      any quote in start..at { text[quote] is '"' | '\'' }
+    }
+  }
 }
 
 // The whole name is here, with its ASCII letters in either case.

@@ -138,6 +138,7 @@ fn Lexer.name_at(self, start: Size) -> (TagId, Size)? {
     id < @schema.tags.size
       and has_name_at(@source.bytes, start, @schema.tags[id].name)
       and end == start + @schema.tags[id].name.size
+      and every at in start..end { @source[at] != @syntax.closer }
   }
 
   end = start + @source.bytes[start..].find_in_or_end(name_enders)
