@@ -227,6 +227,8 @@ fn Builder.end_at(edit self, depth: Size, id: TagId) {
 }
 
 fn Builder.finish(edit self) {
+  claim identical(@draft.nodes, old @draft.nodes)
+  claim if old @draft.open.size == 0 { @log.repairs.size == old @log.repairs.size }
   claim if (old self).must_report() and @log.repairs.size == 0 { old @draft.open.size == 0 }
 
   @offset = @source.size
@@ -244,6 +246,7 @@ fn Builder.make_room(edit self, child: Child) {
 
   while not @draft.accepts(child) {
     decreases @draft.open.size
+    invariant if (old self).must_report() and @log.repairs.size == 0 { identical(self, old self) }
 
     innermost = @draft.open[@draft.open.size - 1]
     if innermost.origin is not :implied
@@ -388,6 +391,7 @@ fn Builder.close_down_to(edit self, depth: Size) {
 fn Builder.close_early(edit self) {
   require not @draft.open.is_empty()
   claim @draft.open.size < old @draft.open.size
+  claim if (old self).must_report() { @log.repairs.size > 0 }
 
   closed = @draft.close_innermost()
   if closed.origin is :implied or @schema.tags[closed.id].kind != :formatting {
