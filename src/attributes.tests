@@ -35,6 +35,14 @@ test "a quote that's never closed doesn't swallow what follows" {
   expect attributes_in(text, :angle).ending() == :open(9)
 }
 
+test "a quote that's never closed doesn't pair with the one that opens a later value" {
+  later = each(`<a href="page.php?id=3">`, `<input value=">>">`, `<img alt = " ">`)
+  text = ` href="x>one</a> ` + later
+  expect listed(text, :angle) == `href:"x`
+  expect attributes_in(text, :angle).ending() == :open(9)
+  expect attributes_in(`="Ann]hello[/quote] [url="page?id=3"]`, :square).ending() == :open(6)
+}
+
 test "a tag that meets another bracket or the end of the input is malformed" {
   expect attributes_in(" a=1 <b>", :angle).ending() == :malformed(4)
   expect attributes_in("=x[b]", :square).ending() == :malformed(2)
