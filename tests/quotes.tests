@@ -1,0 +1,49 @@
+// Posts in which some tags have lost their last quote, and other tags have awkward values.
+import tagmend { Schema, Syntax }
+import ./helpers { help_page_tags }
+import ./samples { bracketed }
+
+// A value may hold brackets and whole tags, and may begin like anything that can follow a value.
+const value_scraps: List<Text> = [
+  "page?id=3", "x =", "é", " ", "\n", "=", "/", ">", "]", "< ", "[ ", "<=", "[=", "<b>", "[b]",
+]
+
+const lead_ins: List<Text> = ["=", " x=", " x = ", " w=1\nx="]
+
+type Quote = double | single
+data Value { lead_in: u8, scraps: List<u8> }
+type Part = word | end_tag | quoted(Value) | unclosed(u8)
+
+test "a missing quote costs no text and no tag" (parts: List<Part>, mark: Quote, syntax: Syntax) {
+  quote = if mark == :double { "\"" } else { "'" }
+  var source = "", words = "", values = List<Text>()
+  for number, part in parts {
+    match part {
+      :word => {
+        source.add("w{number} ")
+        words.add("w{number} ")
+      }
+      :end_tag => source.add(bracketed("/span", syntax))
+      :quoted(Value { lead_in, scraps }) => {
+        value = scraps.map(pick => value_scraps[pick % value_scraps.size]).join("")
+        source.add(
+          bracketed("span{lead_ins[lead_in % lead_ins.size]}{quote}{value}{quote}", syntax)
+        )
+        values.push(value)
+      }
+      :unclosed(lead_in) => {
+        value = "{quote}page?id={number}"
+        source.add(bracketed("span{lead_ins[lead_in % lead_ins.size]}{value}", syntax))
+        values.push(value)
+      }
+    }
+  }
+
+  schema = Schema.new(help_page_tags())
+  tree = tagmend.parse(source, schema, syntax).tree
+  expect tree.plain_text() == words
+  expect values == tree.nodes.filter_map(node => {
+    :element(element) = node.item else return none
+    element.attributes().last().map(found => "{found.value}")
+  })
+}
