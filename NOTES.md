@@ -29,5 +29,5 @@
 - Raw text with no end tag runs to the end of the input.
 - These are text, and get no repair: a tag or comment that never ends (along with what's in the tag's quotes), and an end tag with attributes.
 - Between square brackets every attribute needs a value, so `[i think so]` is text. An unquoted value there may be several words on one line, as in `[quote=Ann Lee]`.
-- A quote only counts if its partner is followed by whitespace, another `name=` or the tag's end. Otherwise it's part of an unquoted value.
+- A quote only counts if its partner is followed by whitespace, another `name=` or the tag's end, and doesn't come straight after an `=` in a later tag. Otherwise it's part of an unquoted value.
 - With angle brackets, `<!-- … -->` and a doctype are comments. They stay where they are, and need no repair.

@@ -108,7 +108,17 @@ fn Attributes.quoted_value(self, start: Size) -> (Str, Size)? {
   if quote is not ('"' | '\'') { return none }
   end = start + 1 + try @text.bytes[start + 1..].find(quote)
   if not spaces.has(try @text.get(end + 1)) and not @can_follow_value(end + 1) { return none }
-  (@text[start + 1..end], end + 1)
+  value = @text[start + 1..end]
+  if leads_to_later_value(value, @syntax) { return none }
+  (value, end + 1)
+}
+
+// Returns whether this ends one tag and stops at an equals sign in another, as x>a</a> <a href=
+// does. A quote that comes next is the start of that tag's value, whatever follows it.
+fn leads_to_later_value(text: [u8], syntax: Syntax) -> Bool {
+  after_tag = text.cut_last(syntax.closer).1 else return false
+  later_tag = after_tag.cut_last(syntax.opener).1 else return false
+  later_tag.find_in(name_enders) != 0 and later_tag.trim_end_chars(spaces).ends_with("=")
 }
 
 // Between square brackets, a value can be several words on one line, as in [quote=Ann Lee].

@@ -43,6 +43,11 @@ test "a quote that's never closed doesn't pair with the one that opens a later v
   expect attributes_in(`="Ann]hello[/quote] [url="page?id=3"]`, :square).ending() == :open(6)
 }
 
+test "a closed value may hold brackets and end in an equals sign" {
+  value = each(">=", "> or <=", "<b>a</b> + <b>b</b> =", "a<b =", "a>b and c<d")
+  expect listed(" x='{value}'y='1'>", :angle) == "x:{value}|y:1"
+}
+
 test "a tag that meets another bracket or the end of the input is malformed" {
   expect attributes_in(" a=1 <b>", :angle).ending() == :malformed(4)
   expect attributes_in("=x[b]", :square).ending() == :malformed(2)

@@ -24,6 +24,7 @@ const shapes: List<Shape> = [
   Shape { first: "<ul>", second: "<td>" },
   Shape { first: `<b x="`, second: `<b x='` },
   Shape { first: `<b x="<b y=1 z=" `, second: " " },
+  Shape { first: `<b x="><b y=`, second: `<b x="?y=1>` },
   Shape { first: "<!--", second: "<!doctype" },
   Shape { first: "<code>", second: "</code " },
   Shape { first: "<", second: "</" },
