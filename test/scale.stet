@@ -60,6 +60,15 @@ fn main() -> u8 {
     )
   }
 
+  // The result is in proportion to the input here, though all of the formatting has to wait.
+  start = Clock.monotonic()
+  _ = tagmend.parse("<b>".repeat(300_000) + "<p>a", schema, :angle, max_reopened: 300_000)
+  elapsed = Clock.monotonic() - start
+  if elapsed >= time_limit {
+    Console.print("FAILED with a high max_reopened: {elapsed}")
+    exit_code = 1
+  }
+
   exit_code
 }
 
