@@ -10,32 +10,38 @@ const sample_size = input_size / 20
 const max_slowdown = 150
 const noise = 1s  // A busy machine can add this much to any run.
 
-// The input is the first half repeated, and then the second.
-data Shape { first: Text, second: Text, syntax: Syntax = :angle }
+// With no limit on reopening, each byte, node and repair may cost this many times what it did.
+const max_cost_ratio = 10
+
+// Each part in turn is repeated, to fill an equal share of the input.
+data Shape { parts: List<Text>, syntax: Syntax = :angle }
 
 const shapes: List<Shape> = [
-  Shape { first: "<p>Some <b>valid</b> words, as most are.</p>\n", second: "a[i] < b, and c. " },
-  Shape { first: "<div>", second: "</p>" },
-  Shape { first: "<div>", second: "<li></ul>" },
-  Shape { first: "<b>", second: "<p>a" },
-  Shape { first: "<p><b><i>a", second: "</b>" },
-  Shape { first: "<i><b>", second: "</i>a" },
-  Shape { first: "<b>", second: "<div><div></b>" },
-  Shape { first: "<ul>", second: "<td>" },
-  Shape { first: `<b x="`, second: `<b x='` },
-  Shape { first: `<b x="<b y=1 z=" `, second: " " },
-  Shape { first: `<b x="><b y=`, second: `<b x="?y=1>` },
-  Shape { first: "<!--", second: "<!doctype" },
-  Shape { first: "<code>", second: "</code " },
-  Shape { first: "<", second: "</" },
-  Shape { first: "[b=a ", second: "word ", syntax: :square },
-  Shape { first: "[li]é", second: "[/b]", syntax: :square },
+  Shape { parts: ["<p>Some <b>valid</b> words, as most are.</p>\n", "a[i] < b, and c. "] },
+  Shape { parts: ["<div>", "</p>"] },
+  Shape { parts: ["<div>", "<li></ul>"] },
+  Shape { parts: ["<b>", "<p>a"] },
+  Shape { parts: ["<p><b><i>a", "</b>"] },
+  Shape { parts: ["<i><b>", "</i>a"] },
+  Shape { parts: ["<b>", "<div><div></b>"] },
+  Shape { parts: ["<b>", "<ul> "] },
+  Shape { parts: ["<div><a></div>", "<div><a>", "</div>", "<div>a"] },
+  Shape { parts: ["<ul>", "<td>"] },
+  Shape { parts: [`<b x="`, `<b x='`] },
+  Shape { parts: [`<b x="<b y=1 z=" `, " "] },
+  Shape { parts: [`<b x="><b y=`, `<b x="?y=1>`] },
+  Shape { parts: ["<!--", "<!doctype"] },
+  Shape { parts: ["<code>", "</code "] },
+  Shape { parts: ["<", "</"] },
+  Shape { parts: ["[b=a ", "word "], syntax: :square },
+  Shape { parts: ["[li]é", "[/b]"], syntax: :square },
 ]
 
 fn main() -> u8 {
   schema = Schema.new([
     Tag { name: "b", kind: :formatting },
     Tag { name: "i", kind: :formatting },
+    Tag { name: "a", kind: :formatting, holds: :anything, parents: ["div"] },
     Tag { name: "code", kind: :inline, holds: :raw_text },
     Tag { name: "p", kind: :block },
     Tag { name: "div", kind: :block, holds: :anything },
@@ -53,33 +59,43 @@ fn main() -> u8 {
       and run.elapsed < sample.elapsed * max_slowdown + noise
       and run.nodes <= run.bytes
       and run.repairs <= 2 * run.bytes
-    if not is_fine { exit_code = 1 }
-    counts = "{run.nodes} nodes and {run.repairs} repairs in {run.elapsed}"
-    Console.print(
-      "{if is_fine { "ok" } else { "FAILED" }} {shape.first.trim()} {shape.second}: {counts}"
-    )
-  }
-
-  // The result is in proportion to the input here, though all of the formatting has to wait.
-  start = Clock.monotonic()
-  _ = tagmend.parse("<b>".repeat(300_000) + "<p>a", schema, :angle, max_reopened: 300_000)
-  elapsed = Clock.monotonic() - start
-  if elapsed >= time_limit {
-    Console.print("FAILED with a high max_reopened: {elapsed}")
-    exit_code = 1
+    if not report(shape, run, is_fine) { exit_code = 1 }
+    if not check_without_limit(shape, run, schema) { exit_code = 1 }
   }
 
   exit_code
 }
 
-data Run { bytes: Size, nodes: Size, repairs: Size, elapsed: Duration }
+// The tree may then be quadratic in the input, but the time has to keep in step with the two. The
+// input is doubled until they're large.
+fn check_without_limit(shape: Shape, usual: Run, schema: Schema) -> Bool {
+  var size: Size = 1000
+  loop {
+    run = measure(shape, size, schema, max_reopened: size)
+    is_fine = run.elapsed < usual.elapsed * max_cost_ratio * run.work() / usual.work() + noise
+    if not is_fine or run.work() >= input_size { return report(shape, run, is_fine) }
+    size *= 2
+  }
+}
 
-fn measure(shape: Shape, size: Size, schema: Schema) -> Run {
-  source = fill(shape.first, size / 2) + fill(shape.second, size / 2)
+fn report(shape: Shape, run: Run, is_fine: Bool) -> Bool {
+  name = "{shape.parts.map(part => part.trim()).join(" ")} with a limit of {run.max_reopened}"
+  counts = "{run.nodes} nodes and {run.repairs} repairs in {run.elapsed}"
+  Console.print("{if is_fine { "ok" } else { "FAILED" }} {name}: {counts}")
+  is_fine
+}
+
+data Run { max_reopened: Size, bytes: Size, nodes: Size, repairs: Size, elapsed: Duration }
+
+fn Run.work(self) -> Int { @bytes + @nodes + @repairs }
+
+fn measure(shape: Shape, size: Size, schema: Schema, max_reopened: Size = 3) -> Run {
+  source = shape.parts.map(part => fill(part, size / shape.parts.size)).join("")
   start = Clock.monotonic()
-  parsed = tagmend.parse(source, schema, shape.syntax)
+  parsed = tagmend.parse(source, schema, shape.syntax, max_reopened)
   elapsed = Clock.monotonic() - start
-  Run { bytes: source.size, nodes: parsed.tree.nodes.size, repairs: parsed.repairs.size, elapsed }
+  nodes = parsed.tree.nodes.size
+  Run { max_reopened, bytes: source.size, nodes, repairs: parsed.repairs.size, elapsed }
 }
 
 fn fill(part: Str, size: Size) -> Text { part.repeat(size / part.size) }
