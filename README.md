@@ -80,4 +80,4 @@ Generated tables and posts, in both syntaxes, are checked against the rules in N
 
 Other tests cover:
 - A repair's line and column, and which tables `Schema.new` refuses.
-- That time and the size of the result are in proportion to the input, on 18 large and hostile shapes. 2 MB of ordinary markup takes about 20 ms. The worst 2 MB that we tried took 0.4 s and 330 MB, so limit the size of posts.
+- That time and the size of the result are in proportion to the input, on 18 large and hostile shapes. With no limit on reopening, the result can be quadratic, and the time stays in proportion to it. 2 MB of ordinary markup takes about 20 ms. The worst 2 MB that we tried took 0.4 s and 330 MB, so limit the size of posts.

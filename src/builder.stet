@@ -35,8 +35,10 @@ type Builder {
   claim @unended.size == @schema.tags.size
   claim are_inventions_reported(@draft.nodes, @log.repairs)
   claim are_reports_true(@draft.nodes, @log.repairs)
-  claim every item in @waiting.items {
-    item.id < @schema.tags.size and is_original(@draft.nodes, item.original, @schema.tags[item.id])
+  claim every queue in @waiting.queues {
+    queue.id < @schema.tags.size and every original in queue.order.unordered() {
+      is_original(@draft.nodes, original, @schema.tags[queue.id])
+    }
   }
   claim every method { @log.repairs.size >= old @log.repairs.size }
 
@@ -92,7 +94,7 @@ spec fn Builder.pieces(self) -> [(Piece, Span)] { pieces_in_tree(@draft.nodes) }
 // Until the first repair, all that's open was written, and all unended formatting is open.
 spec fn Builder.is_unrepaired(self) -> Bool {
   @log.repairs.size == 0
-    and @waiting.items.size == 0
+    and @waiting.queues.size == 0
     and @is_abandoned.size == 0
     and (every entry in @draft.open { entry.origin is :written })
     and every id, originals in @unended {
@@ -206,9 +208,8 @@ fn Builder.end_element(edit self, id: TagId) {
     any entry in @draft.open { entry.id == id and entry.node == original }
   }
 
-  if @waiting.find(original) is some(index) {
-    _ = @waiting.remove(index)
-  } else if @is_abandoned.get(original) == true {
+  if @waiting.remove(Formatting { id, original }) { return }
+  if @is_abandoned.get(original) == true {
     @report(:dropped_end_tag, id)
   } else {
     @end_at(@draft.depth_of_original(original), id)
@@ -326,34 +327,52 @@ fn Builder.imply(edit self, id: TagId) {
 // Formatting that can't go between the innermost element and this child keeps waiting.
 fn Builder.reopen_around(edit self, child: Child) {
   proved require @draft.has_room_for(child)
-  claim if (old @waiting).items.size == 0 { identical(self, old self) }
+  claim if (old @waiting).queues.size == 0 { identical(self, old self) }
   claim @pieces() == (old self).pieces()
   claim @draft.has_room_for(child)
 
   while @first_to_reopen(child) is some(index) {
-    decreases @waiting.items.size
+    decreases @waiting.count()
     invariant @draft.has_room_for(child)
     invariant @pieces() == (old self).pieces()
 
-    @reopen(@waiting.remove(index))
+    @reopen(@waiting.take_first(index))
   }
 }
 
-// The search starts afresh each time, since what was just reopened may be the parent that earlier
-// formatting was waiting for.
+// Returns the queue with the earliest formatting that fits. The search starts afresh each time,
+// since what was just reopened may be the parent that earlier formatting was waiting for.
 fn Builder.first_to_reopen(self, child: Child) -> Size? {
   require child is not :element(id) or id < @schema.tags.size
+  claim if result is some(index) { @can_reopen_from(index, child) }
 
-  @waiting.items.find_where(
-    item => @draft.accepts(:element(item.id)) and @schema.allows(item.id, child)
-  )
+  var first: Size? = none, earliest = 0
+  for index, queue in @waiting.queues {
+    invariant if first is some(found) { @can_reopen_from(found, child) }
+
+    original = queue.order.peek() else continue
+    if first is not none and earliest < original { continue }
+    if @draft.accepts(:element(queue.id)) and @schema.allows(queue.id, child) {
+      first = index
+      earliest = original
+    }
+  }
+
+  first
+}
+
+spec fn Builder.can_reopen_from(self, index: Size, child: Child) -> Bool {
+  index < @waiting.queues.size
+    and @waiting.queues[index].order.size > 0
+    and @draft.has_room_for(:element(@waiting.queues[index].id))
+    and permits(@schema.tags, @waiting.queues[index].id, child)
 }
 
 fn Builder.reopen(edit self, formatting: Formatting) {
   proved require @draft.has_room_for(:element(formatting.id))
   proved require is_original(@draft.nodes, formatting.original, @schema.tags[formatting.id])
   claim @draft.open.last()?.id == formatting.id
-  claim @waiting.items.size == old @waiting.items.size
+  claim identical(@waiting, old @waiting)
 
   :element(original) = @draft.nodes[formatting.original].item else never
   @invent(formatting.id, :reopened(formatting.original), original.attributes())
@@ -400,9 +419,9 @@ fn Builder.close_early(edit self) {
 
   @report(:cut_short(closed.node), closed.id)
   if @waiting.add(Formatting { id: closed.id, original: closed.original() }) is some(earliest) {
-    @is_abandoned.grow_to(earliest.original + 1, false)
-    @is_abandoned[earliest.original] = true
-    @report(:abandoned(earliest.original), earliest.id)
+    @is_abandoned.grow_to(earliest + 1, false)
+    @is_abandoned[earliest] = true
+    @report(:abandoned(earliest), closed.id)
   }
 }
 
