@@ -55,19 +55,19 @@ It borrows from the input and the schema.
 - An element's `origin` is `:written`, `:implied` or `:reopened(original)`. It has `attributes()`, `attribute("href")`, and `value()` for `[color=red]`.
 - A repair has a `tag`, a position `at`, and an `action`: `:implied`, `:closed`, `:cut_short`, `:reopened` or `:abandoned`, each with the element's id, or `:dropped_end_tag`.
 
-At most three elements with the same tag wait to be reopened at once, or else a hostile post could make a tree of quadratic size. Beyond that the earliest is `:abandoned`. To change the limit, pass `max_reopened` to `parse`. Each reopened element has all of its original's attributes, so if you read them or write them out, limit their size too. NOTES.md has the finer rules.
+At most three elements with the same tag wait to be reopened at once, or else a hostile post could make a tree of quadratic size. Beyond that the earliest is `:abandoned`. To change the limit, pass `max_reopened` to `parse`. Each reopened element has all of its original's attributes, and each call that reads them starts from the first. So if you read them or write them out, check the size of the original's `span` first, or a hostile 200 KB post can take 20 s. NOTES.md has the finer rules.
 
 ## What's proved
 These hold for every table and input. Most are claims on `parse` in tagmend.stet, whose terms are in src/promises.stet.
 - `Schema.new`, `parse` and each call that reads the result end without a panic. That leaves out running out of memory, and `children` checks at run time that its id is in the tree.
 - Every element and text has a parent that the table allows.
-- The input is split into text, comments and tags with no gap or overlap. Each text, comment and start tag is in the tree once, unchanged and in order.
+- The input is split into text, comments and tags with no gap or overlap. Each text and comment is in the tree once, unchanged and in order, and so is each start tag's name and span.
 - Only end tags are left out, and they have nothing in their brackets but a slash, a name from the table and spaces. A start tag begins with its name, and only runs past a closing bracket after a quote. A comment stops at its first `-->`, and a doctype at its first `>`.
 - Every other node is an element that's marked as implied or reopened, and has a repair with its id, tag and offset. No repair says that of any other node. A reopened element has the tag and attributes of the written formatting that it points to.
 - Input that obeys the table, with every end tag in its place, gets no repairs, and each node has the parent that it was written in. Any other input gets at least one repair, if no end tag in the table is optional.
 - Each element's contents follow it in `tree.nodes` without a break. `children` and `top_level` list just the nodes with that parent, in order, and `plain_text` joins all the text. A `walk` visits each node once, in order and inside its parent, and leaves each element after its last child.
 
-The proofs about valid input take the split as given. They don't say that every tag is found, so they'd still hold if one were taken for text.
+The proofs take the split as given. They'd still hold if a tag were taken for text, or if text after a quote were taken for part of a start tag. Nor do they say that a written element's attributes are the ones in its start tag.
 
 `stet add` counts 2 guards and 1 loop as unproved, since it doesn't use the claims. `stet prove deps` proves the package. In your own code, `claim never panics` can be proved of a function that calls `parse`, but `must not panic` is refused.
 
@@ -79,5 +79,6 @@ Generated tables and posts, in both syntaxes, are checked against the rules in N
 - That every tag and comment is found, where a start tag with quotes ends, and reading attributes.
 
 Other tests cover:
+- That a tag which has lost its last quote doesn't swallow the text up to a later tag's value. A stray quote in the text itself can still pair with it.
 - A repair's line and column, and which tables `Schema.new` refuses.
-- That time and the size of the result are in proportion to the input, on 18 large and hostile shapes. With no limit on reopening, the result can be quadratic, and the time stays in proportion to it. 2 MB of ordinary markup takes about 20 ms. The worst 2 MB that we tried took 0.4 s and 330 MB, so limit the size of posts.
+- That time and the size of the result are in proportion to the input, on 18 large and hostile shapes. With no limit on reopening, the result can be quadratic, and the time stays in proportion to it. 2 MB of ordinary markup takes about 20 ms. A hostile post costs more for each formatting tag in the table. With two, 2 MB took 0.4 s and 330 MB, and with 13, just 200 KB took 420 MB. So limit the size of posts.
