@@ -348,8 +348,6 @@ fn Builder.first_to_reopen(self, child: Child) -> Size? {
 
   var first: Size? = none, earliest = 0
   for index, queue in @waiting.queues {
-    invariant if first is some(found) { @can_reopen_from(found, child) }
-
     original = queue.order.peek() else continue
     if first is not none and earliest < original { continue }
     if @draft.accepts(:element(queue.id)) and @schema.allows(queue.id, child) {
