@@ -69,7 +69,7 @@ These hold for every table and input. Most are claims on `parse` in tagmend.stet
 
 The proofs take the split as given. They'd still hold if a tag were taken for text, or if text after a quote were taken for part of a start tag. Nor do they say that a written element's attributes are the ones in its start tag.
 
-`stet add` counts 2 guards and 1 loop as unproved, since it doesn't use the claims. `stet prove deps` proves the package. In your own code, `claim never panics` can be proved of a function that calls `parse`, but `must not panic` is refused.
+`stet add` counts 2 guards and 2 loops as unproved, since it doesn't use the claims. `stet prove deps` proves the package. In your own code, `claim never panics` can be proved of a function that calls `parse`, but `must not panic` is refused.
 
 ## What's only tested
 Generated tables and posts, in both syntaxes, are checked against the rules in NOTES.md and against a plain model that gives each tree and repair. That covers:
