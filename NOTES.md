@@ -1,15 +1,10 @@
 # Notes
 
 ## Open questions
-- A quote that's never closed can still pair with a stray one in the text. In `[quote="Ann]so :-"] ok` the words "so :-" become part of the value, with no repair, and in `<a href="x>a 3.5" disk` the tag comes back as text. Both look like a value with a bracket in it, which valid input may have. Should a closing bracket always end a tag, at least between square brackets? No text could then be swallowed, but `[quote="[clan] Bob"]` would break.
-- A quoted value that itself ends in half a tag, as `"> <a href="` does, is taken for a missing quote, since the two look the same. Losing text was judged worse than misreading that.
 - Sloppiness inside a tag is never repaired or reported. `<br / >`, `<font face="A B", size=2>`, `<div x[1]="a">` and `[url=/?a[]=1]` come back as text, and the value in `<option value="1"selected>` is `"1"selected`. Should they be read as a browser would, or get a repair?
 - An end tag for formatting that may hold blocks closes the blocks inside it, so `<font><table><td>a</font>b<td>c` splits the table in two. A reopened `font` does that too, if so much as a line break reopened it before the table. Should the blocks stay open, as in a browser?
-- Formatting whose end tag is optional is still reported when it's cut short, since it then carries on. Should `<p><b>1</p>` count as valid under such a table?
 - Reopening all formatting can make a tree quadratic in its input, which a forum can't afford. So by default only the latest 3 elements of each tag wait to be reopened, and dropping one is a repair. A caller who wants them all passes a larger `max_reopened`. The limit is for each tag, so with 13 formatting tags a hostile post still takes about 2,000 times its size in memory. Should there be a limit on the total?
-- Rule 6 says "wherever the table allows it". That's taken to mean that the formatting may hold the text itself, and may go in the element that the text is in. Nothing is implied, closed or rearranged to make room for it.
 - Rule 7 covers the parser, but not what a caller does with the tree. One long attribute on formatting that's reopened in every paragraph is shared by all the copies, so reading or writing out each copy's attributes is quadratic: 20 s for a 200 KB post. The README warns of that. Should the parser limit it, by abandoning formatting whose start tag is very long?
-- SPEC.md doesn't say what a tag that's missing from the table is. Here it's text and needs no repair, since `items[0]` and `<grin>` are ordinary things to write.
 
 ## Rules that must always hold
 1. Nothing in my tree is in a place that my table forbids, whatever the input.
@@ -29,11 +24,15 @@
 - An implied element ends, with no further repair, at an end tag that belongs to it or at something that it can't hold. It's never reopened. If it's formatting, it covers whatever it holds until then.
 - An `:only` element is closed if its first child (and so on down) couldn't hold the newcomer either.
 - Formatting is reopened just before the next text or inline element that it may hold, in the order of its start tags, except that one which the table doesn't allow there yet lets later ones go first. It carries on across blocks and cells until its end tag.
+- Nothing is implied, closed or rearranged to make room for reopening. The formatting has to be able to hold the newcomer itself, and to go in the element that the newcomer is in.
+- Only the latest `max_reopened` elements of each tag wait to be reopened, which is 3 unless the caller says otherwise.
+- Formatting whose end tag is optional is still reported when it's cut short.
 - Whitespace means Unicode spaces, line breaks and zero-width characters. Inside a tag, only ASCII spaces, tabs and line breaks count.
 - `<b/>` is an empty element, whatever the tag. A slash that touches an unquoted value is part of that value.
 - Raw text with no end tag runs to the end of the input.
-- These are text, and get no repair: a tag or comment that never ends, a start tag whose attributes can't be read (along with what's in its quotes), and an end tag with attributes.
+- These are text, and get no repair: a tag that isn't in the table, a tag or comment that never ends, a start tag whose attributes can't be read (along with what's in its quotes), and an end tag with attributes.
 - Between angle brackets a word alone is an attribute, so `a<b and c>d` has a tag in it if the table has `b`.
 - Between square brackets every attribute needs a value, so `[i think so]` is text. An unquoted value there may be several words on one line, as in `[quote=Ann Lee]`.
 - A quote only counts if its partner is followed by whitespace, another `name=` or the tag's end, and doesn't come straight after an `=` in a later tag. Otherwise it's part of an unquoted value.
+- So a lost quote may pair with a stray one, and a value that ends in half a tag is taken for a lost quote.
 - With angle brackets, `<!-- … -->` and a doctype are comments. They stay where they are, even in an implied element that holds raw text, and need no repair.

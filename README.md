@@ -57,6 +57,11 @@ It borrows from the input and the schema.
 
 At most three elements with the same tag wait to be reopened at once, or else a hostile post could make a tree of quadratic size. Beyond that the earliest is `:abandoned`. To change the limit, pass `max_reopened` to `parse`. Each reopened element has all of its original's attributes, and each call that reads them starts from the first. So if you read them or write them out, check the size of the original's `span` first, or a hostile 200 KB post can take 20 s. NOTES.md has the finer rules.
 
+## Lost quotes
+A tag that has lost its last quote, as `<a href="x>` has, ends at its bracket and keeps the quote in its value. But a quoted value may hold brackets, so there are two limits, and neither gets a repair:
+- A lost quote may pair with a stray one. In `[quote="Ann]so :-"] ok`, the words `so :-` become part of the value.
+- A value that ends in half a tag is taken for a lost quote. `<span title="> <a href=">` is read as a `span` and an `a`.
+
 ## What's proved
 These hold for every table and input. Most are claims on `parse` in tagmend.stet, whose terms are in src/promises.stet.
 - `Schema.new`, `parse` and each call that reads the result end without a panic. That leaves out running out of memory, and `children` checks at run time that its id is in the tree.

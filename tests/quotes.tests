@@ -1,6 +1,6 @@
 // Posts in which some tags have lost their last quote, and other tags have awkward values.
 import tagmend { Schema, Syntax }
-import ./helpers { help_page_tags }
+import ./helpers { help_page_tags, mended }
 import ./samples { bracketed }
 
 // A value may hold brackets and whole tags, and may begin like anything that can follow a value.
@@ -46,4 +46,12 @@ test "a missing quote costs no text and no tag" (parts: List<Part>, mark: Quote,
     :element(element) = node.item else return none
     element.attributes().last().map(found => "{found.value}")
   })
+}
+
+test "a lost quote may pair with a stray one" {
+  expect mended(`<span x="Ann>so :-"> ok`) == "<span(x=Ann>so :-)  ok>"
+}
+
+test "a value that ends in half a tag is taken for a lost quote" {
+  expect mended(`<span title="> <b x=">`) == `<span(title=")  <b(x=") >>`
 }
