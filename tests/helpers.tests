@@ -22,6 +22,31 @@ pub fn help_page_tags() -> List<Tag> {
   ]
 }
 
+// A forum's tags, several of whose end tags are optional.
+pub fn forum_tags() -> List<Tag> {
+  [
+    Tag { name: "b", kind: :formatting },
+    Tag { name: "color", kind: :formatting },
+    Tag { name: "font", kind: :formatting, holds: :anything },
+    Tag { name: "span", kind: :inline },
+    Tag { name: "a", kind: :inline },
+    Tag { name: "url", kind: :inline },
+    Tag { name: "br", kind: :inline, holds: :nothing },
+    Tag { name: "p", kind: :block, is_end_optional: true },
+    Tag { name: "list", kind: :block, holds: :only(["*"]) },
+    Tag { name: "*", kind: :block, holds: :anything, parents: ["list"], is_end_optional: true },
+    Tag { name: "table", kind: :block, holds: :only(["tr"]) },
+    Tag {
+      name: "tr",
+      kind: :block,
+      holds: :only(["td"]),
+      parents: ["table"],
+      is_end_optional: true,
+    },
+    Tag { name: "td", kind: :block, holds: :anything, parents: ["tr"], is_end_optional: true },
+  ]
+}
+
 // Here a can't be directly inside itself, so one can be left waiting while another is open.
 pub fn fussy_tags() -> List<Tag> {
   [
