@@ -65,6 +65,9 @@ pub fn parse(source: Str, schema: Schema, syntax: Syntax, max_reopened: Size = 3
   // A reopened element has the tag and attributes of the written formatting that it points to.
   claim promises.are_copies_faithful(result.tree.nodes)
 
+  // The start tags that reopened elements repeat never add up to more than the allowance.
+  claim promises.repeated_bytes(result.tree.nodes) <= 65_536 + 8 * source.size
+
   // Each implied or reopened element has a repair with its id, its tag and its offset, and no
   // repair says that of any other node.
   claim promises.are_inventions_reported(result.tree.nodes, result.repairs)

@@ -4,7 +4,7 @@ import ./schema { TagId, permits }
 import ./syntax { Syntax }
 import ./tags { Tag }
 import ./tokens { Span, Token }
-import ./tree { Node, NodeId }
+import ./tree { Node, NodeId, Origin }
 
 pub spec fn permits_tag(parent: Tag, child: Tag) -> Bool {
   is_held = parent.holds is :anything
@@ -79,6 +79,20 @@ pub spec fn are_copies_faithful(nodes: [Node]) -> Bool {
         and identical(first.unread, element.unread)
     }
   }
+}
+
+// The total size of the start tags that reopened elements repeat.
+pub spec fn repeated_bytes(nodes: [Node]) -> Int {
+  last = nodes.last() else return 0
+  earlier = nodes[..nodes.size - 1]
+  repeated_bytes(earlier)
+    + if last.item is :element(element) { repeated_by(element.origin, earlier) } else { 0 }
+}
+
+pub spec fn repeated_by(origin: Origin, earlier: [Node]) -> Int {
+  :reopened(original) = origin else return 0
+  first = earlier.get(original) else return 0
+  first.span.end - first.span.start
 }
 
 // A repair says that this node was implied or reopened, and gives its tag and its place.

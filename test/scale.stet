@@ -34,6 +34,7 @@ const shapes: List<Shape> = [
   Shape { parts: ["<code>", "</code "] },
   Shape { parts: ["<", "</"] },
   Shape { parts: ["[b=a ", "word "], syntax: :square },
+  Shape { parts: ["[b=", "a ", "]", "[li]a"], syntax: :square },
   Shape { parts: ["[li]é", "[/b]"], syntax: :square },
 ]
 
@@ -59,6 +60,7 @@ fn main() -> u8 {
       and run.elapsed < sample.elapsed * max_slowdown + noise
       and run.nodes <= run.bytes
       and run.repairs <= 2 * run.bytes
+      and run.repeated_bytes <= 65_536 + 8 * run.bytes
     if not report(shape, run, is_fine) { exit_code = 1 }
     if not check_without_limit(shape, run, schema) { exit_code = 1 }
   }
@@ -85,7 +87,14 @@ fn report(shape: Shape, run: Run, is_fine: Bool) -> Bool {
   is_fine
 }
 
-data Run { max_reopened: Size, bytes: Size, nodes: Size, repairs: Size, elapsed: Duration }
+data Run {
+  max_reopened: Size,
+  bytes: Size,
+  nodes: Size,
+  repairs: Size,
+  repeated_bytes: Int,
+  elapsed: Duration,
+}
 
 fn Run.work(self) -> Int { @bytes + @nodes + @repairs }
 
@@ -94,8 +103,15 @@ fn measure(shape: Shape, size: Size, schema: Schema, max_reopened: Size = 3) -> 
   start = Clock.monotonic()
   parsed = tagmend.parse(source, schema, shape.syntax, max_reopened)
   elapsed = Clock.monotonic() - start
-  nodes = parsed.tree.nodes.size
-  Run { max_reopened, bytes: source.size, nodes, repairs: parsed.repairs.size, elapsed }
+  nodes = parsed.tree.nodes[..]
+  repeated_bytes = nodes.sum(node => {
+    :element(element) = node.item else return 0
+    :reopened(original) = element.origin else return 0
+    nodes[original].span.end - nodes[original].span.start
+  })
+
+  repairs = parsed.repairs.size
+  Run { max_reopened, bytes: source.size, nodes: nodes.size, repairs, repeated_bytes, elapsed }
 }
 
 fn fill(part: Str, size: Size) -> Text { part.repeat(size / part.size) }
