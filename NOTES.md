@@ -3,8 +3,6 @@
 ## Open questions
 - Sloppiness inside a tag is never repaired or reported. `<br / >`, `<font face="A B", size=2>`, `<div x[1]="a">` and `[url=/?a[]=1]` come back as text, and the value in `<option value="1"selected>` is `"1"selected`. Should they be read as a browser would, or get a repair?
 - An end tag for formatting that may hold blocks closes the blocks inside it, so `<font><table><td>a</font>b<td>c` splits the table in two. A reopened `font` does that too, if so much as a line break reopened it before the table. Should the blocks stay open, as in a browser?
-- Reopening all formatting can make a tree quadratic in its input, which a forum can't afford. So by default only the latest 3 elements of each tag wait to be reopened, and dropping one is a repair. A caller who wants them all passes a larger `max_reopened`. The limit is for each tag, so with 13 formatting tags a hostile post still takes about 2,000 times its size in memory. Should there be a limit on the total?
-- Rule 7 covers the parser, but not what a caller does with the tree. One long attribute on formatting that's reopened in every paragraph is shared by all the copies, so reading or writing out each copy's attributes is quadratic: 20 s for a 200 KB post. The README warns of that. Should the parser limit it, by abandoning formatting whose start tag is very long?
 
 ## Rules that must always hold
 1. Nothing in my tree is in a place that my table forbids, whatever the input.
@@ -12,8 +10,10 @@
 3. If my input was already valid, I get the tree that I wrote, and no repairs.
 4. I can tell every element that the parser invented or reopened from those that I wrote.
 5. Every change is in the list of repairs, with the place in my input that caused it.
-6. Formatting covers the text that I put between its tags, wherever the table and `max_reopened` allow it, and no other text.
+6. Formatting covers the text that I put between its tags, wherever the table, `max_reopened` and the allowance let it, and no other text.
 7. No post, however hostile, crashes the parser, or takes time or memory out of proportion to its size.
+8. The start tags that my reopened elements repeat never add up to more than the allowance, whatever the table and the post.
+9. Formatting is never given up without a repair that says so.
 
 ## Other rules
 - The top level holds text, and any element that doesn't need a particular parent.
@@ -26,6 +26,7 @@
 - Formatting is reopened just before the next text or inline element that it may hold, in the order of its start tags, except that one which the table doesn't allow there yet lets later ones go first. It carries on across blocks and cells until its end tag.
 - Nothing is implied, closed or rearranged to make room for reopening. The formatting has to be able to hold the newcomer itself, and to go in the element that the newcomer is in.
 - Only the latest `max_reopened` elements of each tag wait to be reopened, which is 3 unless the caller says otherwise.
+- The allowance is only looked at when formatting is due to be reopened, so formatting that's too costly still waits until then, and counts toward `max_reopened`.
 - Formatting whose end tag is optional is still reported when it's cut short.
 - Whitespace means Unicode spaces, line breaks and zero-width characters. Inside a tag, only ASCII spaces, tabs and line breaks count.
 - `<b/>` is an empty element, whatever the tag. A slash that touches an unquoted value is part of that value.

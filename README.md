@@ -55,7 +55,12 @@ It borrows from the input and the schema.
 - An element's `origin` is `:written`, `:implied` or `:reopened(original)`. It has `attributes()`, `attribute("href")`, and `value()` for `[color=red]`.
 - A repair has a `tag`, a position `at`, and an `action`: `:implied`, `:closed`, `:cut_short`, `:reopened` or `:abandoned`, each with the element's id, or `:dropped_end_tag`.
 
-At most three elements with the same tag wait to be reopened at once, or else a hostile post could make a tree of quadratic size. Beyond that the earliest is `:abandoned`. To change the limit, pass `max_reopened` to `parse`. Each reopened element has all of its original's attributes, and each call that reads them starts from the first. So if you read them or write them out, check the size of the original's `span` first, or a hostile 200 KB post can take 20 s. NOTES.md has the finer rules.
+## Limits on reopening
+Without them, a hostile post could make a tree of quadratic size. Both are arguments of `parse`, and formatting that's over either is `:abandoned`. To reopen everything, pass `Size.largest()` for both.
+- `max_reopened` is how many elements with the same tag may wait to be reopened at once. It's usually 3, and beyond that the earliest is abandoned.
+- `allowance` is a number of bytes for the whole parse, usually 65,536 plus 8 times the input's size. A reopened element has all of its original's attributes, and uses up the size of that start tag, brackets included. Formatting that costs more than is left is abandoned where it would have been reopened. Later formatting that still fits is reopened.
+
+NOTES.md has the finer rules.
 
 ## Lost quotes
 A tag that has lost its last quote, as `<a href="x>` has, ends at its bracket and keeps the quote in its value. But a quoted value may hold brackets, so there are two limits, and neither gets a repair:
@@ -69,6 +74,7 @@ These hold for every table and input. Most are claims on `parse` in tagmend.stet
 - The input is split into text, comments and tags with no gap or overlap. Each text and comment is in the tree once, unchanged and in order, and so is each start tag's name and span.
 - Only end tags are left out, and they have nothing in their brackets but a slash, a name from the table and spaces. A start tag begins with its name, and only runs past a closing bracket after a quote. A comment stops at its first `-->`, and a doctype at its first `>`.
 - Every other node is an element that's marked as implied or reopened, and has a repair with its id, tag and offset. No repair says that of any other node. A reopened element has the tag and attributes of the written formatting that it points to.
+- The start tags that reopened elements repeat never add up to more than the allowance.
 - Input that obeys the table, with every end tag in its place, gets no repairs, and each node has the parent that it was written in. Any other input gets at least one repair, if no end tag in the table is optional.
 - Each element's contents follow it in `tree.nodes` without a break. `children` and `top_level` list just the nodes with that parent, in order, and `plain_text` joins all the text. A `walk` visits each node once, in order and inside its parent, and leaves each element after its last child.
 

@@ -42,8 +42,18 @@ pub type Parsed = builder.Parsed
 // Returns a tree that obeys the table, and the repairs that it took. No input is refused.
 //
 // At most `max_reopened` elements with the same tag wait to be reopened at once, and the latest
-// ones are kept. That keeps the tree's size in proportion to the input's.
-pub fn parse(source: Str, schema: Schema, syntax: Syntax, max_reopened: Size = 3) -> Parsed {
+// ones are kept.
+//
+// Each reopened element uses up as many bytes of the `allowance` as its original's start tag has,
+// and formatting that costs more than is left is abandoned. The usual allowance is 65,536 bytes
+// plus 8 times the input's size, which keeps the tree, attributes and all, in proportion to it.
+pub fn parse(
+  source: Str,
+  schema: Schema,
+  syntax: Syntax,
+  max_reopened: Size = 3,
+  allowance: Size? = none,
+) -> Parsed {
   spec input = tokens.tokenize(source, schema, syntax)
 
   claim never panics
@@ -66,7 +76,7 @@ pub fn parse(source: Str, schema: Schema, syntax: Syntax, max_reopened: Size = 3
   claim promises.are_copies_faithful(result.tree.nodes)
 
   // The start tags that reopened elements repeat never add up to more than the allowance.
-  claim promises.repeated_bytes(result.tree.nodes) <= 65_536 + 8 * source.size
+  claim promises.repeated_bytes(result.tree.nodes) <= (allowance else (65_536 + 8 * source.size))
 
   // Each implied or reopened element has a repair with its id, its tag and its offset, and no
   // repair says that of any other node.
@@ -83,5 +93,7 @@ pub fn parse(source: Str, schema: Schema, syntax: Syntax, max_reopened: Size = 3
     promises.parents_if_valid(input, source, schema.tags) is not none
   }
 
-  builder.parse(source, schema, syntax, max_reopened)
+  builder.parse(source, schema, syntax, max_reopened, allowance else usual_allowance(source))
 }
+
+fn usual_allowance(source: Str) -> Size { 65_536 + 8 * source.size }

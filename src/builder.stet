@@ -5,6 +5,7 @@ import ./promises {
   Piece, Strict, are_copies_faithful, is_original, is_text_or_markup, are_inventions_reported,
   are_reports_true, needs_every_end_tag, obeys_table, parents_if_valid, parents_in_tree,
   read_all_strictly, read_strictly, pieces_in_input, pieces_in_tree, pieces_of_token,
+  repeated_bytes,
 }
 import ./repairs { Action, Repair, RepairLog }
 import ./schema { Child, Schema, TagId, leads_in, leads_out, permits }
@@ -42,9 +43,16 @@ type Builder {
   }
   claim every method { @log.repairs.size >= old @log.repairs.size }
 
-pub fn parse(source: Str, schema: Schema, syntax: Syntax, max_reopened: Size) -> Parsed {
+pub fn parse(
+  source: Str,
+  schema: Schema,
+  syntax: Syntax,
+  max_reopened: Size,
+  allowance: Size,
+) -> Parsed {
   claim obeys_table(result.tree.nodes)
   claim are_copies_faithful(result.tree.nodes)
+  claim repeated_bytes(result.tree.nodes) <= allowance
   claim are_inventions_reported(result.tree.nodes, result.repairs)
   claim are_reports_true(result.tree.nodes, result.repairs)
   claim pieces_in_tree(result.tree.nodes)
@@ -63,7 +71,7 @@ pub fn parse(source: Str, schema: Schema, syntax: Syntax, max_reopened: Size) ->
     source,
     schema,
     syntax,
-    draft: Draft.new(schema),
+    draft: Draft.new(schema, allowance),
     log: RepairLog.new(source),
     unended: List.filled(schema.tags.size, List<NodeId>()),
     waiting: Waiting.new(max_reopened),
@@ -336,7 +344,8 @@ fn Builder.reopen_around(edit self, child: Child) {
     invariant @draft.has_room_for(child)
     invariant @pieces() == (old self).pieces()
 
-    @reopen(@waiting.take_first(index))
+    due = @waiting.take_first(index)
+    if @draft.can_afford(due.original) { @reopen(due) } else { @abandon(due) }
   }
 }
 
@@ -369,11 +378,21 @@ spec fn Builder.can_reopen_from(self, index: Size, child: Child) -> Bool {
 fn Builder.reopen(edit self, formatting: Formatting) {
   proved require @draft.has_room_for(:element(formatting.id))
   proved require is_original(@draft.nodes, formatting.original, @schema.tags[formatting.id])
+  proved require @draft.can_afford(formatting.original)
   claim @draft.open.last()?.id == formatting.id
   claim identical(@waiting, old @waiting)
 
   :element(original) = @draft.nodes[formatting.original].item else never
   @invent(formatting.id, :reopened(formatting.original), original.attributes())
+}
+
+fn Builder.abandon(edit self, formatting: Formatting) {
+  require formatting.id < @schema.tags.size
+  proved require formatting.original < @draft.nodes.size
+
+  @is_abandoned.grow_to(formatting.original + 1, false)
+  @is_abandoned[formatting.original] = true
+  @report(:abandoned(formatting.original), formatting.id)
 }
 
 // Opens an element that the author didn't write, and reports it.
@@ -384,6 +403,7 @@ fn Builder.invent(edit self, id: TagId, origin: Origin, attributes: Attributes) 
     is_original(@draft.nodes, original, @schema.tags[id])
       and @draft.nodes[original].item is :element(first)
       and identical(first.unread, attributes)
+      and @draft.can_afford(original)
   }
 
   node = @draft.open_element(id, origin, attributes, Span { start: @offset, end: @offset })
@@ -417,9 +437,7 @@ fn Builder.close_early(edit self) {
 
   @report(:cut_short(closed.node), closed.id)
   if @waiting.add(Formatting { id: closed.id, original: closed.original() }) is some(earliest) {
-    @is_abandoned.grow_to(earliest + 1, false)
-    @is_abandoned[earliest] = true
-    @report(:abandoned(earliest), closed.id)
+    @abandon(Formatting { id: closed.id, original: earliest })
   }
 }
 

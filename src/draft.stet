@@ -1,6 +1,8 @@
 // A tree that's being built. Nodes are only ever added, inside the innermost open element.
 import ./attributes { Attributes }
-import ./promises { are_copies_faithful, encloses, is_in_reading_order, is_original, obeys_table }
+import ./promises {
+  are_copies_faithful, encloses, is_in_reading_order, is_original, obeys_table, repeated_bytes,
+}
 import ./schema { Child, Schema, TagId, permits }
 import ./tokens { Span }
 import ./tree { Element, Node, NodeId, Origin }
@@ -18,11 +20,15 @@ internal type Draft {
   internal readonly nodes: List<Node>,
   internal readonly open: List<Open>,  // The outermost is first.
   depths: List<List<Size>>,            // For each tag, these are the depths at which it's open.
+  internal readonly allowance: Size,
+  spent: Int = 0,  // This is how much of the allowance the reopened elements have used.
 }
   claim @depths.size == @schema.tags.size
   claim obeys_table(@nodes)
   claim is_in_reading_order(@nodes)
   claim are_copies_faithful(@nodes)
+  claim @spent == repeated_bytes(@nodes) and 0 <= @spent <= @allowance
+  claim every node in @nodes { node.span.start <= node.span.end }
   claim every entry in @open { encloses(@nodes, entry.node, @nodes.size) }
   claim every entry in @open {
     entry.node < @nodes.size
@@ -44,8 +50,14 @@ internal type Draft {
     }
   }
 
-internal fn Draft.new(schema: Schema) -> Draft {
-  Draft { schema, nodes: [], open: [], depths: List.filled(schema.tags.size, List<Size>()) }
+internal fn Draft.new(schema: Schema, allowance: Size) -> Draft {
+  Draft {
+    schema,
+    nodes: [],
+    open: [],
+    depths: List.filled(schema.tags.size, List<Size>()),
+    allowance,
+  }
 }
 
 // Returns whether the child may be the next thing that's added.
@@ -58,6 +70,19 @@ internal fn Draft.accepts(self, child: Child) -> Bool {
 
 internal spec fn Draft.has_room_for(self, child: Child) -> Bool {
   permits(@schema.tags, @open.last()?.id, child)
+}
+
+// Returns whether enough of the allowance is left to reopen this written element.
+internal fn Draft.can_afford(self, original: NodeId) -> Bool {
+  require original < @nodes.size
+
+  @cost_of(original) <= @allowance - @spent
+}
+
+fn Draft.cost_of(self, original: NodeId) -> Int {
+  require original < @nodes.size
+
+  @nodes[original].span.end - @nodes[original].span.start
 }
 
 // Returns the depth of the innermost open element with this tag, or 0 if there's none.
@@ -87,6 +112,7 @@ internal fn Draft.depth_of_original(self, original: NodeId) -> Size {
 
 internal fn Draft.add_text(edit self, text: Str, span: Span) {
   from text
+  proved require span.start <= span.end
   proved require @has_room_for(if text.is_blank() { :blank_text } else { :text })
 
   @nodes.push(Node { parent: @open.last()?.node, item: :text(text), span })
@@ -94,6 +120,7 @@ internal fn Draft.add_text(edit self, text: Str, span: Span) {
 
 internal fn Draft.add_comment(edit self, text: Str, span: Span) {
   from text
+  proved require span.start <= span.end
 
   @nodes.push(Node { parent: @open.last()?.node, item: :comment(text), span })
 }
@@ -106,15 +133,18 @@ internal fn Draft.open_element(
   span: Span,
 ) -> NodeId {
   from attributes
+  proved require span.start <= span.end
   proved require @has_room_for(:element(id))
   proved require if origin is :reopened(original) {
     is_original(@nodes, original, @schema.tags[id])
       and @nodes[original].item is :element(first)
       and identical(first.unread, attributes)
+      and @can_afford(original)
   }
 
   claim @open == old @open + [Open { node: result, id, origin }]
 
+  if origin is :reopened(original) { @spent += @cost_of(original) }
   node = @nodes.size
   element = Element { tag: @schema.tags[id], origin, unread: attributes }
   @nodes.push(Node { parent: @open.last()?.node, item: :element(element), span })

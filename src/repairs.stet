@@ -13,7 +13,7 @@ pub type Action =
   | closed(NodeId)     // It was ended without an end tag of its own.
   | cut_short(NodeId)  // The same happened to formatting, which then waits to be reopened.
   | reopened(NodeId)   // It carries on formatting that was cut short.
-  | abandoned(NodeId)  // This written formatting won't be reopened, because of `max_reopened`.
+  | abandoned(NodeId)  // This written formatting won't be reopened, because a limit was reached.
   | dropped_end_tag    // An end tag had nothing to end.
 
 // The offset counts bytes from 0. Lines and columns count from 1, a line ends at a line feed, and
@@ -27,7 +27,7 @@ Repair is Shown {
       :closed(_) => "closed {@tag}"
       :cut_short(_) => "cut {@tag} short"
       :reopened(_) => "reopened {@tag}"
-      :abandoned(_) => "gave up reopening {@tag}, which is over max_reopened"
+      :abandoned(_) => "gave up reopening {@tag}, which is over max_reopened or the allowance"
       :dropped_end_tag => "dropped a stray end tag for {@tag}"
     }
 

@@ -73,7 +73,7 @@ fn main() -> u8 {
 fn check_without_limit(shape: Shape, usual: Run, schema: Schema) -> Bool {
   var size: Size = 1000
   loop {
-    run = measure(shape, size, schema, max_reopened: size)
+    run = measure(shape, size, schema, max_reopened: size, allowance: Size.largest())
     is_fine = run.elapsed < usual.elapsed * max_cost_ratio * run.work() / usual.work() + noise
     if not is_fine or run.work() >= input_size { return report(shape, run, is_fine) }
     size *= 2
@@ -98,10 +98,16 @@ data Run {
 
 fn Run.work(self) -> Int { @bytes + @nodes + @repairs }
 
-fn measure(shape: Shape, size: Size, schema: Schema, max_reopened: Size = 3) -> Run {
+fn measure(
+  shape: Shape,
+  size: Size,
+  schema: Schema,
+  max_reopened: Size = 3,
+  allowance: Size? = none,
+) -> Run {
   source = shape.parts.map(part => fill(part, size / shape.parts.size)).join("")
   start = Clock.monotonic()
-  parsed = tagmend.parse(source, schema, shape.syntax, max_reopened)
+  parsed = tagmend.parse(source, schema, shape.syntax, max_reopened, allowance)
   elapsed = Clock.monotonic() - start
   nodes = parsed.tree.nodes[..]
   repeated_bytes = nodes.sum(node => {

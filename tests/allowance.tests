@@ -1,5 +1,8 @@
-import tagmend { Schema }
-import ./helpers { forum_tags }
+import tagmend { Schema, Tag }
+import ./helpers { forum_tags, outline, repair_places }
+
+// Reopening color costs 11 bytes, and b costs 3.
+const three_items = "[list][*][color=red][b]a[*]b[*]c[/b][/color][/list]"
 
 test "a long start tag is only repeated until the usual allowance runs out" {
   color = "[color={"a ".repeat(50_000)}]"
@@ -15,4 +18,48 @@ test "a long start tag is only repeated until the usual allowance runs out" {
   expect reopened.map(repair => repair.at.offset) == texts[..16]
   expect abandoned.map(repair => repair.at.offset) == [texts[16]]
   expect texts.size == 25_000 and parsed.tree.plain_text() == "a".repeat(25_000)
+}
+
+test "formatting that costs more than is left is abandoned, and later formatting may still fit" {
+  schema = Schema.new(forum_tags())
+  parsed = tagmend.parse(three_items, schema, :square, allowance: 17)
+  expect outline(parsed) == "<list <* <color(=red) <b a>>><* <~color(=red) <~b b>>><* <~b c>>>"
+  expect repair_places(parsed) == [
+    "b cut short at 24",
+    "color cut short at 24",
+    "color reopened at 27",
+    "b reopened at 27",
+    "b cut short at 28",
+    "color cut short at 28",
+    "color abandoned at 31",
+    "b reopened at 31",
+    "color dropped at 36",
+  ]
+}
+
+test "formatting that's one byte over is abandoned, and its end tag is dropped" {
+  schema = Schema.new(forum_tags())
+  parsed = tagmend.parse(three_items, schema, :square, allowance: 16)
+  expect outline(parsed) == "<list <* <color(=red) <b a>>><* <~color(=red) <~b b>>><* c>>"
+  expect repair_places(parsed)[6..]
+    == ["color abandoned at 31", "b abandoned at 31", "b dropped at 32", "color dropped at 36"]
+}
+
+test "nothing is reopened with an allowance of 0" {
+  schema = Schema.new(forum_tags())
+  parsed = tagmend.parse(three_items, schema, :square, allowance: 0)
+  expect outline(parsed) == "<list <* <color(=red) <b a>>><* b><* c>>"
+  expect repair_places(parsed)[2..]
+    == ["color abandoned at 27", "b abandoned at 27", "b dropped at 32", "color dropped at 36"]
+}
+
+test "all of a table's formatting shares one allowance" {
+  letters = "cdefghijklmno".char_list()
+  schema =
+    Schema.new(forum_tags() + letters.map(letter => Tag { name: "{letter}", kind: :formatting }))
+  source = letters.map(letter => "<{letter}>".repeat(3)).join("") + "<p>a".repeat(2000)
+  parsed = tagmend.parse(source, schema, :angle)
+  expect parsed.repairs.count(repair => repair.action is :reopened(_))
+    == (65_536 + 8 * source.size) / 3
+  expect parsed.repairs.count(repair => repair.action is :abandoned(_)) == 3 * letters.size
 }

@@ -113,7 +113,7 @@ test "only the latest few of one tag are reopened, and the loss is reported" {
 
   expect values == ["i", "2", "3", "4"]
   expect parsed.repairs.filter(repair => repair.action == :abandoned(1)).map(repair => "{repair}")
-    == ["1:24: gave up reopening b, which is over max_reopened"]
+    == ["1:24: gave up reopening b, which is over max_reopened or the allowance"]
 }
 
 test "the caller chooses how many are reopened" {
@@ -156,7 +156,9 @@ test "formatting covers just the words between its tags" (pieces: List<Piece>) {
 
   schema = Schema.new(help_page_tags())
   var around = List<Text>(), found = List<(Int, Int)>()
-  for step in tagmend.parse(source, schema, :angle, max_reopened: pieces.size).tree.walk() {
+  parsed =
+    tagmend.parse(source, schema, :angle, max_reopened: pieces.size, allowance: Size.largest())
+  for step in parsed.tree.walk() {
     match step {
       :enter(element) => around.push(element.tag.name)
       :leave(_) => _ = around.pop()

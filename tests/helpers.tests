@@ -99,3 +99,19 @@ pub fn repairs(source: Str, take tags: List<Tag> = help_page_tags()) -> List<Tex
   schema = Schema.new(tags)
   tagmend.parse(source, schema, :angle).repairs.map(repair => "{repair}")
 }
+
+// Writes each repair with its tag and its offset.
+pub fn repair_places(parsed: Parsed) -> List<Text> {
+  parsed.repairs.map(repair => {
+    action = match repair.action {
+      :implied(_) => "implied"
+      :closed(_) => "closed"
+      :cut_short(_) => "cut short"
+      :reopened(_) => "reopened"
+      :abandoned(_) => "abandoned"
+      :dropped_end_tag => "dropped"
+    }
+
+    "{repair.tag} {action} at {repair.at.offset}"
+  })
+}

@@ -13,6 +13,8 @@ data Entry { tag: Tag, origin: Origin, node: NodeId, original: NodeId, attribute
 type Model {
   tags: List<Tag>,
   max_reopened: Size,
+  allowance_left: Int,
+  start_tag_sizes: Map<NodeId, Size> = Map(),
   offset: Size = 0,
   node_count: Size = 0,
   open: List<Entry> = [],
@@ -123,15 +125,23 @@ fn Model.reopen(edit self, newcomer: Newcomer) {
   fitting = @waiting.filter(entry => @accepts(:element(entry.tag)) and holds(entry.tag, newcomer))
   first = fitting.first() else return
   @waiting.retain(entry => entry != first)
-  _ = @enter(first.tag, :reopened(first.original), first.attributes)
+  cost = @start_tag_sizes.get(first.original) else panic("only written formatting waits")
+  if cost > @allowance_left {
+    @report(:abandoned(first.original), first.tag)
+  } else {
+    @allowance_left -= cost
+    _ = @enter(first.tag, :reopened(first.original), first.attributes)
+  }
+
   @reopen(newcomer)
 }
 
-fn Model.start(edit self, start: Start) {
+fn Model.start(edit self, start: Start, size: Size) {
   tag = @tags[start.id]
   @make_room(:element(tag))
   if tag.kind != :block { @reopen(:element(tag)) }
   entry = @enter(tag, :written, start.attributes)
+  @start_tag_sizes[entry.node] = size
   if start.is_self_closing or tag.holds == :nothing {
     _ = @leave()
   } else if tag.kind == :formatting {
@@ -158,7 +168,7 @@ fn Model.end(edit self, tag: Tag) {
 fn Model.add(edit self, piece: Piece) {
   @offset = piece.offset
   match piece.role {
-    :start(start) => @start(start)
+    :start(start) => @start(start, piece.text.size)
     :end(id) => @end(@tags[id])
     :text | :comment => {
       if piece.role == :text {
@@ -173,12 +183,13 @@ fn Model.add(edit self, piece: Piece) {
 }
 
 fn check_against_model(post: Post, schema: Schema) {
-  var model = Model { tags: schema.tags, max_reopened: post.max_reopened }
+  allowance_left = post.allowance else (65_536 + 8 * post.source.size)
+  var model = Model { tags: schema.tags, max_reopened: post.max_reopened, allowance_left }
   for piece in post.pieces { model.add(piece) }
   model.offset = post.source.size
   while not model.open.is_empty() { model.close_without_end_tag(is_input_over: true) }
 
-  parsed = tagmend.parse(post.source, schema, post.syntax, post.max_reopened)
+  parsed = tagmend.parse(post.source, schema, post.syntax, post.max_reopened, post.allowance)
   expect outline(parsed) == model.outline
   expect parsed.repairs.map(repair => (repair.action, "{repair.tag}", repair.at.offset))
     == model.repairs

@@ -153,7 +153,7 @@ fn texts_where(pieces: [Piece], is_wanted: fn(Piece) -> Bool) -> List<Text> {
 
 fn check_rules(post: Post, schema: Schema) {
   tags = schema.tags[..]
-  parsed = tagmend.parse(post.source, schema, post.syntax, post.max_reopened)
+  parsed = tagmend.parse(post.source, schema, post.syntax, post.max_reopened, post.allowance)
   markup = checked_markup(parsed, post.syntax)
   expect parsed.tree.plain_text() == texts_where(post.pieces, piece => piece.role == :text).join("")
   check_origins(parsed, texts_where(post.pieces, piece => piece.role is :start(_)), post.source)
@@ -172,7 +172,7 @@ fn check_rules(post: Post, schema: Schema) {
   }
 
   // What was repaired is valid, which also tries far larger valid input than chance would.
-  again = tagmend.parse(markup, schema, post.syntax, post.max_reopened)
+  again = tagmend.parse(markup, schema, post.syntax, post.max_reopened, post.allowance)
   expect again.repairs.is_empty()
   expect outline(again) == outline(parsed).replace("<+", "<").replace("<~", "<")
 }

@@ -8,7 +8,14 @@ pub data Start { id: Size, is_self_closing: Bool = false, attributes: Text = "" 
 
 pub type Role = start(Start) | end(Size) | text | comment
 pub data Piece { role: Role, text: Text, offset: Size = 0 }
-pub data Post { source: Text, pieces: List<Piece>, syntax: Syntax, max_reopened: Size }
+
+pub data Post {
+  source: Text,
+  pieces: List<Piece>,
+  syntax: Syntax,
+  max_reopened: Size,
+  allowance: Size? = none,
+}
 
 pub fn bracketed(inside: Str, syntax: Syntax) -> Text {
   "{Char(syntax.opener)}{inside}{Char(syntax.closer)}"
@@ -76,7 +83,15 @@ fn random_piece(edit rng: random.Rng, number: Int, tags: [Tag], syntax: Syntax) 
 pub fn random_post(edit rng: random.Rng, tags: [Tag]) -> Post {
   syntax = Syntax.all[rng.below(2)]
   parts = List.filled_by(rng.below(50), number => random_piece(edit rng, number, tags, syntax))
-  post_of(parts, tags, syntax, max_reopened: [0, 1, 2, 3, 50][rng.below(5)])
+  post = post_of(parts, tags, syntax, max_reopened: [0, 1, 2, 3, 50][rng.below(5)])
+  allowance: Size? = match rng.below(4) {
+    0 => none
+    1 => Size.largest()
+    2 => rng.below(30)
+    else => rng.below(200)
+  }
+
+  Post { ..post, allowance }
 }
 
 fn random_names(edit rng: random.Rng, names: [Text]) -> List<Text> {
