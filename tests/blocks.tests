@@ -1,0 +1,33 @@
+// Blocks that come where formatting which holds anything is open.
+import tagmend { Schema }
+import ./helpers { forum_tags, mended, outline, repair_places, repairs }
+
+test "a line break before a table doesn't tear it in two" {
+  schema = Schema.new(forum_tags())
+  source = "<p><font size=2>x</p>\n<table><tr><td>a</font>b<td>c</table>"
+  parsed = tagmend.parse(source, schema, :angle)
+  expect outline(parsed)
+    == "<p <font(size=2) x>><~font(size=2) \n><table <tr <td <~font(size=2) a>b><td c>>>"
+  expect repair_places(parsed) == [
+    "font cut short at 17",
+    "font reopened at 21",
+    "font cut short at 22",
+    "font reopened at 37",
+  ]
+}
+
+test "reopened formatting doesn't put one paragraph inside another" {
+  expect mended("<p><font>x</p><p>y<p>z", forum_tags()) == "<p <font x>><p <~font y>><p <~font z>>"
+}
+
+test "written formatting holds blocks, and its end tag closes them" {
+  expect mended("<font><p>x</p></font>", forum_tags()) == "<font <p x>>"
+  expect repairs("<font><p>x</p></font>", forum_tags()).is_empty()
+  expect mended("<font><table><tr><td>a</font>b<td>c</table>", forum_tags())
+    == "<font <table <tr <td a>>>>b<+table <+tr <td c>>>"
+}
+
+test "written formatting that holds only inline content leaves a table whole" {
+  expect mended("<b><table><tr><td>a</b>b<td>c</table>", forum_tags())
+    == "<b ><table <tr <td <~b a>b><td c>>>"
+}
