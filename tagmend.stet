@@ -75,6 +75,10 @@ pub fn parse(
   // A reopened element has the tag and attributes of the written formatting that it points to.
   claim promises.are_copies_faithful(result.tree.nodes)
 
+  // A reopened element that holds anything has no block as its child, whether written or implied,
+  // unless the block names it as a parent.
+  claim promises.do_copies_keep_blocks_out(result.tree.nodes)
+
   // The start tags that reopened elements repeat never add up to more than the allowance.
   claim promises.repeated_bytes(result.tree.nodes) <= (allowance else (65_536 + 8 * source.size))
 

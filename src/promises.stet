@@ -81,6 +81,24 @@ pub spec fn are_copies_faithful(nodes: [Node]) -> Bool {
   }
 }
 
+// A reopened element that holds anything takes no block, except one that names it as a parent.
+pub spec fn keeps_out(parent: Tag, origin: Origin, child: Tag) -> Bool {
+  origin is :reopened(_)
+    and parent.holds is :anything
+    and child.kind is :block
+    and not child.parents.has(parent.name)
+}
+
+pub spec fn do_copies_keep_blocks_out(nodes: [Node]) -> Bool {
+  every node in nodes {
+    if node.item is :element(child) and node.parent is some(id) {
+      id < nodes.size
+        and nodes[id].item is :element(parent)
+        and not keeps_out(parent.tag, parent.origin, child.tag)
+    }
+  }
+}
+
 // The total size of the start tags that reopened elements repeat.
 pub spec fn repeated_bytes(nodes: [Node]) -> Int {
   last = nodes.last() else return 0

@@ -1,6 +1,8 @@
 // Blocks that come where formatting which holds anything is open.
-import tagmend { Schema }
-import ./helpers { forum_tags, mended, outline, repair_places, repairs }
+import random
+import tagmend { Schema, Tag }
+import ./helpers { forum_tags, help_page_tags, mended, outline, repair_places, repairs }
+import ./samples { bracketed, random_post }
 
 test "a line break before a table doesn't tear it in two" {
   schema = Schema.new(forum_tags())
@@ -30,4 +32,21 @@ test "written formatting holds blocks, and its end tag closes them" {
 test "written formatting that holds only inline content leaves a table whole" {
   expect mended("<b><table><tr><td>a</b>b<td>c</table>", forum_tags())
     == "<b ><table <tr <td <~b a>b><td c>>>"
+}
+
+test "once it's cut short, formatting that holds anything acts as inline formatting" (seed: u32) {
+  var rng = random.new(seed)
+  others = each(forum_tags(), help_page_tags()).filter(tag => tag.name != "font")
+  roomy = Schema.new(others + [Tag { name: "font", kind: :formatting, holds: :anything }])
+  narrow = Schema.new(others + [Tag { name: "font", kind: :formatting, holds: :inline }])
+
+  post = random_post(edit rng, others)
+  middle = rng.choice(post.pieces)?.offset else 0
+  lead_in = ["p", "font", "/p"].map(inside => bracketed(inside, post.syntax)).join("")
+  source = lead_in + post.source[..middle] + bracketed("/font", post.syntax) + post.source[middle..]
+
+  found = tagmend.parse(source, roomy, post.syntax)
+  wanted = tagmend.parse(source, narrow, post.syntax)
+  expect outline(found) == outline(wanted)
+  expect repair_places(found) == repair_places(wanted)
 }
