@@ -2,7 +2,6 @@
 
 ## Open questions
 - Sloppiness inside a tag is never repaired or reported. `<br / >`, `<font face="A B", size=2>`, `<div x[1]="a">` and `[url=/?a[]=1]` come back as text, and the value in `<option value="1"selected>` is `"1"selected`. Should they be read as a browser would, or get a repair?
-- An end tag for formatting that may hold blocks closes the blocks inside it, so `<font><table><td>a</font>b<td>c` splits the table in two. A reopened `font` does that too, if so much as a line break reopened it before the table. Should the blocks stay open, as in a browser?
 
 ## Rules that must always hold
 1. Nothing in my tree is in a place that my table forbids, whatever the input.
@@ -25,6 +24,7 @@
 - An `:only` element is closed if its first child (and so on down) couldn't hold the newcomer either.
 - Formatting is reopened just before the next text or inline element that it may hold, in the order of its start tags, except that one which the table doesn't allow there yet lets later ones go first. It carries on across blocks and cells until its end tag.
 - Nothing is implied, closed or rearranged to make room for reopening. The formatting has to be able to hold the newcomer itself, and to go in the element that the newcomer is in.
+- A reopened copy of formatting that holds anything takes no block, written or implied, except one that names it as a parent. That's about direct children too, so a written element inside the copy may still hold blocks, which the copy's end tag closes.
 - Only the latest `max_reopened` elements of each tag wait to be reopened, which is 3 unless the caller says otherwise.
 - The allowance is only looked at when formatting is due to be reopened, so formatting that's too costly still waits until then, and counts toward `max_reopened`.
 - Formatting whose end tag is optional is still reported when it's cut short.

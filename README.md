@@ -49,6 +49,8 @@ For a demo, run `stet build demo/main.stet -o tmp/demo`, and then `tmp/demo`, or
 
 `Schema.new` fails if a name can't be written, is repeated or is unknown, if two rows contradict each other, or if what's inserted would go round in a circle. `parse` never fails.
 
+Formatting that holds `:anything` holds the blocks that are written inside it, and its end tag closes them. That can split a table: in `<font><table><tr><td>a</font>b<td>c</table>`, "b" falls out of its cell and "c" gets a second table. To avoid it, let the formatting hold only `:inline` content. A reopened copy acts that way already: it's cut short at a block and carries on inside, unless the block names it as a parent.
+
 ## The result
 It borrows from the input and the schema.
 - `tree.walk()` visits everything in order without recursion, so use it for untrusted input, which can nest to any depth. There are also `tree.nodes`, `top_level()`, `children(id)` and `plain_text()`. Each node has its parent, and its span of bytes in the input.
@@ -74,6 +76,7 @@ These hold for every table and input. Most are claims on `parse` in tagmend.stet
 - The input is split into text, comments and tags with no gap or overlap. Each text and comment is in the tree once, unchanged and in order, and so is each start tag's name and span.
 - Only end tags are left out, and they have nothing in their brackets but a slash, a name from the table and spaces. A start tag begins with its name, and only runs past a closing bracket after a quote. A comment stops at its first `-->`, and a doctype at its first `>`.
 - Every other node is an element that's marked as implied or reopened, and has a repair with its id, tag and offset. No repair says that of any other node. A reopened element has the tag and attributes of the written formatting that it points to.
+- A reopened element that holds `:anything` has no block as its child, except one that names it as a parent.
 - The start tags that reopened elements repeat never add up to more than the allowance.
 - Input that obeys the table, with every end tag in its place, gets no repairs, and each node has the parent that it was written in. Any other input gets at least one repair, if no end tag in the table is optional.
 - Each element's contents follow it in `tree.nodes` without a break. `children` and `top_level` list just the nodes with that parent, in order, and `plain_text` joins all the text. A `walk` visits each node once, in order and inside its parent, and leaves each element after its last child.

@@ -3,9 +3,9 @@ import ./attributes { Attributes, attributes_in }
 import ./draft { Draft, Open }
 import ./promises {
   Piece, Strict, are_copies_faithful, is_original, is_text_or_markup, are_inventions_reported,
-  are_reports_true, needs_every_end_tag, obeys_table, parents_if_valid, parents_in_tree,
-  read_all_strictly, read_strictly, pieces_in_input, pieces_in_tree, pieces_of_token,
-  repeated_bytes,
+  are_reports_true, do_copies_keep_blocks_out, needs_every_end_tag, obeys_table, parents_if_valid,
+  parents_in_tree, read_all_strictly, read_strictly, pieces_in_input, pieces_in_tree,
+  pieces_of_token, repeated_bytes,
 }
 import ./repairs { Action, Repair, RepairLog }
 import ./schema { Child, Schema, TagId, leads_in, leads_out, permits }
@@ -52,6 +52,7 @@ pub fn parse(
 ) -> Parsed {
   claim obeys_table(result.tree.nodes)
   claim are_copies_faithful(result.tree.nodes)
+  claim do_copies_keep_blocks_out(result.tree.nodes)
   claim repeated_bytes(result.tree.nodes) <= allowance
   claim are_inventions_reported(result.tree.nodes, result.repairs)
   claim are_reports_true(result.tree.nodes, result.repairs)
@@ -259,6 +260,7 @@ fn Builder.make_room(edit self, child: Child) {
 
     innermost = @draft.open[@draft.open.size - 1]
     if innermost.origin is not :implied
+        and @schema.tags[innermost.id].holds is :only(_)
         and @schema.with_wrappers_for(innermost.id, child) is some(chain) {
       return @imply_inward(chain)
     }
@@ -270,13 +272,16 @@ fn Builder.make_room(edit self, child: Child) {
 // The first of the chain is the innermost open element already.
 fn Builder.imply_inward(edit self, chain: [TagId]) {
   proved require @draft.open.last() is some(innermost)
+    and @schema.tags[innermost.id].holds is :only(_)
     and leads_in(chain, innermost.id, @schema.tags)
   claim chain.size == 1 or @log.repairs.size > 0
   claim @pieces() == (old self).pieces()
   claim @draft.open.last()?.id == chain.last()
+  claim chain.size == 1 or @draft.open.last()?.origin == :implied
 
   for index in 1..chain.size {
     invariant @draft.open.last()?.id == chain[index - 1]
+    invariant index == 1 or @draft.open.last()?.origin == :implied
 
     @imply(chain[index])
   }
@@ -327,7 +332,7 @@ fn Builder.make_room_for_one_of(edit self, chain: [TagId]) -> Size {
 
 fn Builder.imply(edit self, id: TagId) {
   proved require @draft.has_room_for(:element(id))
-  claim @draft.open.last()?.id == id
+  claim @draft.open.last()?.id == id and @draft.open.last()?.origin == :implied
 
   @invent(id, :implied, attributes_in("", @syntax))
 }
@@ -335,6 +340,7 @@ fn Builder.imply(edit self, id: TagId) {
 // Formatting that can't go between the innermost element and this child keeps waiting.
 fn Builder.reopen_around(edit self, child: Child) {
   proved require @draft.has_room_for(child)
+  proved require child is not :element(id) or @schema.tags[id].kind != :block
   claim if (old @waiting).queues.size == 0 { identical(self, old self) }
   claim @pieces() == (old self).pieces()
   claim @draft.has_room_for(child)

@@ -1,7 +1,8 @@
 // A tree that's being built. Nodes are only ever added, inside the innermost open element.
 import ./attributes { Attributes }
 import ./promises {
-  are_copies_faithful, encloses, is_in_reading_order, is_original, obeys_table, repeated_bytes,
+  are_copies_faithful, do_copies_keep_blocks_out, encloses, is_in_reading_order, is_original,
+  keeps_out, obeys_table, repeated_bytes,
 }
 import ./schema { Child, Schema, TagId, permits }
 import ./tokens { Span }
@@ -27,6 +28,7 @@ internal type Draft {
   claim obeys_table(@nodes)
   claim is_in_reading_order(@nodes)
   claim are_copies_faithful(@nodes)
+  claim do_copies_keep_blocks_out(@nodes)
   claim @spent == repeated_bytes(@nodes) and 0 <= @spent <= @allowance
   claim every node in @nodes { node.span.start <= node.span.end }
   claim every entry in @open { encloses(@nodes, entry.node, @nodes.size) }
@@ -65,11 +67,28 @@ internal fn Draft.accepts(self, child: Child) -> Bool {
   require child is not :element(id) or id < @schema.tags.size
   claim result == @has_room_for(child)
 
-  @schema.allows(@open.last()?.id, child)
+  @schema.allows(@open.last()?.id, child) and not @is_block_in_copy(child)
+}
+
+// The author didn't put a block in reopened formatting, so that formatting's end tag mustn't close
+// it. Only a block that names the formatting as a parent may go there.
+fn Draft.is_block_in_copy(self, child: Child) -> Bool {
+  require child is not :element(id) or id < @schema.tags.size
+
+  :element(id) = child else return false
+  innermost = @open.last() else return false
+  holder = @schema.tags[innermost.id]
+  innermost.origin is :reopened(_)
+    and holder.holds is :anything
+    and @schema.tags[id].kind == :block
+    and not @schema.tags[id].parents.has(holder.name)
 }
 
 internal spec fn Draft.has_room_for(self, child: Child) -> Bool {
   permits(@schema.tags, @open.last()?.id, child)
+    and if child is :element(id) and @open.last() is some(innermost) {
+      not keeps_out(@schema.tags[innermost.id], innermost.origin, @schema.tags[id])
+    }
 }
 
 // Returns whether enough of the allowance is left to reopen this written element.

@@ -22,6 +22,26 @@ test "reopened formatting doesn't put one paragraph inside another" {
   expect mended("<p><font>x</p><p>y<p>z", forum_tags()) == "<p <font x>><p <~font y>><p <~font z>>"
 }
 
+test "reopened formatting takes no implied block" {
+  expect mended("<p><font></p>x<td>a</font>b<td>c", forum_tags())
+    == "<p <font >><~font x><+table <+tr <td <~font a>b><td c>>>"
+}
+
+test "reopened formatting takes a block that names it as a parent, written or implied" {
+  tags = forum_tags() + [
+    Tag { name: "box", kind: :block, holds: :anything, parents: ["td", "font"] },
+    Tag { name: "lid", kind: :block, parents: ["box"] },
+  ]
+
+  expect mended("<p><font></p>x<box>y", tags) == "<p <font >><~font x<box y>>"
+  expect mended("<p><font></p>x<lid>y", tags) == "<p <font >><~font x<+box <lid y>>>"
+}
+
+test "reopened formatting that holds only certain blocks takes them" {
+  tags = forum_tags() + [Tag { name: "ins", kind: :formatting, holds: :only(["p"]) }]
+  expect mended("<p><ins></p> <p>x", tags) == "<p <ins >><~ins  <p x>>"
+}
+
 test "written formatting holds blocks, and its end tag closes them" {
   expect mended("<font><p>x</p></font>", forum_tags()) == "<font <p x>>"
   expect repairs("<font><p>x</p></font>", forum_tags()).is_empty()

@@ -31,7 +31,16 @@ fn holds(parent: Tag?, newcomer: Newcomer) -> Bool {
   }
 }
 
-fn Model.accepts(self, newcomer: Newcomer) -> Bool { holds(@open.last()?.tag, newcomer) }
+// A reopened copy that holds anything acts as if it held inline content, unless it's asked for.
+fn Model.accepts(self, newcomer: Newcomer) -> Bool {
+  entry = @open.last() else return holds(none, newcomer)
+  is_asked_for = newcomer is :element(tag) and tag.parents.has(entry.tag.name)
+  if entry.origin is :reopened(_) and entry.tag.holds == :anything and not is_asked_for {
+    return holds(Tag { ..entry.tag, holds: :inline }, newcomer)
+  }
+
+  holds(entry.tag, newcomer)
+}
 
 fn Model.named(self, name: Str) -> Tag {
   @tags.first_where(tag => tag.name == name) else panic("the table has every name that it uses")
