@@ -1,0 +1,48 @@
+// Sloppy ways to write a start tag, which need no repair.
+import tagmend { Schema, Syntax }
+import ./helpers { forum_tags, mended, outline }
+
+fn unrepaired(source: Str, syntax: Syntax = :angle) -> Text {
+  schema = Schema.new(forum_tags())
+  parsed = tagmend.parse(source, schema, syntax)
+  expect parsed.repairs.is_empty()
+  outline(parsed)
+}
+
+test "whitespace may follow a self-closing slash" { expect unrepaired("a<br / >b") == "a<br >b" }
+
+test "a comma may follow a closing quote" {
+  gap = each(" ", "")
+  expect unrepaired("<font face=\"A B\",{gap}size=2>x</font>") == "<font(face=A B)(size=2) x>"
+}
+
+test "a word alone may follow a closing quote" {
+  expect unrepaired(`<span value="1"selected>x</span>`) == "<span(value=1)(selected=) x>"
+}
+
+test "an unquoted value may hold pairs of square brackets" {
+  expect unrepaired("[url=/?a[]=1&q[id]=2]x[/url]", :square) == "<url(=/?a[]=1&q[id]=2) x>"
+}
+
+test "a tag from the table is never part of an unquoted value" {
+  expect unrepaired("[color=red[{each("b", "B")}]x[/b]]", :square) == "[color=red<b x>]"
+}
+
+test "a word after a later quote doesn't make it the partner of a lost one" {
+  expect unrepaired(`<a href="x>one</a> said "hi there", ok`)
+    == `<a(href="x) one> said "hi there", ok`
+  expect unrepaired(`<a href="x title="two words">t</a>`) == `<a(href="x)(title=two words) t>`
+}
+
+test "a slash that touches an unquoted value is part of it" {
+  expect mended("<span x=1/ >a") == "<span(x=1/) a>"
+}
+
+test "other unreadable tags are text" {
+  angle = each("<br / / >", "<br / x>", `<a x="1 2", "3">`, `<a x="1 2"y"z">`, `<a x[1]="a">`)
+  expect unrepaired(angle) == angle
+
+  square =
+    each("[br / ]", "[url=a[x-y]]", "[url=a[é]]", "[url=a[x[y]]]", "[url=a[x y]]", "[url x[1]=a]")
+  expect unrepaired(square, :square) == square
+}
