@@ -55,3 +55,26 @@ test "a lost quote may pair with a stray one" {
 test "a value that ends in half a tag is taken for a lost quote" {
   expect mended(`<span title="> <b x=">`) == `<span(title=")  <b(x=") >>`
 }
+
+fn check_text_is_kept(broken_tag: Str, text: Str, syntax: Syntax) {
+  schema = Schema.new(help_page_tags())
+  source = broken_tag + text
+  expect tagmend.parse(source, schema, syntax).tree.plain_text().ends_with(text)
+}
+
+// In each post, the text after the stray quote would finish the tag but for one sloppy spelling.
+test "no sloppy spelling between angle brackets hides the text after a lost quote" {
+  sloppy = each(` y='A B',`, ` y='A B', z=2`, ` y='A B',z`, ` y='A B'z`)
+  check_text_is_kept(`<span x="1>`, "one 5\"{sloppy}>", :angle)
+  check_text_is_kept("<span{sloppy} x=\"1>", `one 5">`, :angle)
+
+  ending = each("/ >", " / >", " disk/ >", "disk>", ",>", ", ok>", ", y=2>")
+  check_text_is_kept(each(`<span x="1>`, `<span y="a<b" x="1>`), `one 5"` + ending, :angle)
+}
+
+test "no pair of square brackets hides the text after a lost quote" {
+  pair = each("[]", "[1]", " [id]")
+  check_text_is_kept(`[span="1]`, "one 5\" y=a{pair}]", :square)
+  check_text_is_kept("[span=a{pair} x=\"1]", `one 5"]`, :square)
+  check_text_is_kept("[span=\"a{pair}]", "one{pair}]", :square)
+}

@@ -1,4 +1,5 @@
 // Sloppy ways to write a start tag, which need no repair.
+import random
 import tagmend { Schema, Syntax }
 import ./helpers { forum_tags, mended, outline }
 
@@ -45,4 +46,46 @@ test "other unreadable tags are text" {
   square =
     each("[br / ]", "[url=a[x-y]]", "[url=a[é]]", "[url=a[x[y]]]", "[url=a[x y]]", "[url x[1]=a]")
   expect unrepaired(square, :square) == square
+}
+
+fn pick(edit rng: random.Rng, choices: [Str]) -> Text { choices[rng.below(choices.size)] }
+
+test "attributes between angle brackets mean the same however they're joined" (seed: u32) {
+  var rng = random.new(seed), written = "", meant = "", gap = " "
+  for number in 0..rng.below(5) {
+    written.add("{gap}x{number}")
+    var value = ""
+    gap = pick(edit rng, [" ", "\n"])
+    match rng.below(4) {
+      0 => {}
+      1 => {
+        value = pick(edit rng, ["2", "a,b,", "/é/"])
+        written.add("={value}")
+      }
+      else => {
+        quote = pick(edit rng, ["\"", "'"])
+        value = pick(edit rng, ["", "1", "A B", "é, ", "a=b", "a<b", "/"])
+        written.add("{pick(edit rng, ["=", " = "])}{quote}{value}{quote}")
+        gap = pick(edit rng, ["", " ", ",", ", ", ",\n\t"])
+      }
+    }
+
+    meant.add("(x{number}={value})")
+  }
+
+  expect unrepaired("<span{written}{gap}>a</span>") == "<span{meant} a>"
+  expect unrepaired("<span{written}{gap}/{each("", " ", "\r\n")}>a") == "<span{meant} >a"
+}
+
+test "an unquoted value between square brackets keeps all of its pairs" (seed: u32) {
+  var rng = random.new(seed), written = "", meant = ""
+  for name in ["", " x", " y"][..rng.between(1, 3)] {
+    scraps = List.filled_by(rng.between(1, 5), _ => pick(edit rng, [
+      "[]", "[0]", "[Id_9]", "[bb]", "/?a", "é", "[]=1", "a [1]",
+    ]))
+    written.add("{name}={scraps.join("")}")
+    meant.add("({name.trim()}={scraps.join("")})")
+  }
+
+  expect unrepaired("[url{written}]a[1][/url]", :square) == "<url{meant} a[1]>"
 }
