@@ -1,7 +1,7 @@
 # Notes
 
 ## Open questions
-- Sloppiness inside a tag is never repaired or reported. `<br / >`, `<font face="A B", size=2>`, `<div x[1]="a">` and `[url=/?a[]=1]` come back as text, and the value in `<option value="1"selected>` is `"1"selected`. Should they be read as a browser would, or get a repair?
+- `<img alt="a > b" / >` and `<font face="A B", title="a > b">` come back as text, though each of their spellings is allowed. They look just like a lost quote followed by a stray one, as in `<a href="x>one 5" / >`, so rule 10 was put first. Should they be read as tags, at the price of hiding such text?
 
 ## Rules that must always hold
 1. Nothing in my tree is in a place that my table forbids, whatever the input.
@@ -13,6 +13,7 @@
 7. No post, however hostile, crashes the parser, or takes time or memory out of proportion to its size.
 8. The start tags that my reopened elements repeat never add up to more than the allowance, whatever the table and the post.
 9. Formatting is never given up without a repair that says so.
+10. No sloppy spelling of a tag hides text that follows a tag with a lost quote.
 
 ## Other rules
 - The top level holds text, and any element that doesn't need a particular parent.
@@ -34,6 +35,7 @@
 - These are text, and get no repair: a tag that isn't in the table, a tag or comment that never ends, a start tag whose attributes can't be read (along with what's in its quotes), and an end tag with attributes.
 - Between angle brackets a word alone is an attribute, so `a<b and c>d` has a tag in it if the table has `b`.
 - Between square brackets every attribute needs a value, so `[i think so]` is text. An unquoted value there may be several words on one line, as in `[quote=Ann Lee]`.
-- A quote only counts if its partner is followed by whitespace, another `name=` or the tag's end, and doesn't come straight after an `=` in a later tag. Otherwise it's part of an unquoted value.
+- A quote only counts if its partner is followed by whitespace, another `name=`, the tag's end or one of README.md's sloppy spellings, and doesn't come straight after an `=` in a later tag. Otherwise it's part of an unquoted value.
 - So a lost quote may pair with a stray one, and a value that ends in half a tag is taken for a lost quote.
+- A comma is only ignored if it touches the closing quote before it. Any other is part of a name or a value.
 - With angle brackets, `<!-- … -->` and a doctype are comments. They stay where they are, even in an implied element that holds raw text, and need no repair.

@@ -64,6 +64,14 @@ Without them, a hostile post could make a tree of quadratic size. Both are argum
 
 NOTES.md has the finer rules.
 
+## Sloppy spellings
+These are read as tags, and need no repair. Other unreadable tags are text.
+- Between angle brackets, whitespace may follow a self-closing slash, as in `<br / >`.
+- Between angle brackets, a closing quote may be followed directly by a word alone, as in `<span value="1"selected>`, or by a comma and then the next attribute or the tag's end, as in `<font face="A B", size=2>`. That's only so if the value holds no `>` and, trailing whitespace aside, doesn't end in `=`.
+- Between square brackets, an unquoted value may hold pairs of square brackets around ASCII letters, digits and underscores, or nothing, as in `[url=/?a[]=1&q[id]=2]`. A tag from the table never counts as such a pair.
+
+None of them hides the text after a lost quote. So a tag that has a closing bracket in quotes, other than a pair's, is text if it takes one of these spellings to reach its end, as `<img alt="a > b" / >` does.
+
 ## Lost quotes
 A tag that has lost its last quote, as `<a href="x>` has, ends at its bracket and keeps the quote in its value. But a quoted value may hold brackets, so there are two limits, and neither gets a repair:
 - A lost quote may pair with a stray one. In `[quote="Ann]so :-"] ok`, the words `so :-` become part of the value.
@@ -74,14 +82,14 @@ These hold for every table and input. Most are claims on `parse` in tagmend.stet
 - `Schema.new`, `parse` and each call that reads the result end without a panic. That leaves out running out of memory, and `children` checks at run time that its id is in the tree.
 - Every element and text has a parent that the table allows.
 - The input is split into text, comments and tags with no gap or overlap. Each text and comment is in the tree once, unchanged and in order, and so is each start tag's name and span.
-- Only end tags are left out, and they have nothing in their brackets but a slash, a name from the table and spaces. A start tag begins with its name, and only runs past a closing bracket after a quote. A comment stops at its first `-->`, and a doctype at its first `>`.
+- Only end tags are left out, and they have nothing in their brackets but a slash, a name from the table and spaces. A start tag begins with its name, and only runs past a closing bracket that comes after a quote or ends a pair such as `[id]`. A comment stops at its first `-->`, and a doctype at its first `>`.
 - Every other node is an element that's marked as implied or reopened, and has a repair with its id, tag and offset. No repair says that of any other node. A reopened element has the tag and attributes of the written formatting that it points to.
 - A reopened element that holds `:anything` has no block as its child, except one that names it as a parent.
 - The start tags that reopened elements repeat never add up to more than the allowance.
 - Input that obeys the table, with every end tag in its place, gets no repairs, and each node has the parent that it was written in. Any other input gets at least one repair, if no end tag in the table is optional.
 - Each element's contents follow it in `tree.nodes` without a break. `children` and `top_level` list just the nodes with that parent, in order, and `plain_text` joins all the text. A `walk` visits each node once, in order and inside its parent, and leaves each element after its last child.
 
-The proofs take the split as given. They'd still hold if a tag were taken for text, or if text after a quote were taken for part of a start tag. Nor do they say that a written element's attributes are the ones in its start tag.
+The proofs take the split as given. They'd still hold if a tag were taken for text, or if a pair or the text after a quote were taken for part of a start tag. Nor do they say that a written element's attributes are the ones in its start tag.
 
 `stet add` counts 2 guards and 2 loops as unproved, since it doesn't use the claims. `stet prove deps` proves the package. In your own code, `claim never panics` can be proved of a function that calls `parse`, but `must not panic` is refused.
 
@@ -94,5 +102,6 @@ Generated tables and posts, in both syntaxes, are checked against the rules in N
 
 Other tests cover:
 - That a tag which has lost its last quote doesn't swallow the text up to a later tag's value. A stray quote in the text itself can still pair with it.
+- That the sloppy spellings give the attributes that were meant, and hide no text after a lost quote.
 - A repair's line and column, and which tables `Schema.new` refuses.
 - That time and the size of the result are in proportion to the input, on 18 large and hostile shapes. With no limit on reopening, the result can be quadratic, and the time stays in proportion to it. 2 MB of ordinary markup takes about 20 ms. A hostile post costs more for each formatting tag in the table. With two, 2 MB took 0.4 s and 330 MB, and with 13, just 200 KB took 420 MB. So limit the size of posts.

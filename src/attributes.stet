@@ -1,6 +1,6 @@
 // Reads the part of a start tag that follows its name.
-import ./promises { has_no_loose_closer }
-import ./schema { name_enders }
+import ./promises { ends_in_slash, has_no_loose_closer, has_only_paired_closers, is_pair }
+import ./schema { Schema, name_enders }
 import ./syntax { Syntax, spaces }
 
 // Both parts are as they were written, less any quotes. The value in [url=value] has an empty
@@ -8,14 +8,23 @@ import ./syntax { Syntax, spaces }
 pub data Attribute { name: Str, value: Str }
 
 // An iterator over a start tag's attributes.
-pub type Attributes { text: Str, syntax: Syntax, at: Size } where text.is_boundary(at)
+pub type Attributes {
+  text: Str,
+  schema: read Schema,
+  syntax: Syntax,
+  at: Size,
+
+  // The sloppy spellings are those of <br / >, <a x="1"y>, <a x="1", y=2> and [url=a[]].
+  allows_sloppy: Bool = true,
+} where text.is_boundary(at)
 
 const angle_word_enders = ascii_set(" \t\r\n\u{c}<>")
 const square_word_enders = ascii_set(" \t\r\n\u{c}[]")
+const key_characters = ascii_set_where(c => c is 'a'..='z' | 'A'..='Z' | '0'..='9' | '_')
 
 // The text begins just after the tag's name, and may go on past the tag's end.
-internal fn attributes_in(text: Str, syntax: Syntax) -> Attributes {
-  Attributes { text, syntax, at: 0 }
+internal fn attributes_in(text: Str, schema: Schema, syntax: Syntax) -> Attributes {
+  Attributes { text, schema, syntax, at: 0 }
 }
 
 pub Attributes is Iterator {
@@ -58,12 +67,38 @@ internal fn Attributes.value_of(take self, name: Str) -> Str? {
 // How a start tag's attributes end. Each size is counted from the tag's name.
 internal type Ending = open(Size) | self_closing(Size) | malformed(Size)
 
-internal fn Attributes.ending(take self) -> Ending {
-  claim match result {
-    :open(size) | :self_closing(size) => (old @text).get(size - 1) == (old @syntax).closer
-      and has_no_loose_closer((old @text).bytes, old @at, size - 1, old @syntax)
-    :malformed(size) => (old @text).is_boundary(size)
+spec fn Attributes.is_sound(self, ending: Ending) -> Bool {
+  match ending {
+    :open(size) | :self_closing(size) => @text.get(size - 1) == @syntax.closer
+      and has_no_loose_closer(@text.bytes, @at, size - 1, @syntax)
+      and (ending is :open(_) or ends_in_slash(@text.bytes, @at, size - 1, @syntax))
+    :malformed(size) => @text.is_boundary(size)
   }
+}
+
+// A closing bracket in quotes may really be the end of a tag that has lost a quote. So if a tag has
+// one, and takes a sloppy spelling to reach its end, then it's left as text and hides nothing.
+internal fn Attributes.ending(self) -> Ending {
+  claim @is_sound(result)
+
+  ending = @read_to_end()
+  :open(size) | :self_closing(size) = ending else return ending
+  if not has_quoted_closer(@text.bytes[..size - 1], @syntax) { return ending }
+
+  tidy = Attributes { ..self, text: @text[..size], allows_sloppy: false }.read_to_end()
+  if tidy == :open(size) or tidy == :self_closing(size) { ending } else { :malformed(size) }
+}
+
+// Returns whether a tag has a closing bracket inside it, other than that of a pair such as [id].
+fn has_quoted_closer(inside: [u8], syntax: Syntax) -> Bool {
+  last = inside.find_last(syntax.closer) else return false
+  syntax == :angle
+    or inside[..last].split(']')
+      .any(before => not before.trim_end_chars(key_characters).ends_with("["))
+}
+
+fn Attributes.read_to_end(take self) -> Ending {
+  claim (old self).is_sound(result)
 
   while @next() is not none {
     decreases @text.size - @at
@@ -73,10 +108,18 @@ internal fn Attributes.ending(take self) -> Ending {
   @tag_end(@text.bytes.skip(@at, spaces)) else :malformed(@at)
 }
 
-fn Attributes.tag_end(self, at: Size) -> Ending? {
+fn Attributes.tag_end(self, at: Size) -> Ending? { @tidy_tag_end(at) else @sloppy_tag_end(at) }
+
+fn Attributes.tidy_tag_end(self, at: Size) -> Ending? {
   if @text.get(at) == @syntax.closer { return :open(at + 1) }
   if @text.get(at) == '/' and @text.get(at + 1) == @syntax.closer { return :self_closing(at + 2) }
   none
+}
+
+fn Attributes.sloppy_tag_end(self, at: Size) -> Ending? {
+  if not @allows_sloppy or @syntax != :angle or @text.get(at) != '/' { return none }
+  last = @text.bytes.skip(at + 1, spaces)
+  if @text.get(last) == '>' { :self_closing(last + 1) } else { none }
 }
 
 fn Attributes.name_end(self, start: Size) -> Size {
@@ -98,7 +141,7 @@ fn Attributes.can_follow_value(self, at: Size) -> Bool {
   require at <= @text.size
 
   end = @name_end(at)
-  @tag_end(at) is not none or (end > at and @after_equals(end) is not none)
+  @tidy_tag_end(at) is not none or (end > at and @after_equals(end) is not none)
 }
 
 // Returns the value and where it ends. A quote only counts if its partner could end a value, so
@@ -107,25 +150,49 @@ fn Attributes.quoted_value(self, start: Size) -> (Str, Size)? {
   quote = try @text.get(start)
   if quote is not ('"' | '\'') { return none }
   end = start + 1 + try @text.bytes[start + 1..].find(quote)
-  if not spaces.has(try @text.get(end + 1)) and not @can_follow_value(end + 1) { return none }
   value = @text[start + 1..end]
+  if @after_sloppy_join(value, end + 1) is some(next) { return (value, next) }
+  if not spaces.has(try @text.get(end + 1)) and not @can_follow_value(end + 1) { return none }
   if leads_to_later_value(value, @syntax) { return none }
   (value, end + 1)
 }
+
+// Between angle brackets, any attribute or the tag's end may touch a closing quote, or come after a
+// comma that does. Returns where it starts, unless the value looks as if its own quote was lost.
+fn Attributes.after_sloppy_join(self, value: Str, at: Size) -> Size? {
+  require @text.is_boundary(at)
+  claim if result is some(next) {
+    at <= next
+      and @text.is_boundary(next)
+      and every between in at..next { @text[between] != @syntax.closer }
+  }
+
+  if not @allows_sloppy or @syntax != :angle or value.has('>') { return none }
+  if @tag_end(at) is not none { return at }
+  if ends_in_equals(value) { return none }
+
+  next = if @text.get(at) == ',' { @text.bytes.skip(at + 1, spaces) } else { at }
+  end = @name_end(next)
+  follower = try @text.get(end)
+  is_attribute = end > next and (follower == '=' or spaces.has(follower))
+  if is_attribute or @tag_end(end) is not none { next } else { none }
+}
+
+fn ends_in_equals(text: [u8]) -> Bool { text.trim_end_chars(spaces).ends_with("=") }
 
 // Returns whether this ends one tag and stops at an equals sign in another, as x>a</a> <a href=
 // does. A quote that comes next is the start of that tag's value, whatever follows it.
 fn leads_to_later_value(text: [u8], syntax: Syntax) -> Bool {
   after_tag = text.cut_last(syntax.closer).1 else return false
   later_tag = after_tag.cut_last(syntax.opener).1 else return false
-  later_tag.find_in(name_enders) != 0 and later_tag.trim_end_chars(spaces).ends_with("=")
+  later_tag.find_in(name_enders) != 0 and ends_in_equals(later_tag)
 }
 
 // Between square brackets, a value can be several words on one line, as in [quote=Ann Lee].
 fn Attributes.unquoted_value(self, start: Size) -> (Str, Size) {
   require @text.is_boundary(start)
   claim start <= result.1 and @text.is_boundary(result.1)
-  claim every at in start..result.1 { @text[at] != @syntax.closer }
+  claim has_only_paired_closers(@text.bytes, start, result.1, @syntax)
 
   var end = @word_end(start)
   while @syntax == :square {
@@ -140,10 +207,30 @@ fn Attributes.unquoted_value(self, start: Size) -> (Str, Size) {
 fn Attributes.word_end(self, start: Size) -> Size {
   require start <= @text.size
   claim start <= result and @text.is_boundary(result)
-  claim every at in start..result { @text[at] != @syntax.closer }
+  claim has_only_paired_closers(@text.bytes, start, result, @syntax)
 
-  start + match @syntax {
-    :angle => @text.bytes[start..].find_in_or_end(angle_word_enders)
-    :square => @text.bytes[start..].find_in_or_end(square_word_enders)
+  if @syntax == :angle {
+    return start + @text.bytes[start..].find_in_or_end(angle_word_enders)
   }
+
+  var end = start + @text.bytes[start..].find_in_or_end(square_word_enders)
+  while @pair_end(end) is some(after) {
+    decreases @text.size - end
+    invariant start <= end and @text.is_boundary(end)
+    invariant has_only_paired_closers(@text.bytes, start, end, @syntax)
+
+    end = after + @text.bytes[after..].find_in_or_end(square_word_enders)
+  }
+
+  end
+}
+
+// If a pair such as [] or [id] starts here, and isn't a tag from the table, returns where it ends.
+fn Attributes.pair_end(self, start: Size) -> Size? {
+  claim if result is some(end) { is_pair(@text.bytes, start, end - 1) }
+
+  if not @allows_sloppy or @text.get(start) != '[' { return none }
+  last = @text.bytes.skip(start + 1, key_characters)
+  if @text.get(last) != ']' or @schema.find(@text[start + 1..last]) is not none { return none }
+  last + 1
 }

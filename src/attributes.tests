@@ -1,16 +1,26 @@
+import ./tags { Tag }
+
+fn just_bold() -> Schema { Schema.new([Tag { name: "b", kind: :formatting }]) }
+
+fn ending_of(text: Str, syntax: Syntax) -> Ending {
+  schema = just_bold()
+  attributes_in(text, schema, syntax).ending()
+}
+
 fn listed(text: Str, syntax: Syntax) -> Text {
-  attributes_in(text, syntax).map(found => "{found.name}:{found.value}").join("|")
+  schema = just_bold()
+  attributes_in(text, schema, syntax).map(found => "{found.name}:{found.value}").join("|")
 }
 
 test "a value may be quoted, unquoted or missing" {
   text = ` href="a > b" alt='say "é"' width = 5 nowrap src=/x/?a=b>rest`
   expect listed(text, :angle) == `href:a > b|alt:say "é"|width:5|nowrap:|src:/x/?a=b`
-  expect attributes_in(text, :angle).ending() == :open(text.size - "rest".size)
+  expect ending_of(text, :angle) == :open(text.size - "rest".size)
 }
 
 test "a quoted value needs no space after it" {
   expect listed(` a="1"b="2"/>`, :angle) == "a:1|b:2"
-  expect attributes_in(` a="1"b="2"/>`, :angle).ending() == :self_closing(13)
+  expect ending_of(` a="1"b="2"/>`, :angle) == :self_closing(13)
 }
 
 test "a tag can have a value of its own" {
@@ -22,25 +32,25 @@ test "a tag can have a value of its own" {
 
 test "between square brackets, an unquoted value can be several words on one line" {
   expect listed("=Ann O'Neil post=7 alt=a cat /]", :square) == ":Ann O'Neil|post:7|alt:a cat"
-  expect attributes_in("=red\nand more]", :square).ending() == :malformed(4)
+  expect ending_of("=red\nand more]", :square) == :malformed(4)
 }
 
 test "between square brackets, words alone aren't attributes" {
-  expect attributes_in(" think so]", :square).ending() == :malformed(0)
+  expect ending_of(" think so]", :square) == :malformed(0)
 }
 
 test "a quote that's never closed doesn't swallow what follows" {
   text = each(` href="x>one</a>`, ` href="x>one</a> <a href="/y">`)
   expect listed(text, :angle) == `href:"x`
-  expect attributes_in(text, :angle).ending() == :open(9)
+  expect ending_of(text, :angle) == :open(9)
 }
 
 test "a quote that's never closed doesn't pair with the one that opens a later value" {
   later = each(`<a href="page.php?id=3">`, `<input value=">>">`, `<img alt = " ">`)
   text = ` href="x>one</a> ` + later
   expect listed(text, :angle) == `href:"x`
-  expect attributes_in(text, :angle).ending() == :open(9)
-  expect attributes_in(`="Ann]hello[/quote] [url="page?id=3"]`, :square).ending() == :open(6)
+  expect ending_of(text, :angle) == :open(9)
+  expect ending_of(`="Ann]hello[/quote] [url="page?id=3"]`, :square) == :open(6)
 }
 
 test "a closed value may hold brackets and end in an equals sign" {
@@ -49,8 +59,8 @@ test "a closed value may hold brackets and end in an equals sign" {
 }
 
 test "a tag that meets another bracket or the end of the input is malformed" {
-  expect attributes_in(" a=1 <b>", :angle).ending() == :malformed(4)
-  expect attributes_in("=x[b]", :square).ending() == :malformed(2)
-  expect attributes_in(` a="1"`, :angle).ending() == :malformed(6)
-  expect attributes_in(` a="1" =2>`, :angle).ending() == :malformed(6)
+  expect ending_of(" a=1 <b>", :angle) == :malformed(4)
+  expect ending_of("=x[b]", :square) == :malformed(2)
+  expect ending_of(` a="1"`, :angle) == :malformed(6)
+  expect ending_of(` a="1" =2>`, :angle) == :malformed(6)
 }

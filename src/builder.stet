@@ -186,7 +186,7 @@ fn Builder.start_element(edit self, start: StartTag, span: Span) {
   @make_room_for_element(start.id)
   if tag.kind != :block { @reopen_around(:element(start.id)) }
 
-  attributes = attributes_in(@source[span.start + 1 + tag.name.size..span.end], @syntax)
+  attributes = attributes_in(@source[span.start + 1 + tag.name.size..span.end], @schema, @syntax)
   node = @draft.open_element(start.id, :written, attributes, span)
   if start.is_self_closing or tag.holds is :nothing {
     _ = @draft.close_innermost()
@@ -334,7 +334,7 @@ fn Builder.imply(edit self, id: TagId) {
   proved require @draft.has_room_for(:element(id))
   claim @draft.open.last()?.id == id and @draft.open.last()?.origin == :implied
 
-  @invent(id, :implied, attributes_in("", @syntax))
+  @invent(id, :implied, attributes_in("", @schema, @syntax))
 }
 
 // Formatting that can't go between the innermost element and this child keeps waiting.

@@ -167,18 +167,41 @@ pub spec fn is_text_or_markup(token: Token, source: [u8], syntax: Syntax, tags: 
         and has_name_at(source, start + 1, tags[tag.id].name)
         and start + 1 + tags[tag.id].name.size < end
         and has_no_loose_closer(source, start + 1, end - 1, syntax)
-        and (not tag.is_self_closing or source[end - 2] == '/')
+        and (not tag.is_self_closing or ends_in_slash(source, start + 1, end - 1, syntax))
       :end_tag(id) => id < tags.size and is_end_tag(source, start, end, tags[id].name)
     }
 }
 
-// Only a quote can keep a start tag going past a closing bracket.
+// Whitespace may follow the slash, but only between angle brackets.
+pub spec fn ends_in_slash(text: [u8], start: Int, end: Int, syntax: Syntax) -> Bool {
+  0 <= start and end <= text.size and any slash in start..end {
+    text[slash] == '/' and every at in slash + 1..end { syntax == :angle and is_space(text[at]) }
+  }
+}
+
+// A start tag only goes past a closing bracket that comes after a quote, or that ends a pair.
 pub spec fn has_no_loose_closer(text: [u8], start: Int, end: Int, syntax: Syntax) -> Bool {
   0 <= start and end <= text.size and every at in start..end {
     if text[at] == syntax.closer {
-      any quote in start..at { text[quote] is '"' | '\'' }
+      any earlier in start..at { text[earlier] is '"' | '\'' or is_pair(text, earlier, at) }
     }
   }
+}
+
+pub spec fn has_only_paired_closers(text: [u8], start: Int, end: Int, syntax: Syntax) -> Bool {
+  0 <= start and end <= text.size and every at in start..end {
+    if text[at] == syntax.closer {
+      any earlier in start..at { is_pair(text, earlier, at) }
+    }
+  }
+}
+
+// These are square brackets, with nothing between them but ASCII letters, digits and underscores.
+pub spec fn is_pair(text: [u8], first: Int, last: Int) -> Bool {
+  0 <= first < last < text.size
+    and text[first] == '['
+    and text[last] == ']'
+    and every at in first + 1..last { text[at] is 'a'..='z' | 'A'..='Z' | '0'..='9' | '_' }
 }
 
 // The whole name is here, with its ASCII letters in either case.

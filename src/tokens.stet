@@ -111,7 +111,7 @@ fn Lexer.read_start_tag(self, start: Size) -> Reading {
   require @source.get(start) == @syntax.opener
 
   (id, name_end) = @name_at(start + 1) else return :text_until(start + 1)
-  (size, is_self_closing) = match attributes_in(@source[name_end..], @syntax).ending() {
+  (size, is_self_closing) = match attributes_in(@source[name_end..], @schema, @syntax).ending() {
     :open(size) => (size, false)
     :self_closing(size) => (size, true)
     // Looking for tags in its quoted values would read the same input again and again.

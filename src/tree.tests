@@ -1,7 +1,13 @@
 import ./attributes { attributes_in }
+import ./schema { Schema }
 
-fn element(tag: Tag, rest_of_tag: Str = "]") -> Element {
-  Element { tag, origin: :written, unread: attributes_in(rest_of_tag, :square) }
+// It has the table's first tag.
+fn element(schema: Schema, rest_of_tag: Str = "]") -> Element {
+  Element {
+    tag: schema.tags[0],
+    origin: :written,
+    unread: attributes_in(rest_of_tag, schema, :square),
+  }
 }
 
 fn node(parent: NodeId?, item: Item) -> Node {
@@ -9,7 +15,7 @@ fn node(parent: NodeId?, item: Item) -> Node {
 }
 
 // This is 1[b]2[b][/b][b]3[/b][/b][b][/b].
-fn sample(bold: Tag) -> Tree {
+fn sample(bold: Schema) -> Tree {
   Tree.new([
     node(none, :text("1")),
     node(none, :element(element(bold))),
@@ -22,7 +28,7 @@ fn sample(bold: Tag) -> Tree {
 }
 
 test "a node's children are listed in order, without their own children" {
-  bold = Tag { name: "b", kind: :formatting }
+  bold = Schema.new([Tag { name: "b", kind: :formatting }])
   tree = sample(bold)
   expect tree.top_level() == [0, 1, 6]
   expect tree.children(1) == [2, 3, 4] and tree.children(4) == [5]
@@ -31,7 +37,7 @@ test "a node's children are listed in order, without their own children" {
 }
 
 test "a walk leaves every element that it enters" {
-  bold = Tag { name: "b", kind: :formatting }
+  bold = Schema.new([Tag { name: "b", kind: :formatting }])
   tree = sample(bold)
   steps = tree.walk().map(step => match step {
     :enter(_) => "("
@@ -48,8 +54,8 @@ test "an empty tree has nothing to visit" {
 }
 
 test "an attribute is found whatever its case, and the first one wins" {
-  tag = Tag { name: "quote", kind: :block }
-  quote = element(tag, "=Ann POST=7 post=8]")
+  schema = Schema.new([Tag { name: "quote", kind: :block }])
+  quote = element(schema, "=Ann POST=7 post=8]")
   expect quote.value() == "Ann" and quote.attribute("post") == "7"
-  expect quote.attribute("date") is none and element(tag).value() is none
+  expect quote.attribute("date") is none and element(schema).value() is none
 }

@@ -39,6 +39,17 @@ test "a slash that touches an unquoted value is part of it" {
   expect mended("<span x=1/ >a") == "<span(x=1/) a>"
 }
 
+test "a quote that's after an equals sign may touch the tag's end, but not a word or a comma" {
+  expect unrepaired(`<br x="QQ=="/ >`) == "<br(x=QQ==) >"
+  expect unrepaired(`<br x="1 y= ", z">`) == `<br(x="1)(y=, z) >`
+}
+
+test "a tag with a closing bracket in quotes may be sloppy where that hides nothing more" {
+  expect unrepaired(`<br x="a>b" y="1"z>`) == "<br(x=a>b)(y=1)(z=) >"
+  expect unrepaired(`<br y="1",x="a>b">`) == "<br(y=1)(x=a>b) >"
+  expect unrepaired(`[br=a[] x="[clan] Bob"]`, :square) == "<br(=a[])(x=[clan] Bob) >"
+}
+
 test "other unreadable tags are text" {
   angle = each("<br / / >", "<br / x>", `<a x="1 2", "3">`, `<a x="1 2"y"z">`, `<a x[1]="a">`)
   expect unrepaired(angle) == angle
