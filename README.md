@@ -95,7 +95,7 @@ The proofs take the split as given. They'd still hold if a tag were taken for te
 
 ## What's only tested
 Generated tables and posts, in both syntaxes, are checked against the rules in NOTES.md and against a plain model that gives each tree and repair. That covers:
-- That formatting covers the text between its tags, and no other.
+- That formatting covers the text between its tags, and no other, and is never given up without a repair that says so.
 - Which elements are closed, implied, reopened or abandoned, and the repairs for those that are closed or abandoned and for dropped end tags.
 - Optional end tags.
 - That every tag and comment is found, where a start tag with quotes ends, and reading attributes.
@@ -104,4 +104,4 @@ Other tests cover:
 - That a tag which has lost its last quote doesn't swallow the text up to a later tag's value. A stray quote in the text itself can still pair with it.
 - That the sloppy spellings give the attributes that were meant, and hide no text after a lost quote.
 - A repair's line and column, and which tables `Schema.new` refuses.
-- That time and the size of the result are in proportion to the input, on 18 large and hostile shapes. With no limit on reopening, the result can be quadratic, and the time stays in proportion to it. 2 MB of ordinary markup takes about 20 ms. A hostile post costs more for each formatting tag in the table. With two, 2 MB took 0.4 s and 330 MB, and with 13, just 200 KB took 420 MB. So limit the size of posts.
+- That time and the size of the result are in proportion to the input, on 22 large and hostile shapes. With no limit on reopening, the result can be quadratic, and the time stays in proportion to it. 2 MB of ordinary markup takes about 20 ms. A hostile post can spend its whole allowance on three-byte tags. With 13 formatting tags, 200 KB then took 0.2 s and 140 MB, and 2 MB took 1.5 s and 1.3 GB. So limit the size of posts, or pass a smaller allowance.
