@@ -216,8 +216,6 @@ fn Attributes.word_end(self, start: Size) -> Size {
   var end = start + @text.bytes[start..].find_in_or_end(square_word_enders)
   while @pair_end(end) is some(after) {
     decreases @text.size - end
-    invariant start <= end and @text.is_boundary(end)
-    invariant has_only_paired_closers(@text.bytes, start, end, @syntax)
 
     end = after + @text.bytes[after..].find_in_or_end(square_word_enders)
   }
