@@ -1,7 +1,7 @@
 # Notes
 
 ## Open questions
-- `<img alt="a > b" / >` and `<font face="A B", title="a > b">` come back as text, though each of their spellings is allowed. They look just like a lost quote followed by a stray one, as in `<a href="x>one 5" / >`, so rule 10 was put first. Should they be read as tags, at the price of hiding such text?
+- A start tag may go back to a parent that is overdue formatting, as the second `box` does in `<font><box><quote></font></quote><box>` if `box` needs a `font`. Going back ends the font's contents, so the font is closed, and the `box` then looks for a parent afresh and gets an implied one. Should it pass over such a parent instead, and stay inside the first `box`?
 
 ## Rules that must always hold
 1. Nothing in my tree is in a place that my table forbids, whatever the input.
@@ -9,21 +9,23 @@
 3. If my input was already valid, I get the tree that I wrote, and no repairs.
 4. I can tell every element that the parser invented or reopened from those that I wrote.
 5. Every change is in the list of repairs, with the place in my input that caused it.
-6. Formatting covers the text that I put between its tags, wherever the table, `max_reopened` and the allowance let it, and no other text.
+6. Formatting covers the text that I put between its tags, wherever the table, `max_reopened` and the allowance let it, as far as the end of any sealed element that it starts in. It covers no other text, unless a sealed element puts it out of its end tag's reach, and then only until all that's open inside it has ended.
 7. No post, however hostile, crashes the parser, or takes time or memory out of proportion to its size.
 8. The start tags that my reopened elements repeat never add up to more than the allowance, whatever the table and the post.
 9. Formatting is never given up without a repair that says so.
 10. No sloppy spelling of a tag hides text that follows a tag with a lost quote.
+11. Formatting that I start inside a sealed element never covers anything outside it, whatever the table and the post.
+12. A sealed element is ended only by the end tag of a sealed tag, by a start tag that goes back to a parent with a sealed tag (directly, or through implied parents), or by the end of the input.
 
 ## Other rules
 - The top level holds text, and any element that doesn't need a particular parent.
 - Containment is about direct children, so a table can't forbid a link anywhere inside a link.
-- An end tag for formatting belongs to the latest start tag with its name that hasn't had one, whether that element is open, waiting to be reopened or abandoned. Any other end tag belongs to the innermost open element with its name, which may be an implied one.
-- An end tag closes all that's inside its element, blocks included. If it has no element, or an abandoned one, it's dropped.
-- An element that needs a parent goes back to the innermost open one, and closes what's between. But if a first parent of its first parent (and so on up) is open deeper than that, the missing parents are inserted there, so a cell stays in an inner table.
+- An end tag for formatting belongs to the latest start tag with its name that hasn't had one, whether that element is open, waiting to be reopened or abandoned, unless it started in a sealed element that has ended. Any other end tag belongs to the innermost open element with its name, which may be an implied one, but not overdue formatting.
+- An end tag closes all that's inside its element, blocks included. If it has no element, or one that's abandoned or out of reach, it's dropped.
+- An element that needs a parent goes back to the innermost open one, and closes what's between. But if a first parent of its first parent (and so on up) is open deeper than that, the missing parents are inserted there, so a cell stays in an inner table. Both searches ignore whatever is out of reach.
 - An implied element ends, with no further repair, at an end tag that belongs to it or at something that it can't hold. It's never reopened. If it's formatting, it covers whatever it holds until then.
 - An `:only` element is closed if its first child (and so on down) couldn't hold the newcomer either.
-- Formatting is reopened just before the next text or inline element that it may hold, in the order of its start tags, except that one which the table doesn't allow there yet lets later ones go first. It carries on across blocks and cells until its end tag.
+- Formatting is reopened just before the next text or inline element that it may hold, in the order of its start tags, except that one which the table doesn't allow there yet lets later ones go first. It carries on across blocks and cells until its end tag, or the end of a sealed element that it started in.
 - Nothing is implied, closed or rearranged to make room for reopening. The formatting has to be able to hold the newcomer itself, and to go in the element that the newcomer is in.
 - A reopened copy of formatting that holds anything takes no block, written or implied, except one that names it as a parent. That's about direct children too, so a written element inside the copy may still hold blocks, which the copy's end tag closes.
 - Only the latest `max_reopened` elements of each tag wait to be reopened, which is 3 unless the caller says otherwise.
@@ -37,5 +39,17 @@
 - Between square brackets every attribute needs a value, so `[i think so]` is text. An unquoted value there may be several words on one line, as in `[quote=Ann Lee]`.
 - A quote only counts if its partner is followed by whitespace, another `name=`, the tag's end or one of README.md's sloppy spellings, and doesn't come straight after an `=` in a later tag. Otherwise it's part of an unquoted value.
 - So a lost quote may pair with a stray one, and a value that ends in half a tag is taken for a lost quote.
+- `<img alt="a > b" / >`, `<font face="A B", title="a > b">` and their like are text, though each of their spellings is allowed, since they look just like a lost quote followed by a stray one.
 - A comma is only ignored if it touches the closing quote before it. Any other is part of a name or a value.
 - With angle brackets, `<!-- … -->` and a doctype are comments. They stay where they are, even in an implied element that holds raw text, and need no repair.
+
+### Sealing
+- A sealed element is a written element whose tag the table marks as sealed. An implied one seals nothing.
+- A table is refused, with an error that names the tag, unless each sealed tag is a block, holds anything or has a first child (and so on down) that does, names only sealed parents, and names a parent if its end tag is optional.
+- While a sealed element is open, the elements around it are out of reach, except those, written or implied, whose tag is sealed too.
+- Formatting that started inside a sealed element and is still open when that ends is closed, and not cut short. If one tag ends several sealed elements, that goes for whatever started in the outermost.
+- Such formatting that's waiting is abandoned, earliest first, after the contents of the innermost sealed element that it started in are closed, and just before that element ends.
+- Written or reopened formatting that's out of reach when its end tag comes is *overdue*. It's closed as soon as all that's open inside it has ended, before the tag or text that ended them is given a place, and is never reopened.
+- Both sorts of closing are repairs even if the formatting's end tag is optional, and are located at the tag or text that ended the sealed element or the formatting's contents.
+- Implied formatting is like any implied element: it ends with no repair, and stays open if its end tag can't reach it.
+- The end of the input abandons nothing, and reports no element whose end tag is optional, even overdue formatting.
