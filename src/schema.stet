@@ -58,6 +58,10 @@ pub type SchemaError =
   | unknown(Text)
   | contradiction(Nesting)
   | circular(Text)
+  | sealed_non_block(Text)
+  | sealed_without_room(Text)
+  | sealed_in_unsealed(Text)
+  | sealed_without_end(Text)
 
 pub data Nesting { parent: Text, child: Text }
 
@@ -69,6 +73,10 @@ SchemaError is Shown {
       :unknown(name) => "the table mentions {name}, but has no tag that's spelled that way"
       :contradiction(pair) => "the table both puts {pair.child} in {pair.parent} and forbids it"
       :circular(name) => "the elements that are implied for {name} would never end"
+      :sealed_non_block(name) => "{name} is sealed, but isn't a block"
+      :sealed_without_room(name) => "{name} is sealed, so it or a first child must hold :anything"
+      :sealed_in_unsealed(name) => "{name} is sealed, but names a parent that isn't"
+      :sealed_without_end(name) => "{name} is sealed, so it must have a parent or need its end tag"
     }
   }
 }
@@ -91,6 +99,7 @@ pub fn Schema.new(take tags: List<Tag>) -> Schema fails SchemaError {
   for id, tag in tags {
     outward = chain_from(id, first_parents) else fail :circular(tag.name)
     inward = chain_from(id, first_children) else fail :circular(tag.name)
+    if tag.is_sealed { check_seal(tag, links[id].parents, inward, tags) }
     chains.push(Chains { outward, inward })
   }
 
@@ -193,6 +202,17 @@ fn check_nesting(parent: Tag, child: Tag) fails SchemaError {
   if not parent.may_contain(child) {
     fail :contradiction(Nesting { parent: parent.name, child: child.name })
   }
+}
+
+// A sealed element is never closed just to make room, so it has to have a place for any newcomer.
+fn check_seal(tag: Tag, parents: [TagId], inward: [TagId], tags: [Tag]) fails SchemaError {
+  proved require every id in parents { id < tags.size }
+  proved require every id in inward { id < tags.size }
+
+  if tag.kind != :block { fail :sealed_non_block(tag.name) }
+  if not inward.any(id => tags[id].holds is :anything) { fail :sealed_without_room(tag.name) }
+  if not parents.all(id => tags[id].is_sealed) { fail :sealed_in_unsealed(tag.name) }
+  if tag.is_end_optional and parents.is_empty() { fail :sealed_without_end(tag.name) }
 }
 
 // Returns none for a chain that's longer than the table, since that has met some tag twice.

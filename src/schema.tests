@@ -47,6 +47,42 @@ test "what's implied can't go round in a circle" {
   _ = Schema.new([block("ul", :only(["li", "ul"])), block("li", parents: ["ul", "li"])])
 }
 
+fn sealed(take tag: Tag) -> Tag { Tag { ..tag, is_sealed: true } }
+
+test "a sealed tag has to be a block" {
+  font = Tag { name: "font", kind: each(:inline, :formatting), holds: :anything }
+  expect Schema.new([sealed(font)]) fails :sealed_non_block("font")
+}
+
+test "a sealed tag has to hold anything, itself or through its first children" {
+  holds: tags.Content = each(:inline, :raw_text, :nothing, :only([]), :only(["p", "div"]))
+  others = [block("p", :inline), block("div"), block("row", :only(["div", "p"]))]
+  expect Schema.new([sealed(block("h1", holds))] + others) fails :sealed_without_room("h1")
+  _ = Schema.new([sealed(block("grid", :only(["row", "p"])))] + others)
+}
+
+test "every parent of a sealed tag has to be sealed" {
+  row = sealed(block("tr", parents: ["table", "tbody"]))
+  others = [sealed(block("table")), row]
+  expect Schema.new([block("tbody")] + others) fails :sealed_in_unsealed("tr")
+  _ = Schema.new([sealed(block("tbody"))] + others)
+}
+
+test "a sealed tag whose end tag is optional has to have a parent" {
+  quote = Tag { ..sealed(block("quote")), is_end_optional: true }
+  expect Schema.new([quote]) fails :sealed_without_end("quote")
+  _ = Schema.new([sealed(block("post")), Tag { ..quote, parents: ["post"] }])
+}
+
+test "an error about sealing names the tag, and says what's wrong with it" {
+  expect "{SchemaError.sealed_non_block("font")}" == "font is sealed, but isn't a block"
+  expect "{SchemaError.sealed_without_room("h1")}"
+    == "h1 is sealed, so it or a first child must hold :anything"
+  expect "{SchemaError.sealed_in_unsealed("tr")}" == "tr is sealed, but names a parent that isn't"
+  expect "{SchemaError.sealed_without_end("quote")}"
+    == "quote is sealed, so it must have a parent or need its end tag"
+}
+
 test "an error names the tags at fault" {
   expect "{SchemaError.bad_name("a b")}" == "\"a b\" can't be written as a tag's name"
   expect "{SchemaError.duplicate("b")}" == "the table describes b twice"

@@ -24,6 +24,10 @@ pub data Tag {
 
   // If this is set, as it would be for [*], closing the element isn't counted as a repair.
   is_end_optional: Bool = false,
+
+  // If this is set, as it might be for a quote or a cell, a slip inside a written element with this
+  // tag doesn't spoil what's around it.
+  is_sealed: Bool = false,
 }
 
 pub fn Tag.may_contain(self, child: Tag) -> Bool {

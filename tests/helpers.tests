@@ -47,6 +47,23 @@ pub fn forum_tags() -> List<Tag> {
   ]
 }
 
+// A forum's tags, with sealed quotes and tables.
+pub fn sealed_tags() -> List<Tag> {
+  item = Tag { name: "*", kind: :block, holds: :anything, parents: ["list"], is_end_optional: true }
+  [
+    Tag { name: "b", kind: :formatting },
+    Tag { name: "i", kind: :formatting },
+    Tag { name: "font", kind: :formatting, holds: :anything },
+    Tag { name: "quote", kind: :block, holds: :anything, is_sealed: true },
+    Tag { name: "div", kind: :block, holds: :anything },
+    Tag { name: "list", kind: :block, holds: :only(["*"]) },
+    item,
+    Tag { name: "table", kind: :block, holds: :only(["tr"]), is_sealed: true },
+    Tag { ..item, name: "tr", holds: :only(["td"]), parents: ["table"], is_sealed: true },
+    Tag { ..item, name: "td", parents: ["tr"], is_sealed: true },
+  ]
+}
+
 // Here a can't be directly inside itself, so one can be left waiting while another is open.
 pub fn fussy_tags() -> List<Tag> {
   [
