@@ -8,7 +8,12 @@ import ./schema { Child, Schema, TagId, permits }
 import ./tokens { Span }
 import ./tree { Element, Node, NodeId, Origin }
 
-internal data Open { node: NodeId, id: TagId, origin: Origin }
+internal data Open {
+  node: NodeId,
+  id: TagId,
+  origin: Origin,
+  seal_depth: Size,  // This is the depth of the nearest sealed element, from this one out, or 0.
+}
 
 // Returns the element that this one carries on, or else this one.
 internal fn Open.original(self) -> NodeId {
@@ -104,16 +109,34 @@ fn Draft.cost_of(self, original: NodeId) -> Int {
   @nodes[original].span.end - @nodes[original].span.start
 }
 
-// Returns the depth of the innermost open element with this tag, or 0 if there's none.
+// An implied element seals nothing.
+internal fn Draft.is_sealed(self, entry: Open) -> Bool {
+  require entry.id < @schema.tags.size
+
+  entry.origin is :written and @schema.tags[entry.id].is_sealed
+}
+
+// Returns the depth of the innermost sealed element, or 0 if none is open.
+internal fn Draft.seal_depth(self) -> Size { @open.last()?.seal_depth else 0 }
+
+// Returns the same depth, or 0 if a sealed element puts what's open there out of reach.
+fn Draft.if_in_reach(self, depth: Size) -> Size {
+  require depth <= @open.size
+
+  is_around_seal = 0 < depth < @seal_depth()
+  if is_around_seal and not @schema.tags[@open[depth - 1].id].is_sealed { 0 } else { depth }
+}
+
+// Returns the depth of the innermost open element with this tag, or 0 if none is in reach.
 internal fn Draft.depth_of(self, id: TagId) -> Size {
   require id < @schema.tags.size
   claim result == 0 or (result <= @open.size and @open[result - 1].id == id)
   claim if @open.last()?.id == id { result == @open.size }
 
-  @depths[id].last() else 0
+  @if_in_reach(@depths[id].last() else 0)
 }
 
-// Returns the depth of the innermost open element with one of these tags, or 0 if there's none.
+// Returns the depth of the innermost open element with one of these tags, or 0 if none is in reach.
 internal fn Draft.depth_of_any(self, ids: [TagId]) -> Size {
   proved require every id in ids { id < @schema.tags.size }
   claim result == 0 or (result <= @open.size and ids.has(@open[result - 1].id))
@@ -161,13 +184,16 @@ internal fn Draft.open_element(
       and @can_afford(original)
   }
 
-  claim @open == old @open + [Open { node: result, id, origin }]
+  claim @open.last() is some(last)
+    and @open == old @open + [Open { ..last, node: result, id, origin }]
 
   if origin is :reopened(original) { @spent += @cost_of(original) }
   node = @nodes.size
   element = Element { tag: @schema.tags[id], origin, unread: attributes }
   @nodes.push(Node { parent: @open.last()?.node, item: :element(element), span })
-  @open.push(Open { node, id, origin })
+  var entry = Open { node, id, origin, seal_depth: @seal_depth() }
+  if @is_sealed(entry) { entry.seal_depth = @open.size + 1 }
+  @open.push(entry)
   @depths[id].push(@open.size)
   node
 }

@@ -2,7 +2,7 @@
 // It shares no code with the parser, and has no indexes: every question is a search.
 import random
 import tagmend { Action, NodeId, Origin, Schema, Tag }
-import ./helpers { can_hold_text, can_nest, fussy_tags, help_page_tags, outline }
+import ./helpers { can_hold_text, can_nest, fussy_tags, help_page_tags, outline, sealed_tags }
 import ./samples { Piece, Post, Start, random_post, random_schema }
 
 type Newcomer = text(Text) | element(Tag)
@@ -46,8 +46,18 @@ fn Model.named(self, name: Str) -> Tag {
   @tags.first_where(tag => tag.name == name) else panic("the table has every name that it uses")
 }
 
+fn Entry.is_sealed(self) -> Bool { @tag.is_sealed and @origin == :written }
+
+fn Model.can_reach(self, index: Size) -> Bool {
+  @open[index].tag.is_sealed or not @open[index + 1..].any(entry => entry.is_sealed())
+}
+
 fn Model.depth_of(self, names: [Text]) -> Size {
-  @open.find_last_where(entry => names.has(entry.tag.name)).map(index => index + 1) else 0
+  for index, entry in reverse @open {
+    if names.has(entry.tag.name) and @can_reach(index) { return index + 1 }
+  }
+
+  0
 }
 
 fn Model.report(edit self, action: Action, tag: Tag) { @repairs.push((action, tag.name, @offset)) }
@@ -170,6 +180,7 @@ fn Model.end(edit self, tag: Tag) {
   }
 
   outside = index else return @report(:dropped_end_tag, tag)
+  if not @can_reach(outside) and tag.kind != :formatting { return @report(:dropped_end_tag, tag) }
   while @open.size > outside + 1 { @close_without_end_tag() }
   _ = @leave()
 }
@@ -226,5 +237,13 @@ test "the parser agrees with the model on tables with long chains of parents" (s
     for _ in 0..5 {
       check_against_model(random_post(edit rng, schema.tags), schema)
     }
+  }
+}
+
+test "the parser agrees with the model on sealed quotes and tables" (seed: u32) {
+  var rng = random.new(seed)
+  schema = Schema.new(sealed_tags())
+  for _ in 0..10 {
+    check_against_model(random_post(edit rng, schema.tags), schema)
   }
 }

@@ -1,6 +1,13 @@
 // Quotes and cells that keep a slip inside them.
 import tagmend { Schema, Tag }
-import ./helpers { sealed_tags }
+import ./helpers { outline, repair_places, sealed_tags }
+
+// Returns the outline, and then each repair. The post's first bracket gives its syntax.
+fn outcome(source: Str, take tags: List<Tag> = sealed_tags()) -> List<Text> {
+  schema = Schema.new(tags)
+  parsed = tagmend.parse(source, schema, if source.starts_with("<") { :angle } else { :square })
+  [outline(parsed)] + repair_places(parsed)
+}
 
 fn with_change(name: Str, change: fn(Tag) -> Tag) -> List<Tag> {
   sealed_tags().map(tag => if tag.name == name { change(tag) } else { tag })
@@ -20,4 +27,45 @@ test "a table is refused if it seals a tag that can't be sealed" {
   expect Schema.new(sealed_heading) fails :sealed_without_room("h1")
   expect Schema.new(unsealed_table) fails :sealed_in_unsealed("tr")
   expect Schema.new(with_optional_end("quote")) fails :sealed_without_end("quote")
+}
+
+test "an end tag in a cell doesn't reach an element around the table" {
+  expect outcome("<div><table><tr><td>a</div>b<td>c</table>d</div>")
+    == ["<div <table <tr <td ab><td c>>>d>", "div dropped at 21"]
+}
+
+test "an item in a quote gets a list of its own" {
+  expect outcome("[list][*][quote]a[*]b[/quote]c[/list]")
+    == ["<list <* <quote a<+list <* b>>>c>>", "list implied at 17"]
+}
+
+test "a quote's end tag ends an unfinished table inside it" {
+  expect outcome("[quote][table][tr][td]a[/quote]b")
+    == ["<quote <table <tr <td a>>>>b", "table closed at 23"]
+}
+
+test "a sealed element that's never ended keeps the rest of the post" {
+  expect outcome("[list][*][quote]a[/list]b")
+    == ["<list <* <quote ab>>>", "list dropped at 17", "quote closed at 25", "list closed at 25"]
+}
+
+test "an implied element seals nothing" {
+  tags = sealed_tags() + [Tag { name: "cite", kind: :block, parents: ["quote"] }]
+  expect outcome("<div><cite>a</div>b", tags)
+    == ["<div <+quote <cite a>>>b", "quote implied at 5", "cite closed at 12"]
+}
+
+test "an implied element with a sealed tag stays in reach" {
+  expect outcome("<td><quote>a<td>b</table>c") == [
+    "<+table <+tr <td <quote a>><td b>>>c",
+    "table implied at 0",
+    "tr implied at 0",
+    "quote closed at 12",
+  ]
+}
+
+test "an ancestor that's out of reach doesn't keep an element from a parent that's in reach" {
+  tags = sealed_tags() + [Tag { name: "note", kind: :block, parents: ["*", "td"] }]
+  expect outcome("<table><tr><td><list><*><quote><note>a", tags)[0]
+    == "<table <tr <td <list <* <quote >>><note a>>>>"
 }
