@@ -29,7 +29,13 @@ type Builder {
   // latest last. Each of them is open, waiting or abandoned.
   unended: List<List<NodeId>>,
   waiting: Waiting,
-  is_abandoned: List<Bool> = [],  // It's indexed by node, and only grown when one is abandoned.
+
+  // For each node, this is its latest copy, or else 0. It's only grown when one is reopened.
+  latest_copies: List<NodeId> = [],
+
+  // These are the formatting elements whose end tags were dropped. Any that's still open is closed
+  // as soon as it's the innermost.
+  overdue: Set<NodeId> = Set(),
 }
   claim identical(@schema, @draft.schema)
   claim @log.source == @source and @log.counted.offset <= @offset and @source.is_boundary(@offset)
@@ -104,7 +110,8 @@ spec fn Builder.pieces(self) -> [(Piece, Span)] { pieces_in_tree(@draft.nodes) }
 spec fn Builder.is_unrepaired(self) -> Bool {
   @log.repairs.size == 0
     and @waiting.queues.size == 0
-    and @is_abandoned.size == 0
+    and @latest_copies.size == 0
+    and @overdue.size == 0
     and (every entry in @draft.open { entry.origin is :written })
     and every id, originals in @unended {
       originals
@@ -196,7 +203,8 @@ fn Builder.start_element(edit self, start: StartTag, span: Span) {
 }
 
 // Formatting is paired with its end tag as the author wrote them, whatever has become of the
-// element since. Any other end tag belongs to the innermost open element with its name.
+// element since. Any other end tag belongs to the innermost open element with its name, leaving out
+// formatting that's overdue.
 fn Builder.end_element(edit self, id: TagId) {
   require id < @schema.tags.size
   claim identical(@draft.nodes, old @draft.nodes)
@@ -210,22 +218,24 @@ fn Builder.end_element(edit self, id: TagId) {
     (old @draft.open).last()?.id == id
   }
 
+  if @schema.tags[id].kind != :formatting { return @end_at(@draft.depth_of(id), id) }
+
   proof last_has_tag(@draft.open, id)
   spec before = self
-  original = @unended[id].pop() else return @end_at(@draft.depth_of(id), id)
+  original = @unended[id].pop() else return @end_at(@draft.depth_of_implied(id), id)
   prove if before.is_unrepaired() {
     any entry in @draft.open { entry.id == id and entry.node == original }
   }
 
   if @waiting.remove(Formatting { id, original }) { return }
-  if @is_abandoned.get(original) == true {
-    @report(:dropped_end_tag, id)
-  } else {
-    @end_at(@draft.depth_of_original(original), id)
-  }
+
+  node = max(original, @latest_copies.get(original) else 0)
+  depth = @draft.depth_of_node(node)
+  if depth == 0 { @overdue.add(node) }
+  @end_at(depth, id)
 }
 
-// A depth of 0 means that the end tag has nothing to end.
+// A depth of 0 means that the end tag has nothing in reach to end.
 fn Builder.end_at(edit self, depth: Size, id: TagId) {
   require id < @schema.tags.size
   proved require depth <= @draft.open.size
@@ -234,6 +244,7 @@ fn Builder.end_at(edit self, depth: Size, id: TagId) {
   if depth == 0 { return @report(:dropped_end_tag, id) }
   @close_down_to(depth)
   _ = @draft.close_innermost()
+  @close_overdue()
 }
 
 fn Builder.finish(edit self) {
@@ -266,6 +277,7 @@ fn Builder.make_room(edit self, child: Child) {
     }
 
     @close_early()
+    @close_overdue()
   }
 }
 
@@ -306,28 +318,41 @@ fn Builder.make_room_for_element(edit self, id: TagId) {
 }
 
 // Makes room for an element or else for one of its usual ancestors, and returns that one's index.
-//
-// An element that needs a parent goes back to one that's open, which is how a list item ends the
-// one before it. But a cell in an inner table gets a new row there, and doesn't end that table.
 fn Builder.make_room_for_one_of(edit self, chain: [TagId]) -> Size {
   proved require chain.size > 0 and leads_out(chain, chain[0], @schema.tags)
   claim if (old self).must_report() and @log.repairs.size == 0 { identical(self, old self) }
   claim @pieces() == (old self).pieces()
   claim result < chain.size and @draft.has_room_for(:element(chain[result]))
 
-  last = chain.size - 1
-  for index, id in chain[..last] {
-    if @draft.accepts(:element(id)) { return index }
+  while @find_parent(chain) is some((index, depth)) {
+    decreases @draft.open.size
 
-    depth = @draft.depth_of_any(@schema.parents_of(id))
-    if depth > 0 and depth >= @draft.depth_of_any(chain[index + 2..]) {
-      @close_down_to(depth)
-      return index
-    }
+    // A parent that's overdue ends along with its contents, and then the search starts again.
+    @close_down_to(depth)
+    @close_overdue()
+    if @draft.open.size == depth { return index }
   }
 
+  last = chain.size - 1
   @make_room(:element(chain[last]))
   last
+}
+
+// Returns the index of the first in the chain that has a parent to go to, and that parent's depth.
+//
+// An element that needs a parent goes back to one that's open, which is how a list item ends the
+// one before it. But a cell in an inner table gets a new row there, and doesn't end that table.
+fn Builder.find_parent(self, chain: [TagId]) -> (Size, Size)? {
+  proved require chain.size > 0 and leads_out(chain, chain[0], @schema.tags)
+
+  for index, id in chain[..chain.size - 1] {
+    if @draft.accepts(:element(id)) { return (index, @draft.open.size) }
+
+    depth = @draft.depth_of_any(@schema.parents_of(id))
+    if depth > 0 and depth >= @draft.depth_of_any(chain[index + 2..]) { return (index, depth) }
+  }
+
+  none
 }
 
 fn Builder.imply(edit self, id: TagId) {
@@ -389,15 +414,14 @@ fn Builder.reopen(edit self, formatting: Formatting) {
   claim identical(@waiting, old @waiting)
 
   :element(original) = @draft.nodes[formatting.original].item else never
+  @latest_copies.grow_to(formatting.original + 1, 0)
+  @latest_copies[formatting.original] = @draft.nodes.size
   @invent(formatting.id, :reopened(formatting.original), original.attributes())
 }
 
 fn Builder.abandon(edit self, formatting: Formatting) {
   require formatting.id < @schema.tags.size
-  proved require formatting.original < @draft.nodes.size
 
-  @is_abandoned.grow_to(formatting.original + 1, false)
-  @is_abandoned[formatting.original] = true
   @report(:abandoned(formatting.original), formatting.id)
 }
 
@@ -441,9 +465,20 @@ fn Builder.close_early(edit self) {
     return @report_closed(closed)
   }
 
+  if @overdue.has(closed.node) { return @report(:closed(closed.node), closed.id) }
+
   @report(:cut_short(closed.node), closed.id)
   if @waiting.add(Formatting { id: closed.id, original: closed.original() }) is some(earliest) {
     @abandon(Formatting { id: closed.id, original: earliest })
+  }
+}
+
+// Closes the overdue formatting that has nothing left open inside it.
+fn Builder.close_overdue(edit self) {
+  while @draft.open.last() is some(innermost) and @overdue.has(innermost.node) {
+    decreases @draft.open.size
+
+    @close_early()
   }
 }
 

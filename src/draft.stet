@@ -12,7 +12,11 @@ internal data Open {
   node: NodeId,
   id: TagId,
   origin: Origin,
-  seal_depth: Size,  // This is the depth of the nearest sealed element, from this one out, or 0.
+
+  // From this element outward, these are the depths of the first that's sealed, and of the first
+  // that's implied and has this tag. Each is 0 if there's none.
+  seal_depth: Size,
+  implied_depth: Size,
 }
 
 // Returns the element that this one carries on, or else this one.
@@ -146,10 +150,24 @@ internal fn Draft.depth_of_any(self, ids: [TagId]) -> Size {
   depth
 }
 
-// Returns the depth of this written element, or of the one that carries it on, or 0 if neither is
-// open. It looks at every element that's deeper, so only call it to close those.
-internal fn Draft.depth_of_original(self, original: NodeId) -> Size {
-  @open.find_last_where(entry => entry.original() == original).map(index => index + 1) else 0
+// Returns the depth of the innermost implied element with this tag, or 0 if none is in reach.
+internal fn Draft.depth_of_implied(self, id: TagId) -> Size {
+  require id < @schema.tags.size
+
+  @if_in_reach(@implied_depth(id))
+}
+
+fn Draft.implied_depth(self, id: TagId) -> Size {
+  require id < @schema.tags.size
+
+  depth = @depths[id].last() else return 0
+  @open[depth - 1].implied_depth
+}
+
+// Returns the depth of this element, or 0 if it's closed or out of reach.
+internal fn Draft.depth_of_node(self, node: NodeId) -> Size {
+  index = @open.partition_point(entry => entry.node < node)
+  if @open.get(index)?.node == node { @if_in_reach(index + 1) } else { 0 }
 }
 
 internal fn Draft.add_text(edit self, text: Str, span: Span) {
@@ -191,8 +209,16 @@ internal fn Draft.open_element(
   node = @nodes.size
   element = Element { tag: @schema.tags[id], origin, unread: attributes }
   @nodes.push(Node { parent: @open.last()?.node, item: :element(element), span })
-  var entry = Open { node, id, origin, seal_depth: @seal_depth() }
+  var entry = Open {
+    node,
+    id,
+    origin,
+    seal_depth: @seal_depth(),
+    implied_depth: @implied_depth(id),
+  }
+
   if @is_sealed(entry) { entry.seal_depth = @open.size + 1 }
+  if origin is :implied { entry.implied_depth = @open.size + 1 }
   @open.push(entry)
   @depths[id].push(@open.size)
   node

@@ -14,7 +14,7 @@ pub type Action =
   | cut_short(NodeId)  // The same happened to formatting, which then waits to be reopened.
   | reopened(NodeId)   // It carries on formatting that was cut short.
   | abandoned(NodeId)  // This written formatting won't be reopened, because a limit was reached.
-  | dropped_end_tag    // An end tag had nothing to end.
+  | dropped_end_tag    // An end tag had nothing in reach to end.
 
 // The offset counts bytes from 0. Lines and columns count from 1, a line ends at a line feed, and
 // a column is one character.

@@ -73,6 +73,17 @@ pub fn fussy_tags() -> List<Tag> {
   ]
 }
 
+// Here font can be implied, or be the parent that a box goes back to. Its copy can hold a box, and
+// so be around a quote.
+pub fn fussy_sealed_tags() -> List<Tag> {
+  [
+    Tag { name: "font", kind: :formatting, holds: :anything, is_end_optional: true },
+    Tag { name: "quote", kind: :block, holds: :anything, is_sealed: true },
+    Tag { name: "box", kind: :block, holds: :anything, parents: ["font"] },
+    Tag { name: "lid", kind: :block, holds: :anything, parents: ["box"] },
+  ]
+}
+
 // The top level is a parent of none, and holds anything.
 pub fn can_nest(parent: Tag?, child: Tag) -> Bool {
   holder = parent else return child.parents.is_empty()

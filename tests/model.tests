@@ -2,7 +2,9 @@
 // It shares no code with the parser, and has no indexes: every question is a search.
 import random
 import tagmend { Action, NodeId, Origin, Schema, Tag }
-import ./helpers { can_hold_text, can_nest, fussy_tags, help_page_tags, outline, sealed_tags }
+import ./helpers {
+  can_hold_text, can_nest, fussy_sealed_tags, fussy_tags, help_page_tags, outline, sealed_tags,
+}
 import ./samples { Piece, Post, Start, random_post, random_schema }
 
 type Newcomer = text(Text) | element(Tag)
@@ -20,6 +22,7 @@ type Model {
   open: List<Entry> = [],
   waiting: List<Entry> = [],
   unended: List<Entry> = [],
+  overdue: List<Entry> = [],
   outline: Text = "",
   repairs: List<(Action, Text, Size)> = [],
 }
@@ -93,6 +96,8 @@ fn Model.close_without_end_tag(edit self, is_input_over: Bool = false) {
     return
   }
 
+  if @overdue.has(entry) { return @report(:closed(entry.node), entry.tag) }
+
   @report(:cut_short(entry.node), entry.tag)
   @waiting.push(entry)
   @waiting.sort_by(other => other.original)
@@ -101,6 +106,10 @@ fn Model.close_without_end_tag(edit self, is_input_over: Bool = false) {
     @waiting.retain(other => other != alike[0])
     @report(:abandoned(alike[0].original), entry.tag)
   }
+}
+
+fn Model.close_overdue(edit self) {
+  while @open.last() is some(entry) and @overdue.has(entry) { @close_without_end_tag() }
 }
 
 // Returns the first child, its first child and so on, as far as one that may hold the newcomer.
@@ -116,28 +125,36 @@ fn Model.first_parents(self, tag: Tag) -> List<Text> {
   [name] + @first_parents(@named(name))
 }
 
-fn Model.make_room(edit self, newcomer: Newcomer) {
-  if @accepts(newcomer) { return }
+// Returns false if it went back to a parent that then had to be closed.
+fn Model.try_to_make_room(edit self, newcomer: Newcomer) -> Bool {
+  if @accepts(newcomer) { return true }
   if newcomer is :element(tag) and not tag.parents.is_empty() {
     depth = @depth_of(tag.parents)
     if depth == 0 or @depth_of(@first_parents(tag)[1..]) > depth {
       parent = @named(tag.parents[0])
-      @make_room(:element(parent))
+      if not @try_to_make_room(:element(parent)) { return false }
       _ = @enter(parent, :implied, "")
-    } else {
-      while @open.size > depth { @close_without_end_tag() }
+      return true
     }
 
-    return
+    while @open.size > depth { @close_without_end_tag() }
+    @close_overdue()
+    return @open.size == depth
   }
 
   innermost = @open[@open.size - 1]
   if innermost.origin is not :implied and @wrappers(innermost.tag, newcomer) is some(wrappers) {
     for wrapper in wrappers { _ = @enter(wrapper, :implied, "") }
-  } else {
-    @close_without_end_tag()
-    @make_room(newcomer)
+    return true
   }
+
+  @close_without_end_tag()
+  @close_overdue()
+  @try_to_make_room(newcomer)
+}
+
+fn Model.make_room(edit self, newcomer: Newcomer) {
+  if not @try_to_make_room(newcomer) { @make_room(newcomer) }
 }
 
 fn Model.reopen(edit self, newcomer: Newcomer) {
@@ -169,7 +186,7 @@ fn Model.start(edit self, start: Start, size: Size) {
 }
 
 fn Model.end(edit self, tag: Tag) {
-  var index = @open.find_last_where(entry => entry.tag == tag)
+  var index = @open.find_last_where(entry => entry.tag == tag and not @overdue.has(entry))
   if @unended.find_last_where(entry => entry.tag == tag) is some(latest) {
     original = @unended.remove(latest).original
     if @waiting.any(entry => entry.original == original) {
@@ -180,9 +197,15 @@ fn Model.end(edit self, tag: Tag) {
   }
 
   outside = index else return @report(:dropped_end_tag, tag)
-  if not @can_reach(outside) and tag.kind != :formatting { return @report(:dropped_end_tag, tag) }
+  if not @can_reach(outside) {
+    entry = @open[outside]
+    if tag.kind == :formatting and entry.origin != :implied { @overdue.push(entry) }
+    return @report(:dropped_end_tag, tag)
+  }
+
   while @open.size > outside + 1 { @close_without_end_tag() }
   _ = @leave()
+  @close_overdue()
 }
 
 fn Model.add(edit self, piece: Piece) {
@@ -242,7 +265,7 @@ test "the parser agrees with the model on tables with long chains of parents" (s
 
 test "the parser agrees with the model on sealed quotes and tables" (seed: u32) {
   var rng = random.new(seed)
-  schema = Schema.new(sealed_tags())
+  schema = Schema.new(each(sealed_tags(), fussy_sealed_tags()))
   for _ in 0..10 {
     check_against_model(random_post(edit rng, schema.tags), schema)
   }

@@ -1,6 +1,6 @@
 // Quotes and cells that keep a slip inside them.
 import tagmend { Schema, Tag }
-import ./helpers { outline, repair_places, sealed_tags }
+import ./helpers { fussy_sealed_tags, outline, repair_places, sealed_tags }
 
 // Returns the outline, and then each repair. The post's first bracket gives its syntax.
 fn outcome(source: Str, take tags: List<Tag> = sealed_tags()) -> List<Text> {
@@ -68,4 +68,80 @@ test "an ancestor that's out of reach doesn't keep an element from a parent that
   tags = sealed_tags() + [Tag { name: "note", kind: :block, parents: ["*", "td"] }]
   expect outcome("<table><tr><td><list><*><quote><note>a", tags)[0]
     == "<table <tr <td <list <* <quote >>><note a>>>>"
+}
+
+test "formatting that its end tag can't reach is closed when its contents end" {
+  tags = each(sealed_tags(), with_optional_end("font"))
+  expect outcome("<font><table><tr><td>a</font>b<td>c</table>d", tags)
+    == ["<font <table <tr <td ab><td c>>>>d", "font dropped at 22", "font closed at 35"]
+}
+
+test "formatting that was carried into a cell is ended there by its end tag" {
+  expect outcome("<b><table><tr><td>a</b>b<td>c</table>d")
+    == ["<b ><table <tr <td <~b a>b><td c>>>d", "b cut short at 3", "b reopened at 18"]
+}
+
+test "overdue formatting doesn't cover the text that ends its contents" {
+  expect outcome("<font><font><td></font></font></td>a") == [
+    "<font <font <+table <+tr <td >>>>>a",
+    "table implied at 12",
+    "tr implied at 12",
+    "font dropped at 16",
+    "font dropped at 23",
+    "font closed at 35",
+    "font closed at 35",
+  ]
+}
+
+test "overdue formatting isn't reopened after an element around it ends" {
+  expect outcome("<div><font><list><*><quote></font></quote>a</div>b") == [
+    "<div <font <list <* <quote >a>>>>b",
+    "font dropped at 27",
+    "list closed at 43",
+    "font closed at 43",
+  ]
+}
+
+test "a reopened copy can be overdue too" {
+  tags = sealed_tags() + [Tag { name: "span", kind: :inline, holds: :anything }]
+  expect outcome("<div><font></div><span><quote></font>a</quote>b</span>c", tags) == [
+    "<div <font >><~font <span <quote a>b>>c",
+    "font cut short at 11",
+    "font reopened at 17",
+    "font dropped at 30",
+    "font closed at 47",
+  ]
+}
+
+test "overdue formatting claims no second end tag, even once it's in reach" {
+  expect outcome("<font><div><quote></font></quote></font>a</div>b")
+    == ["<font <div <quote >a>>b", "font dropped at 18", "font dropped at 33", "font closed at 41"]
+
+  // The second one goes to an earlier font, whether that's written or implied.
+  expect outcome("<font><font><div><quote></font></quote></font>a")[0]
+    == "<font <font <div <quote >>>>a"
+  expect outcome("<box><font><box><quote></font></quote></font>a", fussy_sealed_tags())[0]
+    == "<+font <box <font <box <quote >>>>>a"
+}
+
+test "implied formatting that its end tag can't reach just stays open" {
+  expect outcome("<box><quote></font></quote></box>a", fussy_sealed_tags())
+    == ["<+font <box <quote >>a>", "font implied at 0", "font dropped at 12"]
+}
+
+test "overdue formatting is closed by a tag that goes back to it, and doesn't take that tag" {
+  expect outcome("<font><box><quote></font></quote><box>a</box>", fussy_sealed_tags()) == [
+    "<font <box <quote >>><+font <box a>>",
+    "font dropped at 18",
+    "box closed at 33",
+    "font closed at 33",
+    "font implied at 33",
+  ]
+}
+
+test "the end of the input closes overdue formatting like any other" {
+  expect outcome("<font><quote></font>a")[1..]
+    == ["font dropped at 13", "quote closed at 21", "font closed at 21"]
+  expect outcome("<font><quote></font>a", with_optional_end("font"))[1..]
+    == ["font dropped at 13", "quote closed at 21"]
 }
