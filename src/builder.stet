@@ -26,9 +26,12 @@ type Builder {
   offset: Size = 0,  // This is where the current token starts.
 
   // For each formatting tag, these are the written elements whose end tags haven't come, with the
-  // latest last. Each of them is open, waiting or abandoned.
+  // latest last. Each of them is open, waiting or abandoned, and in no sealed element that's ended.
   unended: List<List<NodeId>>,
   waiting: Waiting,
+
+  // This is the written formatting that will end with an open sealed element, with the latest last.
+  sealed_in: List<Formatting> = [],
 
   // For each node, this is its latest copy, or else 0. It's only grown when one is reopened.
   latest_copies: List<NodeId> = [],
@@ -199,6 +202,7 @@ fn Builder.start_element(edit self, start: StartTag, span: Span) {
     _ = @draft.close_innermost()
   } else if tag.kind == :formatting {
     @unended[start.id].push(node)
+    if @draft.seal_depth() > 0 { @sealed_in.push(Formatting { id: start.id, original: node }) }
   }
 }
 
@@ -242,8 +246,8 @@ fn Builder.end_at(edit self, depth: Size, id: TagId) {
   claim if (old self).must_report() and @log.repairs.size == 0 { 0 < depth == old @draft.open.size }
 
   if depth == 0 { return @report(:dropped_end_tag, id) }
-  @close_down_to(depth)
-  _ = @draft.close_innermost()
+  @close_down_to(depth, ending: @draft.first_sealed_past(depth - 1))
+  _ = @close_innermost()
   @close_overdue()
 }
 
@@ -328,7 +332,7 @@ fn Builder.make_room_for_one_of(edit self, chain: [TagId]) -> Size {
     decreases @draft.open.size
 
     // A parent that's overdue ends along with its contents, and then the search starts again.
-    @close_down_to(depth)
+    @close_down_to(depth, ending: @draft.first_sealed_past(depth))
     @close_overdue()
     if @draft.open.size == depth { return index }
   }
@@ -441,7 +445,7 @@ fn Builder.invent(edit self, id: TagId, origin: Origin, attributes: Attributes) 
   @log.add(action, @schema.tags[id].name, @offset)
 }
 
-fn Builder.close_down_to(edit self, depth: Size) {
+fn Builder.close_down_to(edit self, depth: Size, ending: NodeId?) {
   proved require depth <= @draft.open.size
   claim @draft.open == (old @draft.open)[..depth]
   claim if depth == old @draft.open.size { identical(self, old self) }
@@ -450,26 +454,51 @@ fn Builder.close_down_to(edit self, depth: Size) {
   while @draft.open.size > depth {
     decreases @draft.open.size
 
-    @close_early()
+    @close_early(ending)
   }
 }
 
-// Closes the innermost element, though its end tag hasn't come.
-fn Builder.close_early(edit self) {
+// Closes the innermost element, though its end tag hasn't come. `ending` is the outermost sealed
+// element that's about to end, if any is.
+fn Builder.close_early(edit self, ending: NodeId? = none) {
   require not @draft.open.is_empty()
   claim @draft.open.size < old @draft.open.size
   claim if (old self).must_report() { @log.repairs.size > 0 }
 
-  closed = @draft.close_innermost()
+  closed = @close_innermost()
   if closed.origin is :implied or @schema.tags[closed.id].kind != :formatting {
     return @report_closed(closed)
   }
 
-  if @overdue.has(closed.node) { return @report(:closed(closed.node), closed.id) }
+  is_sealed_in = ending is some(sealed) and sealed < closed.original()
+  if is_sealed_in or @overdue.has(closed.node) { return @report(:closed(closed.node), closed.id) }
 
   @report(:cut_short(closed.node), closed.id)
   if @waiting.add(Formatting { id: closed.id, original: closed.original() }) is some(earliest) {
     @abandon(Formatting { id: closed.id, original: earliest })
+  }
+}
+
+fn Builder.close_innermost(edit self) -> Open {
+  require not @draft.open.is_empty()
+
+  innermost = @draft.open[@draft.open.size - 1]
+  if @draft.is_sealed(innermost) { @end_formatting_in(innermost.node) }
+  @draft.close_innermost()
+}
+
+// Sees that no formatting from this sealed element is reopened later, or claims an end tag.
+fn Builder.end_formatting_in(edit self, sealed: NodeId) {
+  first = @sealed_in.partition_point(formatting => formatting.original < sealed)
+  for formatting in @sealed_in.split_off(first) {
+    // Whatever is unended in there has a turn of its own, so taking one off each time is enough.
+    edit unended = @unended[formatting.id]
+    if unended.last() is some(latest) and latest > sealed { _ = unended.pop() }
+
+    if @waiting.remove(formatting) {
+      name = @schema.tags[formatting.id].name
+      @log.add(:abandoned(formatting.original), name, @offset, is_sealed_in: true)
+    }
   }
 }
 

@@ -123,6 +123,14 @@ internal fn Draft.is_sealed(self, entry: Open) -> Bool {
 // Returns the depth of the innermost sealed element, or 0 if none is open.
 internal fn Draft.seal_depth(self) -> Size { @open.last()?.seal_depth else 0 }
 
+// Returns the outermost sealed element that's open deeper than this. It may look at every element
+// that's deeper, so only call it to close those.
+internal fn Draft.first_sealed_past(self, depth: Size) -> NodeId? {
+  require depth <= @open.size
+
+  @open[depth..].first_where(entry => @is_sealed(entry))?.node
+}
+
 // Returns the same depth, or 0 if a sealed element puts what's open there out of reach.
 fn Draft.if_in_reach(self, depth: Size) -> Size {
   require depth <= @open.size

@@ -5,6 +5,9 @@ pub data Repair {
   action: Action,
   tag: Str,      // This is the name as the table spells it.
   at: Position,  // This is the start of the tag or text that called for it, or the input's end.
+
+  // This is set if formatting was abandoned because a sealed element ended, and not for a limit.
+  is_sealed_in: Bool = false,
 }
 
 // Each NodeId is the element that was affected.
@@ -13,7 +16,7 @@ pub type Action =
   | closed(NodeId)     // It was ended without an end tag of its own.
   | cut_short(NodeId)  // The same happened to formatting, which then waits to be reopened.
   | reopened(NodeId)   // It carries on formatting that was cut short.
-  | abandoned(NodeId)  // This written formatting won't be reopened, because a limit was reached.
+  | abandoned(NodeId)  // This written formatting won't be reopened.
   | dropped_end_tag    // An end tag had nothing in reach to end.
 
 // The offset counts bytes from 0. Lines and columns count from 1, a line ends at a line feed, and
@@ -27,6 +30,7 @@ Repair is Shown {
       :closed(_) => "closed {@tag}"
       :cut_short(_) => "cut {@tag} short"
       :reopened(_) => "reopened {@tag}"
+      :abandoned(_) if @is_sealed_in => "gave up reopening {@tag}, as its sealed element ended"
       :abandoned(_) => "gave up reopening {@tag}, which is over max_reopened or the allowance"
       :dropped_end_tag => "dropped a stray end tag for {@tag}"
     }
@@ -46,7 +50,13 @@ internal type RepairLog {
 
 internal fn RepairLog.new(source: Str) -> RepairLog { RepairLog { source } }
 
-internal fn RepairLog.add(edit self, action: Action, tag: Str, offset: Size) {
+internal fn RepairLog.add(
+  edit self,
+  action: Action,
+  tag: Str,
+  offset: Size,
+  is_sealed_in: Bool = false,
+) {
   from tag
   require @counted.offset <= offset and @source.is_boundary(offset)
 
@@ -63,5 +73,5 @@ internal fn RepairLog.add(edit self, action: Action, tag: Str, offset: Size) {
   }
 
   @counted.offset = offset
-  @repairs.push(Repair { action, tag, at: @counted })
+  @repairs.push(Repair { action, tag, at: @counted, is_sealed_in })
 }

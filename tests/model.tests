@@ -17,6 +17,7 @@ type Model {
   max_reopened: Size,
   allowance_left: Int,
   start_tag_sizes: Map<NodeId, Size> = Map(),
+  ancestors: Map<NodeId, List<NodeId>> = Map(),
   offset: Size = 0,
   node_count: Size = 0,
   open: List<Entry> = [],
@@ -24,7 +25,7 @@ type Model {
   unended: List<Entry> = [],
   overdue: List<Entry> = [],
   outline: Text = "",
-  repairs: List<(Action, Text, Size)> = [],
+  repairs: List<(Action, Text, Size, Bool)> = [],
 }
 
 fn holds(parent: Tag?, newcomer: Newcomer) -> Bool {
@@ -63,13 +64,16 @@ fn Model.depth_of(self, names: [Text]) -> Size {
   0
 }
 
-fn Model.report(edit self, action: Action, tag: Tag) { @repairs.push((action, tag.name, @offset)) }
+fn Model.report(edit self, action: Action, tag: Tag, is_sealed_in: Bool = false) {
+  @repairs.push((action, tag.name, @offset, is_sealed_in))
+}
 
 fn Model.enter(edit self, tag: Tag, origin: Origin, attributes: Str) -> Entry {
   node = @node_count
   original = if origin is :reopened(first) { first } else { node }
   entry = Entry { tag, origin, node, original, attributes }
   @node_count += 1
+  @ancestors[node] = @open.map(outer => outer.node)
   @open.push(entry)
   mark = match origin {
     :written => ""
@@ -83,20 +87,37 @@ fn Model.enter(edit self, tag: Tag, origin: Origin, attributes: Str) -> Entry {
   entry
 }
 
-fn Model.leave(edit self) -> Entry {
-  @outline.add(">")
-  @open.pop() else panic("an element is open")
+fn Model.is_sealed_in(self, formatting: Entry, outer: Entry) -> Bool {
+  ancestors = @ancestors.get(formatting.original) else panic("every element was entered")
+  outer.is_sealed() and ancestors.has(outer.node)
 }
 
-fn Model.close_without_end_tag(edit self, is_input_over: Bool = false) {
-  entry = @leave()
+fn Model.leave(edit self, is_input_over: Bool = false) -> Entry {
+  @outline.add(">")
+  entry = @open.pop() else panic("an element is open")
+  if is_input_over { return entry }
+
+  for inner in @waiting.filter(other => @is_sealed_in(other, entry)) {
+    @report(:abandoned(inner.original), inner.tag, is_sealed_in: true)
+  }
+
+  @waiting = @waiting.filter(other => not @is_sealed_in(other, entry))
+  @unended = @unended.filter(other => not @is_sealed_in(other, entry))
+  entry
+}
+
+// `ending` is all that the current tag ends.
+fn Model.close_without_end_tag(edit self, ending: [Entry] = [], is_input_over: Bool = false) {
+  entry = @leave(is_input_over)
   if entry.origin is :implied { return }
   if entry.tag.kind != :formatting or is_input_over {
     if not entry.tag.is_end_optional { @report(:closed(entry.node), entry.tag) }
     return
   }
 
-  if @overdue.has(entry) { return @report(:closed(entry.node), entry.tag) }
+  if @overdue.has(entry) or ending.any(outer => @is_sealed_in(entry, outer)) {
+    return @report(:closed(entry.node), entry.tag)
+  }
 
   @report(:cut_short(entry.node), entry.tag)
   @waiting.push(entry)
@@ -137,7 +158,8 @@ fn Model.try_to_make_room(edit self, newcomer: Newcomer) -> Bool {
       return true
     }
 
-    while @open.size > depth { @close_without_end_tag() }
+    ending = copy @open[depth..]
+    while @open.size > depth { @close_without_end_tag(ending) }
     @close_overdue()
     return @open.size == depth
   }
@@ -203,7 +225,8 @@ fn Model.end(edit self, tag: Tag) {
     return @report(:dropped_end_tag, tag)
   }
 
-  while @open.size > outside + 1 { @close_without_end_tag() }
+  ending = copy @open[outside..]
+  while @open.size > outside + 1 { @close_without_end_tag(ending) }
   _ = @leave()
   @close_overdue()
 }
@@ -234,8 +257,11 @@ fn check_against_model(post: Post, schema: Schema) {
 
   parsed = tagmend.parse(post.source, schema, post.syntax, post.max_reopened, post.allowance)
   expect outline(parsed) == model.outline
-  expect parsed.repairs.map(repair => (repair.action, "{repair.tag}", repair.at.offset))
-    == model.repairs
+  repairs = parsed.repairs.map(repair => {
+    (repair.action, "{repair.tag}", repair.at.offset, repair.is_sealed_in)
+  })
+
+  expect repairs == model.repairs
 }
 
 test "the parser agrees with the model on any table" (seed: u32) {

@@ -1,6 +1,6 @@
 // Quotes and cells that keep a slip inside them.
 import tagmend { Schema, Tag }
-import ./helpers { fussy_sealed_tags, outline, repair_places, sealed_tags }
+import ./helpers { fussy_sealed_tags, outline, repair_places, repairs, sealed_tags }
 
 // Returns the outline, and then each repair. The post's first bracket gives its syntax.
 fn outcome(source: Str, take tags: List<Tag> = sealed_tags()) -> List<Text> {
@@ -144,4 +144,79 @@ test "the end of the input closes overdue formatting like any other" {
     == ["font dropped at 13", "quote closed at 21", "font closed at 21"]
   expect outcome("<font><quote></font>a", with_optional_end("font"))[1..]
     == ["font dropped at 13", "quote closed at 21"]
+}
+
+test "formatting that's open when its quote ends is closed" {
+  expect outcome("[quote][b]a[/quote]reply", each(sealed_tags(), with_optional_end("b")))
+    == ["<quote <b a>>reply", "b closed at 11"]
+}
+
+test "formatting that's waiting when its quote ends is abandoned" {
+  expect outcome("[quote][list][*][i]a[/list][/quote]b[/i]")
+    == ["<quote <list <* <i a>>>>b", "i cut short at 20", "i abandoned at 27", "i dropped at 36"]
+}
+
+test "formatting from outside a quote carries on past it, and gets the next end tag" {
+  expect outcome("[b]x[quote][b]a[/quote]y[/b]z") == [
+    "<b x><quote <~b <b a>>><~b y>z",
+    "b cut short at 4",
+    "b reopened at 11",
+    "b closed at 15",
+    "b cut short at 15",
+    "b reopened at 23",
+  ]
+}
+
+test "formatting ends with its cell, and not at a stray end tag" {
+  expect outcome("<div><table><tr><td><b>a</div>b<td>c</table>d</div>")
+    == ["<div <table <tr <td <b ab>><td c>>>d>", "div dropped at 24", "b closed at 31"]
+  expect outcome("<td><b>a<td>b")
+    == ["<+table <+tr <td <b a>><td b>>>", "table implied at 0", "tr implied at 0", "b closed at 8"]
+}
+
+test "formatting outlives an implied cell, but not its row" {
+  expect outcome("<table><tr><b>a<td>b</table>c") == [
+    "<table <tr <+td <b a>><td <~b b>>>>c",
+    "td implied at 11",
+    "b cut short at 15",
+    "b reopened at 19",
+    "b closed at 20",
+  ]
+}
+
+test "the earliest is abandoned first, between the contents' end and the sealed element's" {
+  expect repairs("<table><tr><td><quote><i><b><div></table>", sealed_tags()) == [
+    "1:29: cut b short",
+    "1:29: cut i short",
+    "1:34: closed div",
+    "1:34: gave up reopening i, as its sealed element ended",
+    "1:34: gave up reopening b, as its sealed element ended",
+    "1:34: closed quote",
+  ]
+}
+
+test "formatting that a limit abandoned claims no end tag after its quote" {
+  source = "<font><quote><div>{"<font>".repeat(4)}</div></quote>a</font>b"
+  expect outcome(source)[0] == "<font <quote <div <font <font <font <font >>>>>>a>b"
+  expect repairs(source, sealed_tags())[4..] == [
+    "1:43: gave up reopening font, which is over max_reopened or the allowance",
+    "1:49: gave up reopening font, as its sealed element ended",
+    "1:49: gave up reopening font, as its sealed element ended",
+    "1:49: gave up reopening font, as its sealed element ended",
+  ]
+}
+
+test "the limits on reopening count over the whole post" {
+  schema = Schema.new(sealed_tags())
+  limited = tagmend.parse("[b=1][quote][b=2][div]a[/quote]b", schema, :square, max_reopened: 1)
+  expect outline(limited) == "<b(=1) ><quote <~b(=1) <b(=2) >><div <~b(=2) a>>>b"
+
+  spent = tagmend.parse("[quote][b][div]a[/quote]".repeat(2), schema, :square, allowance: 3)
+  expect outline(spent) == "<quote <b ><div <~b a>>><quote <b ><div a>>"
+}
+
+test "the end of the input abandons nothing, and excuses an optional end tag" {
+  expect outcome("[quote][b][div]")[1..]
+    == ["b cut short at 10", "div closed at 15", "quote closed at 15"]
+  expect outcome("[quote][b]a", with_optional_end("b"))[1..] == ["quote closed at 11"]
 }
