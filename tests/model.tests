@@ -5,7 +5,7 @@ import tagmend { Action, NodeId, Origin, Schema, Tag }
 import ./helpers {
   can_hold_text, can_nest, fussy_sealed_tags, fussy_tags, help_page_tags, outline, sealed_tags,
 }
-import ./samples { Piece, Post, Start, random_post, random_schema }
+import ./samples { Piece, Post, Start, random_post, random_schema, random_sealed_schema }
 
 type Newcomer = text(Text) | element(Tag)
 
@@ -292,6 +292,14 @@ test "the parser agrees with the model on tables with long chains of parents" (s
 test "the parser agrees with the model on sealed quotes and tables" (seed: u32) {
   var rng = random.new(seed)
   schema = Schema.new(each(sealed_tags(), fussy_sealed_tags()))
+  for _ in 0..10 {
+    check_against_model(random_post(edit rng, schema.tags), schema)
+  }
+}
+
+test "the parser agrees with the model on any table with sealed tags" (seed: u32) {
+  var rng = random.new(seed)
+  schema = random_sealed_schema(edit rng)
   for _ in 0..10 {
     check_against_model(random_post(edit rng, schema.tags), schema)
   }

@@ -1,9 +1,13 @@
 // Checks the rules in NOTES.md on generated tables and input. The checks share no code with the
 // parser, and work from the pieces that the input was written from.
 import random
-import tagmend { Node, Parsed, Schema, Syntax, Tag }
-import ./helpers { can_hold_text, can_nest, fussy_tags, help_page_tags, outline }
-import ./samples { Piece, Post, Start, bracketed, post_of, random_post, random_schema }
+import tagmend { Node, NodeId, Parsed, Schema, Syntax, Tag }
+import ./helpers {
+  can_hold_text, can_nest, fussy_sealed_tags, fussy_tags, help_page_tags, outline, sealed_tags,
+}
+import ./samples {
+  Piece, Post, Start, bracketed, post_of, random_post, random_schema, random_sealed_schema,
+}
 
 // A strict reader, which repairs nothing. Returns the outline of valid input.
 fn strict_outline(pieces: [Piece], tags: [Tag]) -> Text? {
@@ -86,63 +90,137 @@ fn check_origins(parsed: Parsed, start_tags: [Text], source: Str) {
   expect actions.filter(action => action is :implied(_) | :reopened(_)) == invented
 }
 
-// Returns where the formatting that has had no end tag by this offset starts. It pairs the tags as
-// their author would, knowing nothing of any repair.
-fn unended_formatting(pieces: [Piece], tags: [Tag], offset: Size) -> List<Size> {
-  var unended = List<(Size, Size)>()
-  for piece in pieces {
-    if piece.offset >= offset { break }
-    if piece.role is :start(start) and tags[start.id].kind == :formatting {
-      if start.is_self_closing or tags[start.id].holds == :nothing { continue }
-      unended.push((start.id, piece.offset))
-    } else if piece.role is :end(id) and unended.find_last_where(pair => pair.0 == id) is some(at) {
-      _ = unended.remove(at)
-    }
-  }
-
-  unended.map(pair => pair.1)
-}
-
 fn tag_of(node: Node) -> Tag {
   :element(element) = node.item else panic("a parent is an element")
   element.tag
 }
 
-// Returns where the start tags are of the author's formatting that's around this node.
-fn formatting_around(node: Node, nodes: [Node]) -> List<Size> {
-  id = node.parent else return []
-  outer = formatting_around(nodes[id], nodes)
-  :element(parent) = nodes[id].item else panic("a parent is an element")
-  if parent.tag.kind != :formatting { return outer }
-  match parent.origin {
-    :written => outer + [nodes[id].span.start]
-    :reopened(original) => outer + [nodes[original].span.start]
-    :implied => outer
+fn node_of(piece: Piece, nodes: [Node]) -> NodeId {
+  nodes.find_last_where(node => node.span.start == piece.offset) else panic("it's in the tree")
+}
+
+// Returns the elements around this node, outermost first, and then the node itself.
+fn path_to(id: NodeId, nodes: [Node]) -> List<NodeId> {
+  parent = nodes[id].parent else return [id]
+  path_to(parent, nodes) + [id]
+}
+
+fn seals_around(id: NodeId, nodes: [Node]) -> List<NodeId> {
+  path_to(id, nodes).filter(outer => {
+    :element(element) = nodes[outer].item else return false
+    outer != id and element.origin == :written and element.tag.is_sealed
+  })
+}
+
+// Returns the sealed elements that are open after each piece. A tree doesn't say where an element
+// ends, so this looks at where a word would go if the post stopped there.
+fn seals_after_pieces(post: Post, schema: Schema) -> List<List<NodeId>> {
+  post.pieces.map(piece => {
+    if not schema.tags.any(tag => tag.is_sealed) { return List<NodeId>() }
+    source = post.source[..piece.offset + piece.text.size] + "word"
+    parsed = tagmend.parse(source, schema, post.syntax, post.max_reopened, post.allowance)
+    seals_around(parsed.tree.nodes.size - 1, parsed.tree.nodes)
+  })
+}
+
+// Returns whether this element is in an older one with a sealed tag that it names as a parent,
+// directly or through parents that were implied for it. Formatting may have been reopened in
+// between.
+fn has_sealed_parent(node: Node, nodes: [Node]) -> Bool {
+  outer = path_to(node.parent else return false, nodes).map(id => nodes[id])
+  parent = outer.last_where(other => {
+    other.span.start < node.span.start or (other.item is :element(new) and new.origin == :implied)
+  }) else return false
+
+  if not tag_of(node).parents.has(tag_of(parent).name) { return false }
+  if parent.span.start < node.span.start { return tag_of(parent).is_sealed }
+  has_sealed_parent(parent, nodes)
+}
+
+// A sealed element holds all that follows it, until a sealed tag's end tag comes or a start tag
+// goes back to a sealed tag.
+fn check_seals(nodes: [Node], pieces: [Piece], tags: [Tag], seals_after: [List<NodeId>]) {
+  var open = List<NodeId>()
+  for index, piece in pieces {
+    may_end_one = match piece.role {
+      :end(id) => tags[id].is_sealed
+      :start(_) => has_sealed_parent(nodes[node_of(piece, nodes)], nodes)
+      :text | :comment => false
+    }
+
+    if may_end_one { open.retain(id => seals_after[index].has(id)) }
+    if piece.role is not :end(_) { expect seals_around(node_of(piece, nodes), nodes) == open }
+    if piece.role is :start(start) and tags[start.id].is_sealed and not start.is_self_closing {
+      open.push(node_of(piece, nodes))
+    }
+
+    expect seals_after[index] == open
   }
 }
 
-// Formatting only covers text that's between its tags, and only once. If it misses any, then it
-// was abandoned, or the table wouldn't let it go around that text.
-fn check_formatting(parsed: Parsed, pieces: [Piece], tags: [Tag]) {
+// Returns the author's formatting that this node is, or that it carries on.
+fn original_of(id: NodeId, nodes: [Node]) -> NodeId? {
+  :element(element) = nodes[id].item else return none
+  if element.tag.kind != :formatting { return none }
+  match element.origin {
+    :written => id
+    :reopened(original) => original
+    :implied => none
+  }
+}
+
+// Pairs formatting's tags as their author would, knowing nothing of any repair.
+type Pairing {
+  unended: List<NodeId> = [],
+
+  // Each is the child that formatting had open when a sealed element kept its end tag from it.
+  last_children: List<NodeId> = [],
+}
+
+fn Pairing.add(edit self, piece: Piece, seals: [NodeId], nodes: [Node], tags: [Tag]) {
+  @unended.retain(id => seals_around(id, nodes).all(sealed => seals.has(sealed)))
+  if piece.role is :start(start) and tags[start.id].kind == :formatting {
+    if start.is_self_closing or tags[start.id].holds == :nothing { return }
+    @unended.push(node_of(piece, nodes))
+  }
+
+  :end(id) = piece.role else return
+  latest = @unended.find_last_where(other => tag_of(nodes[other]) == tags[id]) else return
+  ended = @unended.remove(latest)
+  path = path_to(seals.last() else return, nodes)
+  if path.find_where(outer => original_of(outer, nodes) == ended) is some(at) {
+    @last_children.push(path[at + 1])
+  }
+}
+
+// Returns the author's formatting that's around this node, except where that's its last child.
+fn Pairing.formatting_around(self, id: NodeId, nodes: [Node]) -> List<NodeId> {
+  path_to(id, nodes).filter_map(child => {
+    if @last_children.has(child) { none } else { original_of(try nodes[child].parent, nodes) }
+  })
+}
+
+// Formatting only covers text that's between its tags and in every sealed element that it started
+// in, and only once. If it misses any, then it was abandoned, or the table wouldn't let it go
+// around that text.
+fn check_formatting(parsed: Parsed, pieces: [Piece], tags: [Tag], seals_after: [List<NodeId>]) {
   nodes = parsed.tree.nodes[..]
-  for node in nodes {
-    :text(text) = node.item else continue
-    wanted = unended_formatting(pieces, tags, node.span.start)
-    found = formatting_around(node, nodes)
-    expect found.sorted() == wanted.filter(start => found.has(start))
+  var pairing = Pairing {}
+  for index, piece in pieces {
+    pairing.add(piece, seals_after[index], nodes, tags)
+    if piece.role != :text { continue }
 
-    abandoned = parsed.repairs.filter_map(repair => {
-      :abandoned(id) = repair.action else return none
-      if repair.at.offset <= node.span.start { nodes[id].span.start } else { none }
-    })
+    id = node_of(piece, nodes)
+    found = pairing.formatting_around(id, nodes)
+    expect found.sorted() == pairing.unended.filter(original => found.has(original))
 
-    parent = node.parent.map(id => tag_of(nodes[id]))
-    for piece in pieces {
-      :start(start) = piece.role else continue
-      if wanted.has(piece.offset) and not found.has(piece.offset) {
-        expect abandoned.has(piece.offset)
-          or not (can_nest(parent, tags[start.id]) and can_hold_text(tags[start.id], text))
-      }
+    actions =
+      parsed.repairs.filter(repair => repair.at.offset <= piece.offset).map(repair => repair.action)
+    parent = nodes[id].parent.map(outer => tag_of(nodes[outer]))
+    for original in pairing.unended {
+      if found.has(original) or actions.has(:abandoned(original)) { continue }
+      tag = tag_of(nodes[original])
+      expect not (can_nest(parent, tag) and can_hold_text(tag, piece.text))
     }
   }
 }
@@ -157,7 +235,10 @@ fn check_rules(post: Post, schema: Schema) {
   markup = checked_markup(parsed, post.syntax)
   expect parsed.tree.plain_text() == texts_where(post.pieces, piece => piece.role == :text).join("")
   check_origins(parsed, texts_where(post.pieces, piece => piece.role is :start(_)), post.source)
-  check_formatting(parsed, post.pieces, tags)
+
+  seals_after = seals_after_pieces(post, schema)
+  check_seals(parsed.tree.nodes, post.pieces, tags, seals_after)
+  check_formatting(parsed, post.pieces, tags, seals_after)
 
   boundaries = post.pieces.map(piece => piece.offset) + [post.source.size]
   expect parsed.repairs.all(repair => boundaries.has(repair.at.offset))
@@ -193,6 +274,18 @@ test "the rules hold for formatting that needs a parent" (seed: u32) {
   var rng = random.new(seed)
   schema = Schema.new(fussy_tags())
   for _ in 0..10 { check_rules(random_post(edit rng, schema.tags), schema) }
+}
+
+test "the rules hold for any table with sealed tags" (seed: u32) {
+  var rng = random.new(seed)
+  schema = random_sealed_schema(edit rng)
+  for _ in 0..10 { check_rules(random_post(edit rng, schema.tags), schema) }
+}
+
+test "the rules hold for sealed quotes and tables" (seed: u32) {
+  var rng = random.new(seed)
+  schema = Schema.new(each(sealed_tags(), fussy_sealed_tags()))
+  for _ in 0..5 { check_rules(random_post(edit rng, schema.tags), schema) }
 }
 
 test "the rules hold for every help page of three pieces" {

@@ -98,6 +98,16 @@ fn random_names(edit rng: random.Rng, names: [Text]) -> List<Text> {
   List.filled_by(rng.below(3), _ => names[rng.below(names.size)])
 }
 
+fn random_content(edit rng: random.Rng, names: [Text]) -> Content {
+  match rng.below(10) {
+    0..=2 => :anything
+    3 | 4 => :inline
+    5..=7 => :only(random_names(edit rng, names))
+    8 => :raw_text
+    else => :nothing
+  }
+}
+
 // Draws tables until one is accepted. With fewer tags, a post uses each of them more often.
 pub fn random_schema(edit rng: random.Rng) -> Schema {
   all_names: List<Text> = ["a", "b", "c", "d", "e"]
@@ -105,14 +115,7 @@ pub fn random_schema(edit rng: random.Rng) -> Schema {
   has_optional_ends = rng.chance(0.5)
   loop {
     tags = names.map(name => {
-      holds: Content = match rng.below(10) {
-        0..=2 => :anything
-        3 | 4 => :inline
-        5..=7 => :only(random_names(edit rng, names))
-        8 => :raw_text
-        else => :nothing
-      }
-
+      holds = random_content(edit rng, names)
       parents = random_names(edit rng, names)
       is_end_optional = has_optional_ends and rng.chance(0.4)
       Tag { name, kind: Kind.all[rng.below(3)], holds, parents, is_end_optional }
@@ -120,4 +123,35 @@ pub fn random_schema(edit rng: random.Rng) -> Schema {
 
     return Schema.new(tags) catch _ { continue }
   }
+}
+
+// Few tables that are drawn whole could seal anything. So this one starts with sealed tags, and
+// takes each of a series of random changes that leaves it acceptable.
+pub fn random_sealed_schema(edit rng: random.Rng) -> Schema {
+  all: List<Tag> = [
+    Tag { name: "a", kind: :block, holds: :anything, is_sealed: true },
+    Tag { name: "b", kind: :formatting, holds: :anything },
+    Tag { name: "c", kind: :block, holds: :anything },
+    Tag { name: "d", kind: :block, holds: :anything, parents: ["a"], is_sealed: true },
+    Tag { name: "e", kind: :formatting },
+    Tag { name: "f", kind: :block, holds: :anything, parents: ["d"] },
+  ]
+
+  var schema = Schema.new(all[..rng.between(3, 6)])
+  names = schema.tags.map(tag => tag.name)
+  for _ in 0..rng.below(30) {
+    var tags = copy schema.tags
+    edit tag = tags[rng.below(tags.size)]
+    match rng.below(8) {
+      0 => tag.kind = Kind.all[rng.below(3)]
+      1 => tag.is_sealed = true
+      2 => tag.is_end_optional = true
+      3 | 4 => tag.holds = random_content(edit rng, names)
+      else => tag.parents = random_names(edit rng, names)
+    }
+
+    schema = Schema.new(tags) catch _ { continue }
+  }
+
+  schema
 }

@@ -70,6 +70,12 @@ test "an ancestor that's out of reach doesn't keep an element from a parent that
     == "<table <tr <td <list <* <quote >>><note a>>>>"
 }
 
+test "an element passes over a parent that's out of reach, and goes back to a sealed one" {
+  tags = sealed_tags() + [Tag { name: "note", kind: :inline, parents: ["font", "td"] }]
+  expect outcome("<td><font><quote>a<note>b", tags)[0]
+    == "<+table <+tr <td <font <quote a>><~font <note b>>>>>"
+}
+
 test "formatting that its end tag can't reach is closed when its contents end" {
   tags = each(sealed_tags(), with_optional_end("font"))
   expect outcome("<font><table><tr><td>a</font>b<td>c</table>d", tags)
