@@ -39,6 +39,14 @@ const shapes: List<Shape> = [
   Shape { parts: ["[b=a ", "word "], syntax: :square },
   Shape { parts: ["[b=", "a ", "]", "[li]a"], syntax: :square },
   Shape { parts: ["[li]é", "[/b]"], syntax: :square },
+  Shape { parts: ["<div>", "<q>", "</div>"] },
+  Shape { parts: ["<ul><li>", "<q><li>"] },
+  Shape { parts: ["<q><b><i><p>a", "</q>a"] },
+  Shape { parts: ["<b>", "<q><b><p></q>", "</b>"] },
+  Shape { parts: ["<cell><q>", "<u><div>", "<cell><b>a"] },
+  Shape { parts: ["<u>", "<q>", "<div>", "</u>"] },
+  Shape { parts: ["<u>", "<div>", "<q>", "</u>", "</u>", "</q>", "</q>", "</u>"] },
+  Shape { parts: ["<u><box><q></u></q>", "<box>"] },
 ]
 
 fn main() -> u8 {
@@ -53,6 +61,11 @@ fn main() -> u8 {
     Tag { name: "li", kind: :block, holds: :anything, parents: ["ul"] },
     Tag { name: "tr", kind: :block, holds: :only(["td"]) },
     Tag { name: "td", kind: :block, holds: :anything, parents: ["tr"] },
+    Tag { name: "q", kind: :block, holds: :anything, is_sealed: true },
+    Tag { name: "row", kind: :block, holds: :only(["cell"]), is_sealed: true },
+    Tag { name: "cell", kind: :block, holds: :anything, parents: ["row"], is_sealed: true },
+    Tag { name: "u", kind: :formatting, holds: :anything },
+    Tag { name: "box", kind: :block, holds: :anything, parents: ["u"] },
   ])
 
   var exit_code: u8 = 0
