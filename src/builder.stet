@@ -1,6 +1,6 @@
 // Decides what to close, imply and reopen, so that each token has a place that the table allows.
 import ./attributes { Attributes, attributes_in }
-import ./draft { Draft, Open }
+import ./draft { Draft, Open, has_room_in }
 import ./promises {
   Piece, Strict, are_copies_faithful, is_original, is_text_or_markup, are_inventions_reported,
   are_reports_true, do_copies_keep_blocks_out, needs_every_end_tag, obeys_table, parents_if_valid,
@@ -50,6 +50,7 @@ type Builder {
       is_original(@draft.nodes, original, @schema.tags[queue.id])
     }
   }
+  claim every formatting in @sealed_in { formatting.id < @schema.tags.size }
   claim every method { @log.repairs.size >= old @log.repairs.size }
 
 pub fn parse(
@@ -222,6 +223,12 @@ fn Builder.end_element(edit self, id: TagId) {
     (old @draft.open).last()?.id == id
   }
 
+  prove every other in 0..@unended.size {
+    (nodes_with_tag(@draft.open, other).last() else 0) <= (@draft.open.last()?.node else 0)
+  } by {
+    last_has_tag(@draft.open, other)
+  }
+
   if @schema.tags[id].kind != :formatting { return @end_at(@draft.depth_of(id), id) }
 
   proof last_has_tag(@draft.open, id)
@@ -330,6 +337,7 @@ fn Builder.make_room_for_one_of(edit self, chain: [TagId]) -> Size {
 
   while @find_parent(chain) is some((index, depth)) {
     decreases @draft.open.size
+    invariant if (old self).must_report() and @log.repairs.size == 0 { identical(self, old self) }
 
     // A parent that's overdue ends along with its contents, and then the search starts again.
     @close_down_to(depth, ending: @draft.first_sealed_past(depth))
@@ -348,6 +356,11 @@ fn Builder.make_room_for_one_of(edit self, chain: [TagId]) -> Size {
 // one before it. But a cell in an inner table gets a new row there, and doesn't end that table.
 fn Builder.find_parent(self, chain: [TagId]) -> (Size, Size)? {
   proved require chain.size > 0 and leads_out(chain, chain[0], @schema.tags)
+  claim if result is some((index, depth)) {
+    index < chain.size
+      and depth <= @draft.open.size
+      and has_room_in(@draft.open[..depth], :element(chain[index]), @schema.tags)
+  }
 
   for index, id in chain[..chain.size - 1] {
     if @draft.accepts(:element(id)) { return (index, @draft.open.size) }
@@ -489,8 +502,17 @@ fn Builder.close_innermost(edit self) -> Open {
 
 // Sees that no formatting from this sealed element is reopened later, or claims an end tag.
 fn Builder.end_formatting_in(edit self, sealed: NodeId) {
+  claim identical(@draft, old @draft)
+  claim if (old self).has_nothing_to_end_in(sealed) {
+    @unended == old @unended and @waiting.queues.size == 0 and identical(@log, old @log)
+  }
+
   first = @sealed_in.partition_point(formatting => formatting.original < sealed)
   for formatting in @sealed_in.split_off(first) {
+    invariant if (old self).has_nothing_to_end_in(sealed) {
+      @unended == old @unended and @waiting.queues.size == 0 and identical(@log, old @log)
+    }
+
     // Whatever is unended in there has a turn of its own, so taking one off each time is enough.
     edit unended = @unended[formatting.id]
     if unended.last() is some(latest) and latest > sealed { _ = unended.pop() }
@@ -502,8 +524,17 @@ fn Builder.end_formatting_in(edit self, sealed: NodeId) {
   }
 }
 
+spec fn Builder.has_nothing_to_end_in(self, sealed: NodeId) -> Bool {
+  @waiting.queues.size == 0 and every originals in @unended { (originals.last() else 0) <= sealed }
+}
+
 // Closes the overdue formatting that has nothing left open inside it.
 fn Builder.close_overdue(edit self) {
+  claim @draft.open.size <= old @draft.open.size
+  claim @draft.open == (old @draft.open)[..@draft.open.size]
+  claim if old @overdue.size == 0 { identical(self, old self) }
+  claim if (old self).must_report() and @log.repairs.size == 0 { identical(self, old self) }
+
   while @draft.open.last() is some(innermost) and @overdue.has(innermost.node) {
     decreases @draft.open.size
 

@@ -5,6 +5,7 @@ import ./promises {
   keeps_out, obeys_table, repeated_bytes,
 }
 import ./schema { Child, Schema, TagId, permits }
+import ./tags { Tag }
 import ./tokens { Span }
 import ./tree { Element, Node, NodeId, Origin }
 
@@ -60,6 +61,12 @@ internal type Draft {
       every i in 0..j { depths[i] < depths[j] }
     }
   }
+  claim every index, entry in @open {
+    entry.seal_depth <= index + 1 and entry.implied_depth <= index + 1
+  }
+  claim every entry in @open {
+    entry.implied_depth == 0 or @open.get(entry.implied_depth - 1)?.origin == :implied
+  }
 
 internal fn Draft.new(schema: Schema, allowance: Size) -> Draft {
   Draft {
@@ -94,9 +101,13 @@ fn Draft.is_block_in_copy(self, child: Child) -> Bool {
 }
 
 internal spec fn Draft.has_room_for(self, child: Child) -> Bool {
-  permits(@schema.tags, @open.last()?.id, child)
-    and if child is :element(id) and @open.last() is some(innermost) {
-      not keeps_out(@schema.tags[innermost.id], innermost.origin, @schema.tags[id])
+  has_room_in(@open, child, @schema.tags)
+}
+
+internal spec fn has_room_in(open: [Open], child: Child, tags: [Tag]) -> Bool {
+  permits(tags, open.last()?.id, child)
+    and if child is :element(id) and open.last() is some(innermost) {
+      not keeps_out(tags[innermost.id], innermost.origin, tags[id])
     }
 }
 
@@ -174,6 +185,9 @@ fn Draft.implied_depth(self, id: TagId) -> Size {
 
 // Returns the depth of this element, or 0 if it's closed or out of reach.
 internal fn Draft.depth_of_node(self, node: NodeId) -> Size {
+  claim result == 0 or (result <= @open.size and @open[result - 1].node == node)
+  claim if @open.last()?.node == node { result == @open.size }
+
   index = @open.partition_point(entry => entry.node < node)
   if @open.get(index)?.node == node { @if_in_reach(index + 1) } else { 0 }
 }

@@ -17,6 +17,9 @@ pub type Schema {
   claim @links.size == @tags.size and @chains.size == @tags.size
   claim every key, id in @ids { id < @tags.size and key == @tags[id].name.lower_ascii() }
   claim every id, links in @links { are_sound(links, @tags[id], @tags) }
+  claim every tag in @tags {
+    if tag.is_sealed { tag.kind == :block }
+  }
   claim every id, chains in @chains {
     leads_out(chains.outward, id, @tags) and leads_in(chains.inward, id, @tags)
   }
