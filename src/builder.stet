@@ -2,10 +2,10 @@
 import ./attributes { Attributes, attributes_in }
 import ./draft { Draft, Open, has_room_in }
 import ./promises {
-  Piece, Strict, are_copies_faithful, is_original, is_text_or_markup, are_inventions_reported,
-  are_reports_true, do_copies_keep_blocks_out, needs_every_end_tag, obeys_table, parents_if_valid,
-  parents_in_tree, read_all_strictly, read_strictly, pieces_in_input, pieces_in_tree,
-  pieces_of_token, repeated_bytes,
+  Piece, Strict, are_copies_faithful, is_formatting, is_original, is_text_or_markup,
+  are_inventions_reported, are_reports_true, do_copies_keep_blocks_out, names_sealed_parent,
+  needs_every_end_tag, obeys_table, parents_if_valid, parents_in_tree, read_all_strictly,
+  read_strictly, pieces_in_input, pieces_in_tree, pieces_of_token, repeated_bytes,
 }
 import ./repairs { Action, Repair, RepairLog }
 import ./schema { Child, Schema, TagId, leads_in, leads_out, permits }
@@ -50,6 +50,11 @@ type Builder {
       is_original(@draft.nodes, original, @schema.tags[queue.id])
     }
   }
+  claim every originals in @unended {
+    every original in originals { is_formatting(@draft.nodes, original) }
+  }
+  claim every latest in @latest_copies { latest == 0 or is_formatting(@draft.nodes, latest) }
+  claim every node in @overdue { is_formatting(@draft.nodes, node) }
   claim every formatting in @sealed_in { formatting.id < @schema.tags.size }
   claim every method { @log.repairs.size >= old @log.repairs.size }
 
@@ -162,6 +167,14 @@ fn Builder.add(edit self, token: Token) {
     read_strictly((old self).as_strict(), token, @source, @schema.tags) is not none
   }
 
+  // A sealed element is only ended by a sealed tag's end tag, or by a start tag that names a sealed
+  // parent, itself or through the parents that would be implied for it.
+  claim @draft.keeps_seals(old @draft.open) or match token.kind {
+    :end_tag(id) => @schema.tags[id].is_sealed
+    :start_tag(tag) => names_sealed_parent(@schema.with_usual_ancestors(tag.id), @schema.tags)
+    :text | :comment => false
+  }
+
   @offset = token.span.start
   match token.kind {
     :text => @add_text(token.span)
@@ -213,6 +226,7 @@ fn Builder.start_element(edit self, start: StartTag, span: Span) {
 fn Builder.end_element(edit self, id: TagId) {
   require id < @schema.tags.size
   claim identical(@draft.nodes, old @draft.nodes)
+  claim @draft.keeps_seals(old @draft.open) or @schema.tags[id].is_sealed
   claim if (old self).is_unrepaired() and (old @draft.open).last()?.id == id {
     @is_unrepaired() and @draft.open == (old @draft.open)[..old @draft.open.size - 1]
   }
@@ -275,9 +289,11 @@ fn Builder.make_room(edit self, child: Child) {
   claim if (old self).must_report() and @log.repairs.size == 0 { identical(self, old self) }
   claim @pieces() == (old self).pieces()
   claim @draft.has_room_for(child)
+  claim @draft.keeps_seals(old @draft.open)
 
   while not @draft.accepts(child) {
     decreases @draft.open.size
+    invariant @draft.keeps_seals(old @draft.open)
     invariant if (old self).must_report() and @log.repairs.size == 0 { identical(self, old self) }
 
     innermost = @draft.open[@draft.open.size - 1]
@@ -299,6 +315,7 @@ fn Builder.imply_inward(edit self, chain: [TagId]) {
     and leads_in(chain, innermost.id, @schema.tags)
   claim chain.size == 1 or @log.repairs.size > 0
   claim @pieces() == (old self).pieces()
+  claim @draft.keeps_seals(old @draft.open)
   claim @draft.open.last()?.id == chain.last()
   claim chain.size == 1 or @draft.open.last()?.origin == :implied
 
@@ -316,6 +333,8 @@ fn Builder.make_room_for_element(edit self, id: TagId) {
   claim if (old self).must_report() and @log.repairs.size == 0 { identical(self, old self) }
   claim @pieces() == (old self).pieces()
   claim @draft.has_room_for(:element(id))
+  claim @draft.keeps_seals(old @draft.open)
+    or names_sealed_parent(@schema.with_usual_ancestors(id), @schema.tags)
 
   if @draft.accepts(:element(id)) { return }
 
@@ -334,10 +353,12 @@ fn Builder.make_room_for_one_of(edit self, chain: [TagId]) -> Size {
   claim if (old self).must_report() and @log.repairs.size == 0 { identical(self, old self) }
   claim @pieces() == (old self).pieces()
   claim result < chain.size and @draft.has_room_for(:element(chain[result]))
+  claim @draft.keeps_seals(old @draft.open) or names_sealed_parent(chain, @schema.tags)
 
   while @find_parent(chain) is some((index, depth)) {
     decreases @draft.open.size
     invariant if (old self).must_report() and @log.repairs.size == 0 { identical(self, old self) }
+    invariant @draft.keeps_seals(old @draft.open) or names_sealed_parent(chain, @schema.tags)
 
     // A parent that's overdue ends along with its contents, and then the search starts again.
     @close_down_to(depth, ending: @draft.first_sealed_past(depth))
@@ -360,6 +381,7 @@ fn Builder.find_parent(self, chain: [TagId]) -> (Size, Size)? {
     index < chain.size
       and depth <= @draft.open.size
       and has_room_in(@draft.open[..depth], :element(chain[index]), @schema.tags)
+      and (depth >= @draft.seal_depth() or names_sealed_parent(chain, @schema.tags))
   }
 
   for index, id in chain[..chain.size - 1] {
@@ -386,6 +408,7 @@ fn Builder.reopen_around(edit self, child: Child) {
   claim if (old @waiting).queues.size == 0 { identical(self, old self) }
   claim @pieces() == (old self).pieces()
   claim @draft.has_room_for(child)
+  claim @draft.keeps_seals(old @draft.open)
 
   while @first_to_reopen(child) is some(index) {
     decreases @waiting.count()
@@ -431,9 +454,10 @@ fn Builder.reopen(edit self, formatting: Formatting) {
   claim identical(@waiting, old @waiting)
 
   :element(original) = @draft.nodes[formatting.original].item else never
-  @latest_copies.grow_to(formatting.original + 1, 0)
-  @latest_copies[formatting.original] = @draft.nodes.size
+  node = @draft.nodes.size
   @invent(formatting.id, :reopened(formatting.original), original.attributes())
+  @latest_copies.grow_to(formatting.original + 1, 0)
+  @latest_copies[formatting.original] = node
 }
 
 fn Builder.abandon(edit self, formatting: Formatting) {
@@ -532,6 +556,7 @@ spec fn Builder.has_nothing_to_end_in(self, sealed: NodeId) -> Bool {
 fn Builder.close_overdue(edit self) {
   claim @draft.open.size <= old @draft.open.size
   claim @draft.open == (old @draft.open)[..@draft.open.size]
+  claim @draft.keeps_seals(old @draft.open)
   claim if old @overdue.size == 0 { identical(self, old self) }
   claim if (old self).must_report() and @log.repairs.size == 0 { identical(self, old self) }
 

@@ -2,7 +2,7 @@
 import ./attributes { Attributes }
 import ./promises {
   are_copies_faithful, do_copies_keep_blocks_out, encloses, is_in_reading_order, is_original,
-  keeps_out, obeys_table, repeated_bytes,
+  keeps_out, obeys_table, repeated_bytes, seals,
 }
 import ./schema { Child, Schema, TagId, permits }
 import ./tags { Tag }
@@ -65,7 +65,13 @@ internal type Draft {
     entry.seal_depth <= index + 1 and entry.implied_depth <= index + 1
   }
   claim every entry in @open {
-    entry.implied_depth == 0 or @open.get(entry.implied_depth - 1)?.origin == :implied
+    entry.implied_depth == 0
+      or (@open.get(entry.implied_depth - 1) is some(outer)
+        and outer.origin == :implied
+        and outer.id == entry.id)
+  }
+  claim every j in 0..@open.size {
+    every i in @open[j].seal_depth..=j { not seals(@schema.tags[@open[i].id], @open[i].origin) }
   }
 
 internal fn Draft.new(schema: Schema, allowance: Size) -> Draft {
@@ -131,6 +137,15 @@ internal fn Draft.is_sealed(self, entry: Open) -> Bool {
   entry.origin is :written and @schema.tags[entry.id].is_sealed
 }
 
+// Each sealed element that was open before is still open.
+internal spec fn Draft.keeps_seals(self, before: [Open]) -> Bool {
+  every index, entry in before {
+    if entry.id < @schema.tags.size and seals(@schema.tags[entry.id], entry.origin) {
+      index < @open.size and @open[index] == entry
+    }
+  }
+}
+
 // Returns the depth of the innermost sealed element, or 0 if none is open.
 internal fn Draft.seal_depth(self) -> Size { @open.last()?.seal_depth else 0 }
 
@@ -163,6 +178,7 @@ internal fn Draft.depth_of(self, id: TagId) -> Size {
 internal fn Draft.depth_of_any(self, ids: [TagId]) -> Size {
   proved require every id in ids { id < @schema.tags.size }
   claim result == 0 or (result <= @open.size and ids.has(@open[result - 1].id))
+  claim result == @if_in_reach(result)
 
   var depth = 0
   for id in ids { depth = max(depth, @depth_of(id)) }

@@ -60,6 +60,10 @@ pub spec fn are_children(ids: [NodeId], parent: Int, nodes: [Node]) -> Bool {
     and every i in 1..ids.size { ids[i - 1] < ids[i] }
 }
 
+pub spec fn is_formatting(nodes: [Node], id: NodeId) -> Bool {
+  id < nodes.size and nodes[id].item is :element(element) and element.tag.kind == :formatting
+}
+
 // This node is formatting with this tag, whose start tag the author wrote.
 pub spec fn is_original(nodes: [Node], id: NodeId, tag: Tag) -> Bool {
   id < nodes.size
@@ -96,6 +100,16 @@ pub spec fn do_copies_keep_blocks_out(nodes: [Node]) -> Bool {
         and nodes[id].item is :element(parent)
         and not keeps_out(parent.tag, parent.origin, child.tag)
     }
+  }
+}
+
+// A sealed element is a written one with a sealed tag.
+pub spec fn seals(tag: Tag, origin: Origin) -> Bool { tag.is_sealed and origin is :written }
+
+// One of these tags names a sealed tag as a parent.
+pub spec fn names_sealed_parent(ids: [TagId], tags: [Tag]) -> Bool {
+  any id in ids {
+    id < tags.size and any parent in tags { parent.is_sealed and tags[id].parents.has(parent.name) }
   }
 }
 

@@ -17,8 +17,8 @@ pub type Schema {
   claim @links.size == @tags.size and @chains.size == @tags.size
   claim every key, id in @ids { id < @tags.size and key == @tags[id].name.lower_ascii() }
   claim every id, links in @links { are_sound(links, @tags[id], @tags) }
-  claim every tag in @tags {
-    if tag.is_sealed { tag.kind == :block }
+  claim every id, chains in @chains {
+    if @tags[id].is_sealed { can_seal(@tags[id], chains.inward, @tags) }
   }
   claim every id, chains in @chains {
     leads_out(chains.outward, id, @tags) and leads_in(chains.inward, id, @tags)
@@ -49,7 +49,14 @@ internal spec fn leads_in(chain: [TagId], id: Int, tags: [Tag]) -> Bool {
 spec fn are_sound(links: Links, tag: Tag, tags: [Tag]) -> Bool {
   links.parents.size == tag.parents.size
     and (every parent in links.parents { parent < tags.size and permits_tag(tags[parent], tag) })
+    and (links.children.size == 0 or tag.holds is :only(_))
     and (every child in links.children { child < tags.size and permits_tag(tag, tags[child]) })
+}
+
+spec fn can_seal(tag: Tag, inward: [TagId], tags: [Tag]) -> Bool {
+  tag.kind == :block
+    and tag.holds is :anything | :only(_)
+    and any id in inward { id < tags.size and tags[id].holds is :anything }
 }
 
 // Something that needs a place in a tree.
@@ -145,7 +152,9 @@ internal spec fn permits(tags: [Tag], parent: TagId?, child: Child) -> Bool {
 
 internal fn Schema.parents_of(self, id: TagId) -> [TagId] {
   require id < @tags.size
-  claim every parent in result { permits(@tags, parent, :element(id)) }
+  claim every parent in result {
+    permits(@tags, parent, :element(id)) and @tags[id].parents.has(@tags[parent].name)
+  }
 
   @links[id].parents
 }
@@ -166,6 +175,8 @@ internal fn Schema.with_wrappers_for(self, holder: TagId, child: Child) -> [TagI
   claim if result is some(chain) {
     leads_in(chain, holder, @tags) and permits(@tags, chain[chain.size - 1], child)
   }
+
+  claim if @tags[holder].is_sealed and permits(@tags, none, child) { result is not none }
 
   chain = @chains[holder].inward[..]
   chain[..1 + try chain.find_where(id => @allows(id, child))]
