@@ -79,6 +79,9 @@ pub fn parse(
   // unless the block names it as a parent.
   claim promises.do_copies_keep_blocks_out(result.tree.nodes)
 
+  // Formatting that starts inside a sealed element is never reopened outside it.
+  claim promises.do_copies_stay_sealed_in(result.tree.nodes)
+
   // The start tags that reopened elements repeat never add up to more than the allowance.
   claim promises.repeated_bytes(result.tree.nodes) <= (allowance else (65_536 + 8 * source.size))
 

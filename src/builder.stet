@@ -1,11 +1,12 @@
 // Decides what to close, imply and reopen, so that each token has a place that the table allows.
 import ./attributes { Attributes, attributes_in }
-import ./draft { Draft, Open, has_room_in }
+import ./draft { Draft, Open, are_seals_open, has_room_in }
 import ./promises {
   Piece, Strict, are_copies_faithful, is_formatting, is_original, is_text_or_markup,
-  are_inventions_reported, are_reports_true, do_copies_keep_blocks_out, names_sealed_parent,
-  needs_every_end_tag, obeys_table, parents_if_valid, parents_in_tree, read_all_strictly,
-  read_strictly, pieces_in_input, pieces_in_tree, pieces_of_token, repeated_bytes,
+  are_inventions_reported, are_reports_true, do_copies_keep_blocks_out, do_copies_stay_sealed_in,
+  names_sealed_parent, needs_every_end_tag, obeys_table, parents_if_valid, parents_in_tree,
+  read_all_strictly, read_strictly, pieces_in_input, pieces_in_tree, pieces_of_token,
+  repeated_bytes,
 }
 import ./repairs { Action, Repair, RepairLog }
 import ./schema { Child, Schema, TagId, leads_in, leads_out, permits }
@@ -55,8 +56,33 @@ type Builder {
   }
   claim every latest in @latest_copies { latest == 0 or is_formatting(@draft.nodes, latest) }
   claim every node in @overdue { is_formatting(@draft.nodes, node) }
-  claim every formatting in @sealed_in { formatting.id < @schema.tags.size }
+  claim every formatting in @sealed_in {
+    formatting.id < @schema.tags.size and formatting.original < @draft.nodes.size
+  }
+  claim every j in 0..@sealed_in.size {
+    every i in 0..j { @sealed_in[i].original < @sealed_in[j].original }
+  }
+  claim every entry in @draft.open {
+    if entry.origin is not :implied and @schema.tags[entry.id].kind == :formatting {
+      is_listed(Formatting { id: entry.id, original: entry.original() }, @sealed_in, @draft)
+    }
+  }
+  claim every formatting: Formatting {
+    if @waiting.has(formatting) { is_listed(formatting, @sealed_in, @draft) }
+  }
+  claim every formatting: Formatting {
+    if @waiting.has(formatting) {
+      are_seals_open(formatting.original, @draft.nodes, @draft.open)
+    }
+  }
   claim every method { @log.repairs.size >= old @log.repairs.size }
+
+// If it started after an open sealed element did, then it's in the list.
+spec fn is_listed(formatting: Formatting, sealed_in: [Formatting], draft: Draft) -> Bool {
+  sealed_in.has(formatting) or every entry in draft.open {
+    formatting.original <= entry.node or not draft.is_sealed(entry)
+  }
+}
 
 pub fn parse(
   source: Str,
@@ -68,6 +94,7 @@ pub fn parse(
   claim obeys_table(result.tree.nodes)
   claim are_copies_faithful(result.tree.nodes)
   claim do_copies_keep_blocks_out(result.tree.nodes)
+  claim do_copies_stay_sealed_in(result.tree.nodes)
   claim repeated_bytes(result.tree.nodes) <= allowance
   claim are_inventions_reported(result.tree.nodes, result.repairs)
   claim are_reports_true(result.tree.nodes, result.repairs)
@@ -257,6 +284,17 @@ fn Builder.end_element(edit self, id: TagId) {
   node = max(original, @latest_copies.get(original) else 0)
   depth = @draft.depth_of_node(node)
   if depth == 0 { @overdue.add(node) }
+
+  spec is_valid = before.is_unrepaired() and @draft.open.last()?.id == id
+  prove if is_valid {
+    @draft.open.last()?.node == node and depth == @draft.open.size
+  }
+
+  prove if is_valid { @unended[id] == nodes_with_tag(@draft.open[..depth - 1], id) }
+  prove if is_valid { @has_nothing_to_end_in(node) } by {
+    last_has_tag(@draft.open[..depth - 1], id)
+  }
+
   @end_at(depth, id)
 }
 
@@ -265,6 +303,18 @@ fn Builder.end_at(edit self, depth: Size, id: TagId) {
   require id < @schema.tags.size
   proved require depth <= @draft.open.size
   claim if (old self).must_report() and @log.repairs.size == 0 { 0 < depth == old @draft.open.size }
+  claim if depth == 0 or depth > (old self).draft.seal_depth() {
+    @draft.keeps_seals(old @draft.open)
+  }
+
+  claim if 0 < depth == old @draft.open.size
+      and old @overdue.size == 0
+      and (old self).has_nothing_to_end_in((old @draft.open)[depth - 1].node) {
+    @draft.open == (old @draft.open)[..depth - 1]
+      and @unended == old @unended
+      and @waiting.queues.size == 0
+      and identical(@log, old @log)
+  }
 
   if depth == 0 { return @report(:dropped_end_tag, id) }
   @close_down_to(depth, ending: @draft.first_sealed_past(depth - 1))
@@ -278,6 +328,7 @@ fn Builder.finish(edit self) {
   claim if (old self).must_report() and @log.repairs.size == 0 { old @draft.open.size == 0 }
 
   @offset = @source.size
+  @waiting = Waiting.new(0)  // What still waits has nothing left to cover, so it needs no repair.
   while not @draft.open.is_empty() { @report_closed(@draft.close_innermost()) }
 }
 
@@ -450,6 +501,8 @@ fn Builder.reopen(edit self, formatting: Formatting) {
   proved require @draft.has_room_for(:element(formatting.id))
   proved require is_original(@draft.nodes, formatting.original, @schema.tags[formatting.id])
   proved require @draft.can_afford(formatting.original)
+  proved require are_seals_open(formatting.original, @draft.nodes, @draft.open)
+  proved require is_listed(formatting, @sealed_in, @draft)
   claim @draft.open.last()?.id == formatting.id
   claim identical(@waiting, old @waiting)
 
@@ -475,6 +528,8 @@ fn Builder.invent(edit self, id: TagId, origin: Origin, attributes: Attributes) 
       and @draft.nodes[original].item is :element(first)
       and identical(first.unread, attributes)
       and @draft.can_afford(original)
+      and are_seals_open(original, @draft.nodes, @draft.open)
+      and is_listed(Formatting { id, original }, @sealed_in, @draft)
   }
 
   node = @draft.open_element(id, origin, attributes, Span { start: @offset, end: @offset })
@@ -499,7 +554,8 @@ fn Builder.close_down_to(edit self, depth: Size, ending: NodeId?) {
 // element that's about to end, if any is.
 fn Builder.close_early(edit self, ending: NodeId? = none) {
   require not @draft.open.is_empty()
-  claim @draft.open.size < old @draft.open.size
+  claim @draft.open == (old @draft.open)[..old @draft.open.size - 1]
+  claim identical(@draft.nodes, old @draft.nodes)
   claim if (old self).must_report() { @log.repairs.size > 0 }
 
   closed = @close_innermost()
@@ -511,13 +567,37 @@ fn Builder.close_early(edit self, ending: NodeId? = none) {
   if is_sealed_in or @overdue.has(closed.node) { return @report(:closed(closed.node), closed.id) }
 
   @report(:cut_short(closed.node), closed.id)
-  if @waiting.add(Formatting { id: closed.id, original: closed.original() }) is some(earliest) {
-    @abandon(Formatting { id: closed.id, original: earliest })
+  @keep_waiting(Formatting { id: closed.id, original: closed.original() })
+}
+
+fn Builder.keep_waiting(edit self, formatting: Formatting) {
+  proved require @may_wait(formatting)
+
+  if @waiting.add(formatting) is some(earliest) {
+    @abandon(Formatting { id: formatting.id, original: earliest })
   }
+}
+
+// It's written formatting that's in no sealed element that has ended, and won't be missed when one
+// does.
+spec fn Builder.may_wait(self, formatting: Formatting) -> Bool {
+  formatting.id < @schema.tags.size
+    and is_original(@draft.nodes, formatting.original, @schema.tags[formatting.id])
+    and are_seals_open(formatting.original, @draft.nodes, @draft.open)
+    and is_listed(formatting, @sealed_in, @draft)
 }
 
 fn Builder.close_innermost(edit self) -> Open {
   require not @draft.open.is_empty()
+  claim old @draft.open == @draft.open + [result] and (old @draft.open).last() == result
+  claim identical(@draft.nodes, old @draft.nodes)
+  claim if result.origin is not :implied and @schema.tags[result.id].kind == :formatting {
+    @may_wait(Formatting { id: result.id, original: result.original() })
+  }
+
+  claim if (old self).has_nothing_to_end_in(result.node) {
+    @unended == old @unended and @waiting.queues.size == 0 and identical(@log, old @log)
+  }
 
   innermost = @draft.open[@draft.open.size - 1]
   if @draft.is_sealed(innermost) { @end_formatting_in(innermost.node) }
@@ -526,13 +606,32 @@ fn Builder.close_innermost(edit self) -> Open {
 
 // Sees that no formatting from this sealed element is reopened later, or claims an end tag.
 fn Builder.end_formatting_in(edit self, sealed: NodeId) {
+  proved require @draft.open.last() is some(last) and last.node == sealed and @draft.is_sealed(last)
   claim identical(@draft, old @draft)
+  claim every other: Formatting {
+    if @waiting.has(other) { other.original <= sealed }
+  }
+
   claim if (old self).has_nothing_to_end_in(sealed) {
     @unended == old @unended and @waiting.queues.size == 0 and identical(@log, old @log)
   }
 
-  first = @sealed_in.partition_point(formatting => formatting.original < sealed)
-  for formatting in @sealed_in.split_off(first) {
+  first = @sealed_in.partition_point(formatting => formatting.original <= sealed)
+  prove every other: Formatting {
+    if @waiting.has(other) and other.original > sealed { @sealed_in.has(other) }
+  }
+
+  prove every index in 0..first { @sealed_in[index].original <= sealed }
+  inside = @sealed_in.split_off(first)
+  prove every other: Formatting {
+    if @waiting.has(other) and other.original > sealed { inside.has(other) }
+  }
+
+  for index, formatting in inside {
+    invariant every other: Formatting {
+      if @waiting.has(other) { (old @waiting).has(other) and not inside[..index].has(other) }
+    }
+
     invariant if (old self).has_nothing_to_end_in(sealed) {
       @unended == old @unended and @waiting.queues.size == 0 and identical(@log, old @log)
     }

@@ -1,8 +1,8 @@
 // A tree that's being built. Nodes are only ever added, inside the innermost open element.
 import ./attributes { Attributes }
 import ./promises {
-  are_copies_faithful, do_copies_keep_blocks_out, encloses, is_in_reading_order, is_original,
-  keeps_out, obeys_table, repeated_bytes, seals,
+  are_copies_faithful, do_copies_keep_blocks_out, do_copies_stay_sealed_in, encloses,
+  is_in_reading_order, is_original, is_sealed_in, keeps_out, obeys_table, repeated_bytes, seals,
 }
 import ./schema { Child, Schema, TagId, permits }
 import ./tags { Tag }
@@ -39,6 +39,7 @@ internal type Draft {
   claim is_in_reading_order(@nodes)
   claim are_copies_faithful(@nodes)
   claim do_copies_keep_blocks_out(@nodes)
+  claim do_copies_stay_sealed_in(@nodes)
   claim @spent == repeated_bytes(@nodes) and 0 <= @spent <= @allowance
   claim every node in @nodes { node.span.start <= node.span.end }
   claim every entry in @open { encloses(@nodes, entry.node, @nodes.size) }
@@ -73,6 +74,17 @@ internal type Draft {
   claim every j in 0..@open.size {
     every i in @open[j].seal_depth..=j { not seals(@schema.tags[@open[i].id], @open[i].origin) }
   }
+  claim every entry in @open { are_seals_open(entry.node, @nodes, @open) }
+  claim every entry in @open { are_seals_open(entry.original(), @nodes, @open) }
+
+// Every sealed element that this node is inside is still open.
+internal spec fn are_seals_open(node: NodeId, nodes: [Node], open: [Open]) -> Bool {
+  node < nodes.size and every outer in 0..node {
+    if is_sealed_in(nodes, node, outer) {
+      any entry in open { entry.node == outer }
+    }
+  }
+}
 
 internal fn Draft.new(schema: Schema, allowance: Size) -> Draft {
   Draft {
@@ -238,6 +250,7 @@ internal fn Draft.open_element(
       and @nodes[original].item is :element(first)
       and identical(first.unread, attributes)
       and @can_afford(original)
+      and are_seals_open(original, @nodes, @open)
   }
 
   claim @open.last() is some(last)

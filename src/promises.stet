@@ -106,6 +106,25 @@ pub spec fn do_copies_keep_blocks_out(nodes: [Node]) -> Bool {
 // A sealed element is a written one with a sealed tag.
 pub spec fn seals(tag: Tag, origin: Origin) -> Bool { tag.is_sealed and origin is :written }
 
+// The outer node is a sealed element, and the inner one is inside it, at any depth.
+pub spec fn is_sealed_in(nodes: [Node], inner: Int, outer: Int) -> Bool {
+  0 <= outer < inner
+    and encloses(nodes, outer, inner + 1)
+    and nodes[outer].item is :element(element)
+    and seals(element.tag, element.origin)
+}
+
+// A reopened element is inside every sealed element that its original is inside.
+pub spec fn do_copies_stay_sealed_in(nodes: [Node]) -> Bool {
+  every id, node in nodes {
+    if node.item is :element(element) and element.origin is :reopened(original) {
+      every outer in 0..original {
+        if is_sealed_in(nodes, original, outer) { is_sealed_in(nodes, id, outer) }
+      }
+    }
+  }
+}
+
 // One of these tags names a sealed tag as a parent.
 pub spec fn names_sealed_parent(ids: [TagId], tags: [Tag]) -> Bool {
   any id in ids {
