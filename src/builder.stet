@@ -393,6 +393,7 @@ fn Builder.make_room_for_element(edit self, id: TagId) {
   outermost = @make_room_for_one_of(chain)
   for index in reverse 0..outermost {
     invariant @draft.has_room_for(:element(chain[index]))
+    invariant @pieces() == (old self).pieces()  // This saves the prover a long search.
 
     @imply(chain[index + 1])
   }
@@ -408,7 +409,6 @@ fn Builder.make_room_for_one_of(edit self, chain: [TagId]) -> Size {
 
   while @find_parent(chain) is some((index, depth)) {
     decreases @draft.open.size
-    invariant if (old self).must_report() and @log.repairs.size == 0 { identical(self, old self) }
     invariant @draft.keeps_seals(old @draft.open) or names_sealed_parent(chain, @schema.tags)
 
     // A parent that's overdue ends along with its contents, and then the search starts again.
