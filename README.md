@@ -46,19 +46,44 @@ For a demo, run `stet build demo/main.stet -o tmp/demo`, and then `tmp/demo`, or
 | `holds` | What may be directly inside it: `:anything`, `:inline` (the default: text, and all but blocks), `:only(names)`, `:raw_text` or `:nothing`. An `:only` element also holds whitespace, and its first name is inserted around anything else. |
 | `parents` | If there are any, it has to be directly inside one. The first is inserted when none is open. |
 | `is_end_optional` | Leaving out its end tag doesn't count as a repair. |
+| `is_sealed` | A slip inside it stays there. See "Sealed quotes and cells", below. |
 
-`Schema.new` fails if a name can't be written, is repeated or is unknown, if two rows contradict each other, or if what's inserted would go round in a circle. `parse` never fails.
+`Schema.new` fails if a name can't be written, is repeated or is unknown, if two rows contradict each other, if what's inserted would go round in a circle, or if a tag is sealed that can't be. `parse` never fails.
 
-Formatting that holds `:anything` holds the blocks that are written inside it, and its end tag closes them. That can split a table: in `<font><table><tr><td>a</font>b<td>c</table>`, "b" falls out of its cell and "c" gets a second table. To avoid it, let the formatting hold only `:inline` content. A reopened copy acts that way already: it's cut short at a block and carries on inside, unless the block names it as a parent.
+Formatting that holds `:anything` holds the blocks that are written inside it, and its end tag closes them. That can split a table: in `<font><table><tr><td>a</font>b<td>c</table>`, "b" falls out of its cell and "c" gets a second table. To avoid it, seal the table, or let the formatting hold only `:inline` content. A reopened copy acts that way already: it's cut short at a block and carries on inside, unless the block names it as a parent.
+
+## Sealed quotes and cells
+No tag is sealed by default. So `[quote][b]a[/quote]reply` makes the reply bold, and a stray `[/div]` in a cell can tear its table in two. This table keeps such slips inside their quote or cell:
+
+```stet
+schema = Schema.new([
+  Tag { name: "b", kind: :formatting },
+  Tag { name: "font", kind: :formatting, holds: :anything },
+  Tag { name: "div", kind: :block, holds: :anything },
+  Tag { name: "list", kind: :block, holds: :only(["*"]) },
+  Tag { name: "*", kind: :block, holds: :anything, parents: ["list"], is_end_optional: true },
+  Tag { name: "quote", kind: :block, holds: :anything, is_sealed: true },
+  Tag { name: "table", kind: :block, holds: :only(["tr"]), is_sealed: true },
+  Tag { name: "tr", kind: :block, holds: :only(["td"]), parents: ["table"], is_sealed: true },
+  Tag { name: "td", kind: :block, holds: :anything, parents: ["tr"], is_sealed: true },
+])
+```
+
+A sealed tag has to be a block that holds `:anything`, or whose first child (and so on down) does. It may only name sealed parents, and has to name one if its end tag is optional. A *sealed element* is a written element with such a tag. An implied one seals nothing.
+- **The elements around it are out of reach,** unless their tag is sealed too. Their end tags are dropped, and a `[*]` in a quote gets a list of its own. A cell still ends the cell before it, and `[/quote]` still ends an unfinished table.
+- **Formatting that starts inside ends with it.** It's `:closed` if it's open and `:abandoned` if it's waiting, and claims no later end tag.
+- **Formatting that starts outside carries on** into it and beyond, until its end tag. But if its element is out of reach, that end tag is dropped, and it's closed as soon as all that's open inside it has ended. So in `<font><table><tr><td>a</font>b<td>c</table>d`, the table stays whole, and the font covers "b" and "c" but not "d". That's the one case where formatting covers text after its end tag.
+
+**The price** is that a sealed element that's never ended keeps the rest of the post. In `[list][*][quote]a[/list]b`, the list's end tag is dropped, and "b" is part of the quote.
 
 ## The result
 It borrows from the input and the schema.
 - `tree.walk()` visits everything in order without recursion, so use it for untrusted input, which can nest to any depth. There are also `tree.nodes`, `top_level()`, `children(id)` and `plain_text()`. Each node has its parent, and its span of bytes in the input.
 - An element's `origin` is `:written`, `:implied` or `:reopened(original)`. It has `attributes()`, `attribute("href")`, and `value()` for `[color=red]`.
-- A repair has a `tag`, a position `at`, and an `action`: `:implied`, `:closed`, `:cut_short`, `:reopened` or `:abandoned`, each with the element's id, or `:dropped_end_tag`.
+- A repair has a `tag`, a position `at`, and an `action`: `:implied`, `:closed`, `:cut_short`, `:reopened` or `:abandoned`, each with the element's id, or `:dropped_end_tag`. Its `is_sealed_in` is set if formatting was abandoned because its sealed element ended, and not for a limit.
 
 ## Limits on reopening
-Without them, a hostile post could make a tree of quadratic size. Both are arguments of `parse`, and formatting that's over either is `:abandoned`. To reopen everything, pass `Size.largest()` for both.
+Without them, a hostile post could make a tree of quadratic size. Both are arguments of `parse` and count over the whole post, sealed or not. Formatting that's over either is `:abandoned`. To reopen everything, pass `Size.largest()` for both.
 - `max_reopened` is how many elements with the same tag may wait to be reopened at once. It's usually 3, and beyond that the earliest is abandoned.
 - `allowance` is a number of bytes for the whole parse, usually 65,536 plus 8 times the input's size. A reopened element has all of its original's attributes, and uses up the size of that start tag, brackets included. Formatting that costs more than is left is abandoned where it would have been reopened. Later formatting that still fits is reopened.
 
@@ -85,7 +110,9 @@ These hold for every table and input. Most are claims on `parse` in tagmend.stet
 - Only end tags are left out, and they have nothing in their brackets but a slash, a name from the table and spaces. A start tag begins with its name, and only runs past a closing bracket that comes after a quote or ends a pair such as `[id]`. A comment stops at its first `-->`, and a doctype at its first `>`.
 - Every other node is an element that's marked as implied or reopened, and has a repair with its id, tag and offset. No repair says that of any other node. A reopened element has the tag and attributes of the written formatting that it points to.
 - A reopened element that holds `:anything` has no block as its child, except one that names it as a parent.
-- The start tags that reopened elements repeat never add up to more than the allowance.
+- Formatting that starts inside a sealed element covers nothing outside it: each copy is inside every sealed element that its original is in.
+- Before the end of the input, a sealed element is only ended by a sealed tag's end tag, or by a start tag that names a sealed parent, itself or through the parents that would be implied for it. That claim is on `Builder.add`, which each token goes through. That the start tag did go back to such a parent is only tested.
+ add up to more than the allowance.
 - Input that obeys the table, with every end tag in its place, gets no repairs, and each node has the parent that it was written in. Any other input gets at least one repair, if no end tag in the table is optional.
 - Each element's contents follow it in `tree.nodes` without a break. `children` and `top_level` list just the nodes with that parent, in order, and `plain_text` joins all the text. A `walk` visits each node once, in order and inside its parent, and leaves each element after its last child.
 
@@ -95,13 +122,13 @@ The proofs take the split as given. They'd still hold if a tag were taken for te
 
 ## What's only tested
 Generated tables and posts, in both syntaxes, are checked against the rules in NOTES.md and against a plain model that gives each tree and repair. That covers:
-- That formatting covers the text between its tags, and no other, and is never given up without a repair that says so.
+- That formatting covers the text between its tags, as far as the end of any sealed element that it starts in, and no other, unless it was out of its end tag's reach. Also that it's never given up without a repair that says so.
 - Which elements are closed, implied, reopened or abandoned, and the repairs for those that are closed or abandoned and for dropped end tags.
-- Optional end tags.
+- Optional end tags, and what's out of reach.
 - That every tag and comment is found, where a start tag with quotes ends, and reading attributes.
 
 Other tests cover:
 - That a tag which has lost its last quote doesn't swallow the text up to a later tag's value. A stray quote in the text itself can still pair with it.
 - That the sloppy spellings give the attributes that were meant, and hide no text after a lost quote.
 - A repair's line and column, and which tables `Schema.new` refuses.
-- That time and the size of the result are in proportion to the input, on 22 large and hostile shapes. With no limit on reopening, the result can be quadratic, and the time stays in proportion to it. 2 MB of ordinary markup takes about 20 ms. A hostile post can spend its whole allowance on three-byte tags. With 13 formatting tags, 200 KB then took 0.2 s and 140 MB, and 2 MB took 1.5 s and 1.3 GB. So limit the size of posts, or pass a smaller allowance.
+- That time and the size of the result are in proportion to the input, on 30 large and hostile shapes. With no limit on reopening, the result can be quadratic, and the time stays in proportion to it. 2 MB of ordinary markup takes about 20 ms. A hostile post can spend its whole allowance on three-byte tags. With 13 formatting tags, 200 KB then took 0.2 s and 140 MB, and 2 MB took 1.5 s and 1.3 GB. So limit the size of posts, or pass a smaller allowance.
