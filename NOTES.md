@@ -44,9 +44,7 @@
 - With angle brackets, `<!-- … -->` and a doctype are comments. They stay where they are, even in an implied element that holds raw text, and need no repair.
 
 ### Sealing
-- A sealed element is a written element whose tag the table marks as sealed. An implied one seals nothing.
-- A table is refused, with an error that names the tag, unless each sealed tag is a block, holds anything or has a first child (and so on down) that does, names only sealed parents, and names a parent if its end tag is optional.
-- While a sealed element is open, the elements around it are out of reach, except those, written or implied, whose tag is sealed too.
+- An implied element with a sealed tag is always in reach, as a written one is.
 - Formatting that started inside a sealed element and is still open when that ends is closed, and not cut short. If one tag ends several sealed elements, that goes for whatever started in the outermost.
 - Such formatting that's waiting is abandoned, earliest first, after the contents of the innermost sealed element that it started in are closed, and just before that element ends.
 - Written or reopened formatting that's out of reach when its end tag comes is *overdue*. It's closed as soon as all that's open inside it has ended, before the tag or text that ended them is given a place, and is never reopened.
