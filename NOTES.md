@@ -1,7 +1,7 @@
 # Notes
 
 ## Open questions
-- A start tag may go back to a parent that is overdue formatting, as the second `box` does in `<font><box><quote></font></quote><box>` if `box` needs a `font`. Going back ends the font's contents, so the font is closed, and the `box` then looks for a parent afresh and gets an implied one. Should it pass over such a parent instead, and stay inside the first `box`?
+- Should a new link end an earlier one that's outside its sealed element, as in `<a href=x><quote>one<a href=y>two</a></quote>three`? Closing it there would end the quote, which rule 12 forbids, so the start tag does only what an end tag could. Formatting becomes overdue: x stays around the whole quote, second link included, and its one repair is at `</quote>`, where it's closed. An `:inline` or implied link just stays open, so it covers "three" too, and keeps its end tag. Should that be closed late as well?
 
 ## Rules that must always hold
 1. Nothing in my tree is in a place that my table forbids, whatever the input.
@@ -9,23 +9,25 @@
 3. If my input was already valid, I get the tree that I wrote, and no repairs.
 4. I can tell every element that the parser invented or reopened from those that I wrote.
 5. Every change is in the list of repairs, with the place in my input that caused it.
-6. Formatting covers the text that I put between its tags, wherever the table, `max_reopened` and the allowance let it, as far as the end of any sealed element that it starts in. It covers no other text, unless a sealed element puts it out of its end tag's reach, and then only until all that's open inside it has ended.
+6. Formatting covers the text that I put between its tags, wherever the table, `max_reopened` and the allowance let it, as far as the end of any sealed element that it starts in and, if it's exclusive, the next start tag with its name. It covers no other text, unless a sealed element puts it out of reach of the tag that would end it, and then only until all that's open inside it has ended.
 7. No post, however hostile, crashes the parser, or takes time or memory out of proportion to its size.
 8. The start tags that my reopened elements repeat never add up to more than the allowance, whatever the table and the post.
 9. Formatting is never given up without a repair that says so.
 10. No sloppy spelling of a tag hides text that follows a tag with a lost quote.
 11. Formatting that I start inside a sealed element never covers anything outside it, whatever the table and the post.
 12. A sealed element is ended only by the end tag of a sealed tag, by a start tag that goes back to a parent with a sealed tag (directly, or through implied parents), or by the end of the input.
+13. Once I start an exclusive link, no earlier link with that tag is ever reopened.
+14. If nothing is marked exclusive, I get the same tree and repairs as before tags could be.
 
 ## Other rules
 - The top level holds text, and any element that doesn't need a particular parent.
-- Containment is about direct children, so a table can't forbid a link anywhere inside a link.
-- An end tag for formatting belongs to the latest start tag with its name that hasn't had one, whether that element is open, waiting to be reopened or abandoned, unless it started in a sealed element that has ended. Any other end tag belongs to the innermost open element with its name, which may be an implied one, but not overdue formatting.
+- Containment is about direct children, so only marking a link as exclusive keeps another from starting deeper inside it.
+- An end tag for formatting belongs to the latest start tag with its name that hasn't had one, whether that element is open, waiting to be reopened or abandoned, unless it started in a sealed element that has ended, or a later start tag ended it. Any other end tag belongs to the innermost open element with its name, which may be an implied one, but not overdue formatting.
 - An end tag closes all that's inside its element, blocks included. If it has no element, or one that's abandoned or out of reach, it's dropped.
 - An element that needs a parent goes back to the innermost open one, and closes what's between. But if a first parent of its first parent (and so on up) is open deeper than that, the missing parents are inserted there, so a cell stays in an inner table. Both searches ignore whatever is out of reach.
 - An implied element ends, with no further repair, at an end tag that belongs to it or at something that it can't hold. It's never reopened. If it's formatting, it covers whatever it holds until then.
 - An `:only` element is closed if its first child (and so on down) couldn't hold the newcomer either.
-- Formatting is reopened just before the next text or inline element that it may hold, in the order of its start tags, except that one which the table doesn't allow there yet lets later ones go first. It carries on across blocks and cells until its end tag, or the end of a sealed element that it started in.
+- Formatting is reopened just before the next text or inline element that it may hold, in the order of its start tags, except that one which the table doesn't allow there yet lets later ones go first. It carries on across blocks and cells until its end tag, the end of a sealed element that it started in, or a start tag that ends it.
 - Nothing is implied, closed or rearranged to make room for reopening. The formatting has to be able to hold the newcomer itself, and to go in the element that the newcomer is in.
 - A reopened copy of formatting that holds anything takes no block, written or implied, except one that names it as a parent. That's about direct children too, so a written element inside the copy may still hold blocks, which the copy's end tag closes.
 - Only the latest `max_reopened` elements of each tag wait to be reopened, which is 3 unless the caller says otherwise.
@@ -48,6 +50,16 @@
 - Formatting that started inside a sealed element and is still open when that ends is closed, and not cut short. If one tag ends several sealed elements, that goes for whatever started in the outermost.
 - Such formatting that's waiting is abandoned, earliest first, after the contents of the innermost sealed element that it started in are closed, and just before that element ends.
 - Written or reopened formatting that's out of reach when its end tag comes is *overdue*. It's closed as soon as all that's open inside it has ended, before the tag or text that ended them is given a place, and is never reopened.
+- A start tag that goes back to a parent that's overdue formatting ends that parent's contents, so the parent is closed, and the tag looks for one afresh. In `<font><box><quote></font></quote><box>`, if `box` needs a `font`, the second `box` gets an implied one.
 - Both sorts of closing are repairs even if the formatting's end tag is optional, and are located at the tag or text that ended the sealed element or the formatting's contents.
 - Implied formatting is like any implied element: it ends with no repair, and stays open if its end tag can't reach it.
 - The end of the input abandons nothing, and reports no element whose end tag is optional, even overdue formatting.
+
+### Exclusive tags
+- Any tag but a block may be exclusive.
+- A written start tag with an exclusive tag, self-closing or not, first ends the element that an end tag in its place would belong to, which then claims no later end tag. Only then is the new element given its place, and waiting formatting reopened around it.
+- If that element or its copy is open, it's closed, after all that's inside it. If it's waiting, it's abandoned. Either is a repair at the new start tag, even if the end tag is optional, unless the element was implied.
+- If it was abandoned already, it gets no second repair.
+- If it's out of reach, the start tag gets no repair. Written or reopened formatting becomes overdue, and any other element stays open and keeps its end tag.
+- Input in which one link ends another, or makes it overdue, isn't valid.
+- Implying or reopening an element ends nothing, so a link can still be inside one with its tag if one of them was implied, or if the outer one is overdue or out of reach.
