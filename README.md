@@ -112,7 +112,7 @@ These hold for every table and input. Most are claims on `parse` in tagmend.stet
 - A reopened element that holds `:anything` has no block as its child, except one that names it as a parent.
 - Formatting that starts inside a sealed element covers nothing outside it: each copy is inside every sealed element that its original is in.
 - Before the end of the input, a sealed element is only ended by a sealed tag's end tag, or by a start tag that names a sealed parent, itself or through the parents that would be implied for it. That claim is on `Builder.add`, which each token goes through. That the start tag did go back to such a parent is only tested.
- add up to more than the allowance.
+- The start tags that reopened elements repeat never add up to more than the allowance.
 - Input that obeys the table, with every end tag in its place, gets no repairs, and each node has the parent that it was written in. Any other input gets at least one repair, if no end tag in the table is optional.
 - Each element's contents follow it in `tree.nodes` without a break. `children` and `top_level` list just the nodes with that parent, in order, and `plain_text` joins all the text. A `walk` visits each node once, in order and inside its parent, and leaves each element after its last child.
 
