@@ -72,6 +72,7 @@ pub type SchemaError =
   | sealed_without_room(Text)
   | sealed_in_unsealed(Text)
   | sealed_without_end(Text)
+  | exclusive_block(Text)
 
 pub data Nesting { parent: Text, child: Text }
 
@@ -87,6 +88,7 @@ SchemaError is Shown {
       :sealed_without_room(name) => "{name} is sealed, so it or a first child must hold :anything"
       :sealed_in_unsealed(name) => "{name} is sealed, but names a parent that isn't"
       :sealed_without_end(name) => "{name} is sealed, so it must have a parent or need its end tag"
+      :exclusive_block(name) => "{name} is exclusive, but is a block"
     }
   }
 }
@@ -110,6 +112,7 @@ pub fn Schema.new(take tags: List<Tag>) -> Schema fails SchemaError {
     outward = chain_from(id, first_parents) else fail :circular(tag.name)
     inward = chain_from(id, first_children) else fail :circular(tag.name)
     if tag.is_sealed { check_seal(tag, links[id].parents, inward, tags) }
+    if tag.is_exclusive and tag.kind == :block { fail :exclusive_block(tag.name) }
     chains.push(Chains { outward, inward })
   }
 

@@ -83,6 +83,14 @@ test "an error about sealing names the tag, and says what's wrong with it" {
     == "quote is sealed, so it must have a parent or need its end tag"
 }
 
+test "any tag but a block may be exclusive" {
+  _ = Schema.new([Tag { name: "a", kind: each(:inline, :formatting), is_exclusive: true }])
+
+  div = Tag { ..block("div"), is_exclusive: true, is_sealed: each(false, true) }
+  expect Schema.new([div]) fails :exclusive_block("div")
+  expect "{SchemaError.exclusive_block("div")}" == "div is exclusive, but is a block"
+}
+
 test "an error names the tags at fault" {
   expect "{SchemaError.bad_name("a b")}" == "\"a b\" can't be written as a tag's name"
   expect "{SchemaError.duplicate("b")}" == "the table describes b twice"

@@ -28,6 +28,10 @@ pub data Tag {
   // If this is set, as it might be for a quote or a cell, a slip inside a written element with this
   // tag doesn't spoil what's around it.
   is_sealed: Bool = false,
+
+  // If this is set, as it might be for a link, a start tag first ends the earlier element with this
+  // tag. A block can't be exclusive.
+  is_exclusive: Bool = false,
 }
 
 pub fn Tag.may_contain(self, child: Tag) -> Bool {
