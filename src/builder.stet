@@ -18,6 +18,9 @@ import ./waiting { Formatting, Waiting }
 // It borrows from the input and from the table.
 pub data Parsed { tree: Tree, repairs: List<Repair> }
 
+// What ends an element: its own end tag, or the next start tag if its tag is exclusive.
+type Ender = end_tag | start_tag
+
 type Builder {
   source: Str,
   schema: read Schema,
@@ -26,7 +29,7 @@ type Builder {
   log: RepairLog,
   offset: Size = 0,  // This is where the current token starts.
 
-  // For each formatting tag, these are the written elements whose end tags haven't come, with the
+  // For each formatting tag, these are the written elements that no tag has ended, with the
   // latest last. Each of them is open, waiting or abandoned, and in no sealed element that's ended.
   unended: List<List<NodeId>>,
   waiting: Waiting,
@@ -37,8 +40,8 @@ type Builder {
   // For each node, this is its latest copy, or else 0. It's only grown when one is reopened.
   latest_copies: List<NodeId> = [],
 
-  // These are the formatting elements whose end tags were dropped. Any that's still open is closed
-  // as soon as it's the innermost.
+  // These are the formatting elements that a tag would have ended, if they'd been in reach. Any
+  // that's still open is closed as soon as it's the innermost.
   overdue: Set<NodeId> = Set(),
 }
   claim identical(@schema, @draft.schema)
@@ -207,7 +210,7 @@ fn Builder.add(edit self, token: Token) {
     :text => @add_text(token.span)
     :comment => @draft.add_comment(@source[token.span.start..token.span.end], token.span)
     :start_tag(tag) => @start_element(tag, token.span)
-    :end_tag(id) => @end_element(id)
+    :end_tag(id) => @end_element(id, :end_tag)
   }
 }
 
@@ -234,6 +237,7 @@ fn Builder.start_element(edit self, start: StartTag, span: Span) {
   )
 
   tag = @schema.tags[start.id]
+  if tag.is_exclusive { @end_element(start.id, :start_tag) }
   @make_room_for_element(start.id)
   if tag.kind != :block { @reopen_around(:element(start.id)) }
 
@@ -249,8 +253,8 @@ fn Builder.start_element(edit self, start: StartTag, span: Span) {
 
 // Formatting is paired with its end tag as the author wrote them, whatever has become of the
 // element since. Any other end tag belongs to the innermost open element with its name, leaving out
-// formatting that's overdue.
-fn Builder.end_element(edit self, id: TagId) {
+// formatting that's overdue. An exclusive start tag ends whatever an end tag in its place would.
+fn Builder.end_element(edit self, id: TagId, ender: Ender) {
   require id < @schema.tags.size
   claim identical(@draft.nodes, old @draft.nodes)
   claim @draft.keeps_seals(old @draft.open) or @schema.tags[id].is_sealed
@@ -270,16 +274,22 @@ fn Builder.end_element(edit self, id: TagId) {
     last_has_tag(@draft.open, other)
   }
 
-  if @schema.tags[id].kind != :formatting { return @end_at(@draft.depth_of(id), id) }
+  if @schema.tags[id].kind != :formatting { return @end_at(@draft.depth_of(id), id, ender) }
 
   proof last_has_tag(@draft.open, id)
   spec before = self
-  original = @unended[id].pop() else return @end_at(@draft.depth_of_implied(id), id)
+  original = @unended[id].pop() else return @end_at(@draft.depth_of_implied(id), id, ender)
   prove if before.is_unrepaired() {
     any entry in @draft.open { entry.id == id and entry.node == original }
   }
 
-  if @waiting.remove(Formatting { id, original }) { return }
+  if @waiting.remove(Formatting { id, original }) {
+    if ender == :start_tag {
+      @log.add(:abandoned(original), @schema.tags[id].name, @offset, is_superseded: true)
+    }
+
+    return
+  }
 
   node = max(original, @latest_copies.get(original) else 0)
   depth = @draft.depth_of_node(node)
@@ -295,11 +305,11 @@ fn Builder.end_element(edit self, id: TagId) {
     last_has_tag(@draft.open[..depth - 1], id)
   }
 
-  @end_at(depth, id)
+  @end_at(depth, id, ender)
 }
 
-// A depth of 0 means that the end tag has nothing in reach to end.
-fn Builder.end_at(edit self, depth: Size, id: TagId) {
+// A depth of 0 means that the tag has nothing in reach to end.
+fn Builder.end_at(edit self, depth: Size, id: TagId, ender: Ender) {
   require id < @schema.tags.size
   proved require depth <= @draft.open.size
   claim if (old self).must_report() and @log.repairs.size == 0 { 0 < depth == old @draft.open.size }
@@ -316,9 +326,14 @@ fn Builder.end_at(edit self, depth: Size, id: TagId) {
       and identical(@log, old @log)
   }
 
-  if depth == 0 { return @report(:dropped_end_tag, id) }
+  if depth == 0 {
+    if ender == :end_tag { @report(:dropped_end_tag, id) }
+    return
+  }
+
   @close_down_to(depth, ending: @draft.first_sealed_past(depth - 1))
-  _ = @close_innermost()
+  closed = @close_innermost()
+  if ender == :start_tag and closed.origin is not :implied { @report(:closed(closed.node), id) }
   @close_overdue()
 }
 

@@ -8,6 +8,9 @@ pub data Repair {
 
   // This is set if formatting was abandoned because a sealed element ended, and not for a limit.
   is_sealed_in: Bool = false,
+
+  // This is set if it was abandoned because it's exclusive, and another with its tag started.
+  is_superseded: Bool = false,
 }
 
 // Each NodeId is the element that was affected.
@@ -31,6 +34,7 @@ Repair is Shown {
       :cut_short(_) => "cut {@tag} short"
       :reopened(_) => "reopened {@tag}"
       :abandoned(_) if @is_sealed_in => "gave up reopening {@tag}, as its sealed element ended"
+      :abandoned(_) if @is_superseded => "gave up reopening {@tag}, as another {@tag} started"
       :abandoned(_) => "gave up reopening {@tag}, which is over max_reopened or the allowance"
       :dropped_end_tag => "dropped a stray end tag for {@tag}"
     }
@@ -56,6 +60,7 @@ internal fn RepairLog.add(
   tag: Str,
   offset: Size,
   is_sealed_in: Bool = false,
+  is_superseded: Bool = false,
 ) {
   from tag
   require @counted.offset <= offset and @source.is_boundary(offset)
@@ -73,5 +78,5 @@ internal fn RepairLog.add(
   }
 
   @counted.offset = offset
-  @repairs.push(Repair { action, tag, at: @counted, is_sealed_in })
+  @repairs.push(Repair { action, tag, at: @counted, is_sealed_in, is_superseded })
 }

@@ -84,6 +84,30 @@ pub fn fussy_sealed_tags() -> List<Tag> {
   ]
 }
 
+// Two exclusive links, of which only a is reopened.
+pub fn link_tags() -> List<Tag> {
+  [
+    Tag { name: "a", kind: :formatting, holds: :anything, is_exclusive: true },
+    Tag { name: "b", kind: :formatting },
+    Tag { name: "url", kind: :inline, is_exclusive: true },
+    Tag { name: "div", kind: :block, holds: :anything },
+    Tag { name: "ul", kind: :block, holds: :only(["li"]) },
+    Tag { name: "li", kind: :block, holds: :anything, parents: ["ul"], is_end_optional: true },
+  ]
+}
+
+// Here either link can be implied, or be around a sealed quote.
+pub fn fussy_link_tags() -> List<Tag> {
+  [
+    Tag { name: "a", kind: :formatting, holds: :anything, is_exclusive: true },
+    Tag { name: "url", kind: :inline, holds: :anything, is_exclusive: true },
+    Tag { name: "quote", kind: :block, holds: :anything, is_sealed: true },
+    Tag { name: "div", kind: :block, holds: :anything },
+    Tag { name: "box", kind: :block, holds: :anything, parents: ["a"] },
+    Tag { name: "icon", kind: :inline, holds: :anything, parents: ["url"] },
+  ]
+}
+
 // The top level is a parent of none, and holds anything.
 pub fn can_nest(parent: Tag?, child: Tag) -> Bool {
   holder = parent else return child.parents.is_empty()
