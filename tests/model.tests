@@ -3,14 +3,20 @@
 import random
 import tagmend { Action, NodeId, Origin, Schema, Tag }
 import ./helpers {
-  can_hold_text, can_nest, fussy_sealed_tags, fussy_tags, help_page_tags, outline, sealed_tags,
+  can_hold_text, can_nest, fussy_link_tags, fussy_sealed_tags, fussy_tags, help_page_tags,
+  link_tags, outline, sealed_tags,
 }
-import ./samples { Piece, Post, Start, random_post, random_schema, random_sealed_schema }
+import ./samples {
+  Piece, Post, Start, random_exclusive_schema, random_post, random_schema, random_sealed_schema,
+}
 
 type Newcomer = text(Text) | element(Tag)
 
 // The original is the element's own node, unless it was reopened.
 data Entry { tag: Tag, origin: Origin, node: NodeId, original: NodeId, attributes: Text }
+
+// Why formatting was abandoned, if it wasn't for a limit.
+data Cause { is_sealed_in: Bool = false, is_superseded: Bool = false }
 
 type Model {
   tags: List<Tag>,
@@ -25,7 +31,7 @@ type Model {
   unended: List<Entry> = [],
   overdue: List<Entry> = [],
   outline: Text = "",
-  repairs: List<(Action, Text, Size, Bool)> = [],
+  repairs: List<(Action, Text, Size, Cause)> = [],
 }
 
 fn holds(parent: Tag?, newcomer: Newcomer) -> Bool {
@@ -64,8 +70,8 @@ fn Model.depth_of(self, names: [Text]) -> Size {
   0
 }
 
-fn Model.report(edit self, action: Action, tag: Tag, is_sealed_in: Bool = false) {
-  @repairs.push((action, tag.name, @offset, is_sealed_in))
+fn Model.report(edit self, action: Action, tag: Tag, cause: Cause = Cause {}) {
+  @repairs.push((action, tag.name, @offset, cause))
 }
 
 fn Model.enter(edit self, tag: Tag, origin: Origin, attributes: Str) -> Entry {
@@ -98,7 +104,7 @@ fn Model.leave(edit self, is_input_over: Bool = false) -> Entry {
   if is_input_over { return entry }
 
   for inner in @waiting.filter(other => @is_sealed_in(other, entry)) {
-    @report(:abandoned(inner.original), inner.tag, is_sealed_in: true)
+    @report(:abandoned(inner.original), inner.tag, Cause { is_sealed_in: true })
   }
 
   @waiting = @waiting.filter(other => not @is_sealed_in(other, entry))
@@ -194,8 +200,35 @@ fn Model.reopen(edit self, newcomer: Newcomer) {
   @reopen(newcomer)
 }
 
+// Ends what an end tag here would belong to.
+fn Model.end_earlier_link(edit self, tag: Tag) {
+  var index = @open.find_last_where(entry => entry.tag == tag and not @overdue.has(entry))
+  if @unended.last_where(entry => entry.tag == tag)?.original is some(original) {
+    @unended.retain(entry => entry.original != original)
+    if @waiting.any(entry => entry.original == original) {
+      @waiting.retain(entry => entry.original != original)
+      return @report(:abandoned(original), tag, Cause { is_superseded: true })
+    }
+
+    index = @open.find_where(entry => entry.original == original)
+  }
+
+  outside = index else return
+  link = @open[outside]
+  if not @can_reach(outside) {
+    if tag.kind == :formatting and link.origin != :implied { @overdue.push(link) }
+    return
+  }
+
+  while @open.size > outside + 1 { @close_without_end_tag() }
+  _ = @leave()
+  if link.origin != :implied { @report(:closed(link.node), tag) }
+  @close_overdue()
+}
+
 fn Model.start(edit self, start: Start, size: Size) {
   tag = @tags[start.id]
+  if tag.is_exclusive { @end_earlier_link(tag) }
   @make_room(:element(tag))
   if tag.kind != :block { @reopen(:element(tag)) }
   entry = @enter(tag, :written, start.attributes)
@@ -258,7 +291,8 @@ fn check_against_model(post: Post, schema: Schema) {
   parsed = tagmend.parse(post.source, schema, post.syntax, post.max_reopened, post.allowance)
   expect outline(parsed) == model.outline
   repairs = parsed.repairs.map(repair => {
-    (repair.action, "{repair.tag}", repair.at.offset, repair.is_sealed_in)
+    cause = Cause { is_sealed_in: repair.is_sealed_in, is_superseded: repair.is_superseded }
+    (repair.action, "{repair.tag}", repair.at.offset, cause)
   })
 
   expect repairs == model.repairs
@@ -300,6 +334,22 @@ test "the parser agrees with the model on sealed quotes and tables" (seed: u32) 
 test "the parser agrees with the model on any table with sealed tags" (seed: u32) {
   var rng = random.new(seed)
   schema = random_sealed_schema(edit rng)
+  for _ in 0..10 {
+    check_against_model(random_post(edit rng, schema.tags), schema)
+  }
+}
+
+test "the parser agrees with the model on exclusive links" (seed: u32) {
+  var rng = random.new(seed)
+  schema = Schema.new(each(link_tags(), fussy_link_tags()))
+  for _ in 0..10 {
+    check_against_model(random_post(edit rng, schema.tags), schema)
+  }
+}
+
+test "the parser agrees with the model on any table with exclusive tags" (seed: u32) {
+  var rng = random.new(seed)
+  schema = random_exclusive_schema(edit rng)
   for _ in 0..10 {
     check_against_model(random_post(edit rng, schema.tags), schema)
   }

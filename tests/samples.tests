@@ -125,6 +125,14 @@ pub fn random_schema(edit rng: random.Rng) -> Schema {
   }
 }
 
+// Draws a table with or without sealed tags, and makes most of what isn't a block exclusive.
+pub fn random_exclusive_schema(edit rng: random.Rng) -> Schema {
+  schema = if rng.chance(0.5) { random_schema(edit rng) } else { random_sealed_schema(edit rng) }
+  var tags = copy schema.tags
+  for edit tag in tags { tag.is_exclusive = tag.kind != :block and rng.chance(0.7) }
+  Schema.new(tags)
+}
+
 // Few tables that are drawn whole could seal anything. So this one starts with sealed tags, and
 // takes each of a series of random changes that leaves it acceptable.
 pub fn random_sealed_schema(edit rng: random.Rng) -> Schema {
