@@ -47,6 +47,12 @@ const shapes: List<Shape> = [
   Shape { parts: ["<u>", "<q>", "<div>", "</u>"] },
   Shape { parts: ["<u>", "<div>", "<q>", "</u>", "</u>", "</q>", "</q>", "</u>"] },
   Shape { parts: ["<u><box><q></u></q>", "<box>"] },
+  Shape { parts: ["<div>", "<link>a", "<url>a"] },
+  Shape { parts: ["<link>", "<div>", "<link/>", "</link>"] },
+  Shape { parts: ["<p><link><b>", "<p><link>a<p>a"] },
+  Shape { parts: ["<b>", "<url><i>a", "<link><url>"] },
+  Shape { parts: ["<link><q>", "<link/>", "</link>", "</q><link>"] },
+  Shape { parts: ["<url><q>", "<div>", "<url/>", "</q>"] },
 ]
 
 fn main() -> u8 {
@@ -66,6 +72,8 @@ fn main() -> u8 {
     Tag { name: "cell", kind: :block, holds: :anything, parents: ["row"], is_sealed: true },
     Tag { name: "u", kind: :formatting, holds: :anything },
     Tag { name: "box", kind: :block, holds: :anything, parents: ["u"] },
+    Tag { name: "link", kind: :formatting, holds: :anything, is_exclusive: true },
+    Tag { name: "url", kind: :inline, holds: :anything, is_exclusive: true },
   ])
 
   var exit_code: u8 = 0

@@ -3,10 +3,19 @@
 import random
 import tagmend { Node, NodeId, Parsed, Schema, Syntax, Tag }
 import ./helpers {
-  can_hold_text, can_nest, fussy_sealed_tags, fussy_tags, help_page_tags, outline, sealed_tags,
+  can_hold_text, can_nest, fussy_link_tags, fussy_sealed_tags, fussy_tags, help_page_tags,
+  link_tags, outline, sealed_tags,
 }
 import ./samples {
-  Piece, Post, Start, bracketed, post_of, random_post, random_schema, random_sealed_schema,
+  Piece, Post, Start, bracketed, post_of, random_exclusive_schema, random_post, random_schema,
+  random_sealed_schema,
+}
+
+// A sealed element shields an inline link, but formatting would still be made overdue.
+fn ends_a_link(id: Size, open: [Size], tags: [Tag]) -> Bool {
+  earlier = open.find_last_where(other => other == id) else return false
+  is_shielded = tags[id].kind == :inline and open[earlier..].any(other => tags[other].is_sealed)
+  tags[id].is_exclusive and not is_shielded
 }
 
 // A strict reader, which repairs nothing. Returns the outline of valid input.
@@ -17,7 +26,7 @@ fn strict_outline(pieces: [Piece], tags: [Tag]) -> Text? {
     match piece.role {
       :start(start) => {
         tag = tags[start.id]
-        if not can_nest(parent, tag) { return none }
+        if not can_nest(parent, tag) or ends_a_link(start.id, open, tags) { return none }
         result.add("<{tag.name}{start.attributes} ")
         if start.is_self_closing or tag.holds == :nothing {
           result.add(">")
@@ -172,22 +181,28 @@ fn original_of(id: NodeId, nodes: [Node]) -> NodeId? {
 // Pairs formatting's tags as their author would, knowing nothing of any repair.
 type Pairing {
   unended: List<NodeId> = [],
+  seals: List<NodeId> = [],  // These are the sealed elements that are open.
 
-  // Each is the child that formatting had open when a sealed element kept its end tag from it.
+  // Each is the child that formatting had open when a sealed element kept a tag from ending it.
   last_children: List<NodeId> = [],
 }
 
 fn Pairing.add(edit self, piece: Piece, seals: [NodeId], nodes: [Node], tags: [Tag]) {
+  if piece.role is :end(id) { @end(tags[id], nodes) }
+  if piece.role is :start(start) and tags[start.id].is_exclusive { @end(tags[start.id], nodes) }
+
+  @seals = copy seals
   @unended.retain(id => seals_around(id, nodes).all(sealed => seals.has(sealed)))
   if piece.role is :start(start) and tags[start.id].kind == :formatting {
     if start.is_self_closing or tags[start.id].holds == :nothing { return }
     @unended.push(node_of(piece, nodes))
   }
+}
 
-  :end(id) = piece.role else return
-  latest = @unended.find_last_where(other => tag_of(nodes[other]) == tags[id]) else return
+fn Pairing.end(edit self, tag: Tag, nodes: [Node]) {
+  latest = @unended.find_last_where(other => tag_of(nodes[other]) == tag) else return
   ended = @unended.remove(latest)
-  path = path_to(seals.last() else return, nodes)
+  path = path_to(@seals.last() else return, nodes)
   if path.find_where(outer => original_of(outer, nodes) == ended) is some(at) {
     @last_children.push(path[at + 1])
   }
@@ -201,8 +216,8 @@ fn Pairing.formatting_around(self, id: NodeId, nodes: [Node]) -> List<NodeId> {
 }
 
 // Formatting only covers text that's between its tags and in every sealed element that it started
-// in, and only once. If it misses any, then it was abandoned, or the table wouldn't let it go
-// around that text.
+// in, and only once. A link's text also stops at the next link. If formatting misses any, then it
+// was abandoned, or the table wouldn't let it go around that text.
 fn check_formatting(parsed: Parsed, pieces: [Piece], tags: [Tag], seals_after: [List<NodeId>]) {
   nodes = parsed.tree.nodes[..]
   var pairing = Pairing {}
@@ -225,6 +240,45 @@ fn check_formatting(parsed: Parsed, pieces: [Piece], tags: [Tag], seals_after: [
   }
 }
 
+// Once a link has started, no earlier one with its tag is reopened, not even around it.
+fn check_links_stay_ended(nodes: [Node], pieces: [Piece], tags: [Tag]) {
+  for piece in pieces {
+    :start(start) = piece.role else continue
+    if not tags[start.id].is_exclusive { continue }
+    for node in nodes.filter(other => other.span.start >= piece.offset) {
+      :element(element) = node.item else continue
+      :reopened(original) = element.origin else continue
+      expect element.tag != tags[start.id] or nodes[original].span.start >= piece.offset
+    }
+  }
+}
+
+// Returns each link that has another with its tag somewhere inside it.
+fn outer_links(nodes: [Node]) -> List<NodeId> {
+  var found = List<NodeId>()
+  for id, node in nodes {
+    if node.item is :element(link) and link.tag.is_exclusive {
+      found += path_to(id, nodes).filter(outer => outer != id and tag_of(nodes[outer]) == link.tag)
+    }
+  }
+
+  found
+}
+
+// A link only holds another if it has a sealed element in it, or one with its tag was implied.
+fn check_outer_link(link: NodeId, nodes: [Node]) {
+  var is_excused = false
+  for id, node in nodes {
+    :element(element) = node.item else continue
+    if element.origin == :implied and element.tag == tag_of(nodes[link]) { is_excused = true }
+    if element.origin == :written and element.tag.is_sealed and path_to(id, nodes).has(link) {
+      is_excused = true
+    }
+  }
+
+  expect is_excused
+}
+
 fn texts_where(pieces: [Piece], is_wanted: fn(Piece) -> Bool) -> List<Text> {
   pieces.filter(is_wanted).map(piece => piece.text)
 }
@@ -239,6 +293,9 @@ fn check_rules(post: Post, schema: Schema) {
   seals_after = seals_after_pieces(post, schema)
   check_seals(parsed.tree.nodes, post.pieces, tags, seals_after)
   check_formatting(parsed, post.pieces, tags, seals_after)
+  check_links_stay_ended(parsed.tree.nodes, post.pieces, tags)
+  outer = outer_links(parsed.tree.nodes)
+  for link in outer { check_outer_link(link, parsed.tree.nodes) }
 
   boundaries = post.pieces.map(piece => piece.offset) + [post.source.size]
   expect parsed.repairs.all(repair => boundaries.has(repair.at.offset))
@@ -252,8 +309,12 @@ fn check_rules(post: Post, schema: Schema) {
       or post.pieces.any(piece => piece.role is :start(start) and tags[start.id].is_end_optional)
   }
 
-  // What was repaired is valid, which also tries far larger valid input than chance would.
-  again = tagmend.parse(markup, schema, post.syntax, post.max_reopened, post.allowance)
+  // What was repaired is valid, which also tries far larger valid input than chance would. A link
+  // that was left around another is only valid once its tag isn't exclusive.
+  nested = outer.map(link => tag_of(parsed.tree.nodes[link]))
+  lenient = tags.map(tag => if nested.has(tag) { Tag { ..tag, is_exclusive: false } } else { tag })
+  second_schema = Schema.new(lenient)
+  again = tagmend.parse(markup, second_schema, post.syntax, post.max_reopened, post.allowance)
   expect again.repairs.is_empty()
   expect outline(again) == outline(parsed).replace("<+", "<").replace("<~", "<")
 }
@@ -285,6 +346,18 @@ test "the rules hold for any table with sealed tags" (seed: u32) {
 test "the rules hold for sealed quotes and tables" (seed: u32) {
   var rng = random.new(seed)
   schema = Schema.new(each(sealed_tags(), fussy_sealed_tags()))
+  for _ in 0..5 { check_rules(random_post(edit rng, schema.tags), schema) }
+}
+
+test "the rules hold for any table with exclusive tags" (seed: u32) {
+  var rng = random.new(seed)
+  schema = random_exclusive_schema(edit rng)
+  for _ in 0..10 { check_rules(random_post(edit rng, schema.tags), schema) }
+}
+
+test "the rules hold for exclusive links" (seed: u32) {
+  var rng = random.new(seed)
+  schema = Schema.new(each(link_tags(), fussy_link_tags()))
   for _ in 0..5 { check_rules(random_post(edit rng, schema.tags), schema) }
 }
 
