@@ -4,9 +4,9 @@ import ./draft { Draft, Open, are_seals_open, has_room_in }
 import ./promises {
   Piece, Strict, are_copies_faithful, is_formatting, is_original, is_text_or_markup,
   are_inventions_reported, are_reports_true, do_copies_keep_blocks_out, do_copies_stay_sealed_in,
-  names_sealed_parent, needs_every_end_tag, obeys_table, parents_if_valid, parents_in_tree,
-  read_all_strictly, read_strictly, pieces_in_input, pieces_in_tree, pieces_of_token,
-  repeated_bytes,
+  has_link_to_end, names_sealed_parent, needs_every_end_tag, obeys_table, parents_if_valid,
+  parents_in_tree, read_all_strictly, read_strictly, pieces_in_input, pieces_in_tree,
+  pieces_of_token, repeated_bytes,
 }
 import ./repairs { Action, Repair, RepairLog }
 import ./schema { Child, Schema, TagId, leads_in, leads_out, permits }
@@ -54,9 +54,10 @@ type Builder {
       is_original(@draft.nodes, original, @schema.tags[queue.id])
     }
   }
-  claim every originals in @unended {
-    every original in originals { is_formatting(@draft.nodes, original) }
+  claim every id, originals in @unended {
+    every original in originals { is_original(@draft.nodes, original, @schema.tags[id]) }
   }
+  claim every id, originals in @unended { originals.size <= 1 or not @schema.tags[id].is_exclusive }
   claim every latest in @latest_copies { latest == 0 or is_formatting(@draft.nodes, latest) }
   claim every node in @overdue { is_formatting(@draft.nodes, node) }
   claim every formatting in @sealed_in {
@@ -79,6 +80,9 @@ type Builder {
     }
   }
   claim every method { @log.repairs.size >= old @log.repairs.size }
+  claim every method except [add, start_element] {
+    every id, originals in @unended { (old @unended)[id].starts_with(originals) }
+  }
 
 // If it started after an open sealed element did, then it's in the list.
 spec fn is_listed(formatting: Formatting, sealed_in: [Formatting], draft: Draft) -> Bool {
@@ -132,7 +136,7 @@ pub fn parse(
     }
 
     invariant if needs_every_end_tag(schema.tags) and builder.log.repairs.size == 0 {
-      read_all_strictly(tokens[..index], source, schema.tags) is not none
+      read_all_strictly(tokens[..index], source, schema.tags) is not none or builder.owes_repair()
     }
 
     builder.add(token)
@@ -161,6 +165,22 @@ spec fn Builder.is_unrepaired(self) -> Bool {
 // Closing any open element early would be a repair.
 spec fn Builder.must_report(self) -> Bool {
   needs_every_end_tag(@schema.tags) and every entry in @draft.open { entry.origin is :written }
+}
+
+// Formatting is open that no end tag belongs to, so there'll be a repair when it's closed. That's
+// how a link is left by the next, if it's out of reach.
+spec fn Builder.owes_repair(self) -> Bool {
+  @has_only_written() and any entry in @draft.open {
+    @schema.tags[entry.id].kind == :formatting and not @unended[entry.id].has(entry.node)
+  }
+}
+
+spec fn Builder.has_only_written(self) -> Bool {
+  @must_report() and @waiting.queues.size == 0 and @latest_copies.size == 0
+}
+
+spec fn Builder.has_link_to_end(self, id: TagId) -> Bool {
+  has_link_to_end(@as_strict().open, id, @schema.tags)
 }
 
 spec fn nodes_with_tag(open: [Open], id: Int) -> [NodeId] {
@@ -195,7 +215,10 @@ fn Builder.add(edit self, token: Token) {
       and needs_every_end_tag(@schema.tags)
       and @log.repairs.size == 0 {
     read_strictly((old self).as_strict(), token, @source, @schema.tags) is not none
+      or @owes_repair()
   }
+
+  claim if (old self).owes_repair() and @log.repairs.size == 0 { @owes_repair() }
 
   // A sealed element is only ended by a sealed tag's end tag, or by a start tag that names a sealed
   // parent, itself or through the parents that would be implied for it.
@@ -235,6 +258,8 @@ fn Builder.start_element(edit self, start: StartTag, span: Span) {
     @syntax,
     @schema.tags,
   )
+  claim @draft.keeps_seals(old @draft.open)
+    or names_sealed_parent(@schema.with_usual_ancestors(start.id), @schema.tags)
 
   tag = @schema.tags[start.id]
   if tag.is_exclusive { @end_element(start.id, :start_tag) }
@@ -256,13 +281,34 @@ fn Builder.start_element(edit self, start: StartTag, span: Span) {
 // formatting that's overdue. An exclusive start tag ends whatever an end tag in its place would.
 fn Builder.end_element(edit self, id: TagId, ender: Ender) {
   require id < @schema.tags.size
+  proved require ender == :end_tag or @schema.tags[id].is_exclusive
   claim identical(@draft.nodes, old @draft.nodes)
   claim @draft.keeps_seals(old @draft.open) or @schema.tags[id].is_sealed
-  claim if (old self).is_unrepaired() and (old @draft.open).last()?.id == id {
+  claim if @schema.tags[id].is_exclusive and @schema.tags[id].kind == :formatting {
+    @unended[id].size == 0
+  }
+
+  claim if (old self).owes_repair() and @log.repairs.size == 0 { @owes_repair() }
+  claim if ender == :start_tag
+      and (old self).is_unrepaired()
+      and not (old self).has_link_to_end(id) {
+    identical(self, old self)
+  }
+
+  claim if ender == :start_tag
+      and (old self).is_unrepaired()
+      and (old self).has_link_to_end(id)
+      and needs_every_end_tag(@schema.tags)
+      and @log.repairs.size == 0 {
+    @owes_repair()
+  }
+
+  claim if ender == :end_tag and (old self).is_unrepaired() and (old @draft.open).last()?.id == id {
     @is_unrepaired() and @draft.open == (old @draft.open)[..old @draft.open.size - 1]
   }
 
-  claim if (old self).is_unrepaired()
+  claim if ender == :end_tag
+      and (old self).is_unrepaired()
       and needs_every_end_tag(@schema.tags)
       and @log.repairs.size == 0 {
     (old @draft.open).last()?.id == id
@@ -274,16 +320,73 @@ fn Builder.end_element(edit self, id: TagId, ender: Ender) {
     last_has_tag(@draft.open, other)
   }
 
-  if @schema.tags[id].kind != :formatting { return @end_at(@draft.depth_of(id), id, ender) }
-
-  proof last_has_tag(@draft.open, id)
-  spec before = self
-  original = @unended[id].pop() else return @end_at(@draft.depth_of_implied(id), id, ender)
-  prove if before.is_unrepaired() {
-    any entry in @draft.open { entry.id == id and entry.node == original }
+  if @schema.tags[id].kind != :formatting {
+    proof reach_is_exact(self, id)
+    return @end_at(@draft.depth_of(id), id, ender)
   }
 
-  if @waiting.remove(Formatting { id, original }) {
+  proof last_has_tag(@draft.open, id)
+  proof link_is_open(self, id)
+  spec before = self
+  original = @unended[id].last() else return @end_at(@draft.depth_of_implied(id), id, ender)
+  spec is_valid = @is_unrepaired() and @draft.open.last()?.id == id
+  prove if is_valid {
+    @draft.open.last()?.node == original and @has_nothing_to_end_in(original)
+  }
+
+  prove if is_valid {
+    @unended[id] == nodes_with_tag(@draft.open[..@draft.open.size - 1], id) + [original]
+  }
+
+  @end_formatting(Formatting { id, original }, ender)
+  _ = @unended[id].pop()
+}
+
+proof fn reach_is_exact(builder: Builder, id: TagId) {
+  require id < builder.schema.tags.size
+  claim if builder.is_unrepaired()
+      and builder.schema.tags[id].is_exclusive
+      and builder.schema.tags[id].kind != :formatting {
+    builder.has_link_to_end(id) == (builder.draft.depth_of(id) > 0)
+  }
+}
+
+proof fn link_is_open(builder: Builder, id: TagId) {
+  require id < builder.schema.tags.size and builder.schema.tags[id].kind == :formatting
+  claim builder.has_link_to_end(id) == (nodes_with_tag(builder.draft.open, id).size > 0)
+
+  last_has_tag(builder.draft.open, id)
+}
+
+// Ends this formatting, whether it's waiting, open or abandoned.
+fn Builder.end_formatting(edit self, formatting: Formatting, ender: Ender) {
+  proved require formatting.id < @schema.tags.size
+    and is_original(@draft.nodes, formatting.original, @schema.tags[formatting.id])
+  claim identical(@draft.nodes, old @draft.nodes)
+  claim @draft.keeps_seals(old @draft.open)
+  claim if (old self).has_only_written() and @log.repairs.size == 0 {
+    @has_only_written()
+      and if ender == :start_tag {
+        @draft.open == old @draft.open
+      } else {
+        (old @draft.open).last()?.node == formatting.original
+          and @draft.open == (old @draft.open)[..old @draft.open.size - 1]
+      }
+  }
+
+  claim if ender == :end_tag
+      and (old self).is_unrepaired()
+      and (old @draft.open).last()?.node == formatting.original
+      and (old self).has_nothing_to_end_in(formatting.original) {
+    @draft.open == (old @draft.open)[..old @draft.open.size - 1]
+      and @unended == old @unended
+      and @waiting.queues.size == 0
+      and @overdue.size == 0
+      and identical(@log, old @log)
+  }
+
+  Formatting { id, original } = formatting
+  if @waiting.remove(formatting) {
     if ender == :start_tag {
       @log.add(:abandoned(original), @schema.tags[id].name, @offset, is_superseded: true)
     }
@@ -294,17 +397,6 @@ fn Builder.end_element(edit self, id: TagId, ender: Ender) {
   node = max(original, @latest_copies.get(original) else 0)
   depth = @draft.depth_of_node(node)
   if depth == 0 { @overdue.add(node) }
-
-  spec is_valid = before.is_unrepaired() and @draft.open.last()?.id == id
-  prove if is_valid {
-    @draft.open.last()?.node == node and depth == @draft.open.size
-  }
-
-  prove if is_valid { @unended[id] == nodes_with_tag(@draft.open[..depth - 1], id) }
-  prove if is_valid { @has_nothing_to_end_in(node) } by {
-    last_has_tag(@draft.open[..depth - 1], id)
-  }
-
   @end_at(depth, id, ender)
 }
 
@@ -312,12 +404,23 @@ fn Builder.end_element(edit self, id: TagId, ender: Ender) {
 fn Builder.end_at(edit self, depth: Size, id: TagId, ender: Ender) {
   require id < @schema.tags.size
   proved require depth <= @draft.open.size
-  claim if (old self).must_report() and @log.repairs.size == 0 { 0 < depth == old @draft.open.size }
+  claim if depth == 0 and ender == :start_tag { identical(self, old self) }
+  claim if (old self).must_report() and @log.repairs.size == 0 {
+    if ender == :start_tag {
+      depth == 0
+    } else {
+      0 < depth == old @draft.open.size
+        and @draft.open == (old @draft.open)[..depth - 1]
+        and (old @waiting.queues.size > 0 or @waiting.queues.size == 0)
+    }
+  }
+
   claim if depth == 0 or depth > (old self).draft.seal_depth() {
     @draft.keeps_seals(old @draft.open)
   }
 
-  claim if 0 < depth == old @draft.open.size
+  claim if ender == :end_tag
+      and 0 < depth == old @draft.open.size
       and old @overdue.size == 0
       and (old self).has_nothing_to_end_in((old @draft.open)[depth - 1].node) {
     @draft.open == (old @draft.open)[..depth - 1]

@@ -74,6 +74,12 @@ internal type Draft {
   claim every j in 0..@open.size {
     every i in @open[j].seal_depth..=j { not seals(@schema.tags[@open[i].id], @open[i].origin) }
   }
+  claim every entry in @open {
+    entry.seal_depth == 0
+      or (@open.get(entry.seal_depth - 1) is some(outer)
+        and outer.id < @schema.tags.size
+        and seals(@schema.tags[outer.id], outer.origin))
+  }
   claim every entry in @open { are_seals_open(entry.node, @nodes, @open) }
   claim every entry in @open { are_seals_open(entry.original(), @nodes, @open) }
 

@@ -324,7 +324,8 @@ pub spec fn parents_in_tree(nodes: [Node]) -> [Int?] {
 }
 
 // Returns each piece's parent as the author wrote it, if the input is valid. That means that every
-// end tag is there and in its place, and that the table allows each element and text where it is.
+// end tag is there and in its place, that the table allows each element and text where it is, and
+// that no link ends another.
 pub spec fn parents_if_valid(tokens: [Token], source: Str, tags: [Tag]) -> [Int?]? {
   strict = try read_all_strictly(tokens, source, tags)
   if strict.open.size == 0 { strict.parents } else { none }
@@ -333,6 +334,17 @@ pub spec fn parents_if_valid(tokens: [Token], source: Str, tags: [Tag]) -> [Int?
 pub spec fn read_all_strictly(tokens: [Token], source: Str, tags: [Tag]) -> Strict? {
   last = tokens.last() else return Strict { open: [], parents: [] }
   read_strictly(try read_all_strictly(tokens[..tokens.size - 1], source, tags), last, source, tags)
+}
+
+// An element with this tag is open. A sealed element inside it shields it, unless it's formatting,
+// which would be made overdue.
+pub spec fn has_link_to_end(open: [(TagId, Int)], id: TagId, tags: [Tag]) -> Bool {
+  id < tags.size and any outer in 0..open.size {
+    open[outer].0 == id
+      and (tags[id].kind == :formatting or every inner in outer..open.size {
+        open[inner].0 < tags.size and not tags[open[inner].0].is_sealed
+      })
+  }
 }
 
 // Returns none if the token is a fault.
@@ -352,6 +364,7 @@ pub spec fn read_strictly(before: Strict, token: Token, source: Str, tags: [Tag]
     }
     :start_tag(start) => {
       if not permits(tags, holder, :element(start.id)) { return none }
+      if tags[start.id].is_exclusive and has_link_to_end(open, start.id, tags) { return none }
       if start.is_self_closing or tags[start.id].holds is :nothing {
         return Strict { open, parents }
       }

@@ -20,6 +20,10 @@ pub type Schema {
   claim every id, chains in @chains {
     if @tags[id].is_sealed { can_seal(@tags[id], chains.inward, @tags) }
   }
+  claim every j in 0..@tags.size {
+    every i in 0..j { @tags[i].name != @tags[j].name }
+  }
+  claim every tag in @tags { not (tag.is_exclusive and tag.kind == :block) }
   claim every id, chains in @chains {
     leads_out(chains.outward, id, @tags) and leads_in(chains.inward, id, @tags)
   }
@@ -98,6 +102,8 @@ pub fn Schema.new(take tags: List<Tag>) -> Schema fails SchemaError {
 
   var ids = Map<Text, TagId>()
   for id, tag in tags {
+    invariant every earlier in 0..id { ids.get(tags[earlier].name.lower_ascii()) == earlier }
+
     if tag.name.is_empty() or tag.name.find_in(name_enders) is not none { fail :bad_name(tag.name) }
     if ids.put(tag.name.lower_ascii(), id) is not none { fail :duplicate(tag.name) }
   }
