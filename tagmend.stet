@@ -82,6 +82,9 @@ pub fn parse(
   // Formatting that starts inside a sealed element is never reopened outside it.
   claim promises.do_copies_stay_sealed_in(result.tree.nodes)
 
+  // Once an exclusive link has started, no earlier link with that tag is reopened.
+  claim promises.do_links_stay_ended(result.tree.nodes)
+
   // The start tags that reopened elements repeat never add up to more than the allowance.
   claim promises.repeated_bytes(result.tree.nodes) <= (allowance else (65_536 + 8 * source.size))
 

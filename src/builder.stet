@@ -1,12 +1,12 @@
 // Decides what to close, imply and reopen, so that each token has a place that the table allows.
 import ./attributes { Attributes, attributes_in }
-import ./draft { Draft, Open, are_seals_open, has_room_in }
+import ./draft { Draft, Open, are_copies_before, are_seals_open, has_room_in, is_latest }
 import ./promises {
   Piece, Strict, are_copies_faithful, is_formatting, is_original, is_text_or_markup,
   are_inventions_reported, are_reports_true, do_copies_keep_blocks_out, do_copies_stay_sealed_in,
-  has_link_to_end, names_sealed_parent, needs_every_end_tag, obeys_table, parents_if_valid,
-  parents_in_tree, read_all_strictly, read_strictly, pieces_in_input, pieces_in_tree,
-  pieces_of_token, repeated_bytes,
+  do_links_stay_ended, has_link_to_end, names_sealed_parent, needs_every_end_tag, obeys_table,
+  parents_if_valid, parents_in_tree, read_all_strictly, read_strictly, pieces_in_input,
+  pieces_in_tree, pieces_of_token, repeated_bytes,
 }
 import ./repairs { Action, Repair, RepairLog }
 import ./schema { Child, Schema, TagId, leads_in, leads_out, permits }
@@ -79,10 +79,59 @@ type Builder {
       are_seals_open(formatting.original, @draft.nodes, @draft.open)
     }
   }
+  claim every node in @draft.nodes { node.span.start <= @offset }
+  claim every entry in @draft.open { entry.node == @latest_node(entry.original()) }
+  claim @latest_copies.size <= @draft.nodes.size
+  claim every id, originals in @unended {
+    if @schema.tags[id].is_exclusive {
+      every original in originals { is_latest(original, @schema.tags[id], @draft.nodes) }
+    }
+  }
+  claim every entry in @draft.open {
+    if entry.origin is not :implied and @schema.tags[entry.id].kind == :formatting {
+      @overdue.has(entry.node) or @is_current(formatting_of(entry))
+    }
+  }
+  claim every formatting: Formatting {
+    if @waiting.has(formatting) { @is_current(formatting) }
+  }
+  claim every entry in @draft.open { not @waiting.has(formatting_of(entry)) }
+  claim every method except [add, start_element] {
+    every id, tag in @schema.tags {
+      if tag.is_exclusive
+          and (old @unended)[id].size == 0
+          and are_copies_before(old @offset, tag, old @draft.nodes) {
+        are_copies_before(old @offset, tag, @draft.nodes)
+      }
+    }
+  }
   claim every method { @log.repairs.size >= old @log.repairs.size }
   claim every method except [add, start_element] {
     every id, originals in @unended { (old @unended)[id].starts_with(originals) }
   }
+
+// If its tag is exclusive, then it's what the next start tag with that name will end.
+spec fn Builder.is_current(self, formatting: Formatting) -> Bool {
+  formatting.id < @schema.tags.size
+    and formatting.id < @unended.size
+    and if @schema.tags[formatting.id].is_exclusive {
+      @unended[formatting.id].last() == formatting.original
+    }
+}
+
+// This element or its copy is open, deeper than this.
+spec fn Builder.is_open_past(self, depth: Size, formatting: Formatting) -> Bool {
+  any index in depth..@draft.open.size { formatting_of(@draft.open[index]) == formatting }
+}
+
+spec fn formatting_of(entry: Open) -> Formatting {
+  Formatting { id: entry.id, original: entry.original() }
+}
+
+// Returns this element's latest copy, or else the element itself.
+fn Builder.latest_node(self, original: NodeId) -> NodeId {
+  max(original, @latest_copies.get(original) else 0)
+}
 
 // If it started after an open sealed element did, then it's in the list.
 spec fn is_listed(formatting: Formatting, sealed_in: [Formatting], draft: Draft) -> Bool {
@@ -102,6 +151,7 @@ pub fn parse(
   claim are_copies_faithful(result.tree.nodes)
   claim do_copies_keep_blocks_out(result.tree.nodes)
   claim do_copies_stay_sealed_in(result.tree.nodes)
+  claim do_links_stay_ended(result.tree.nodes)
   claim repeated_bytes(result.tree.nodes) <= allowance
   claim are_inventions_reported(result.tree.nodes, result.repairs)
   claim are_reports_true(result.tree.nodes, result.repairs)
@@ -129,6 +179,7 @@ pub fn parse(
 
   for index, token in tokens {
     invariant builder.offset <= if index == 0 { 0 } else { tokens[index - 1].span.end }
+    invariant builder.is_before(if index == 0 { 0 } else { tokens[index - 1].span.end })
     invariant builder.pieces() == pieces_in_input(tokens[..index], source.bytes, schema.tags)
 
     invariant if read_all_strictly(tokens[..index], source, schema.tags) is some(strict) {
@@ -148,6 +199,10 @@ pub fn parse(
 }
 
 spec fn Builder.pieces(self) -> [(Piece, Span)] { pieces_in_tree(@draft.nodes) }
+
+spec fn Builder.is_before(self, offset: Size) -> Bool {
+  every node in @draft.nodes { node.span.start < offset }
+}
 
 // Until the first repair, all that's open was written, and all unended formatting is open.
 spec fn Builder.is_unrepaired(self) -> Bool {
@@ -201,7 +256,7 @@ spec fn Builder.as_strict(self) -> Strict {
 }
 
 fn Builder.add(edit self, token: Token) {
-  proved require @offset <= token.span.start < token.span.end
+  proved require @offset <= token.span.start < token.span.end and @is_before(token.span.start)
   proved require @source.is_boundary(token.span.start) and @source.is_boundary(token.span.end)
   proved require is_text_or_markup(token, @source.bytes, @syntax, @schema.tags)
   claim @offset == token.span.start
@@ -238,6 +293,7 @@ fn Builder.add(edit self, token: Token) {
 }
 
 fn Builder.add_text(edit self, span: Span) {
+  proved require span.start == @offset
   require span.start <= span.end
     and @source.is_boundary(span.start)
     and @source.is_boundary(span.end)
@@ -251,7 +307,7 @@ fn Builder.add_text(edit self, span: Span) {
 
 fn Builder.start_element(edit self, start: StartTag, span: Span) {
   require start.id < @schema.tags.size
-  proved require @source.is_boundary(span.end)
+  proved require span.start == @offset and @is_before(@offset) and @source.is_boundary(span.end)
   proved require is_text_or_markup(
     Token { kind: :start_tag(start), span },
     @source.bytes,
@@ -267,9 +323,20 @@ fn Builder.start_element(edit self, start: StartTag, span: Span) {
   if tag.kind != :block { @reopen_around(:element(start.id)) }
 
   attributes = attributes_in(@source[span.start + 1 + tag.name.size..span.end], @schema, @syntax)
+  prove if tag.is_exclusive { @unended[start.id].size == 0 }
+  prove every id, other in @schema.tags { id == start.id or other != tag }
+  prove not @waiting.has(Formatting { id: start.id, original: @draft.nodes.size })
+  spec before = @draft
   node = @draft.open_element(start.id, :written, attributes, span)
+  prove every inner in 0..node {
+    if are_seals_open(inner, before.nodes, before.open) {
+      are_seals_open(inner, @draft.nodes, before.open)
+    }
+  }
+
   if start.is_self_closing or tag.holds is :nothing {
     _ = @draft.close_innermost()
+    prove @draft.open == before.open
   } else if tag.kind == :formatting {
     @unended[start.id].push(node)
     if @draft.seal_depth() > 0 { @sealed_in.push(Formatting { id: start.id, original: node }) }
@@ -364,6 +431,11 @@ fn Builder.end_formatting(edit self, formatting: Formatting, ender: Ender) {
     and is_original(@draft.nodes, formatting.original, @schema.tags[formatting.id])
   claim identical(@draft.nodes, old @draft.nodes)
   claim @draft.keeps_seals(old @draft.open)
+  claim not @waiting.has(formatting)
+  claim every entry in @draft.open {
+    if entry.original() == formatting.original { @overdue.has(entry.node) }
+  }
+
   claim if (old self).has_only_written() and @log.repairs.size == 0 {
     @has_only_written()
       and if ender == :start_tag {
@@ -394,7 +466,7 @@ fn Builder.end_formatting(edit self, formatting: Formatting, ender: Ender) {
     return
   }
 
-  node = max(original, @latest_copies.get(original) else 0)
+  node = @latest_node(original)
   depth = @draft.depth_of_node(node)
   if depth == 0 { @overdue.add(node) }
   @end_at(depth, id, ender)
@@ -404,6 +476,15 @@ fn Builder.end_formatting(edit self, formatting: Formatting, ender: Ender) {
 fn Builder.end_at(edit self, depth: Size, id: TagId, ender: Ender) {
   require id < @schema.tags.size
   proved require depth <= @draft.open.size
+  claim if depth > 0 { @draft.open.size < depth }
+  claim @draft.open.size <= old @draft.open.size
+    and @draft.open == (old @draft.open)[..@draft.open.size]
+  claim every other: Formatting {
+    if @waiting.has(other) {
+      (old self).waiting.has(other) or (depth > 0 and (old self).is_open_past(depth, other))
+    }
+  }
+
   claim if depth == 0 and ender == :start_tag { identical(self, old self) }
   claim if (old self).must_report() and @log.repairs.size == 0 {
     if ender == :start_tag {
@@ -621,14 +702,13 @@ fn Builder.reopen(edit self, formatting: Formatting) {
   proved require @draft.can_afford(formatting.original)
   proved require are_seals_open(formatting.original, @draft.nodes, @draft.open)
   proved require is_listed(formatting, @sealed_in, @draft)
+  proved require @is_current(formatting) and not @is_open_past(0, formatting)
+  proved require not @waiting.has(formatting)
   claim @draft.open.last()?.id == formatting.id
   claim identical(@waiting, old @waiting)
 
   :element(original) = @draft.nodes[formatting.original].item else never
-  node = @draft.nodes.size
   @invent(formatting.id, :reopened(formatting.original), original.attributes())
-  @latest_copies.grow_to(formatting.original + 1, 0)
-  @latest_copies[formatting.original] = node
 }
 
 fn Builder.abandon(edit self, formatting: Formatting) {
@@ -648,9 +728,17 @@ fn Builder.invent(edit self, id: TagId, origin: Origin, attributes: Attributes) 
       and @draft.can_afford(original)
       and are_seals_open(original, @draft.nodes, @draft.open)
       and is_listed(Formatting { id, original }, @sealed_in, @draft)
+      and @is_current(Formatting { id, original })
+      and not @is_open_past(0, Formatting { id, original })
+      and not @waiting.has(Formatting { id, original })
   }
 
   node = @draft.open_element(id, origin, attributes, Span { start: @offset, end: @offset })
+  if origin is :reopened(original) {
+    @latest_copies.grow_to(original + 1, 0)
+    @latest_copies[original] = node
+  }
+
   action: Action = if origin is :implied { :implied(node) } else { :reopened(node) }
   @log.add(action, @schema.tags[id].name, @offset)
 }
@@ -658,11 +746,22 @@ fn Builder.invent(edit self, id: TagId, origin: Origin, attributes: Attributes) 
 fn Builder.close_down_to(edit self, depth: Size, ending: NodeId?) {
   proved require depth <= @draft.open.size
   claim @draft.open == (old @draft.open)[..depth]
+  claim every other: Formatting {
+    if @waiting.has(other) {
+      (old self).waiting.has(other) or (old self).is_open_past(depth, other)
+    }
+  }
+
   claim if depth == old @draft.open.size { identical(self, old self) }
   claim if (old self).must_report() and @log.repairs.size == 0 { identical(self, old self) }
 
   while @draft.open.size > depth {
     decreases @draft.open.size
+    invariant every other: Formatting {
+      if @waiting.has(other) {
+        (old self).waiting.has(other) or (old self).is_open_past(depth, other)
+      }
+    }
 
     @close_early(ending)
   }
@@ -675,6 +774,13 @@ fn Builder.close_early(edit self, ending: NodeId? = none) {
   claim @draft.open == (old @draft.open)[..old @draft.open.size - 1]
   claim identical(@draft.nodes, old @draft.nodes)
   claim if (old self).must_report() { @log.repairs.size > 0 }
+  claim every other: Formatting {
+    if @waiting.has(other) and not (old self).waiting.has(other) {
+      (old @draft.open).last() is some(last)
+        and formatting_of(last) == other
+        and not @overdue.has(last.node)
+    }
+  }
 
   closed = @close_innermost()
   if closed.origin is :implied or @schema.tags[closed.id].kind != :formatting {
@@ -690,6 +796,7 @@ fn Builder.close_early(edit self, ending: NodeId? = none) {
 
 fn Builder.keep_waiting(edit self, formatting: Formatting) {
   proved require @may_wait(formatting)
+  proved require @is_current(formatting) and not @is_open_past(0, formatting)
 
   if @waiting.add(formatting) is some(earliest) {
     @abandon(Formatting { id: formatting.id, original: earliest })
@@ -711,6 +818,12 @@ fn Builder.close_innermost(edit self) -> Open {
   claim identical(@draft.nodes, old @draft.nodes)
   claim if result.origin is not :implied and @schema.tags[result.id].kind == :formatting {
     @may_wait(Formatting { id: result.id, original: result.original() })
+      and (@overdue.has(result.node) or @is_current(formatting_of(result)))
+  }
+
+  claim not @is_open_past(0, formatting_of(result))
+  claim every other: Formatting {
+    if @waiting.has(other) { (old self).waiting.has(other) }
   }
 
   claim if (old self).has_nothing_to_end_in(result.node) {
@@ -727,7 +840,7 @@ fn Builder.end_formatting_in(edit self, sealed: NodeId) {
   proved require @draft.open.last() is some(last) and last.node == sealed and @draft.is_sealed(last)
   claim identical(@draft, old @draft)
   claim every other: Formatting {
-    if @waiting.has(other) { other.original <= sealed }
+    if @waiting.has(other) { (old self).waiting.has(other) and other.original <= sealed }
   }
 
   claim if (old self).has_nothing_to_end_in(sealed) {
@@ -748,6 +861,10 @@ fn Builder.end_formatting_in(edit self, sealed: NodeId) {
   for index, formatting in inside {
     invariant every other: Formatting {
       if @waiting.has(other) { (old @waiting).has(other) and not inside[..index].has(other) }
+    }
+
+    invariant every id, originals in old @unended {
+      if (originals.last() else 0) <= sealed { @unended[id] == originals }
     }
 
     invariant if (old self).has_nothing_to_end_in(sealed) {
@@ -774,6 +891,10 @@ fn Builder.close_overdue(edit self) {
   claim @draft.open.size <= old @draft.open.size
   claim @draft.open == (old @draft.open)[..@draft.open.size]
   claim @draft.keeps_seals(old @draft.open)
+  claim every other: Formatting {
+    if @waiting.has(other) { (old self).waiting.has(other) }
+  }
+
   claim if old @overdue.size == 0 { identical(self, old self) }
   claim if (old self).must_report() and @log.repairs.size == 0 { identical(self, old self) }
 

@@ -1,8 +1,9 @@
 // A tree that's being built. Nodes are only ever added, inside the innermost open element.
 import ./attributes { Attributes }
 import ./promises {
-  are_copies_faithful, do_copies_keep_blocks_out, do_copies_stay_sealed_in, encloses,
-  is_in_reading_order, is_original, is_sealed_in, keeps_out, obeys_table, repeated_bytes, seals,
+  are_copies_faithful, do_copies_keep_blocks_out, do_copies_stay_sealed_in, do_links_stay_ended,
+  encloses, is_in_reading_order, is_original, is_sealed_in, is_written_with, keeps_out, obeys_table,
+  repeated_bytes, seals,
 }
 import ./schema { Child, Schema, TagId, permits }
 import ./tags { Tag }
@@ -40,6 +41,7 @@ internal type Draft {
   claim are_copies_faithful(@nodes)
   claim do_copies_keep_blocks_out(@nodes)
   claim do_copies_stay_sealed_in(@nodes)
+  claim do_links_stay_ended(@nodes)
   claim @spent == repeated_bytes(@nodes) and 0 <= @spent <= @allowance
   claim every node in @nodes { node.span.start <= node.span.end }
   claim every entry in @open { encloses(@nodes, entry.node, @nodes.size) }
@@ -88,6 +90,20 @@ internal spec fn are_seals_open(node: NodeId, nodes: [Node], open: [Open]) -> Bo
   node < nodes.size and every outer in 0..node {
     if is_sealed_in(nodes, node, outer) {
       any entry in open { entry.node == outer }
+    }
+  }
+}
+
+// No start tag with this name has come since this node.
+internal spec fn is_latest(node: NodeId, tag: Tag, nodes: [Node]) -> Bool {
+  every later in node + 1..nodes.size { not is_written_with(nodes[later], tag) }
+}
+
+// Nothing with this tag has been reopened at this offset, or after it.
+internal spec fn are_copies_before(offset: Size, tag: Tag, nodes: [Node]) -> Bool {
+  every node in nodes {
+    if node.item is :element(element) and element.origin is :reopened(_) and element.tag == tag {
+      node.span.start < offset
     }
   }
 }
@@ -257,6 +273,14 @@ internal fn Draft.open_element(
       and identical(first.unread, attributes)
       and @can_afford(original)
       and are_seals_open(original, @nodes, @open)
+  }
+
+  proved require if @schema.tags[id].is_exclusive {
+    match origin {
+      :written => are_copies_before(span.start, @schema.tags[id], @nodes)
+      :reopened(original) => is_latest(original, @schema.tags[id], @nodes)
+      :implied => true
+    }
   }
 
   claim @open.last() is some(last)

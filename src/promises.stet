@@ -125,6 +125,24 @@ pub spec fn do_copies_stay_sealed_in(nodes: [Node]) -> Bool {
   }
 }
 
+pub spec fn is_written_with(node: Node, tag: Tag) -> Bool {
+  node.item is :element(element) and element.origin is :written and element.tag == tag
+}
+
+// An exclusive link is only reopened at an earlier place in the input than every later start tag
+// with its name. So it isn't reopened around the next link either.
+pub spec fn do_links_stay_ended(nodes: [Node]) -> Bool {
+  every node in nodes {
+    if node.item is :element(link)
+        and link.origin is :reopened(original)
+        and link.tag.is_exclusive {
+      every later in original + 1..nodes.size {
+        if is_written_with(nodes[later], link.tag) { node.span.start < nodes[later].span.start }
+      }
+    }
+  }
+}
+
 // One of these tags names a sealed tag as a parent.
 pub spec fn names_sealed_parent(ids: [TagId], tags: [Tag]) -> Bool {
   any id in ids {

@@ -44,7 +44,7 @@ fn Queue.take_first(edit self) -> NodeId {
   claim @id == old @id and @order.size < old @order.size
   claim every node in @order.unordered() { (old @order).unordered().has(node) }
   claim (old @order).unordered().has(result) and (old @order).peek() == result
-  claim every node in @members { (old @members).has(node) }
+  claim every node in @members { (old @members).has(node) and node != result }
   claim @has_member_on_top()
 
   first = @order.pop(is_earlier) else never
@@ -99,6 +99,7 @@ internal fn Waiting.add(edit self, formatting: Formatting) -> NodeId? {
 
 // Returns whether it was waiting.
 internal fn Waiting.remove(edit self, formatting: Formatting) -> Bool {
+  claim result == (old self).has(formatting)
   claim every other: Formatting {
     if @has(other) { (old self).has(other) and other != formatting }
   }
@@ -113,7 +114,7 @@ internal fn Waiting.take_first(edit self, index: Size) -> Formatting {
   claim result.id == (old @queues)[index].id and @count() < (old self).count()
   claim (old self).has(result)
   claim every other: Formatting {
-    if @has(other) { (old self).has(other) }
+    if @has(other) { (old self).has(other) and other != result }
   }
 
   Formatting { id: @queues[index].id, original: @queues[index].take_first() }
