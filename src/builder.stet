@@ -388,13 +388,12 @@ fn Builder.end_element(edit self, id: TagId, ender: Ender) {
   }
 
   if @schema.tags[id].kind != :formatting {
-    proof reach_is_exact(self, id)
+    proof inline_link_is_found(self, id)
     return @end_at(@draft.depth_of(id), id, ender)
   }
 
   proof last_has_tag(@draft.open, id)
-  proof link_is_open(self, id)
-  spec before = self
+  proof formatting_link_is_found(self, id)
   original = @unended[id].last() else return @end_at(@draft.depth_of_implied(id), id, ender)
   spec is_valid = @is_unrepaired() and @draft.open.last()?.id == id
   prove if is_valid {
@@ -409,7 +408,9 @@ fn Builder.end_element(edit self, id: TagId, ender: Ender) {
   _ = @unended[id].pop()
 }
 
-proof fn reach_is_exact(builder: Builder, id: TagId) {
+// Until the first repair, these two say that the parser finds an earlier link just when a strict
+// reader would.
+proof fn inline_link_is_found(builder: Builder, id: TagId) {
   require id < builder.schema.tags.size
   claim if builder.is_unrepaired()
       and builder.schema.tags[id].is_exclusive
@@ -418,11 +419,9 @@ proof fn reach_is_exact(builder: Builder, id: TagId) {
   }
 }
 
-proof fn link_is_open(builder: Builder, id: TagId) {
+proof fn formatting_link_is_found(builder: Builder, id: TagId) {
   require id < builder.schema.tags.size and builder.schema.tags[id].kind == :formatting
   claim builder.has_link_to_end(id) == (nodes_with_tag(builder.draft.open, id).size > 0)
-
-  last_has_tag(builder.draft.open, id)
 }
 
 // Ends this formatting, whether it's waiting, open or abandoned.
@@ -757,11 +756,6 @@ fn Builder.close_down_to(edit self, depth: Size, ending: NodeId?) {
 
   while @draft.open.size > depth {
     decreases @draft.open.size
-    invariant every other: Formatting {
-      if @waiting.has(other) {
-        (old self).waiting.has(other) or (old self).is_open_past(depth, other)
-      }
-    }
 
     @close_early(ending)
   }
@@ -859,6 +853,7 @@ fn Builder.end_formatting_in(edit self, sealed: NodeId) {
   }
 
   for index, formatting in inside {
+    invariant @log.counted.offset <= @offset  // This saves the prover a long search.
     invariant every other: Formatting {
       if @waiting.has(other) { (old @waiting).has(other) and not inside[..index].has(other) }
     }
