@@ -47,8 +47,9 @@ For a demo, run `stet build demo/main.stet -o tmp/demo`, and then `tmp/demo`, or
 | `parents` | If there are any, it has to be directly inside one. The first is inserted when none is open. |
 | `is_end_optional` | Leaving out its end tag doesn't count as a repair. |
 | `is_sealed` | A slip inside it stays there. See "Sealed quotes and cells", below. |
+| `is_exclusive` | Its start tag ends the earlier element with that tag. See "Exclusive links", below. |
 
-`Schema.new` fails if a name can't be written, is repeated or is unknown, if two rows contradict each other, if what's inserted would go round in a circle, or if a tag is sealed that can't be. `parse` never fails.
+`Schema.new` fails if a name can't be written, is repeated or is unknown, if two rows contradict each other, if what's inserted would go round in a circle, if a tag is sealed that can't be, or if a block is exclusive. `parse` never fails.
 
 Formatting that holds `:anything` holds the blocks that are written inside it, and its end tag closes them. That can split a table: in `<font><table><tr><td>a</font>b<td>c</table>`, "b" falls out of its cell and "c" gets a second table. To avoid it, seal the table, or let the formatting hold only `:inline` content. A reopened copy acts that way already: it's cut short at a block and carries on inside, unless the block names it as a parent.
 
@@ -76,11 +77,27 @@ A sealed tag has to be a block that holds `:anything`, or whose first child (and
 
 **The price** is that a sealed element that's never ended keeps the rest of the post. In `[list][*][quote]a[/list]b`, the list's end tag is dropped, and "b" is part of the quote.
 
+## Exclusive links
+No tag is exclusive by default, so one forgotten `</a>` can turn the rest of a page into a link. Any tag but a block may be marked:
+
+```stet
+schema = Schema.new([Tag { name: "a", kind: :formatting, holds: :anything, is_exclusive: true }])
+parsed = tagmend.parse("<a href=x>one<a href=y>two</a>three", schema, :angle)
+```
+That gives `a(one)a(two)three`, and the repair `1:14: closed a`.
+
+An exclusive start tag, self-closing or not, first ends the element that an end tag in its place would belong to. That element is never reopened, and claims no later end tag.
+- **If it or its copy is open,** it's `:closed`, after all that's open inside it, blocks included. Other formatting in there is cut short and carries on.
+- **If it's waiting,** it's `:abandoned`.
+- Either is a repair at the new start tag, even if the end tag is optional, so such input isn't valid. An implied element ends without one.
+
+**A link never ends a sealed element.** If the earlier link is around one that the new link is in, it's out of reach, as it would be for an end tag. Formatting is then closed, and reported, as soon as all that's open inside it has ended. So in `<a href=x><quote>one<a href=y>two</a></quote>three`, x is around the whole quote but not "three". An `:inline` or implied link just stays open. That can leave one link inside another, and so can a table that implies links.
+
 ## The result
 It borrows from the input and the schema.
 - `tree.walk()` visits everything in order without recursion, so use it for untrusted input, which can nest to any depth. There are also `tree.nodes`, `top_level()`, `children(id)` and `plain_text()`. Each node has its parent, and its span of bytes in the input.
 - An element's `origin` is `:written`, `:implied` or `:reopened(original)`. It has `attributes()`, `attribute("href")`, and `value()` for `[color=red]`.
-- A repair has a `tag`, a position `at`, and an `action`: `:implied`, `:closed`, `:cut_short`, `:reopened` or `:abandoned`, each with the element's id, or `:dropped_end_tag`. Its `is_sealed_in` is set if formatting was abandoned because its sealed element ended, and not for a limit.
+- A repair has a `tag`, a position `at`, and an `action`: `:implied`, `:closed`, `:cut_short`, `:reopened` or `:abandoned`, each with the element's id, or `:dropped_end_tag`. Its `is_sealed_in` is set if formatting was abandoned because its sealed element ended, and not for a limit. Its `is_superseded` is set if that was because a new link started.
 
 ## Limits on reopening
 Without them, a hostile post could make a tree of quadratic size. Both are arguments of `parse` and count over the whole post, sealed or not. Formatting that's over either is `:abandoned`. To reopen everything, pass `Size.largest()` for both.
@@ -112,8 +129,9 @@ These hold for every table and input. Most are claims on `parse` in tagmend.stet
 - A reopened element that holds `:anything` has no block as its child, except one that names it as a parent.
 - Formatting that starts inside a sealed element covers nothing outside it: each copy is inside every sealed element that its original is in.
 - Before the end of the input, a sealed element is only ended by a sealed tag's end tag, or by a start tag that names a sealed parent, itself or through the parents that would be implied for it. That claim is on `Builder.add`, which each token goes through. That the start tag did go back to such a parent is only tested.
+- Once an exclusive link has started, no earlier link with that tag is reopened, whether after it or around it.
 - The start tags that reopened elements repeat never add up to more than the allowance.
-- Input that obeys the table, with every end tag in its place, gets no repairs, and each node has the parent that it was written in. Any other input gets at least one repair, if no end tag in the table is optional.
+- Input that obeys the table, with every end tag in its place and no link that ends another, gets no repairs, and each node has the parent that it was written in. Any other input gets at least one repair, if no end tag in the table is optional.
 - Each element's contents follow it in `tree.nodes` without a break. `children` and `top_level` list just the nodes with that parent, in order, and `plain_text` joins all the text. A `walk` visits each node once, in order and inside its parent, and leaves each element after its last child.
 
 The proofs take the split as given. They'd still hold if a tag were taken for text, or if a pair or the text after a quote were taken for part of a start tag. Nor do they say that a written element's attributes are the ones in its start tag.
@@ -122,13 +140,14 @@ The proofs take the split as given. They'd still hold if a tag were taken for te
 
 ## What's only tested
 Generated tables and posts, in both syntaxes, are checked against the rules in NOTES.md and against a plain model that gives each tree and repair. That covers:
-- That formatting covers the text between its tags, as far as the end of any sealed element that it starts in, and no other, unless it was out of its end tag's reach. Also that it's never given up without a repair that says so.
+- That formatting covers the text between its tags, as far as the end of any sealed element that it starts in or the next link that ends it, and no other, unless it was out of reach of the tag that would end it. Also that it's never given up without a repair that says so.
 - Which elements are closed, implied, reopened or abandoned, and the repairs for those that are closed or abandoned and for dropped end tags.
 - Optional end tags, and what's out of reach.
+- That a new link closes the one before, and that a table with nothing exclusive gets the trees and repairs that it always did.
 - That every tag and comment is found, where a start tag with quotes ends, and reading attributes.
 
 Other tests cover:
 - That a tag which has lost its last quote doesn't swallow the text up to a later tag's value. A stray quote in the text itself can still pair with it.
 - That the sloppy spellings give the attributes that were meant, and hide no text after a lost quote.
 - A repair's line and column, and which tables `Schema.new` refuses.
-- That time and the size of the result are in proportion to the input, on 30 large and hostile shapes. With no limit on reopening, the result can be quadratic, and the time stays in proportion to it. 2 MB of ordinary markup takes about 20 ms. A hostile post can spend its whole allowance on three-byte tags. With 13 formatting tags, 200 KB then took 0.2 s and 140 MB, and 2 MB took 1.5 s and 1.3 GB. So limit the size of posts, or pass a smaller allowance.
+- That time and the size of the result are in proportion to the input, on 36 large and hostile shapes. With no limit on reopening, the result can be quadratic, and the time stays in proportion to it. 2 MB of ordinary markup takes about 20 ms. A hostile post can spend its whole allowance on three-byte tags. With 13 formatting tags, 200 KB then took 0.2 s and 140 MB, and 2 MB took 1.5 s and 1.3 GB. So limit the size of posts, or pass a smaller allowance.
