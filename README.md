@@ -121,22 +121,25 @@ A tag that has lost its last quote, as `<a href="x>` has, ends at its bracket an
 
 ## What's proved
 These hold for every table and input. Most are claims on `parse` in tagmend.stet, whose terms are in src/promises.stet.
-- `Schema.new`, `parse` and each call that reads the result end without a panic. That leaves out running out of memory, and `children` checks at run time that its id is in the tree.
+
+**Telling tags from text is mostly just tested.** The rules below are about the text and tags that the parser found. They'd still hold if it took a tag for text, took raw text for a tag, misread an attribute, or took some of your words for part of a start tag. That last can happen, as in `x<i then y -> 0` or after a lost quote, and those words are then missing from the tree's text.
+
+- `Schema.new`, `parse` and each call that reads the result end without a panic, unless memory runs out or you give `children` an id that isn't in the tree.
 - Every element and text has a parent that the table allows.
-- The input is split into text, comments and tags with no gap or overlap. Each text and comment is in the tree once, unchanged and in order, and so is each start tag's name and span.
-- Only end tags are left out, and they have nothing in their brackets but a slash, a name from the table and spaces. A start tag begins with its name, and only runs past a closing bracket that comes after a quote or ends a pair such as `[id]`. A comment stops at its first `-->`, and a doctype at its first `>`.
-- Every other node is an element that's marked as implied or reopened, and has a repair with its id, tag and offset. No repair says that of any other node. A reopened element has the tag and attributes of the written formatting that it points to.
-- A reopened element that holds `:anything` has no block as its child, except one that names it as a parent.
+- Every byte of the input is in exactly one text, comment or tag. Each text, comment and start tag is in the tree once, in order. Text and comments are unchanged, and a start tag keeps its name and span.
+- Only end tags are left out, and they have nothing in their brackets but a slash, a name from the table and spaces.
+- A start tag begins with its name. Unless it has a quote in it, it stops at its first closing bracket, not counting pairs such as `[id]`. A comment stops at its first `-->`, and a doctype at its first `>`.
+- Every node that you didn't write is an element that's marked as implied or reopened, and has a repair with its id, tag and offset. No repair says that of any other node.
+- A reopened element has the tag and attributes of the written formatting that it points to. If it holds `:anything`, it has no block as its child, except one that names it as a parent.
 - Formatting that starts inside a sealed element covers nothing outside it: each copy is inside every sealed element that its original is in.
-- Before the end of the input, a sealed element is only ended by a sealed tag's end tag, or by a start tag that names a sealed parent, itself or through the parents that would be implied for it. That claim is on `Builder.add`, which each token goes through. That the start tag did go back to such a parent is only tested.
-- Once an exclusive link has started, no earlier link with that tag is reopened, whether after it or around it.
+- Only three things can end a sealed element: a sealed tag's end tag, a start tag that names a sealed parent (itself, or through the parents that would be implied for it), and the end of the input. Which elements such a tag ends, if any, is only tested.
+- Once an exclusive link has started, no earlier link with that tag is reopened, whether after it or around it. That the new link closes one that's still open is only tested.
 - The start tags that reopened elements repeat never add up to more than the allowance.
-- Input that obeys the table, with every end tag in its place and no link that ends another, gets no repairs, and each node has the parent that it was written in. Any other input gets at least one repair, if no end tag in the table is optional.
+- Valid input gets no repairs, and each node has the parent that it was written in. Here *valid* means that it obeys the table, has every end tag in its place (even the optional ones), and has no exclusive link inside another with its tag, unless that tag is `:inline` and a sealed element lies between them.
+- If no end tag in the table is optional, any other input gets at least one repair.
 - Each element's contents follow it in `tree.nodes` without a break. `children` and `top_level` list just the nodes with that parent, in order, and `plain_text` joins all the text. A `walk` visits each node once, in order and inside its parent, and leaves each element after its last child.
 
-The proofs take the split as given. They'd still hold if a tag were taken for text, or if a pair or the text after a quote were taken for part of a start tag. Nor do they say that a written element's attributes are the ones in its start tag.
-
-`stet add` counts 2 guards and 2 loops as unproved, since it doesn't use the claims. `stet prove deps` proves the package. In your own code, `claim never panics` can be proved of a function that calls `parse`, but `must not panic` is refused.
+`stet add` counts 2 guards and 3 loops as unproved, since it doesn't use the claims. `stet prove deps` proves the package. In your own code, don't count on proving `claim never panics` of a function that calls `parse`, since that failed when it was last tried (see REVIEWS.md). `must not panic` is refused.
 
 ## What's only tested
 Generated tables and posts, in both syntaxes, are checked against the rules in NOTES.md and against a plain model that gives each tree and repair. That covers:
