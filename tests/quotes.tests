@@ -1,6 +1,6 @@
 // Posts in which some tags have lost their last quote, and other tags have awkward values.
-import tagmend { Schema, Syntax }
-import ./helpers { help_page_tags, mended }
+import tagmend { Schema, Syntax, Tag }
+import ./helpers { help_page_tags, mended, outline, repair_places, sealed_tags }
 import ./samples { bracketed }
 
 // A value may hold brackets and whole tags, and may begin like anything that can follow a value.
@@ -46,6 +46,48 @@ test "a missing quote costs no text and no tag" (parts: List<Part>, mark: Quote,
     :element(element) = node.item else return none
     element.attributes().last().map(found => "{found.value}")
   })
+}
+
+// Returns the outline, and then each repair. The post's first bracket gives its syntax.
+fn outcome(source: Str) -> List<Text> {
+  links = [Tag { name: "a", kind: :formatting }, Tag { name: "url", kind: :inline }]
+  schema = Schema.new(sealed_tags() + links)
+  parsed = tagmend.parse(source, schema, if source.starts_with("<") { :angle } else { :square })
+  [outline(parsed)] + repair_places(parsed)
+}
+
+test "a lost quote doesn't pair with a later tag's, past a bracket in that tag" {
+  title = each("Home > Help", "a < b")
+  expect outcome("<a href='x>one</a> <a title=\"{title}\" href='help?id=3'>two</a>")
+    == ["<a(href='x) one> <a(title={title})(href=help?id=3) two>"]
+  expect outcome(`[quote="Ann]hello[/quote] [quote=[clan]Bob link="topic=3"]hi[/quote]`)
+    == [`<quote(="Ann) hello> <quote(=[clan]Bob)(link=topic=3) hi>`]
+}
+
+test "a lost quote doesn't pair with one that's nested in a later tag's value" {
+  expect outcome(`<a href='x>one</a> <a href="javascript:open('page.htm?id=3')">two</a>`)
+    == [`<a(href='x) one> <a(href=javascript:open('page.htm?id=3')) two>`]
+  expect outcome(`[quote='Ann]hello[/quote] [url="javascript:go('id=3')"]two[/url]`)
+    == [`<quote(='Ann) hello> <url(=javascript:go('id=3')) two>`]
+}
+
+test "a tag that has lost both its quote and its bracket is text" {
+  expect outcome(`[url="x click here [url="page?id=3"]two[/url]`)
+    == [`[url="x click here <url(=page?id=3) two>`]
+}
+
+test "a value may hold brackets and whole tags" {
+  expect outcome(`<a title="<b>x</b>" href='y?id=3'>t</a>`)
+    == ["<a(title=<b>x</b>)(href=y?id=3) t>"]
+
+  script = each(
+    "if (a<b && c>d) go('id=3')",
+    "if (c>d && a<b) go('id=' + n)",
+    "if (c>d && a<b) s = 'x'; n = 1",
+    "alert('a<b is bad'); go = 'page?id=' + n + '>'",
+    "show(<a href='page?id='>x</a>)",
+  )
+  expect outcome("<a onclick=\"{script}\">t</a>".repeat(2)) == ["<a(onclick={script}) t>".repeat(2)]
 }
 
 test "a lost quote may pair with a stray one" {
