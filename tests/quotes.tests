@@ -1,7 +1,8 @@
 // Posts in which some tags have lost their last quote, and other tags have awkward values.
+import random
 import tagmend { Schema, Syntax, Tag }
 import ./helpers { help_page_tags, mended, outline, repair_places, sealed_tags }
-import ./samples { bracketed }
+import ./samples { bracketed, pick }
 
 // A value may hold brackets and whole tags, and may begin like anything that can follow a value.
 const value_scraps: List<Text> = [
@@ -25,7 +26,7 @@ test "a missing quote costs no text and no tag" (parts: List<Part>, mark: Quote,
       }
       :end_tag => source.add(bracketed("/span", syntax))
       :quoted(Value { lead_in, scraps }) => {
-        value = scraps.map(pick => value_scraps[pick % value_scraps.size]).join("")
+        value = scraps.map(scrap => value_scraps[scrap % value_scraps.size]).join("")
         source.add(
           bracketed("span{lead_ins[lead_in % lead_ins.size]}{quote}{value}{quote}", syntax)
         )
@@ -46,6 +47,80 @@ test "a missing quote costs no text and no tag" (parts: List<Part>, mark: Quote,
     :element(element) = node.item else return none
     element.attributes().last().map(found => "{found.value}")
   })
+}
+
+// Each # is a quote of the other kind than the value's own.
+const nested_scraps: List<Text> = [
+  "go(#id=3#)", "#a b#", "dogs# ", "x=#1#", "<u x=#y=#>", "[u=#]#]",
+]
+
+// A start tag as it's written, and the attributes that its author meant.
+data Draft { written: Text = "", meant: List<Text> = [] }
+
+fn Draft.add(edit self, name: Str, quote: Str, value: Str) {
+  @written.add("{if name.is_empty() { "" } else { " " }}{name}={quote}{value}{quote}")
+  @meant.push("{name}={value}")
+}
+
+// Draws whole attributes, with either kind of quote or none.
+fn random_attributes(edit rng: random.Rng, syntax: Syntax) -> Draft {
+  // A tag from the table would count, inside one that isn't in it.
+  var scraps = value_scraps.map(scrap => scrap.replace("b", "u")) + nested_scraps
+
+  // A tag is text if it has both a pair and a closing bracket in quotes.
+  has_pairs = syntax == :square and rng.chance(0.5)
+  if has_pairs { scraps.retain(scrap => not scrap.has(']')) }
+
+  var draft = Draft {}
+  for name in ["", "x", "y", "z"][rng.below(2)..rng.between(1, 4)] {
+    quote = pick(edit rng, ["\"", "'", ""])
+    if quote.is_empty() {
+      draft.add(name, "", if has_pairs { "[clan]Bob" } else { "1" })
+    } else {
+      value = List.filled_by(rng.below(4), _ => scraps[rng.below(scraps.size)]).join("")
+      draft.add(name, quote, value.replace("#", if quote == "'" { "\"" } else { "'" }))
+    }
+  }
+
+  draft
+}
+
+// The post keeps within README.md's limits: it has no stray quote, no value ends in half a tag, and
+// the tag after one that has lost its bracket is whole.
+test "a lost quote hides no text, whatever the later tags hold" (seed: u32, syntax: Syntax) {
+  var rng = random.new(seed)
+  schema = Schema.new(help_page_tags())
+  for _ in 0..20 {
+    var source = "", words = "", meant = List<List<Text>>(), is_bracket_lost = false
+    for number in 0..rng.below(6) {
+      var draft = random_attributes(edit rng, syntax)
+      is_quote_lost = not is_bracket_lost and rng.chance(0.5)
+      is_bracket_lost = is_quote_lost and rng.chance(0.3)
+      if is_quote_lost {
+        draft.add("last", "", "{pick(edit rng, ["\"", "'"])}page?id={number}")
+      }
+
+      // A tag that isn't in the table is text, and so is one that never ends.
+      name = pick(edit rng, ["span", "span", "grin"])
+      tag = bracketed(name + draft.written, syntax)
+      written = if is_bracket_lost { tag[..tag.size - 1] } else { tag }
+      if name == "span" and not is_bracket_lost {
+        meant.push(draft.meant)
+      } else {
+        words += written
+      }
+
+      source.add("{written} w{number} ")
+      words.add(" w{number} ")
+    }
+
+    tree = tagmend.parse(source, schema, syntax).tree
+    expect (source, tree.plain_text()) == (source, words)
+    expect meant == tree.nodes.filter_map(node => {
+      :element(element) = node.item else return none
+      element.attributes().map(found => "{found.name}={found.value}")
+    })
+  }
 }
 
 // Returns the outline, and then each repair. The post's first bracket gives its syntax.

@@ -21,6 +21,8 @@ pub fn bracketed(inside: Str, syntax: Syntax) -> Text {
   "{Char(syntax.opener)}{inside}{Char(syntax.closer)}"
 }
 
+pub fn pick(edit rng: random.Rng, choices: [Str]) -> Text { choices[rng.below(choices.size)] }
+
 // Whatever is inside raw text becomes text, and texts that touch become one.
 pub fn post_of(parts: [Piece], tags: [Tag], syntax: Syntax, max_reopened: Size) -> Post {
   var source = "", pieces = List<Piece>(), raw: Size? = none

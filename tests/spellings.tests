@@ -2,6 +2,7 @@
 import random
 import tagmend { Schema, Syntax }
 import ./helpers { forum_tags, mended, outline }
+import ./samples { pick }
 
 fn unrepaired(source: Str, syntax: Syntax = :angle) -> Text {
   schema = Schema.new(forum_tags())
@@ -58,8 +59,6 @@ test "other unreadable tags are text" {
     each("[br / ]", "[url=a[x-y]]", "[url=a[é]]", "[url=a[x[y]]]", "[url=a[x y]]", "[url x[1]=a]")
   expect unrepaired(square, :square) == square
 }
-
-fn pick(edit rng: random.Rng, choices: [Str]) -> Text { choices[rng.below(choices.size)] }
 
 test "attributes between angle brackets mean the same however they're joined" (seed: u32) {
   var rng = random.new(seed), written = "", meant = "", gap = " "
