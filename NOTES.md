@@ -13,7 +13,7 @@
 7. No post, however hostile, crashes the parser, or takes time or memory out of proportion to its size.
 8. The start tags that my reopened elements repeat never add up to more than the allowance, whatever the table and the post.
 9. Formatting is never given up without a repair that says so.
-10. No sloppy spelling of a tag hides text that follows a tag with a lost quote.
+10. Outside the limits that README.md gives, a lost quote hides none of the text after its tag. No sloppy spelling of a tag hides any more.
 11. Formatting that I start inside a sealed element never covers anything outside it, whatever the table and the post.
 12. A sealed element is ended only by the end tag of a sealed tag, by a start tag that goes back to a parent with a sealed tag (directly, or through implied parents), or by the end of the input.
 13. Once I start an exclusive link, no earlier link with that tag is ever reopened.
@@ -39,8 +39,8 @@
 - These are text, and get no repair: a tag that isn't in the table, a tag or comment that never ends, a start tag whose attributes can't be read (along with what's in its quotes), and an end tag with attributes.
 - Between angle brackets a word alone is an attribute, so `a<b and c>d` has a tag in it if the table has `b`.
 - Between square brackets every attribute needs a value, so `[i think so]` is text. An unquoted value there may be several words on one line, as in `[quote=Ann Lee]`.
-- A quote only counts if its partner is followed by whitespace, another `name=`, the tag's end or one of README.md's sloppy spellings, and doesn't come straight after an `=` in a later tag. Otherwise it's part of an unquoted value.
-- So a lost quote may pair with a stray one, and a value that ends in half a tag is taken for a lost quote.
+- A quote only counts if its partner is followed by whitespace, another `name=`, the tag's end or one of README.md's sloppy spellings, and the value wouldn't end in half a tag. Otherwise it's part of an unquoted value.
+- For that rule, a start tag is any opening bracket that a name follows. Once it has a quote that doesn't open a value, its later quotes aren't paired up, so `"c>d && a<b && go('id=' + n)"` is a whole value. A partner straight after an `=` in such a tag still doesn't count.
 - `<img alt="a > b" / >`, `<font face="A B", title="a > b">` and their like are text, though each of their spellings is allowed, since they look just like a lost quote followed by a stray one.
 - A comma is only ignored if it touches the closing quote before it. Any other is part of a name or a value.
 - With angle brackets, `<!-- … -->` and a doctype are comments. They stay where they are, even in an implied element that holds raw text, and need no repair.

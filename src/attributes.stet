@@ -144,16 +144,24 @@ fn Attributes.can_follow_value(self, at: Size) -> Bool {
   @tidy_tag_end(at) is not none or (end > at and @after_equals(end) is not none)
 }
 
-// Returns the value and where it ends. A quote only counts if its partner could end a value, so
-// that the one in <a href="x> doesn't swallow the text up to the next link.
+// Returns the value and where it ends. A quote doesn't count if its partner belongs to a later
+// tag's value, so that the one in <a href="x> doesn't swallow the text up to the next link.
 fn Attributes.quoted_value(self, start: Size) -> (Str, Size)? {
+  (value, end) = try @between_quotes(start)
+  later = @later_value(start + 1, start + 1 + value.size) else return (value, end)
+
+  // With no closing bracket on the way, as in "a<b =", it takes a closed value to show a later tag.
+  if value.has(@syntax.closer) or @between_quotes(later) is not none { none } else { (value, end) }
+}
+
+// A quote's partner is the next of its kind, and has to be somewhere that a value could end.
+fn Attributes.between_quotes(self, start: Size) -> (Str, Size)? {
   quote = try @text.get(start)
   if quote is not ('"' | '\'') { return none }
   end = start + 1 + try @text.bytes[start + 1..].find(quote)
   value = @text[start + 1..end]
   if @after_sloppy_join(value, end + 1) is some(next) { return (value, next) }
   if not spaces.has(try @text.get(end + 1)) and not @can_follow_value(end + 1) { return none }
-  if leads_to_later_value(value, @syntax) { return none }
   (value, end + 1)
 }
 
@@ -180,12 +188,48 @@ fn Attributes.after_sloppy_join(self, value: Str, at: Size) -> Size? {
 
 fn ends_in_equals(text: [u8]) -> Bool { text.trim_end_chars(spaces).ends_with("=") }
 
-// Returns whether this ends one tag and stops at an equals sign in another, as x>a</a> <a href=
-// does. A quote that comes next is the start of that tag's value, whatever follows it.
-fn leads_to_later_value(text: [u8], syntax: Syntax) -> Bool {
-  after_tag = text.cut_last(syntax.closer).1 else return false
-  later_tag = after_tag.cut_last(syntax.opener).1 else return false
-  later_tag.find_in(name_enders) != 0 and ends_in_equals(later_tag)
+// Where a byte is, leaving aside quoted values. A tag is untidy once it has a quote that doesn't
+// open a value, and then no later one does. That keeps a<b && go('id=' + n) from ending in a value.
+type Place = outside_tags | in_tag | in_untidy_tag
+
+// If the partner opens a quoted value of a tag that begins after `start`, or is inside one, returns
+// where that value starts.
+//
+// Any opening bracket may begin that tag, even one that seems to be in quotes, since another quote
+// may have been lost too. So `place` follows the latest bracket, whatever `open_quote` says.
+fn Attributes.later_value(self, start: Size, partner: Size) -> Size? {
+  require start <= partner < @text.size
+
+  text = @text.bytes[..partner]
+  var at = start + try text[start..].find(@syntax.opener)
+  var place = Place.outside_tags, open_quote: Size? = none
+  while at < partner {
+    decreases @text.size - at
+
+    if text[at] == @syntax.closer {
+      place = :outside_tags
+    } else if text[at] == @syntax.opener {
+      if @pair_end(at) is some(after) {
+        at = after
+        continue
+      }
+
+      place = if name_enders.has(@text[at + 1]) { :outside_tags } else { :in_tag }
+    } else if text[at] is '"' | '\'' {
+      opens_value = place == :in_tag and ends_in_equals(text[..at])
+      if place == :in_tag {
+        place = if opens_value { :outside_tags } else { :in_untidy_tag }
+      }
+
+      if open_quote is not none { place = :in_tag }
+      open_quote = if opens_value { at } else { none }
+    }
+
+    at += 1
+  }
+
+  if open_quote is none and place != :outside_tags and ends_in_equals(text) { return partner }
+  open_quote
 }
 
 // Between square brackets, a value can be several words on one line, as in [quote=Ann Lee].

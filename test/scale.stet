@@ -30,6 +30,10 @@ const shapes: List<Shape> = [
   Shape { parts: [`<b x="`, `<b x='`] },
   Shape { parts: [`<b x="<b y=1 z=" `, " "] },
   Shape { parts: [`<b x="><b y=`, `<b x="?y=1>`] },
+  Shape { parts: [`<b x='`, `<b y="<b z=1 `, `' `] },
+  Shape { parts: [`<b x='<b y="1' `, " "] },
+  Shape { parts: [`<b x="<b y=`, " ", "'", `">`] },
+  Shape { parts: [`[b="`, "[b=[a]", "[word", `="]`], syntax: :square },
   Shape { parts: ["<b", ` z="<b x='1 2', y=3"`, ` z=">">`] },
   Shape { parts: [`<b x="1",`, " ", `<b x="1"/`, " "] },
   Shape { parts: ["[b=", "a[] [1]", "[", "word"], syntax: :square },

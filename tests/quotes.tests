@@ -165,8 +165,17 @@ test "a value may hold brackets and whole tags" {
   expect outcome("<a onclick=\"{script}\">t</a>".repeat(2)) == ["<a(onclick={script}) t>".repeat(2)]
 }
 
+test "a lost quote doesn't pair with a later tag's, past a stray quote in that tag" {
+  expect outcome(`[quote="Ann]hello[/quote] [quote=[clan]O'Neil link="topic=3"]hi[/quote]`)
+    == [`<quote(="Ann) hello> <quote(=[clan]O'Neil)(link=topic=3) hi>`]
+}
+
 test "a lost quote may pair with a stray one" {
   expect mended(`<span x="Ann>so :-"> ok`) == "<span(x=Ann>so :-)  ok>"
+}
+
+test "a lost quote may pair with the next tag's lost one, if its bracket was lost too" {
+  expect outcome(`[url="x click [url="?id=3]two[/url]`) == ["<url(=x click [url=)(?id=3) two>"]
 }
 
 test "a value that ends in half a tag is taken for a lost quote" {
