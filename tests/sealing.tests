@@ -44,6 +44,34 @@ test "a quote's end tag ends an unfinished table inside it" {
     == ["<quote <table <tr <td a>>>>b", "table closed at 23"]
 }
 
+// As in README.md, these cells and rows need their end tags.
+fn with_strict_cells() -> List<Tag> {
+  sealed_tags().map(tag => if tag.is_sealed { Tag { ..tag, is_end_optional: false } } else { tag })
+}
+
+test "swapped end tags in an inner table don't tear the outer one" {
+  source = "[table][tr][td][table][tr][td]a[/tr][/td][/table]b[/td][td]c[/td][/tr][/table]"
+  expect outcome(source, with_strict_cells())
+    == ["<table <tr <td <table <tr <td a>>>b><td c>>>", "td closed at 31", "td dropped at 36"]
+}
+
+test "the end tags of a cell and a row don't end an inner table that lacks its own" {
+  source = "[table][tr][td][table][tr][td]a[/td][/tr][/td][/tr][/table]b"
+  expect outcome(source, with_strict_cells()) == [
+    "<table <tr <td <table <tr <td a>>>b>>>",
+    "td dropped at 41",
+    "tr dropped at 46",
+    "td closed at 60",
+    "tr closed at 60",
+    "table closed at 60",
+  ]
+}
+
+test "a cell's end tag ends an unfinished quote inside it" {
+  expect outcome("[table][tr][td][quote]a[/td][td]b[/td][/tr][/table]", with_strict_cells())
+    == ["<table <tr <td <quote a>><td b>>>", "quote closed at 23"]
+}
+
 test "a sealed element that's never ended keeps the rest of the post" {
   expect outcome("[list][*][quote]a[/list]b")
     == ["<list <* <quote ab>>>", "list dropped at 17", "quote closed at 25", "list closed at 25"]
