@@ -283,6 +283,9 @@ fn Builder.add(edit self, token: Token) {
     :text | :comment => false
   }
 
+  // The end tag of a cell or a row never ends a sealed table.
+  claim if token.kind is :end_tag(id) { @draft.keeps_ancestors_of(id, old @draft.open) }
+
   @offset = token.span.start
   match token.kind {
     :text => @add_text(token.span)

@@ -180,6 +180,16 @@ internal spec fn Draft.keeps_seals(self, before: [Open]) -> Bool {
   }
 }
 
+// Each sealed element that was open before is still open, if its tag is this one's first parent, or
+// that one's first parent, and so on up.
+internal spec fn Draft.keeps_ancestors_of(self, id: TagId, before: [Open]) -> Bool {
+  id < @schema.tags.size and every index, entry in before {
+    if entry.id != id and @schema.with_usual_ancestors(id).has(entry.id) {
+      not seals(@schema.tags[entry.id], entry.origin) or @open.get(index) == entry
+    }
+  }
+}
+
 // Returns the depth of the innermost sealed element, or 0 if none is open.
 internal fn Draft.seal_depth(self) -> Size { @open.last()?.seal_depth else 0 }
 

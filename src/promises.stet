@@ -150,6 +150,17 @@ pub spec fn names_sealed_parent(ids: [TagId], tags: [Tag]) -> Bool {
   }
 }
 
+// Each of these tags has the next as its first parent, and the last has no parent.
+pub spec fn are_first_parents(chain: [TagId], tags: [Tag]) -> Bool {
+  (every id in chain { id < tags.size }) and every index, id in chain {
+    if chain.get(index + 1) is some(next) {
+      tags[id].parents.size > 0 and tags[id].parents[0] == tags[next].name
+    } else {
+      tags[id].parents.size == 0
+    }
+  }
+}
+
 // The total size of the start tags that reopened elements repeat.
 pub spec fn repeated_bytes(nodes: [Node]) -> Int {
   last = nodes.last() else return 0

@@ -1,5 +1,5 @@
 // The caller's table of tags, checked so that every tag can be given a place in a tree.
-import ./promises { permits_tag, permits_text }
+import ./promises { are_first_parents, permits_tag, permits_text }
 import ./tags { Tag }
 
 // A tag's position in its table.
@@ -27,6 +27,7 @@ pub type Schema {
   claim every id, chains in @chains {
     leads_out(chains.outward, id, @tags) and leads_in(chains.inward, id, @tags)
   }
+  claim every chains in @chains { are_first_parents(chains.outward, @tags) }
 
 // The tags that one tag names as its parents and as its only children.
 type Links { parents: List<TagId>, children: List<TagId> }
@@ -53,6 +54,7 @@ internal spec fn leads_in(chain: [TagId], id: Int, tags: [Tag]) -> Bool {
 spec fn are_sound(links: Links, tag: Tag, tags: [Tag]) -> Bool {
   links.parents.size == tag.parents.size
     and (every parent in links.parents { parent < tags.size and permits_tag(tags[parent], tag) })
+    and (every index, parent in links.parents { tags[parent].name == tag.parents[index] })
     and (links.children.size == 0 or tag.holds is :only(_))
     and (every child in links.children { child < tags.size and permits_tag(tag, tags[child]) })
 }
@@ -172,6 +174,7 @@ internal fn Schema.parents_of(self, id: TagId) -> [TagId] {
 internal fn Schema.with_usual_ancestors(self, id: TagId) -> [TagId] {
   require id < @tags.size
   claim leads_out(result, id, @tags)
+  claim are_first_parents(result, @tags)
 
   @chains[id].outward
 }

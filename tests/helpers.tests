@@ -117,6 +117,12 @@ pub fn can_nest(parent: Tag?, child: Tag) -> Bool {
   is_held and (child.parents.is_empty() or child.parents.has(holder.name))
 }
 
+// Returns the first parent's name, that of its first parent, and so on.
+pub fn first_parents(tag: Tag, tags: [Tag]) -> List<Text> {
+  parent = tags.first_where(other => tag.parents.first() == other.name) else return []
+  [parent.name] + first_parents(parent, tags)
+}
+
 pub fn can_hold_text(parent: Tag?, text: Str) -> Bool {
   holder = parent else return true
   holder.holds != :nothing and (holder.holds is not :only(_) or text.is_blank())

@@ -3,8 +3,8 @@
 import random
 import tagmend { Action, NodeId, Origin, Schema, Tag }
 import ./helpers {
-  can_hold_text, can_nest, fussy_link_tags, fussy_sealed_tags, fussy_tags, help_page_tags,
-  link_tags, outline, sealed_tags,
+  can_hold_text, can_nest, first_parents, fussy_link_tags, fussy_sealed_tags, fussy_tags,
+  help_page_tags, link_tags, outline, sealed_tags,
 }
 import ./samples {
   Piece, Post, Start, random_exclusive_schema, random_post, random_schema, random_sealed_schema,
@@ -146,18 +146,12 @@ fn Model.wrappers(self, holder: Tag, newcomer: Newcomer) -> List<Tag>? {
   if holds(wrapper, newcomer) { [wrapper] } else { [wrapper] + try @wrappers(wrapper, newcomer) }
 }
 
-// Returns the first parent's name, that of its first parent, and so on.
-fn Model.first_parents(self, tag: Tag) -> List<Text> {
-  name = tag.parents.first() else return []
-  [name] + @first_parents(@named(name))
-}
-
 // Returns false if it went back to a parent that then had to be closed.
 fn Model.try_to_make_room(edit self, newcomer: Newcomer) -> Bool {
   if @accepts(newcomer) { return true }
   if newcomer is :element(tag) and not tag.parents.is_empty() {
     depth = @depth_of(tag.parents)
-    if depth == 0 or @depth_of(@first_parents(tag)[1..]) > depth {
+    if depth == 0 or @depth_of(first_parents(tag, @tags)[1..]) > depth {
       parent = @named(tag.parents[0])
       if not @try_to_make_room(:element(parent)) { return false }
       _ = @enter(parent, :implied, "")
@@ -259,6 +253,11 @@ fn Model.end(edit self, tag: Tag) {
   }
 
   ending = copy @open[outside..]
+  holders = first_parents(tag, @tags)
+  if tag.is_sealed and ending.any(entry => entry.is_sealed() and holders.has(entry.tag.name)) {
+    return @report(:dropped_end_tag, tag)
+  }
+
   while @open.size > outside + 1 { @close_without_end_tag(ending) }
   _ = @leave()
   @close_overdue()

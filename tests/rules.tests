@@ -3,8 +3,8 @@
 import random
 import tagmend { Node, NodeId, Parsed, Schema, Syntax, Tag }
 import ./helpers {
-  can_hold_text, can_nest, fussy_link_tags, fussy_sealed_tags, fussy_tags, help_page_tags,
-  link_tags, outline, sealed_tags,
+  can_hold_text, can_nest, first_parents, fussy_link_tags, fussy_sealed_tags, fussy_tags,
+  help_page_tags, link_tags, outline, sealed_tags,
 }
 import ./samples {
   Piece, Post, Start, bracketed, post_of, random_exclusive_schema, random_post, random_schema,
@@ -147,7 +147,7 @@ fn has_sealed_parent(node: Node, nodes: [Node]) -> Bool {
 }
 
 // A sealed element holds all that follows it, until a sealed tag's end tag comes or a start tag
-// goes back to a sealed tag.
+// goes back to a sealed tag. The end tag of one of its own parts, such as a cell, never ends it.
 fn check_seals(nodes: [Node], pieces: [Piece], tags: [Tag], seals_after: [List<NodeId>]) {
   var open = List<NodeId>()
   for index, piece in pieces {
@@ -157,7 +157,11 @@ fn check_seals(nodes: [Node], pieces: [Piece], tags: [Tag], seals_after: [List<N
       :text | :comment => false
     }
 
-    if may_end_one { open.retain(id => seals_after[index].has(id)) }
+    kept = if piece.role is :end(id) { first_parents(tags[id], tags) } else { List<Text>() }
+    if may_end_one {
+      open.retain(id => seals_after[index].has(id) or kept.has(tag_of(nodes[id]).name))
+    }
+
     if piece.role is not :end(_) { expect seals_around(node_of(piece, nodes), nodes) == open }
     if piece.role is :start(start) and tags[start.id].is_sealed and not start.is_self_closing {
       open.push(node_of(piece, nodes))
