@@ -17,13 +17,13 @@
 11. Formatting that I start inside a sealed element never covers anything outside it, whatever the table and the post.
 12. A sealed element is ended only by the end tag of a sealed tag, by a start tag that goes back to a parent with a sealed tag (directly, or through implied parents), or by the end of the input.
 13. Once I start an exclusive link, no earlier link with that tag is ever reopened.
-14. If nothing is marked exclusive, I get the same tree and repairs as before tags could be.
+14. The end tag of a cell or a row never ends a sealed table that I wrote.
 
 ## Other rules
 - The top level holds text, and any element that doesn't need a particular parent.
 - Containment is about direct children, so only marking a link as exclusive keeps another from starting deeper inside it.
 - An end tag for formatting belongs to the latest start tag with its name that hasn't had one, whether that element is open, waiting to be reopened or abandoned, unless it started in a sealed element that has ended, or a later start tag ended it. Any other end tag belongs to the innermost open element with its name, which may be an implied one, but not overdue formatting.
-- An end tag closes all that's inside its element, blocks included. If it has no element, or one that's abandoned or out of reach, it's dropped.
+- An end tag closes all that's inside its element, blocks included. If it has no element, or one that's abandoned or out of reach, it's dropped, as it is if it would end a sealed element whose tag is up its chain of first parents.
 - An element that needs a parent goes back to the innermost open one, and closes what's between. But if a first parent of its first parent (and so on up) is open deeper than that, the missing parents are inserted there, so a cell stays in an inner table. Both searches ignore whatever is out of reach.
 - An implied element ends, with no further repair, at an end tag that belongs to it or at something that it can't hold. It's never reopened. If it's formatting, it covers whatever it holds until then.
 - An `:only` element is closed if its first child (and so on down) couldn't hold the newcomer either.
@@ -47,6 +47,7 @@
 
 ### Sealing
 - An implied element with a sealed tag is always in reach, as a written one is.
+- A written table keeps a stray `[/td]` or `[/tr]` from the cell or row around it, even if that one is implied. An implied table doesn't.
 - Formatting that started inside a sealed element and is still open when that ends is closed, and not cut short. If one tag ends several sealed elements, that goes for whatever started in the outermost.
 - Such formatting that's waiting is abandoned, earliest first, after the contents of the innermost sealed element that it started in are closed, and just before that element ends.
 - Written or reopened formatting that's out of reach when its end tag comes is *overdue*. It's closed as soon as all that's open inside it has ended, before the tag or text that ended them is given a place, and is never reopened.

@@ -72,10 +72,11 @@ schema = Schema.new([
 
 A sealed tag has to be a block that holds `:anything`, or whose first child (and so on down) does. It may only name sealed parents, and has to name one if its end tag is optional. A *sealed element* is a written element with such a tag. An implied one seals nothing.
 - **The elements around it are out of reach,** unless their tag is sealed too. Their end tags are dropped, and a `[*]` in a quote gets a list of its own. A cell still ends the cell before it, and `[/quote]` still ends an unfinished table.
+- **An inner table keeps its stray end tags.** A sealed tag's end tag is dropped if, inside the element that it belongs to, a sealed element is open whose tag is its first parent (or that one's first parent, and so on up). The element stays open, and can take a later end tag. So a swapped or doubled `[/td]` or `[/tr]` doesn't tear the outer table, though `[/td]` still ends an unfinished quote.
 - **Formatting that starts inside ends with it.** It's `:closed` if it's open and `:abandoned` if it's waiting, and claims no later end tag.
 - **Formatting that starts outside carries on** into it and beyond, until its end tag. But if its element is out of reach, that end tag is dropped, and it's closed as soon as all that's open inside it has ended. So in `<font><table><tr><td>a</font>b<td>c</table>d`, the table stays whole, and the font covers "b" and "c" but not "d". That's the one case where formatting covers text after its end tag.
 
-**The price** is that a sealed element that's never ended keeps the rest of the post. In `[list][*][quote]a[/list]b`, the list's end tag is dropped, and "b" is part of the quote.
+**The price** is that a sealed element that's never ended keeps the rest of the post. In `[list][*][quote]a[/list]b`, the list's end tag is dropped, and "b" is part of the quote. Nor does an outer cell's end tag end an inner table that lacks its own. In `[table][tr][td][table][tr][td]a[/td][/tr][/td][/tr][/table]b`, `[/table]` ends the inner table, and "b" is in the outer cell.
 
 ## Exclusive links
 No tag is exclusive by default, so one forgotten `</a>` can turn the rest of a page into a link. Any tag but a block may be marked:
@@ -137,7 +138,8 @@ These hold for every table and input. Most are claims on `parse` in tagmend.stet
 - Every node that you didn't write is an element that's marked as implied or reopened, and has a repair with its id, tag and offset. No repair says that of any other node.
 - A reopened element has the tag and attributes of the written formatting that it points to. If it holds `:anything`, it has no block as its child, except one that names it as a parent.
 - Formatting that starts inside a sealed element covers nothing outside it: each copy is inside every sealed element that its original is in.
-- Only three things can end a sealed element: a sealed tag's end tag, a start tag that names a sealed parent (itself, or through the parents that would be implied for it), and the end of the input. Which elements such a tag ends, if any, is only tested.
+- Only three things can end a sealed element: a sealed tag's end tag, a start tag that names a sealed parent (itself, or through the parents that would be implied for it), and the end of the input.
+- The end tag of a cell or a row never ends a sealed table: no end tag ends a sealed element whose tag is its first parent, or that one's, and so on up. Beyond that, which elements a tag ends is only tested.
 - Once an exclusive link has started, no earlier link with that tag is reopened, whether after it or around it. That the new link closes one that's still open is only tested.
 - The start tags that reopened elements repeat never add up to more than the allowance.
 - Valid input gets no repairs, and each node has the parent that it was written in. Here *valid* means that it obeys the table, has every end tag in its place (even the optional ones), and has no exclusive link inside another with its tag, unless that tag is `:inline` and a sealed element lies between them.
@@ -151,11 +153,11 @@ Generated tables and posts, in both syntaxes, are checked against the rules in N
 - That formatting covers the text between its tags, as far as the end of any sealed element that it starts in or the next link that ends it, and no other, unless it was out of reach of the tag that would end it. Also that it's never given up without a repair that says so.
 - Which elements are closed, implied, reopened or abandoned, and the repairs for those that are closed or abandoned and for dropped end tags.
 - Optional end tags, and what's out of reach.
-- That a new link closes the one before, and that a table with nothing exclusive gets the trees and repairs that it always did.
+- That a new link closes the one before.
 - That every tag and comment is found, where a start tag with quotes ends, and reading attributes.
 
 Other tests cover:
 - That a lost quote hides none of the text after its tag, outside the limits under "Lost quotes".
 - That the sloppy spellings give the attributes that were meant, and hide no text after a lost quote.
 - A repair's line and column, and which tables `Schema.new` refuses.
-- That time and the size of the result are in proportion to the input, on 40 large and hostile shapes. With no limit on reopening, the result can be quadratic, and the time stays in proportion to it. 2 MB of ordinary markup takes about 20 ms. A hostile post can spend its whole allowance on three-byte tags. With 13 formatting tags, 200 KB then took 0.2 s and 140 MB, and 2 MB took 1.5 s and 1.3 GB. So limit the size of posts, or pass a smaller allowance.
+- That time and the size of the result are in proportion to the input, on 42 large and hostile shapes. With no limit on reopening, the result can be quadratic, and the time stays in proportion to it. 2 MB of ordinary markup takes about 20 ms. A hostile post can spend its whole allowance on three-byte tags. With 13 formatting tags, 200 KB then took 0.2 s and 140 MB, and 2 MB took 1.5 s and 1.3 GB. So limit the size of posts, or pass a smaller allowance.

@@ -354,6 +354,7 @@ fn Builder.end_element(edit self, id: TagId, ender: Ender) {
   proved require ender == :end_tag or @schema.tags[id].is_exclusive
   claim identical(@draft.nodes, old @draft.nodes)
   claim @draft.keeps_seals(old @draft.open) or @schema.tags[id].is_sealed
+  claim @draft.keeps_ancestors_of(id, old @draft.open)
   claim if @schema.tags[id].is_exclusive and @schema.tags[id].kind == :formatting {
     @unended[id].size == 0
   }
@@ -392,7 +393,7 @@ fn Builder.end_element(edit self, id: TagId, ender: Ender) {
 
   if @schema.tags[id].kind != :formatting {
     proof inline_link_is_found(self, id)
-    return @end_at(@draft.depth_of(id), id, ender)
+    return @end_at(@draft.depth_to_end(id), id, ender)
   }
 
   proof last_has_tag(@draft.open, id)
@@ -501,6 +502,8 @@ fn Builder.end_at(edit self, depth: Size, id: TagId, ender: Ender) {
   claim if depth == 0 or depth > (old self).draft.seal_depth() {
     @draft.keeps_seals(old @draft.open)
   }
+
+  claim depth == 0 or @draft.keeps_seals((old @draft.open)[..depth - 1])
 
   claim if ender == :end_tag
       and 0 < depth == old @draft.open.size

@@ -16,9 +16,10 @@ internal data Open {
   origin: Origin,
 
   // From this element outward, these are the depths of the first that's sealed, and of the first
-  // that's implied and has this tag. Each is 0 if there's none.
+  // with this tag that's implied or that's written. Each is 0 if there's none.
   seal_depth: Size,
   implied_depth: Size,
+  written_depth: Size,
 }
 
 // Returns the element that this one carries on, or else this one.
@@ -66,6 +67,12 @@ internal type Draft {
   }
   claim every index, entry in @open {
     entry.seal_depth <= index + 1 and entry.implied_depth <= index + 1
+  }
+  claim every index, entry in @open { entry.written_depth <= index + 1 }
+  claim every j in 0..@open.size {
+    every i in @open[j].written_depth..=j {
+      @open[i].id != @open[j].id or @open[i].origin is not :written
+    }
   }
   claim every entry in @open {
     entry.implied_depth == 0
@@ -218,6 +225,25 @@ internal fn Draft.depth_of(self, id: TagId) -> Size {
   @if_in_reach(@depths[id].last() else 0)
 }
 
+// Returns the depth of the element that this end tag belongs to, or 0 if it can't end that. A
+// cell's end tag can't if a sealed table is open inside the cell, since it was likely meant for
+// that table.
+internal fn Draft.depth_to_end(self, id: TagId) -> Size {
+  require id < @schema.tags.size
+  claim result == 0 or result == @depth_of(id)
+  claim if not @schema.tags[id].is_sealed or @open.last()?.id == id { result == @depth_of(id) }
+  claim result == 0 or every index in result..@open.size {
+    not (@is_sealed(@open[index]) and @schema.with_usual_ancestors(id)[1..].has(@open[index].id))
+  }
+
+  depth = @depth_of(id)
+  if not @schema.tags[id].is_sealed { return depth }
+
+  // A sealed tag's parents are sealed too.
+  ancestors = @schema.with_usual_ancestors(id)[1..]
+  if ancestors.any(ancestor => @written_depth(ancestor) > depth) { 0 } else { depth }
+}
+
 // Returns the depth of the innermost open element with one of these tags, or 0 if none is in reach.
 internal fn Draft.depth_of_any(self, ids: [TagId]) -> Size {
   proved require every id in ids { id < @schema.tags.size }
@@ -241,6 +267,17 @@ fn Draft.implied_depth(self, id: TagId) -> Size {
 
   depth = @depths[id].last() else return 0
   @open[depth - 1].implied_depth
+}
+
+fn Draft.written_depth(self, id: TagId) -> Size {
+  require id < @schema.tags.size
+  claim result <= @open.size
+  claim every index in result..@open.size {
+    @open[index].id != id or @open[index].origin is not :written
+  }
+
+  depth = @depths[id].last() else return 0
+  @open[depth - 1].written_depth
 }
 
 // Returns the depth of this element, or 0 if it's closed or out of reach.
@@ -306,10 +343,12 @@ internal fn Draft.open_element(
     origin,
     seal_depth: @seal_depth(),
     implied_depth: @implied_depth(id),
+    written_depth: @written_depth(id),
   }
 
   if @is_sealed(entry) { entry.seal_depth = @open.size + 1 }
   if origin is :implied { entry.implied_depth = @open.size + 1 }
+  if origin is :written { entry.written_depth = @open.size + 1 }
   @open.push(entry)
   @depths[id].push(@open.size)
   node

@@ -48,6 +48,8 @@ const shapes: List<Shape> = [
   Shape { parts: ["<q><b><i><p>a", "</q>a"] },
   Shape { parts: ["<b>", "<q><b><p></q>", "</b>"] },
   Shape { parts: ["<cell><q>", "<u><div>", "<cell><b>a"] },
+  Shape { parts: ["<cell><row>", "<cell><row>", "</cell>"] },
+  Shape { parts: ["<cell>", "<div>", "<row></cell></row>"] },
   Shape { parts: ["<u>", "<q>", "<div>", "</u>"] },
   Shape { parts: ["<u>", "<div>", "<q>", "</u>", "</u>", "</q>", "</q>", "</u>"] },
   Shape { parts: ["<u><box><q></u></q>", "<box>"] },

@@ -67,6 +67,14 @@ test "the end tags of a cell and a row don't end an inner table that lacks its o
   ]
 }
 
+test "only a written inner table keeps a stray end tag" {
+  tags = sealed_tags() + [Tag { name: "tables", kind: :block, holds: :only(["table"]) }]
+  expect outcome("<tr>a<table></td>b</table>c", tags)[0]
+    == "<+table <tr <+td a<table <+tr <+td b>>>c>>>"
+  expect outcome("<td><tables>a</td></td>b", tags)[0]
+    == "<+table <+tr <td <tables <+table <+tr <+td a>>>>>>>b"
+}
+
 test "a cell's end tag ends an unfinished quote inside it" {
   expect outcome("[table][tr][td][quote]a[/td][td]b[/td][/tr][/table]", with_strict_cells())
     == ["<table <tr <td <quote a>><td b>>>", "quote closed at 23"]
