@@ -170,6 +170,15 @@ test "a lost quote doesn't pair with a later tag's, past a stray quote in that t
     == [`<quote(="Ann) hello> <quote(=[clan]O'Neil)(link=topic=3) hi>`]
 }
 
+test "a tag that has lost its last quote ends at its bracket, past an apostrophe or a slash" {
+  title = each("Tom and Ann's page", "Help / FAQ")
+  expect outcome("<a href=x title=\"{title}>one</a>") == ["<a(href=x)(title=\"{title}) one>"]
+}
+
+test "a tag that has lost its last quote is text if an opening bracket comes first" {
+  expect outcome(`<a href="x y/z <b>one</b>`) == [`<a href="x y/z <b one>`]
+}
+
 test "a lost quote may pair with a stray one" {
   expect mended(`<span x="Ann>so :-"> ok`) == "<span(x=Ann>so :-)  ok>"
 }
