@@ -123,6 +123,36 @@ test "a lost quote hides no text, whatever the later tags hold" (seed: u32, synt
   }
 }
 
+// Each # is a quote of the other kind than the one that was lost.
+const lost_scraps: List<Text> = [
+  "a", "é", " ", " ", "  ", "#", "/", "=", " y=", " y=#1#", ",", "(", "\\",
+]
+
+test "a tag that has lost its last quote ends at its first closing bracket" (
+  picks: List<u8>,
+  mark: Quote,
+  syntax: Syntax,
+) {
+  (quote, other) = if mark == :double { ("\"", "'") } else { ("'", "\"") }
+  scraps = lost_scraps + if syntax == :angle { ["[1]", "\n", "\t"] } else { ["<", ">"] }
+  value = picks.map(scrap => scraps[scrap % scraps.size]).join("").replace("#", other)
+  tag = bracketed("span x=1 last={quote}{value}", syntax)
+
+  schema = Schema.new(help_page_tags())
+  source = tag + "one" + bracketed("br", syntax)
+  tree = tagmend.parse(source, schema, syntax).tree
+  expect tree.plain_text() == "one" and tree.nodes[0].span.end == tag.size
+  :element(span) = tree.nodes[0].item else panic("the tag isn't text")
+  expect span.attribute("x") == "1"
+  expect span.attribute("last") is some(found)
+    and found.starts_with(quote)
+    and "{quote}{value}".starts_with(found)
+
+  // No word of the value is left out of the attributes.
+  read_back = span.attributes().map(attribute => "{attribute.name}{attribute.value}").join("")
+  expect read_back.count("é") == value.count("é")
+}
+
 // Returns the outline, and then each repair. The post's first bracket gives its syntax.
 fn outcome(source: Str) -> List<Text> {
   links = [Tag { name: "a", kind: :formatting }, Tag { name: "url", kind: :inline }]
