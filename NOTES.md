@@ -41,6 +41,7 @@
 - Between square brackets every attribute needs a value, so `[i think so]` is text. An unquoted value there may be several words on one line, as in `[quote=Ann Lee]`.
 - A quote only counts if its partner is followed by whitespace, another `name=`, the tag's end or one of README.md's sloppy spellings, and the value wouldn't end in half a tag. Otherwise it's part of an unquoted value.
 - For that rule, a start tag is any opening bracket that a name follows. Once it has a quote that doesn't open a value, its later quotes aren't paired up, so `"c>d && a<b && go('id=' + n)"` is a whole value. A partner straight after an `=` in such a tag still doesn't count.
+- The words after a lost last quote are attributes if they can all be read that way, so `title="Help FAQ>` has a `title` of `"Help`, and a `FAQ`. Otherwise they're all part of the value, as in `title="Help / FAQ>`. Between square brackets, such a value can't hold a line break.
 - `<img alt="a > b" / >`, `<font face="A B", title="a > b">` and their like are text, though each of their spellings is allowed, since they look just like a lost quote followed by a stray one.
 - A comma is only ignored if it touches the closing quote before it. Any other is part of a name or a value.
 - With angle brackets, `<!-- … -->` and a doctype are comments. They stay where they are, even in an implied element that holds raw text, and need no repair.

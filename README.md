@@ -116,12 +116,12 @@ These are read as tags, and need no repair. Other unreadable tags are text.
 None of them hides the text after a lost quote. So a tag that has a closing bracket in quotes, other than a pair's, is text if it takes one of these spellings to reach its end, as `<img alt="a > b" / >` does.
 
 ## Lost quotes
-A tag that has lost its last quote, as `<a href="x>` has, ends at its bracket and keeps the quote in its value.
+A tag that has lost its last quote, as `<a href="x>` has, ends at the first closing bracket after it, and keeps the quote in its value. It's text if an opening bracket comes first.
 
 A quoted value may hold brackets and whole tags, so the input can't always show that a quote was lost. The rule is that **a value can't end in half a tag:** a quote doesn't pair with the next of its kind if that one opens a quoted value in a later start tag, or is inside one. That tag needn't be in your table. If there's no closing bracket between the two quotes, its value has to be closed.
 
 These are the limits, and none of them gets a repair:
-- A lost quote may pair with a stray one, and hide the text between. In `[quote="Ann]so :-"] ok`, the words `so :-` become part of the value. A quote in text, a comment or an unquoted value is stray. After one in a tag, that tag's later values may not be recognized either.
+- A lost quote may pair with a stray one, and then what's between is hidden, or else is all text, tags included. In `[quote="Ann]so :-"] ok`, the words `so :-` become part of the value. A quote in text, a comment or an unquoted value is stray. After one in a tag, that tag's later values may not be recognized either.
 - A tag that has lost its bracket too may hide the text up to a stray closing bracket, or up to the next tag if that has also lost a quote, as in `[url="x click [url="?id=3]`.
 - A value that really ends in half a tag is taken for a lost quote. `<span title="> <a href=">` is read as a `span` and an `a`.
 
@@ -160,4 +160,4 @@ Other tests cover:
 - That a lost quote hides none of the text after its tag, outside the limits under "Lost quotes".
 - That the sloppy spellings give the attributes that were meant, and hide no text after a lost quote.
 - A repair's line and column, and which tables `Schema.new` refuses.
-- That time and the size of the result are in proportion to the input, on 42 large and hostile shapes. With no limit on reopening, the result can be quadratic, and the time stays in proportion to it. 2 MB of ordinary markup takes about 20 ms. A hostile post can spend its whole allowance on three-byte tags. With 13 formatting tags, 200 KB then took 0.2 s and 140 MB, and 2 MB took 1.5 s and 1.3 GB. So limit the size of posts, or pass a smaller allowance.
+- That time and the size of the result are in proportion to the input, on 44 large and hostile shapes. With no limit on reopening, the result can be quadratic, and the time stays in proportion to it. 2 MB of ordinary markup takes about 20 ms. A hostile post can spend its whole allowance on three-byte tags. With 13 formatting tags, 200 KB then took 0.2 s and 140 MB, and 2 MB took 1.5 s and 1.3 GB. So limit the size of posts, or pass a smaller allowance.

@@ -33,22 +33,72 @@ pub Attributes is Iterator {
     claim result is none or @at > old @at
     claim has_no_loose_closer(@text.bytes, old @at, @at, @syntax)
 
-    start = @text.bytes.skip(@at, spaces)
-    end = @name_end(start)
-    name = @text[start..end]
-    if name.is_empty() and @at > 0 { return none }
-
-    if @after_equals(end) is some(value_start) {
-      (value, value_end) = @quoted_value(value_start) else @unquoted_value(value_start)
-      @at = value_end
-      return Attribute { name, value }
-    }
-
-    // Square brackets need a value, or else "[i think so]" would be a tag, and its words be hidden.
-    if name.is_empty() or @syntax == :square { return none }
-    @at = end
-    Attribute { name, value: "" }
+    (found, unquoted) = try @advance()
+    start = unquoted else return found
+    @at = @lost_value_end(start) else return found
+    Attribute { ..found, value: @text[start..@at] }
   }
+}
+
+// Reads an attribute, and also returns where its value starts if that's unquoted.
+fn Attributes.advance(edit self) -> (Attribute, Size?)? {
+  claim @text == old @text and @syntax == old @syntax
+  claim result is none or @at > old @at
+  claim has_no_loose_closer(@text.bytes, old @at, @at, @syntax)
+
+  start = @text.bytes.skip(@at, spaces)
+  end = @name_end(start)
+  name = @text[start..end]
+  if name.is_empty() and @at > 0 { return none }
+
+  if @after_equals(end) is some(value_start) {
+    quoted = @quoted_value(value_start)
+    (value, value_end) = quoted else @unquoted_value(value_start)
+    @at = value_end
+    return (Attribute { name, value }, if quoted is none { value_start } else { none })
+  }
+
+  // Square brackets need a value, or else "[i think so]" would be a tag, and its words be hidden.
+  if name.is_empty() or @syntax == :square { return none }
+  @at = end
+  (Attribute { name, value: "" }, none)
+}
+
+// The words after a tag's lost last quote are read as attributes if they can be. If they can't, as
+// in title="Tom and Ann's page>, they're all part of the value, and this returns where that ends.
+fn Attributes.lost_value_end(self, start: Size) -> Size? {
+  claim if result is some(end) {
+    @at <= end
+      and @text.is_boundary(end)
+      and has_only_paired_closers(@text.bytes, @at, end, @syntax)
+  }
+
+  quote = try @text.get(start)
+  if quote is not ('"' | '\'') { return none }
+  stop = start
+    + 1
+    + try @text.bytes[start + 1..].find_where(
+      byte => byte == quote or byte == @syntax.opener or byte == @syntax.closer
+    )
+  if @text[stop] != @syntax.closer or @can_read_as_far_as(stop) { return none }
+
+  var end = @at
+  while @tag_end(@text.bytes.skip(end, spaces)) is none {
+    decreases @text.size - end
+
+    word = @text.bytes.skip(end, if @syntax == :angle { spaces } else { " " })
+    end = @word_end(word)
+    if end == word { return none }
+  }
+
+  end
+}
+
+// It stops at the bracket, or else many tags in a row could each read on to the end of the input.
+fn Attributes.can_read_as_far_as(take self, bracket: Size) -> Bool {
+  while @at <= bracket and @advance() is not none { decreases @text.size - @at }
+
+  @at > bracket or @tag_end(@text.bytes.skip(@at, spaces)) is not none
 }
 
 // Returns the value of the first one with this name, ignoring the case of ASCII letters.

@@ -34,6 +34,8 @@ const shapes: List<Shape> = [
   Shape { parts: [`<b x='<b y="1' `, " "] },
   Shape { parts: [`<b x="<b y=`, " ", "'", `">`] },
   Shape { parts: [`[b="`, "[b=[a]", "[word", `="]`], syntax: :square },
+  Shape { parts: [`<b x="1 z=1' y='>`] },
+  Shape { parts: ["<b", ` x="1"y`, ` x="a b/c`, " a/b", ">"] },
   Shape { parts: ["<b", ` z="<b x='1 2', y=3"`, ` z=">">`] },
   Shape { parts: [`<b x="1",`, " ", `<b x="1"/`, " "] },
   Shape { parts: ["[b=", "a[] [1]", "[", "word"], syntax: :square },

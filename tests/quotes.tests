@@ -209,6 +209,17 @@ test "a tag that has lost its last quote is text if an opening bracket comes fir
   expect outcome(`<a href="x y/z <b>one</b>`) == [`<a href="x y/z <b one>`]
 }
 
+test "the words after a lost quote are still attributes if they can be, and may close the tag" {
+  expect outcome(`<a href="x id=/y title='a/b > c'>one</a>`)
+    == [`<a(href="x)(id=/y)(title=a/b > c) one>`]
+  expect outcome(`<a title="Help / FAQ />one`) == [`<a(title="Help / FAQ) >one`]
+}
+
+test "between square brackets, a line break ends a value that has lost its quote" {
+  source = "[quote=\"Ann\nit's so :-] ok"
+  expect outcome(source) == [source]
+}
+
 test "a lost quote may pair with a stray one" {
   expect mended(`<span x="Ann>so :-"> ok`) == "<span(x=Ann>so :-)  ok>"
 }
