@@ -220,6 +220,12 @@ test "between square brackets, a line break ends a value that has lost its quote
   expect outcome(source) == [source]
 }
 
+test "a tab may be between the words of an unquoted value, but a line break may not" {
+  expect outcome("[quote=Ann\tLee\tid=3]hi[/quote]") == ["<quote(=Ann\tLee)(id=3) hi>"]
+  expect outcome("[quote=Ann\nLee\tid=3]hi[/quote]")
+    == ["[quote=Ann\nLee\tid=3]hi", "quote dropped at 22"]
+}
+
 test "a lost quote may pair with a stray one" {
   expect mended(`<span x="Ann>so :-"> ok`) == "<span(x=Ann>so :-)  ok>"
 }
