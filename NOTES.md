@@ -38,7 +38,7 @@
 - Raw text with no end tag runs to the end of the input.
 - These are text, and get no repair: a tag that isn't in the table, a tag or comment that never ends, a start tag whose attributes can't be read (along with what's in its quotes), and an end tag with attributes.
 - Between angle brackets a word alone is an attribute, so `a<b and c>d` has a tag in it if the table has `b`.
-- Between square brackets every attribute needs a value, so `[i think so]` is text. An unquoted value there may be several words on one line, as in `[quote=Ann Lee]`.
+- Between square brackets every attribute needs a value, so `[i think so]` is text. An unquoted value there may be several words on one line, as in `[quote=Ann Lee]`, and keeps the spaces and tabs between them.
 - A quote only counts if its partner is followed by whitespace, another `name=`, the tag's end or one of README.md's sloppy spellings, and the value wouldn't end in half a tag. Otherwise it's part of an unquoted value.
 - For that rule, a start tag is any opening bracket that a name follows. Once it has a quote that doesn't open a value, its later quotes aren't paired up, so `"c>d && a<b && go('id=' + n)"` is a whole value. A partner straight after an `=` in such a tag still doesn't count.
 - The words after a lost last quote are attributes if they can all be read that way, so `title="Help FAQ>` has a `title` of `"Help`, and a `FAQ`. Otherwise they're all part of the value, as in `title="Help / FAQ>`. Between square brackets, such a value can't hold a line break.

@@ -18,6 +18,7 @@ pub type Attributes {
   allows_sloppy: Bool = true,
 } where text.is_boundary(at)
 
+const spaces_in_line = ascii_set(" \t")
 const angle_word_enders = ascii_set(" \t\r\n\u{c}<>")
 const square_word_enders = ascii_set(" \t\r\n\u{c}[]")
 const key_characters = ascii_set_where(c => c is 'a'..='z' | 'A'..='Z' | '0'..='9' | '_')
@@ -86,7 +87,7 @@ fn Attributes.lost_value_end(self, start: Size) -> Size? {
   while @tag_end(@text.bytes.skip(end, spaces)) is none {
     decreases @text.size - end
 
-    word = @text.bytes.skip(end, if @syntax == :angle { spaces } else { " " })
+    word = @text.bytes.skip(end, if @syntax == :angle { spaces } else { spaces_in_line })
     end = @word_end(word)
     if end == word { return none }
   }
@@ -290,7 +291,7 @@ fn Attributes.unquoted_value(self, start: Size) -> (Str, Size) {
 
   var end = @word_end(start)
   while @syntax == :square {
-    word = @text.bytes.skip(end, " ")
+    word = @text.bytes.skip(end, spaces_in_line)
     if @word_end(word) == word or @can_follow_value(word) { break }
     end = @word_end(word)
   }
