@@ -1,8 +1,5 @@
 # Notes
 
-## Open questions
-- Should a new link end an earlier one that's outside its sealed element, as in `<a href=x><quote>one<a href=y>two</a></quote>three`? Closing it there would end the quote, which rule 12 forbids, so the start tag does only what an end tag could. Formatting becomes overdue: x stays around the whole quote, second link included, and its one repair is at `</quote>`, where it's closed. An `:inline` or implied link just stays open, so it covers "three" too, and keeps its end tag. Should that be closed late as well?
-
 ## Rules that must always hold
 1. Nothing in my tree is in a place that my table forbids, whatever the input.
 2. None of my text is lost, repeated or moved.
@@ -63,5 +60,6 @@
 - If that element or its copy is open, it's closed, after all that's inside it. If it's waiting, it's abandoned. Either is a repair at the new start tag, even if the end tag is optional, unless the element was implied.
 - If it was abandoned already, it gets no second repair.
 - If it's out of reach, the start tag gets no repair. Written or reopened formatting becomes overdue, and any other element stays open and keeps its end tag.
+- So a new link never ends a sealed element. In `<a href=x><quote>one<a href=y>two</a></quote>three`, if x is formatting, it stays around the whole quote, second link included, and its one repair is at `</quote>`, where it's closed. An `:inline` or implied x isn't closed late, so it covers "three" too.
 - Input in which one link ends another, or makes it overdue, isn't valid.
 - Implying or reopening an element ends nothing, so a link can still be inside one with its tag if one of them was implied, or if the outer one is overdue or out of reach.
