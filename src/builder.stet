@@ -96,7 +96,7 @@ type Builder {
     if @waiting.has(formatting) { @is_current(formatting) }
   }
   claim every entry in @draft.open { not @waiting.has(formatting_of(entry)) }
-  claim every method except [add, start_element] {
+  claim every method except [add, start_element, open_written] {
     every id, tag in @schema.tags {
       if tag.is_exclusive
           and (old @unended)[id].size == 0
@@ -106,7 +106,7 @@ type Builder {
     }
   }
   claim every method { @log.repairs.size >= old @log.repairs.size }
-  claim every method except [add, start_element] {
+  claim every method except [add, start_element, open_written] {
     every id, originals in @unended { (old @unended)[id].starts_with(originals) }
   }
 
@@ -300,6 +300,7 @@ fn Builder.add_text(edit self, span: Span) {
   require span.start <= span.end
     and @source.is_boundary(span.start)
     and @source.is_boundary(span.end)
+  claim if (old self).owes_repair() and @log.repairs.size == 0 { @owes_repair() }
 
   text = @source[span.start..span.end]
   child: Child = if text.is_blank() { :blank_text } else { :text }
@@ -319,6 +320,7 @@ fn Builder.start_element(edit self, start: StartTag, span: Span) {
   )
   claim @draft.keeps_seals(old @draft.open)
     or names_sealed_parent(@schema.with_usual_ancestors(start.id), @schema.tags)
+  claim if (old self).owes_repair() and @log.repairs.size == 0 { @owes_repair() }
 
   tag = @schema.tags[start.id]
   if tag.is_exclusive { @end_element(start.id, :start_tag) }
@@ -326,7 +328,24 @@ fn Builder.start_element(edit self, start: StartTag, span: Span) {
   if tag.kind != :block { @reopen_around(:element(start.id)) }
 
   attributes = attributes_in(@source[span.start + 1 + tag.name.size..span.end], @schema, @syntax)
-  prove if tag.is_exclusive { @unended[start.id].size == 0 }
+  @open_written(start, attributes, span)
+}
+
+// Adds the author's element, once it has a place and any earlier link has ended.
+fn Builder.open_written(edit self, start: StartTag, attributes: Attributes, span: Span) {
+  from attributes
+  proved require @offset == span.start <= span.end and @draft.has_room_for(:element(start.id))
+  proved require if @schema.tags[start.id].is_exclusive {
+    @unended[start.id].size == 0
+      and are_copies_before(@offset, @schema.tags[start.id], @draft.nodes)
+  }
+
+  claim @draft.keeps_seals(old @draft.open)
+  claim identical(@log, old @log)
+  claim if (old self).owes_repair() { @owes_repair() }
+  claim if (old self).is_unrepaired() { @is_unrepaired() }
+
+  tag = @schema.tags[start.id]
   prove every id, other in @schema.tags { id == start.id or other != tag }
   prove not @waiting.has(Formatting { id: start.id, original: @draft.nodes.size })
   spec before = @draft
