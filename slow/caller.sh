@@ -1,0 +1,30 @@
+#!/bin/sh
+# Adds the package to a new program, which then has to prove that parsing a post never panics.
+# stet add leaves out proofs/found/, so this fails if a proof here needs more than a plain search.
+# It takes a few minutes, so run it by hand from the package's folder, after any change to src/.
+set -eu
+
+package=$PWD
+scratch=$(mktemp -d)
+trap 'rm -rf "$scratch"' EXIT
+
+stet new "$scratch/caller" tool empty > /dev/null
+cd "$scratch/caller"
+stet add "$package" forum/tagmend > /dev/null
+
+cat > src/main.stet <<'END'
+import forum/tagmend { Schema, Tag }
+
+fn count_repairs(post: Str, schema: Schema) -> Size {
+  claim never panics
+
+  tagmend.parse(post, schema, :square).repairs.size
+}
+
+fn main() {
+  schema = Schema.new([Tag { name: "b", kind: :formatting }])
+  Console.print("{count_repairs("[b]a", schema)}")
+}
+END
+
+stet prove --fresh
