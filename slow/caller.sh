@@ -28,3 +28,31 @@ fn main() {
 END
 
 stet prove --fresh
+
+# Each program gets a search of its own, so this one has to pass too. It takes any arguments, and
+# reads the result.
+cat > src/main.stet <<'END'
+import forum/tagmend { Schema, Syntax, Tag }
+
+fn count_nodes(post: Str, schema: Schema, syntax: Syntax, limit: Size, allowance: Size?) -> Size {
+  claim never panics
+  claim terminates
+
+  tagmend.parse(post, schema, syntax, limit, allowance).tree.top_level().size
+}
+
+fn has_link(page: Str) -> Bool {
+  claim never panics
+
+  schema = Schema.new([Tag { name: "a", kind: :inline }]) catch _ { return false }
+  tagmend.parse(page, schema, :angle).tree.nodes
+    .any(node => node.item is :element(element) and element.attribute("href") is not none)
+}
+
+fn main() {
+  schema = Schema.new([Tag { name: "b", kind: :formatting }])
+  Console.print("{count_nodes("[b]a", schema, :square, 3, none)} {has_link("<a href=x>")}")
+}
+END
+
+stet prove --fresh
