@@ -15,6 +15,7 @@
 12. A sealed element is ended only by the end tag of a sealed tag, by a start tag that goes back to a parent with a sealed tag (directly, or through implied parents), or by the end of the input.
 13. Once I start an exclusive link, no earlier link with that tag is ever reopened.
 14. The end tag of a cell or a row never ends a sealed table that I wrote.
+15. In my own program, I can prove that a function never panics if all it does is parse a post.
 
 ## Other rules
 - The top level holds text, and any element that doesn't need a particular parent.

@@ -146,7 +146,7 @@ These hold for every table and input. Most are claims on `parse` in tagmend.stet
 - If no end tag in the table is optional, any other input gets at least one repair.
 - Each element's contents follow it in `tree.nodes` without a break. `children` and `top_level` list just the nodes with that parent, in order, and `plain_text` joins all the text. A `walk` visits each node once, in order and inside its parent, and leaves each element after its last child.
 
-`stet add` counts 2 guards and 3 loops as unproved, since it doesn't use the claims. `stet prove deps` proves the package. In your own code, don't count on proving `claim never panics` of a function that calls `parse`, since that failed when it was last tried (see REVIEWS.md). `must not panic` is refused.
+`stet add` counts 2 guards and 5 loops as unproved, since it doesn't use the claims. `stet prove deps` proves the package. In your own code, `claim never panics` and `claim terminates` can be proved of a function that calls `parse`, as test/caller.sh checks in two new programs. `must not panic` is refused.
 
 ## What's only tested
 Generated tables and posts, in both syntaxes, are checked against the rules in NOTES.md and against a plain model that gives each tree and repair. That covers:

@@ -255,25 +255,30 @@ spec fn Builder.as_strict(self) -> Strict {
   }
 }
 
+// If the input is still valid after this token, the builder has done what a strict reader would.
+spec fn Builder.follows_strictly(self, before: Builder, token: Token) -> Bool {
+  if before.is_unrepaired()
+      and read_strictly(before.as_strict(), token, @source, @schema.tags) is some(strict) {
+    @is_unrepaired() and @as_strict() == strict
+  }
+}
+
+// If the input is invalid after this token, there's been a repair or one is owed.
+spec fn Builder.reports_fault(self, before: Builder, token: Token) -> Bool {
+  is_fault = before.is_unrepaired()
+    and needs_every_end_tag(@schema.tags)
+    and read_strictly(before.as_strict(), token, @source, @schema.tags) is none
+  if is_fault or before.owes_repair() { @log.repairs.size > 0 or @owes_repair() }
+}
+
 fn Builder.add(edit self, token: Token) {
   proved require @offset <= token.span.start < token.span.end and @is_before(token.span.start)
   proved require @source.is_boundary(token.span.start) and @source.is_boundary(token.span.end)
   proved require is_text_or_markup(token, @source.bytes, @syntax, @schema.tags)
   claim @offset == token.span.start
   claim @pieces() == (old self).pieces() + pieces_of_token(token, @source.bytes, @schema.tags)
-  claim if (old self).is_unrepaired()
-      and read_strictly((old self).as_strict(), token, @source, @schema.tags) is some(strict) {
-    @is_unrepaired() and @as_strict() == strict
-  }
-
-  claim if (old self).is_unrepaired()
-      and needs_every_end_tag(@schema.tags)
-      and @log.repairs.size == 0 {
-    read_strictly((old self).as_strict(), token, @source, @schema.tags) is not none
-      or @owes_repair()
-  }
-
-  claim if (old self).owes_repair() and @log.repairs.size == 0 { @owes_repair() }
+  claim @follows_strictly(old self, token)
+  claim @reports_fault(old self, token)
 
   // A sealed element is only ended by a sealed tag's end tag, or by a start tag that names a sealed
   // parent, itself or through the parents that would be implied for it.
@@ -300,13 +305,22 @@ fn Builder.add_text(edit self, span: Span) {
   require span.start <= span.end
     and @source.is_boundary(span.start)
     and @source.is_boundary(span.end)
-  claim if (old self).owes_repair() and @log.repairs.size == 0 { @owes_repair() }
+  claim @follows_strictly(old self, Token { kind: :text, span })
+  claim @reports_fault(old self, Token { kind: :text, span })
 
   text = @source[span.start..span.end]
   child: Child = if text.is_blank() { :blank_text } else { :text }
   @make_room(child)
   @reopen_around(child)
+  spec before = @draft.nodes
   @draft.add_text(text, span)
+
+  // This saves the prover a long search.
+  prove every tag in @schema.tags {
+    every node in 0..before.size {
+      if is_latest(node, tag, before) { is_latest(node, tag, @draft.nodes) }
+    }
+  }
 }
 
 fn Builder.start_element(edit self, start: StartTag, span: Span) {
@@ -320,7 +334,9 @@ fn Builder.start_element(edit self, start: StartTag, span: Span) {
   )
   claim @draft.keeps_seals(old @draft.open)
     or names_sealed_parent(@schema.with_usual_ancestors(start.id), @schema.tags)
-  claim if (old self).owes_repair() and @log.repairs.size == 0 { @owes_repair() }
+  claim @follows_strictly(old self, Token { kind: :start_tag(start), span })
+  claim @reports_fault(old self, Token { kind: :start_tag(start), span })
+  claim @pieces() == (old self).pieces() + [(:start_tag(@schema.tags[start.id]), span)]
 
   tag = @schema.tags[start.id]
   if tag.is_exclusive { @end_element(start.id, :start_tag) }
@@ -342,6 +358,7 @@ fn Builder.open_written(edit self, start: StartTag, attributes: Attributes, span
 
   claim @draft.keeps_seals(old @draft.open)
   claim identical(@log, old @log)
+  claim @pieces() == (old self).pieces() + [(:start_tag(@schema.tags[start.id]), span)]
   claim if (old self).owes_repair() { @owes_repair() }
   claim if (old self).is_unrepaired() { @is_unrepaired() }
 
@@ -596,6 +613,7 @@ fn Builder.imply_inward(edit self, chain: [TagId]) {
   for index in 1..chain.size {
     invariant @draft.open.last()?.id == chain[index - 1]
     invariant index == 1 or @draft.open.last()?.origin == :implied
+    invariant @pieces() == (old self).pieces()  // This saves the prover a long search.
 
     @imply(chain[index])
   }
@@ -671,6 +689,7 @@ fn Builder.find_parent(self, chain: [TagId]) -> (Size, Size)? {
 fn Builder.imply(edit self, id: TagId) {
   proved require @draft.has_room_for(:element(id))
   claim @draft.open.last()?.id == id and @draft.open.last()?.origin == :implied
+  claim @pieces() == (old self).pieces()
 
   @invent(id, :implied, attributes_in("", @schema, @syntax))
 }
@@ -802,6 +821,12 @@ fn Builder.close_early(edit self, ending: NodeId? = none) {
   }
 
   closed = @close_innermost()
+
+  // This saves the prover a long search.
+  prove if (old self).must_report() {
+    closed.origin is :written and not @schema.tags[closed.id].is_end_optional
+  }
+
   if closed.origin is :implied or @schema.tags[closed.id].kind != :formatting {
     return @report_closed(closed)
   }
@@ -816,6 +841,9 @@ fn Builder.close_early(edit self, ending: NodeId? = none) {
 fn Builder.keep_waiting(edit self, formatting: Formatting) {
   proved require @may_wait(formatting)
   proved require @is_current(formatting) and not @is_open_past(0, formatting)
+  claim every other: Formatting {
+    if @waiting.has(other) { (old self).waiting.has(other) or other == formatting }
+  }
 
   if @waiting.add(formatting) is some(earliest) {
     @abandon(Formatting { id: formatting.id, original: earliest })
@@ -872,33 +900,44 @@ fn Builder.end_formatting_in(edit self, sealed: NodeId) {
   }
 
   prove every index in 0..first { @sealed_in[index].original <= sealed }
-  inside = @sealed_in.split_off(first)
-  prove every other: Formatting {
-    if @waiting.has(other) and other.original > sealed { inside.has(other) }
-  }
-
-  for index, formatting in inside {
-    invariant @log.counted.offset <= @offset  // This saves the prover a long search.
+  for index in first..@sealed_in.size {
     invariant every other: Formatting {
-      if @waiting.has(other) { (old @waiting).has(other) and not inside[..index].has(other) }
+      if @waiting.has(other) {
+        (old @waiting).has(other) and not @sealed_in[first..index].has(other)
+      }
     }
 
+    invariant if (old self).has_nothing_to_end_in(sealed) { identical(self, old self) }
+
+    @abandon_sealed_in(@sealed_in[index])
+  }
+
+  prove every other: Formatting {
+    if @waiting.has(other) { other.original <= sealed }
+  }
+
+  // Whatever is unended in there has a turn of its own, so taking one off each time is enough.
+  for formatting in @sealed_in.split_off(first) {
     invariant every id, originals in old @unended {
       if (originals.last() else 0) <= sealed { @unended[id] == originals }
     }
 
-    invariant if (old self).has_nothing_to_end_in(sealed) {
-      @unended == old @unended and @waiting.queues.size == 0 and identical(@log, old @log)
-    }
-
-    // Whatever is unended in there has a turn of its own, so taking one off each time is enough.
     edit unended = @unended[formatting.id]
     if unended.last() is some(latest) and latest > sealed { _ = unended.pop() }
+  }
+}
 
-    if @waiting.remove(formatting) {
-      name = @schema.tags[formatting.id].name
-      @log.add(:abandoned(formatting.original), name, @offset, is_sealed_in: true)
-    }
+// Abandons this formatting if it's waiting, since its sealed element is ending.
+fn Builder.abandon_sealed_in(edit self, formatting: Formatting) {
+  proved require formatting.id < @schema.tags.size
+  claim if old @waiting.queues.size == 0 { identical(self, old self) }
+  claim every other: Formatting {
+    if @waiting.has(other) { (old self).waiting.has(other) and other != formatting }
+  }
+
+  if @waiting.remove(formatting) {
+    name = @schema.tags[formatting.id].name
+    @log.add(:abandoned(formatting.original), name, @offset, is_sealed_in: true)
   }
 }
 
@@ -936,6 +975,7 @@ fn Builder.report_closed(edit self, closed: Open) {
 fn Builder.report(edit self, action: Action, id: TagId) {
   require id < @schema.tags.size
   proved require action is not (:implied(_) | :reopened(_))
+  claim @log.repairs.size > 0
 
   @log.add(action, @schema.tags[id].name, @offset)
 }

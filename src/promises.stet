@@ -385,10 +385,8 @@ pub spec fn read_strictly(before: Strict, token: Token, source: Str, tags: [Tag]
     :comment => Strict { open, parents }
     :text => {
       text = try source.slice(token.span.start, token.span.end)
-      if not permits(tags, holder, if text.is_blank() { :blank_text } else { :text }) {
-        return none
-      }
-
+      is_blank = every code in utf8_chars(text) { is_blank_char(code) }
+      if not permits(tags, holder, if is_blank { :blank_text } else { :text }) { return none }
       Strict { open, parents }
     }
     :start_tag(start) => {

@@ -63,7 +63,7 @@ internal fn RepairLog.add(
   is_superseded: Bool = false,
 ) {
   from tag
-  require @counted.offset <= offset and @source.is_boundary(offset)
+  proved require @counted.offset <= offset and @source.is_boundary(offset)
 
   for character in @source[@counted.offset..offset].chars {
     invariant 1 <= @counted.line <= offset - _rest.size + 1

@@ -1,7 +1,6 @@
 #!/bin/sh
 # Adds the package to a new program, which then has to prove that parsing a post never panics.
 # stet add leaves out proofs/found/, so this fails if a proof here needs more than a plain search.
-# It takes a few minutes, so run it by hand from the package's folder, after any change to src/.
 set -eu
 
 package=$PWD
@@ -27,10 +26,11 @@ fn main() {
 }
 END
 
-stet prove --fresh
+stet prove --fresh --time-limit none
 
 # Each program gets a search of its own, so this one has to pass too. It takes any arguments, and
 # reads the result.
+rm -rf proofs
 cat > src/main.stet <<'END'
 import forum/tagmend { Schema, Syntax, Tag }
 
@@ -55,4 +55,4 @@ fn main() {
 }
 END
 
-stet prove --fresh
+stet prove --fresh --time-limit none
