@@ -633,7 +633,6 @@ fn Builder.make_room_for_element(edit self, id: TagId) {
   chain = @schema.with_usual_ancestors(id)
   outermost = @make_room_for_one_of(chain)
   for index in reverse 0..outermost {
-    invariant @draft.has_room_for(:element(chain[index]))
     invariant @pieces() == (old self).pieces()  // This saves the prover a long search.
 
     @imply(chain[index + 1])

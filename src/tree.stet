@@ -56,7 +56,6 @@ internal fn Tree.new(take nodes: List<Node>) -> Tree {
 
   var ends: List<NodeId> = List.filled(nodes.size, 0)
   for id in reverse 0..nodes.size {
-    invariant ends.size == nodes.size
     invariant every later in id..ends.size { later < ends[later] }
     invariant every later in id..nodes.size { ends_at(nodes, later, ends[later]) }
 
