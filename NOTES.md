@@ -10,7 +10,7 @@
 7. No post, however hostile, crashes the parser, or takes time or memory out of proportion to its size.
 8. The start tags that my reopened elements repeat never add up to more than the allowance, whatever the table and the post.
 9. Formatting is never given up without a repair that says so.
-10. Outside the limits that README.md gives, a lost quote hides none of the text after its tag. No sloppy spelling of a tag hides any more.
+10. Outside the limits that README.md gives, a lost quote hides none of the text after its tag. No sloppy spelling of a tag adds to those limits.
 11. Formatting that I start inside a sealed element never covers anything outside it, whatever the table and the post.
 12. A sealed element is ended only by the end tag of a sealed tag, by a start tag that goes back to a parent with a sealed tag (directly, or through implied parents), or by the end of the input.
 13. Once I start an exclusive link, no earlier link with that tag is ever reopened.
@@ -21,7 +21,7 @@
 - The top level holds text, and any element that doesn't need a particular parent.
 - Containment is about direct children, so only marking a link as exclusive keeps another from starting deeper inside it.
 - An end tag for formatting belongs to the latest start tag with its name that hasn't had one, whether that element is open, waiting to be reopened or abandoned, unless it started in a sealed element that has ended, or a later start tag ended it. Any other end tag belongs to the innermost open element with its name, which may be an implied one, but not overdue formatting.
-- An end tag closes all that's inside its element, blocks included. If it has no element, or one that's abandoned or out of reach, it's dropped, as it is if it would end a sealed element whose tag is up its chain of first parents.
+- An end tag closes all that's inside its element, blocks included. If it has no element, or one that's abandoned or out of reach, it's dropped. It's also dropped if it would end a sealed element whose tag is its first parent, or that one's, and so on up.
 - An element that needs a parent goes back to the innermost open one, and closes what's between. But if a first parent of its first parent (and so on up) is open deeper than that, the missing parents are inserted there, so a cell stays in an inner table. Both searches ignore whatever is out of reach.
 - An implied element ends, with no further repair, at an end tag that belongs to it or at something that it can't hold. It's never reopened. If it's formatting, it covers whatever it holds until then.
 - An `:only` element is closed if its first child (and so on down) couldn't hold the newcomer either.

@@ -116,12 +116,12 @@ These are read as tags, and need no repair. Other unreadable tags are text.
 None of them hides the text after a lost quote. So a tag that has a closing bracket in quotes, other than a pair's, is text if it takes one of these spellings to reach its end, as `<img alt="a > b" / >` does.
 
 ## Lost quotes
-A tag that has lost its last quote, as `<a href="x>` has, ends at the first closing bracket after it, and keeps the quote in its value. It's text if an opening bracket comes first.
+A tag that has lost its last quote, as `<a href="x>` has, ends at the first closing bracket after it, and keeps the quote in its value. It's text if an opening bracket comes first, unless that begins a pair in a value that can be read as an unquoted one.
 
-A quoted value may hold brackets and whole tags, so the input can't always show that a quote was lost. The rule is that **a value can't end in half a tag:** a quote doesn't pair with the next of its kind if that one opens a quoted value in a later start tag, or is inside one. That tag needn't be in your table. If there's no closing bracket between the two quotes, its value has to be closed.
+A quoted value may hold brackets and whole tags, so the input can't always show that a quote was lost. The rule is that **a value can't end in half a tag:** a quote doesn't pair with the next of its kind if that one opens a quoted value in a later start tag, or is inside one. That tag needn't be in your table. If there's no closing bracket between the two quotes, the rule only applies if that later value has its closing quote.
 
 These are the limits, and none of them gets a repair:
-- A lost quote may pair with a stray one, and then what's between is hidden, or else is all text, tags included. In `[quote="Ann]so :-"] ok`, the words `so :-` become part of the value. A quote in text, a comment or an unquoted value is stray. After one in a tag, that tag's later values may not be recognized either.
+- A lost quote may pair with a stray one, and then what's between is hidden, or else is all text, tags included. In `[quote="Ann]so :-"] ok`, the words `so :-` become part of the value. A quote in text, a comment or an unquoted value is stray. The rule may also miss a later tag's value if that tag has a stray quote before it.
 - A tag that has lost its bracket too may hide the text up to a stray closing bracket, or up to the next tag if that has also lost a quote, as in `[url="x click [url="?id=3]`.
 - A value that really ends in half a tag is taken for a lost quote. `<span title="> <a href=">` is read as a `span` and an `a`.
 

@@ -1,4 +1,5 @@
 # Reviews
+Bugs 1 to 5 below have been fixed, and so has the table that swapped end tags tore. The owner has settled the other questions as the package behaves.
 
 ## 2027-01-07, at 6e0bd25
 I used the demo and a caller of my own, with a table of 20 tags, in both syntaxes, with and without sealed and exclusive tags. These showed nothing wrong:
