@@ -76,11 +76,10 @@ fn Attributes.lost_value_end(self, start: Size) -> Size? {
 
   quote = try @text.get(start)
   if quote is not ('"' | '\'') { return none }
-  stop = start
-    + 1
-    + try @text.bytes[start + 1..].find_where(
-      byte => byte == quote or byte == @syntax.opener or byte == @syntax.closer
-    )
+
+  // It's only a lost last quote if a closing bracket comes before any partner or opening bracket.
+  stops: [u8; 3] = [quote, @syntax.opener, @syntax.closer]
+  stop = start + 1 + try @text.bytes[start + 1..].find_where(byte => stops.has(byte))
   if @text[stop] != @syntax.closer or @can_read_as_far_as(stop) { return none }
 
   var end = @at
