@@ -1,14 +1,6 @@
 // Links that end the one before.
 import tagmend { Schema, Tag }
-import ./helpers { fussy_link_tags, link_tags, outline, repair_places, repairs }
-
-// Returns the outline, and then each repair. The post's first bracket gives its syntax.
-fn outcome(source: Str, take tags: List<Tag> = link_tags(), max_reopened: Size = 3) -> List<Text> {
-  schema = Schema.new(tags)
-  syntax: tagmend.Syntax = if source.starts_with("<") { :angle } else { :square }
-  parsed = tagmend.parse(source, schema, syntax, max_reopened)
-  [outline(parsed)] + repair_places(parsed)
-}
+import ./helpers { fussy_link_tags, link_tags, outcome, repairs }
 
 // Tries the table as it is, and with its links' end tags optional.
 fn either_way(tags: [Tag]) -> List<Tag> {
@@ -46,7 +38,7 @@ test "a link that's waiting is abandoned, and no limit is blamed" {
 }
 
 test "a new link closes the earlier one's copy" {
-  expect outcome("<ul><li><a href=x>one<li>two<a href=y>three</a></ul>four") == [
+  expect outcome("<ul><li><a href=x>one<li>two<a href=y>three</a></ul>four", link_tags()) == [
     "<ul <li <a(href=x) one>><li <~a(href=x) two><a(href=y) three>>>four",
     "a cut short at 21",
     "a reopened at 25",
@@ -55,7 +47,7 @@ test "a new link closes the earlier one's copy" {
 }
 
 test "a block in the earlier link is closed first" {
-  expect outcome("<a href=x><div>one<a href=y>two</a></div>") == [
+  expect outcome("<a href=x><div>one<a href=y>two</a></div>", link_tags()) == [
     "<a(href=x) <div one>><a(href=y) two>",
     "div closed at 18",
     "a closed at 18",
@@ -64,14 +56,14 @@ test "a block in the earlier link is closed first" {
 }
 
 test "a self-closing link ends the one before" {
-  expect outcome(`<a href=x>one<a name="n"/>two`)
+  expect outcome(`<a href=x>one<a name="n"/>two`, link_tags())
     == ["<a(href=x) one><a(name=n) >two", "a closed at 13"]
 }
 
 test "links that are ended need no repair, and other tags still nest" {
-  expect outcome("<a href=x>one</a><b><b>two</b></b><a href=y>three</a>")
+  expect outcome("<a href=x>one</a><b><b>two</b></b><a href=y>three</a>", link_tags())
     == ["<a(href=x) one><b <b two>><a(href=y) three>"]
-  expect outcome("<a><url>one</url></a>") == ["<a <url one>>"]
+  expect outcome("<a><url>one</url></a>", link_tags()) == ["<a <url one>>"]
 }
 
 test "a table is refused if it marks a block" {

@@ -1,4 +1,4 @@
-import tagmend { Element, Parsed, Schema, Tag }
+import tagmend { Element, Parsed, Schema, Syntax, Tag }
 
 // A part of HTML, with a tag of each sort.
 pub fn help_page_tags() -> List<Tag> {
@@ -172,4 +172,13 @@ pub fn repair_places(parsed: Parsed) -> List<Text> {
 
     "{repair.tag} {action} at {repair.at.offset}"
   })
+}
+
+// Returns the outline, and then each repair. The post's first bracket gives its syntax.
+pub fn outcome(source: Str, take tags: List<Tag>, max_reopened: Size = 3) -> List<Text> {
+  first_bracket = source.bytes.first_where(byte => byte is '<' | '[')
+  syntax: Syntax = if first_bracket == '<' { :angle } else { :square }
+  schema = Schema.new(tags)
+  parsed = tagmend.parse(source, schema, syntax, max_reopened)
+  [outline(parsed)] + repair_places(parsed)
 }

@@ -1,7 +1,7 @@
 // Posts in which some tags have lost their last quote, and other tags have awkward values.
 import random
 import tagmend { Schema, Syntax, Tag }
-import ./helpers { help_page_tags, mended, outline, repair_places, sealed_tags }
+import ./helpers { help_page_tags, mended, outcome, sealed_tags }
 import ./samples { bracketed, pick }
 
 // A value may hold brackets and whole tags, and may begin like anything that can follow a value.
@@ -153,36 +153,36 @@ test "a tag that has lost its last quote ends at its first closing bracket" (
   expect read_back.count("é") == value.count("é")
 }
 
-// Returns the outline, and then each repair. The post's first bracket gives its syntax.
-fn outcome(source: Str) -> List<Text> {
-  links = [Tag { name: "a", kind: :formatting }, Tag { name: "url", kind: :inline }]
-  schema = Schema.new(sealed_tags() + links)
-  parsed = tagmend.parse(source, schema, if source.starts_with("<") { :angle } else { :square })
-  [outline(parsed)] + repair_places(parsed)
+fn post_tags() -> List<Tag> {
+  sealed_tags() + [Tag { name: "a", kind: :formatting }, Tag { name: "url", kind: :inline }]
 }
 
 test "a lost quote doesn't pair with a later tag's, past a bracket in that tag" {
   title = each("Home > Help", "a < b")
-  expect outcome("<a href='x>one</a> <a title=\"{title}\" href='help?id=3'>two</a>")
+  expect outcome("<a href='x>one</a> <a title=\"{title}\" href='help?id=3'>two</a>", post_tags())
     == ["<a(href='x) one> <a(title={title})(href=help?id=3) two>"]
-  expect outcome(`[quote="Ann]hello[/quote] [quote=[clan]Bob link="topic=3"]hi[/quote]`)
-    == [`<quote(="Ann) hello> <quote(=[clan]Bob)(link=topic=3) hi>`]
+  expect outcome(
+    `[quote="Ann]hello[/quote] [quote=[clan]Bob link="topic=3"]hi[/quote]`,
+    post_tags(),
+  ) == [`<quote(="Ann) hello> <quote(=[clan]Bob)(link=topic=3) hi>`]
 }
 
 test "a lost quote doesn't pair with one that's nested in a later tag's value" {
-  expect outcome(`<a href='x>one</a> <a href="javascript:open('page.htm?id=3')">two</a>`)
-    == [`<a(href='x) one> <a(href=javascript:open('page.htm?id=3')) two>`]
-  expect outcome(`[quote='Ann]hello[/quote] [url="javascript:go('id=3')"]two[/url]`)
+  expect outcome(
+    `<a href='x>one</a> <a href="javascript:open('page.htm?id=3')">two</a>`,
+    post_tags(),
+  ) == [`<a(href='x) one> <a(href=javascript:open('page.htm?id=3')) two>`]
+  expect outcome(`[quote='Ann]hello[/quote] [url="javascript:go('id=3')"]two[/url]`, post_tags())
     == [`<quote(='Ann) hello> <url(=javascript:go('id=3')) two>`]
 }
 
 test "a tag that has lost both its quote and its bracket is text" {
-  expect outcome(`[url="x click here [url="page?id=3"]two[/url]`)
+  expect outcome(`[url="x click here [url="page?id=3"]two[/url]`, post_tags())
     == [`[url="x click here <url(=page?id=3) two>`]
 }
 
 test "a value may hold brackets and whole tags" {
-  expect outcome(`<a title="<b>x</b>" href='y?id=3'>t</a>`)
+  expect outcome(`<a title="<b>x</b>" href='y?id=3'>t</a>`, post_tags())
     == ["<a(title=<b>x</b>)(href=y?id=3) t>"]
 
   script = each(
@@ -192,37 +192,41 @@ test "a value may hold brackets and whole tags" {
     "alert('a<b is bad'); go = 'page?id=' + n + '>'",
     "show(<a href='page?id='>x</a>)",
   )
-  expect outcome("<a onclick=\"{script}\">t</a>".repeat(2)) == ["<a(onclick={script}) t>".repeat(2)]
+  expect outcome("<a onclick=\"{script}\">t</a>".repeat(2), post_tags())
+    == ["<a(onclick={script}) t>".repeat(2)]
 }
 
 test "a lost quote doesn't pair with a later tag's, past a stray quote in that tag" {
-  expect outcome(`[quote="Ann]hello[/quote] [quote=[clan]O'Neil link="topic=3"]hi[/quote]`)
-    == [`<quote(="Ann) hello> <quote(=[clan]O'Neil)(link=topic=3) hi>`]
+  expect outcome(
+    `[quote="Ann]hello[/quote] [quote=[clan]O'Neil link="topic=3"]hi[/quote]`,
+    post_tags(),
+  ) == [`<quote(="Ann) hello> <quote(=[clan]O'Neil)(link=topic=3) hi>`]
 }
 
 test "a tag that has lost its last quote ends at its bracket, past an apostrophe or a slash" {
   title = each("Tom and Ann's page", "Help / FAQ")
-  expect outcome("<a href=x title=\"{title}>one</a>") == ["<a(href=x)(title=\"{title}) one>"]
+  expect outcome("<a href=x title=\"{title}>one</a>", post_tags())
+    == ["<a(href=x)(title=\"{title}) one>"]
 }
 
 test "a tag that has lost its last quote is text if an opening bracket comes first" {
-  expect outcome(`<a href="x y/z <b>one</b>`) == [`<a href="x y/z <b one>`]
+  expect outcome(`<a href="x y/z <b>one</b>`, post_tags()) == [`<a href="x y/z <b one>`]
 }
 
 test "the words after a lost quote are still attributes if they can be, and may close the tag" {
-  expect outcome(`<a href="x id=/y title='a/b > c'>one</a>`)
+  expect outcome(`<a href="x id=/y title='a/b > c'>one</a>`, post_tags())
     == [`<a(href="x)(id=/y)(title=a/b > c) one>`]
-  expect outcome(`<a title="Help / FAQ />one`) == [`<a(title="Help / FAQ) >one`]
+  expect outcome(`<a title="Help / FAQ />one`, post_tags()) == [`<a(title="Help / FAQ) >one`]
 }
 
 test "between square brackets, a line break ends a value that has lost its quote" {
   source = "[quote=\"Ann\nit's so :-] ok"
-  expect outcome(source) == [source]
+  expect outcome(source, post_tags()) == [source]
 }
 
 test "a tab may be between the words of an unquoted value, but a line break may not" {
-  expect outcome("[quote=Ann\tLee\tid=3]hi[/quote]") == ["<quote(=Ann\tLee)(id=3) hi>"]
-  expect outcome("[quote=Ann\nLee\tid=3]hi[/quote]")
+  expect outcome("[quote=Ann\tLee\tid=3]hi[/quote]", post_tags()) == ["<quote(=Ann\tLee)(id=3) hi>"]
+  expect outcome("[quote=Ann\nLee\tid=3]hi[/quote]", post_tags())
     == ["[quote=Ann\nLee\tid=3]hi", "quote dropped at 22"]
 }
 
@@ -231,7 +235,8 @@ test "a lost quote may pair with a stray one" {
 }
 
 test "a lost quote may pair with the next tag's lost one, if its bracket was lost too" {
-  expect outcome(`[url="x click [url="?id=3]two[/url]`) == ["<url(=x click [url=)(?id=3) two>"]
+  expect outcome(`[url="x click [url="?id=3]two[/url]`, post_tags())
+    == ["<url(=x click [url=)(?id=3) two>"]
 }
 
 test "a value that ends in half a tag is taken for a lost quote" {

@@ -1,13 +1,6 @@
 // Quotes and cells that keep a slip inside them.
 import tagmend { Schema, Tag }
-import ./helpers { fussy_sealed_tags, outline, repair_places, repairs, sealed_tags }
-
-// Returns the outline, and then each repair. The post's first bracket gives its syntax.
-fn outcome(source: Str, take tags: List<Tag> = sealed_tags()) -> List<Text> {
-  schema = Schema.new(tags)
-  parsed = tagmend.parse(source, schema, if source.starts_with("<") { :angle } else { :square })
-  [outline(parsed)] + repair_places(parsed)
-}
+import ./helpers { fussy_sealed_tags, outcome, outline, repairs, sealed_tags }
 
 fn with_change(name: Str, change: fn(Tag) -> Tag) -> List<Tag> {
   sealed_tags().map(tag => if tag.name == name { change(tag) } else { tag })
@@ -30,17 +23,17 @@ test "a table is refused if it seals a tag that can't be sealed" {
 }
 
 test "an end tag in a cell doesn't reach an element around the table" {
-  expect outcome("<div><table><tr><td>a</div>b<td>c</table>d</div>")
+  expect outcome("<div><table><tr><td>a</div>b<td>c</table>d</div>", sealed_tags())
     == ["<div <table <tr <td ab><td c>>>d>", "div dropped at 21"]
 }
 
 test "an item in a quote gets a list of its own" {
-  expect outcome("[list][*][quote]a[*]b[/quote]c[/list]")
+  expect outcome("[list][*][quote]a[*]b[/quote]c[/list]", sealed_tags())
     == ["<list <* <quote a<+list <* b>>>c>>", "list implied at 17"]
 }
 
 test "a quote's end tag ends an unfinished table inside it" {
-  expect outcome("[quote][table][tr][td]a[/quote]b")
+  expect outcome("[quote][table][tr][td]a[/quote]b", sealed_tags())
     == ["<quote <table <tr <td a>>>>b", "table closed at 23"]
 }
 
@@ -81,7 +74,7 @@ test "a cell's end tag ends an unfinished quote inside it" {
 }
 
 test "a sealed element that's never ended keeps the rest of the post" {
-  expect outcome("[list][*][quote]a[/list]b")
+  expect outcome("[list][*][quote]a[/list]b", sealed_tags())
     == ["<list <* <quote ab>>>", "list dropped at 17", "quote closed at 25", "list closed at 25"]
 }
 
@@ -92,7 +85,7 @@ test "an implied element seals nothing" {
 }
 
 test "an implied element with a sealed tag stays in reach" {
-  expect outcome("<td><quote>a<td>b</table>c") == [
+  expect outcome("<td><quote>a<td>b</table>c", sealed_tags()) == [
     "<+table <+tr <td <quote a>><td b>>>c",
     "table implied at 0",
     "tr implied at 0",
@@ -119,12 +112,12 @@ test "formatting that its end tag can't reach is closed when its contents end" {
 }
 
 test "formatting that was carried into a cell is ended there by its end tag" {
-  expect outcome("<b><table><tr><td>a</b>b<td>c</table>d")
+  expect outcome("<b><table><tr><td>a</b>b<td>c</table>d", sealed_tags())
     == ["<b ><table <tr <td <~b a>b><td c>>>d", "b cut short at 3", "b reopened at 18"]
 }
 
 test "overdue formatting doesn't cover the text that ends its contents" {
-  expect outcome("<font><font><td></font></font></td>a") == [
+  expect outcome("<font><font><td></font></font></td>a", sealed_tags()) == [
     "<font <font <+table <+tr <td >>>>>a",
     "table implied at 12",
     "tr implied at 12",
@@ -136,7 +129,7 @@ test "overdue formatting doesn't cover the text that ends its contents" {
 }
 
 test "overdue formatting isn't reopened after an element around it ends" {
-  expect outcome("<div><font><list><*><quote></font></quote>a</div>b") == [
+  expect outcome("<div><font><list><*><quote></font></quote>a</div>b", sealed_tags()) == [
     "<div <font <list <* <quote >a>>>>b",
     "font dropped at 27",
     "list closed at 43",
@@ -156,11 +149,11 @@ test "a reopened copy can be overdue too" {
 }
 
 test "overdue formatting claims no second end tag, even once it's in reach" {
-  expect outcome("<font><div><quote></font></quote></font>a</div>b")
+  expect outcome("<font><div><quote></font></quote></font>a</div>b", sealed_tags())
     == ["<font <div <quote >a>>b", "font dropped at 18", "font dropped at 33", "font closed at 41"]
 
   // The second one goes to an earlier font, whether that's written or implied.
-  expect outcome("<font><font><div><quote></font></quote></font>a")[0]
+  expect outcome("<font><font><div><quote></font></quote></font>a", sealed_tags())[0]
     == "<font <font <div <quote >>>>a"
   expect outcome("<box><font><box><quote></font></quote></font>a", fussy_sealed_tags())[0]
     == "<+font <box <font <box <quote >>>>>a"
@@ -182,7 +175,7 @@ test "overdue formatting is closed by a tag that goes back to it, and doesn't ta
 }
 
 test "the end of the input closes overdue formatting like any other" {
-  expect outcome("<font><quote></font>a")[1..]
+  expect outcome("<font><quote></font>a", sealed_tags())[1..]
     == ["font dropped at 13", "quote closed at 21", "font closed at 21"]
   expect outcome("<font><quote></font>a", with_optional_end("font"))[1..]
     == ["font dropped at 13", "quote closed at 21"]
@@ -194,12 +187,12 @@ test "formatting that's open when its quote ends is closed" {
 }
 
 test "formatting that's waiting when its quote ends is abandoned" {
-  expect outcome("[quote][list][*][i]a[/list][/quote]b[/i]")
+  expect outcome("[quote][list][*][i]a[/list][/quote]b[/i]", sealed_tags())
     == ["<quote <list <* <i a>>>>b", "i cut short at 20", "i abandoned at 27", "i dropped at 36"]
 }
 
 test "formatting from outside a quote carries on past it, and gets the next end tag" {
-  expect outcome("[b]x[quote][b]a[/quote]y[/b]z") == [
+  expect outcome("[b]x[quote][b]a[/quote]y[/b]z", sealed_tags()) == [
     "<b x><quote <~b <b a>>><~b y>z",
     "b cut short at 4",
     "b reopened at 11",
@@ -210,14 +203,14 @@ test "formatting from outside a quote carries on past it, and gets the next end 
 }
 
 test "formatting ends with its cell, and not at a stray end tag" {
-  expect outcome("<div><table><tr><td><b>a</div>b<td>c</table>d</div>")
+  expect outcome("<div><table><tr><td><b>a</div>b<td>c</table>d</div>", sealed_tags())
     == ["<div <table <tr <td <b ab>><td c>>>d>", "div dropped at 24", "b closed at 31"]
-  expect outcome("<td><b>a<td>b")
+  expect outcome("<td><b>a<td>b", sealed_tags())
     == ["<+table <+tr <td <b a>><td b>>>", "table implied at 0", "tr implied at 0", "b closed at 8"]
 }
 
 test "formatting outlives an implied cell, but not its row" {
-  expect outcome("<table><tr><b>a<td>b</table>c") == [
+  expect outcome("<table><tr><b>a<td>b</table>c", sealed_tags()) == [
     "<table <tr <+td <b a>><td <~b b>>>>c",
     "td implied at 11",
     "b cut short at 15",
@@ -239,7 +232,7 @@ test "the earliest is abandoned first, between the contents' end and the sealed 
 
 test "formatting that a limit abandoned claims no end tag after its quote" {
   source = "<font><quote><div>{"<font>".repeat(4)}</div></quote>a</font>b"
-  expect outcome(source)[0] == "<font <quote <div <font <font <font <font >>>>>>a>b"
+  expect outcome(source, sealed_tags())[0] == "<font <quote <div <font <font <font <font >>>>>>a>b"
   expect repairs(source, sealed_tags())[4..] == [
     "1:43: gave up reopening font, which is over max_reopened or the allowance",
     "1:49: gave up reopening font, as its sealed element ended",
@@ -258,7 +251,7 @@ test "the limits on reopening count over the whole post" {
 }
 
 test "the end of the input abandons nothing, and excuses an optional end tag" {
-  expect outcome("[quote][b][div]")[1..]
+  expect outcome("[quote][b][div]", sealed_tags())[1..]
     == ["b cut short at 10", "div closed at 15", "quote closed at 15"]
   expect outcome("[quote][b]a", with_optional_end("b"))[1..] == ["quote closed at 11"]
 }

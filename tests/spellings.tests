@@ -1,39 +1,36 @@
 // Sloppy ways to write a start tag, which need no repair.
 import random
-import tagmend { Schema, Syntax }
-import ./helpers { forum_tags, mended, outline }
+import ./helpers { forum_tags, mended, outcome }
 import ./samples { pick }
 
-fn unrepaired(source: Str, syntax: Syntax = :angle) -> Text {
-  schema = Schema.new(forum_tags())
-  parsed = tagmend.parse(source, schema, syntax)
-  expect parsed.repairs.is_empty()
-  outline(parsed)
+test "whitespace may follow a self-closing slash" {
+  expect outcome("a<br / >b", forum_tags()) == ["a<br >b"]
 }
-
-test "whitespace may follow a self-closing slash" { expect unrepaired("a<br / >b") == "a<br >b" }
 
 test "a comma may follow a closing quote" {
   gap = each(" ", "")
-  expect unrepaired("<font face=\"A B\",{gap}size=2>x</font>") == "<font(face=A B)(size=2) x>"
+  expect outcome("<font face=\"A B\",{gap}size=2>x</font>", forum_tags())
+    == ["<font(face=A B)(size=2) x>"]
 }
 
 test "a word alone may follow a closing quote" {
-  expect unrepaired(`<span value="1"selected>x</span>`) == "<span(value=1)(selected=) x>"
+  expect outcome(`<span value="1"selected>x</span>`, forum_tags())
+    == ["<span(value=1)(selected=) x>"]
 }
 
 test "an unquoted value may hold pairs of square brackets" {
-  expect unrepaired("[url=/?a[]=1&q[id]=2]x[/url]", :square) == "<url(=/?a[]=1&q[id]=2) x>"
+  expect outcome("[url=/?a[]=1&q[id]=2]x[/url]", forum_tags()) == ["<url(=/?a[]=1&q[id]=2) x>"]
 }
 
 test "a tag from the table is never part of an unquoted value" {
-  expect unrepaired("[color=red[{each("b", "B")}]x[/b]]", :square) == "[color=red<b x>]"
+  expect outcome("[color=red[{each("b", "B")}]x[/b]]", forum_tags()) == ["[color=red<b x>]"]
 }
 
 test "a word after a later quote doesn't make it the partner of a lost one" {
-  expect unrepaired(`<a href="x>one</a> said "hi there", ok`)
-    == `<a(href="x) one> said "hi there", ok`
-  expect unrepaired(`<a href="x title="two words">t</a>`) == `<a(href="x)(title=two words) t>`
+  expect outcome(`<a href="x>one</a> said "hi there", ok`, forum_tags())
+    == [`<a(href="x) one> said "hi there", ok`]
+  expect outcome(`<a href="x title="two words">t</a>`, forum_tags())
+    == [`<a(href="x)(title=two words) t>`]
 }
 
 test "a slash that touches an unquoted value is part of it" {
@@ -41,23 +38,23 @@ test "a slash that touches an unquoted value is part of it" {
 }
 
 test "a quote that's after an equals sign may touch the tag's end, but not a word or a comma" {
-  expect unrepaired(`<br x="QQ=="/ >`) == "<br(x=QQ==) >"
-  expect unrepaired(`<br x="1 y= ", z">`) == `<br(x="1)(y=, z) >`
+  expect outcome(`<br x="QQ=="/ >`, forum_tags()) == ["<br(x=QQ==) >"]
+  expect outcome(`<br x="1 y= ", z">`, forum_tags()) == [`<br(x="1)(y=, z) >`]
 }
 
 test "a tag with a closing bracket in quotes may be sloppy where that hides nothing more" {
-  expect unrepaired(`<br x="a>b" y="1"z>`) == "<br(x=a>b)(y=1)(z=) >"
-  expect unrepaired(`<br y="1",x="a>b">`) == "<br(y=1)(x=a>b) >"
-  expect unrepaired(`[br=a[] x="[clan] Bob"]`, :square) == "<br(=a[])(x=[clan] Bob) >"
+  expect outcome(`<br x="a>b" y="1"z>`, forum_tags()) == ["<br(x=a>b)(y=1)(z=) >"]
+  expect outcome(`<br y="1",x="a>b">`, forum_tags()) == ["<br(y=1)(x=a>b) >"]
+  expect outcome(`[br=a[] x="[clan] Bob"]`, forum_tags()) == ["<br(=a[])(x=[clan] Bob) >"]
 }
 
 test "other unreadable tags are text" {
   angle = each("<br / / >", "<br / x>", `<a x="1 2", "3">`, `<a x="1 2"y"z">`, `<a x[1]="a">`)
-  expect unrepaired(angle) == angle
+  expect outcome(angle, forum_tags()) == [angle]
 
   square =
     each("[br / ]", "[url=a[x-y]]", "[url=a[é]]", "[url=a[x[y]]]", "[url=a[x y]]", "[url x[1]=a]")
-  expect unrepaired(square, :square) == square
+  expect outcome(square, forum_tags()) == [square]
 }
 
 test "attributes between angle brackets mean the same however they're joined" (seed: u32) {
@@ -83,8 +80,9 @@ test "attributes between angle brackets mean the same however they're joined" (s
     meant.add("(x{number}={value})")
   }
 
-  expect unrepaired("<span{written}{gap}>a</span>") == "<span{meant} a>"
-  expect unrepaired("<span{written}{gap}/{each("", " ", "\r\n")}>a") == "<span{meant} >a"
+  expect outcome("<span{written}{gap}>a</span>", forum_tags()) == ["<span{meant} a>"]
+  expect outcome("<span{written}{gap}/{each("", " ", "\r\n")}>a", forum_tags())
+    == ["<span{meant} >a"]
 }
 
 test "an unquoted value between square brackets keeps all of its pairs" (seed: u32) {
@@ -97,5 +95,5 @@ test "an unquoted value between square brackets keeps all of its pairs" (seed: u
     meant.add("({name.trim()}={scraps.join("")})")
   }
 
-  expect unrepaired("[url{written}]a[1][/url]", :square) == "<url{meant} a[1]>"
+  expect outcome("[url{written}]a[1][/url]", forum_tags()) == ["<url{meant} a[1]>"]
 }
