@@ -1,5 +1,6 @@
 import tagmend { Schema, Tag }
-import ./helpers { forum_tags, outline, repair_places }
+import ./helpers { outline, repair_places }
+import ./tables { forum_tags }
 
 // Reopening color costs 11 bytes, and b costs 3.
 const three_items = "[list][*][color=red][b]a[*]b[*]c[/b][/color][/list]"

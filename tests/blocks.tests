@@ -1,8 +1,9 @@
 // Blocks that come where formatting which holds anything is open.
 import random
 import tagmend { Schema, Tag }
-import ./helpers { forum_tags, help_page_tags, mended, outline, repair_places, repairs }
+import ./helpers { mended, outline, repair_places, repairs }
 import ./samples { bracketed, random_post }
+import ./tables { forum_tags, help_page_tags }
 
 test "a line break before a table doesn't tear it in two" {
   schema = Schema.new(forum_tags())

@@ -1,6 +1,7 @@
 // Links that end the one before.
 import tagmend { Schema, Tag }
-import ./helpers { fussy_link_tags, link_tags, outcome, repairs }
+import ./helpers { outcome, repairs }
+import ./tables { implied_link_tags, link_tags }
 
 // Tries the table as it is, and with its links' end tags optional.
 fn either_way(tags: [Tag]) -> List<Tag> {
@@ -72,23 +73,23 @@ test "a table is refused if it marks a block" {
 }
 
 test "a link that a limit abandoned gets no second repair, and claims no later end tag" {
-  expect outcome("<div><a></div><a>one</a></a>", fussy_link_tags(), max_reopened: 0)
+  expect outcome("<div><a></div><a>one</a></a>", implied_link_tags(), max_reopened: 0)
     == ["<div <a >><a one>", "a cut short at 8", "a abandoned at 8", "a dropped at 24"]
 
   // The end tag after the box goes to the implied link, and not to the first.
-  expect outcome("<div><a></div><a/><box></box></a>one", fussy_link_tags(), max_reopened: 0)[0]
+  expect outcome("<div><a></div><a/><box></box></a>one", implied_link_tags(), max_reopened: 0)[0]
     == "<div <a >><a ><+a <box >>one"
 }
 
 test "an implied link ends with no repair" {
-  expect outcome("<box>one<a>two</a>", fussy_link_tags())
+  expect outcome("<box>one<a>two</a>", implied_link_tags())
     == ["<+a <box one>><a two>", "a implied at 0", "box closed at 8"]
-  expect outcome("<icon/><url>one</url>", fussy_link_tags())
+  expect outcome("<icon/><url>one</url>", implied_link_tags())
     == ["<+url <icon >><url one>", "url implied at 0"]
 }
 
 test "a link from outside a quote is ended for good by one inside, if it's in reach" {
-  expect outcome("<div><a=x></div><quote>one<a=y>two</a></quote>three", fussy_link_tags()) == [
+  expect outcome("<div><a=x></div><quote>one<a=y>two</a></quote>three", implied_link_tags()) == [
     "<div <a(=x) >><quote <~a(=x) one><a(=y) two>>three",
     "a cut short at 10",
     "a reopened at 23",
@@ -97,7 +98,7 @@ test "a link from outside a quote is ended for good by one inside, if it's in re
 }
 
 test "a link around a quote is closed when its contents end, and never reopened" {
-  tags = either_way(fussy_link_tags())
+  tags = either_way(implied_link_tags())
   expect outcome("<a=x><quote>one<a=y>two</a></quote>three</a>", tags)
     == ["<a(=x) <quote one<a(=y) two>>>three", "a closed at 27", "a dropped at 40"]
   expect outcome("<div><a=x><box><quote><a/></quote></div>one", tags)
@@ -105,11 +106,11 @@ test "a link around a quote is closed when its contents end, and never reopened"
 }
 
 test "an inline link around a quote stays open, as it would at an end tag" {
-  expect outcome("[url=x][quote][url=y]one[/url][/quote]two[/url]", fussy_link_tags())
+  expect outcome("[url=x][quote][url=y]one[/url][/quote]two[/url]", implied_link_tags())
     == ["<url(=x) <quote <url(=y) one>>two>"]
 }
 
 test "overdue formatting is closed with the link inside it, before the new link has its place" {
-  expect outcome("<a><url><quote></a></quote><url>one</url>", fussy_link_tags())
+  expect outcome("<a><url><quote></a></quote><url>one</url>", implied_link_tags())
     == ["<a <url <quote >>><url one>", "a dropped at 15", "url closed at 27", "a closed at 27"]
 }

@@ -1,5 +1,6 @@
 import tagmend { Schema, Tag }
-import ./helpers { fussy_tags, help_page_tags, mended, outline, repairs }
+import ./helpers { mended, outline, repairs }
+import ./tables { formatting_with_parent_tags, help_page_tags }
 
 test "formatting that overlaps is cut short and reopened" {
   expect mended("<b>1<i>2</b>3</i>4") == "<b 1<i 2>><~i 3>4"
@@ -36,11 +37,12 @@ test "formatting is reopened around whitespace" {
 }
 
 test "formatting that has to keep waiting doesn't hold up later formatting" {
-  expect mended("<c><a><b></c>1<c>2", fussy_tags()) == "<c <a <b >>><~b 1><c <~a <~b 2>>>"
+  expect mended("<c><a><b></c>1<c>2", formatting_with_parent_tags())
+    == "<c <a <b >>><~b 1><c <~a <~b 2>>>"
 }
 
 test "formatting that needs a parent is reopened inside later formatting that is one" {
-  tags = fussy_tags() + [Tag { name: "u", kind: :formatting, parents: ["c", "b"] }]
+  tags = formatting_with_parent_tags() + [Tag { name: "u", kind: :formatting, parents: ["c", "b"] }]
   expect mended("<c><u><b></c>w", tags) == "<c <u <b >>><~b <~u w>>"
 }
 
@@ -65,12 +67,12 @@ test "an end tag ends the latest start tag, whether that's open or waiting" {
 }
 
 test "a reopened element is only as late as its start tag" {
-  expect mended("<c><a x=1><a x=2></c><c>w</a>v", fussy_tags())
+  expect mended("<c><a x=1><a x=2></c><c>w</a>v", formatting_with_parent_tags())
     == "<c <a(x=1) ><a(x=2) >><c <~a(x=1) wv>>"
 }
 
 test "an end tag ends the latest start tag, even if an earlier one was reopened inside it" {
-  expect mended("<c><a x=1><a x=2><c>w</a>v", fussy_tags())
+  expect mended("<c><a x=1><a x=2><c>w</a>v", formatting_with_parent_tags())
     == "<c <a(x=1) ><a(x=2) <c <~a(x=1) w>>><~a(x=1) v>>"
 }
 

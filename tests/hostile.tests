@@ -1,6 +1,7 @@
 import tagmend { Schema, Syntax }
-import ./helpers { help_page_tags, outline }
+import ./helpers { outline }
 import ./samples { bracketed }
+import ./tables { help_page_tags }
 
 const scraps: List<Text> = [
   "<", ">", "[", "]", "/", "=", "\"", "'", " ", "\n", "é", "b", "li", "code", "<b ", "[b=", " x=",

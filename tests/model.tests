@@ -2,12 +2,13 @@
 // It shares no code with the parser, and has no indexes: every question is a search.
 import random
 import tagmend { Action, NodeId, Origin, Schema, Tag }
-import ./helpers {
-  can_hold_text, can_nest, first_parents, fussy_link_tags, fussy_sealed_tags, fussy_tags,
-  help_page_tags, link_tags, outline, sealed_tags,
-}
+import ./helpers { can_hold_text, can_nest, first_parents, outline }
 import ./samples {
   Piece, Post, Start, random_exclusive_schema, random_post, random_schema, random_sealed_schema,
+}
+import ./tables {
+  formatting_with_parent_tags, help_page_tags, implied_font_tags, implied_link_tags, link_tags,
+  sealed_tags, tbody_tags,
 }
 
 type Newcomer = text(Text) | element(Tag)
@@ -307,14 +308,7 @@ test "the parser agrees with the model on any table" (seed: u32) {
 
 test "the parser agrees with the model on tables with long chains of parents" (seed: u32) {
   var rng = random.new(seed)
-  nested_tables: List<Tag> = [
-    Tag { name: "table", kind: :block, holds: :only(["tbody"]) },
-    Tag { name: "tbody", kind: :block, holds: :only(["tr"]), parents: ["table"] },
-    Tag { name: "tr", kind: :block, holds: :only(["td"]), parents: ["tbody"] },
-    Tag { name: "td", kind: :block, holds: :anything, parents: ["tr"] },
-  ]
-
-  for tags in [help_page_tags(), fussy_tags() + nested_tables] {
+  for tags in [help_page_tags(), formatting_with_parent_tags() + tbody_tags()] {
     schema = Schema.new(tags)
     for _ in 0..5 {
       check_against_model(random_post(edit rng, schema.tags), schema)
@@ -324,7 +318,7 @@ test "the parser agrees with the model on tables with long chains of parents" (s
 
 test "the parser agrees with the model on sealed quotes and tables" (seed: u32) {
   var rng = random.new(seed)
-  schema = Schema.new(each(sealed_tags(), fussy_sealed_tags()))
+  schema = Schema.new(each(sealed_tags(), implied_font_tags()))
   for _ in 0..10 {
     check_against_model(random_post(edit rng, schema.tags), schema)
   }
@@ -340,7 +334,7 @@ test "the parser agrees with the model on any table with sealed tags" (seed: u32
 
 test "the parser agrees with the model on exclusive links" (seed: u32) {
   var rng = random.new(seed)
-  schema = Schema.new(each(link_tags(), fussy_link_tags()))
+  schema = Schema.new(each(link_tags(), implied_link_tags()))
   for _ in 0..10 {
     check_against_model(random_post(edit rng, schema.tags), schema)
   }

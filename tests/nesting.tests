@@ -1,5 +1,6 @@
 import tagmend { Schema, Span, Tag }
-import ./helpers { help_page_tags, mended, outline, repairs }
+import ./helpers { mended, outline, repairs }
+import ./tables { help_page_tags, tbody_tags }
 
 test "valid input is left as it is" {
   source = "a<ul>\n<li><p>b<br><b>c</b></p></li> </ul><code><b></code><div/>d"
@@ -51,14 +52,7 @@ test "a cell goes to the innermost table" {
 }
 
 test "a cell goes to the innermost table, however many parents it lacks there" {
-  tags: List<Tag> = [
-    Tag { name: "table", kind: :block, holds: :only(["tbody"]) },
-    Tag { name: "tbody", kind: :block, holds: :only(["tr"]), parents: ["table"] },
-    Tag { name: "tr", kind: :block, holds: :only(["td"]), parents: ["tbody"] },
-    Tag { name: "td", kind: :block, holds: :anything, parents: ["tr"] },
-  ]
-
-  expect mended("<table><td>a<table><td>b", tags)
+  expect mended("<table><td>a<table><td>b", tbody_tags())
     == "<table <+tbody <+tr <td a<table <+tbody <+tr <td b>>>>>>>>"
 }
 

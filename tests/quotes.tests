@@ -1,8 +1,9 @@
 // Posts in which some tags have lost their last quote, and other tags have awkward values.
 import random
 import tagmend { Schema, Syntax, Tag }
-import ./helpers { help_page_tags, mended, outcome, sealed_tags }
+import ./helpers { mended, outcome }
 import ./samples { bracketed, pick }
+import ./tables { help_page_tags, sealed_tags }
 
 // A value may hold brackets and whole tags, and may begin like anything that can follow a value.
 const value_scraps: List<Text> = [

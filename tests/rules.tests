@@ -2,13 +2,14 @@
 // parser, and work from the pieces that the input was written from.
 import random
 import tagmend { Node, NodeId, Parsed, Schema, Syntax, Tag }
-import ./helpers {
-  can_hold_text, can_nest, first_parents, fussy_link_tags, fussy_sealed_tags, fussy_tags,
-  help_page_tags, link_tags, outline, sealed_tags,
-}
+import ./helpers { can_hold_text, can_nest, first_parents, outline }
 import ./samples {
   Piece, Post, Start, bracketed, post_of, random_exclusive_schema, random_post, random_schema,
   random_sealed_schema,
+}
+import ./tables {
+  formatting_with_parent_tags, help_page_tags, implied_font_tags, implied_link_tags, link_tags,
+  sealed_tags,
 }
 
 // A sealed element shields an inline link, but formatting would still be made overdue.
@@ -337,7 +338,7 @@ test "the rules hold for help pages" (seed: u32) {
 
 test "the rules hold for formatting that needs a parent" (seed: u32) {
   var rng = random.new(seed)
-  schema = Schema.new(fussy_tags())
+  schema = Schema.new(formatting_with_parent_tags())
   for _ in 0..10 { check_rules(random_post(edit rng, schema.tags), schema) }
 }
 
@@ -349,7 +350,7 @@ test "the rules hold for any table with sealed tags" (seed: u32) {
 
 test "the rules hold for sealed quotes and tables" (seed: u32) {
   var rng = random.new(seed)
-  schema = Schema.new(each(sealed_tags(), fussy_sealed_tags()))
+  schema = Schema.new(each(sealed_tags(), implied_font_tags()))
   for _ in 0..5 { check_rules(random_post(edit rng, schema.tags), schema) }
 }
 
@@ -361,7 +362,7 @@ test "the rules hold for any table with exclusive tags" (seed: u32) {
 
 test "the rules hold for exclusive links" (seed: u32) {
   var rng = random.new(seed)
-  schema = Schema.new(each(link_tags(), fussy_link_tags()))
+  schema = Schema.new(each(link_tags(), implied_link_tags()))
   for _ in 0..5 { check_rules(random_post(edit rng, schema.tags), schema) }
 }
 

@@ -1,6 +1,7 @@
 // Quotes and cells that keep a slip inside them.
 import tagmend { Schema, Tag }
-import ./helpers { fussy_sealed_tags, outcome, outline, repairs, sealed_tags }
+import ./helpers { outcome, outline, repairs }
+import ./tables { implied_font_tags, sealed_tags, strict_sealed_tags }
 
 fn with_change(name: Str, change: fn(Tag) -> Tag) -> List<Tag> {
   sealed_tags().map(tag => if tag.name == name { change(tag) } else { tag })
@@ -37,20 +38,15 @@ test "a quote's end tag ends an unfinished table inside it" {
     == ["<quote <table <tr <td a>>>>b", "table closed at 23"]
 }
 
-// As in README.md, these cells and rows need their end tags.
-fn with_strict_cells() -> List<Tag> {
-  sealed_tags().map(tag => if tag.is_sealed { Tag { ..tag, is_end_optional: false } } else { tag })
-}
-
 test "swapped end tags in an inner table don't tear the outer one" {
   source = "[table][tr][td][table][tr][td]a[/tr][/td][/table]b[/td][td]c[/td][/tr][/table]"
-  expect outcome(source, with_strict_cells())
+  expect outcome(source, strict_sealed_tags())
     == ["<table <tr <td <table <tr <td a>>>b><td c>>>", "td closed at 31", "td dropped at 36"]
 }
 
 test "the end tags of a cell and a row don't end an inner table that lacks its own" {
   source = "[table][tr][td][table][tr][td]a[/td][/tr][/td][/tr][/table]b"
-  expect outcome(source, with_strict_cells()) == [
+  expect outcome(source, strict_sealed_tags()) == [
     "<table <tr <td <table <tr <td a>>>b>>>",
     "td dropped at 41",
     "tr dropped at 46",
@@ -69,7 +65,7 @@ test "only a written inner table keeps a stray end tag" {
 }
 
 test "a cell's end tag ends an unfinished quote inside it" {
-  expect outcome("[table][tr][td][quote]a[/td][td]b[/td][/tr][/table]", with_strict_cells())
+  expect outcome("[table][tr][td][quote]a[/td][td]b[/td][/tr][/table]", strict_sealed_tags())
     == ["<table <tr <td <quote a>><td b>>>", "quote closed at 23"]
 }
 
@@ -155,17 +151,17 @@ test "overdue formatting claims no second end tag, even once it's in reach" {
   // The second one goes to an earlier font, whether that's written or implied.
   expect outcome("<font><font><div><quote></font></quote></font>a", sealed_tags())[0]
     == "<font <font <div <quote >>>>a"
-  expect outcome("<box><font><box><quote></font></quote></font>a", fussy_sealed_tags())[0]
+  expect outcome("<box><font><box><quote></font></quote></font>a", implied_font_tags())[0]
     == "<+font <box <font <box <quote >>>>>a"
 }
 
 test "implied formatting that its end tag can't reach just stays open" {
-  expect outcome("<box><quote></font></quote></box>a", fussy_sealed_tags())
+  expect outcome("<box><quote></font></quote></box>a", implied_font_tags())
     == ["<+font <box <quote >>a>", "font implied at 0", "font dropped at 12"]
 }
 
 test "overdue formatting is closed by a tag that goes back to it, and doesn't take that tag" {
-  expect outcome("<font><box><quote></font></quote><box>a</box>", fussy_sealed_tags()) == [
+  expect outcome("<font><box><quote></font></quote><box>a</box>", implied_font_tags()) == [
     "<font <box <quote >>><+font <box a>>",
     "font dropped at 18",
     "box closed at 33",

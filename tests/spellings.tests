@@ -1,7 +1,8 @@
 // Sloppy ways to write a start tag, which need no repair.
 import random
-import ./helpers { forum_tags, mended, outcome }
+import ./helpers { mended, outcome }
 import ./samples { pick }
+import ./tables { forum_tags }
 
 test "whitespace may follow a self-closing slash" {
   expect outcome("a<br / >b", forum_tags()) == ["a<br >b"]
