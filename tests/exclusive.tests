@@ -1,7 +1,7 @@
 // Links that end the one before.
 import tagmend { Schema, Tag }
 import ./helpers { outcome, repairs }
-import ./tables { implied_link_tags, link_tags }
+import ./tables { every_feature_tags, implied_link_tags, link_tags }
 
 // Tries the table as it is, and with its links' end tags optional.
 fn either_way(tags: [Tag]) -> List<Tag> {
@@ -56,6 +56,15 @@ test "a block in the earlier link is closed first" {
   ]
 }
 
+test "a list in an anchor that was never ended is split by the next link" {
+  expect outcome("[a name=top][list][*][a href=y]a[/a][*]b[/list]", every_feature_tags()) == [
+    "<a(name=top) <list <* >>><a(href=y) a><+list <* b>>",
+    "list closed at 21",
+    "a closed at 21",
+    "list implied at 36",
+  ]
+}
+
 test "a self-closing link ends the one before" {
   expect outcome(`<a href=x>one<a name="n"/>two`, link_tags())
     == ["<a(href=x) one><a(name=n) >two", "a closed at 13"]
@@ -103,6 +112,11 @@ test "a link around a quote is closed when its contents end, and never reopened"
     == ["<a(=x) <quote one<a(=y) two>>>three", "a closed at 27", "a dropped at 40"]
   expect outcome("<div><a=x><box><quote><a/></quote></div>one", tags)
     == ["<div <a(=x) <box <quote <a >>>>>one", "box closed at 34", "a closed at 34"]
+}
+
+test "a link around a quote lasts as long as anything inside it is open" {
+  expect outcome("<a href=x><font><quote><a href=y>a</a></quote>rest", every_feature_tags())
+    == ["<a(href=x) <font <quote <a(href=y) a>>rest>>", "font closed at 50", "a closed at 50"]
 }
 
 test "an inline link around a quote stays open, as it would at an end tag" {

@@ -1,6 +1,6 @@
 import tagmend { Schema, Span, Tag }
-import ./helpers { mended, outline, repairs }
-import ./tables { help_page_tags, tbody_tags }
+import ./helpers { mended, outline, repair_places, repairs }
+import ./tables { every_feature_tags, help_page_tags, tbody_tags }
 
 test "valid input is left as it is" {
   source = "a<ul>\n<li><p>b<br><b>c</b></p></li> </ul><code><b></code><div/>d"
@@ -77,6 +77,14 @@ test "nodes and repairs point to each other and to the input" {
   expect parsed.tree.nodes[2].item is :element(item) and item.attribute("value") == "3"
 }
 
+test "a column is one character, and only a line feed ends a line" {
+  schema = Schema.new(every_feature_tags())
+  parsed = tagmend.parse("[quote]\n😀é[/b]\rx[/i]", schema, :square)
+  expect repair_places(parsed) == ["b dropped at 14", "i dropped at 20", "quote closed at 24"]
+  expect parsed.repairs.map(repair => (repair.at.line, repair.at.column))
+    == [(2, 3), (2, 9), (2, 13)]
+}
+
 test "what's loose in a list or a table is given an item or a cell" {
   expect mended("<ul>a<li>b</li> <ul><li>c</ul></ul>") == "<ul <+li a><li b> <+li <ul <li c>>>>"
   expect mended("<table><p>a</p><td>b</table>") == "<table <+tr <+td <p a>><td b>>>"
@@ -106,6 +114,14 @@ test "a comment stays where it is, and isn't text" {
 
   schema = Schema.new(help_page_tags())
   expect tagmend.parse(source, schema, :angle).tree.plain_text() == "a"
+}
+
+test "only --> ends a comment" {
+  schema = Schema.new(every_feature_tags())
+  parsed = tagmend.parse("a<!-- old --!> b <!-- d --> e", schema, :angle)
+  expect parsed.tree.nodes.map(node => node.item)
+    is [:text("a"), :comment("<!-- old --!> b <!-- d -->"), :text(" e")]
+  expect parsed.repairs.is_empty()
 }
 
 test "the usual parent isn't inserted where another of the parents is already open" {

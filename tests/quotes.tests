@@ -3,7 +3,7 @@ import random
 import tagmend { Schema, Syntax, Tag }
 import ./helpers { mended, outcome }
 import ./samples { bracketed, pick }
-import ./tables { help_page_tags, sealed_tags }
+import ./tables { every_feature_tags, help_page_tags, sealed_tags }
 
 // A value may hold brackets and whole tags, and may begin like anything that can follow a value.
 const value_scraps: List<Text> = [
@@ -233,6 +233,11 @@ test "a tab may be between the words of an unquoted value, but a line break may 
 
 test "a lost quote may pair with a stray one" {
   expect mended(`<span x="Ann>so :-"> ok`) == "<span(x=Ann>so :-)  ok>"
+}
+
+test "an apostrophe is a stray partner for its own value's lost single quote" {
+  expect outcome("<a title='Tom's and Ann's page>one</a>", every_feature_tags())
+    == ["<a title='Tom's and Ann's page>one", "a dropped at 34"]
 }
 
 test "a lost quote may pair with the next tag's lost one, if its bracket was lost too" {

@@ -1,7 +1,7 @@
 // Quotes and cells that keep a slip inside them.
 import tagmend { Schema, Tag }
 import ./helpers { outcome, outline, repairs }
-import ./tables { implied_font_tags, sealed_tags, strict_sealed_tags }
+import ./tables { every_feature_tags, implied_font_tags, sealed_tags, strict_sealed_tags }
 
 fn with_change(name: Str, change: fn(Tag) -> Tag) -> List<Tag> {
   sealed_tags().map(tag => if tag.name == name { change(tag) } else { tag })
@@ -44,6 +44,12 @@ test "swapped end tags in an inner table don't tear the outer one" {
     == ["<table <tr <td <table <tr <td a>>>b><td c>>>", "td closed at 31", "td dropped at 36"]
 }
 
+test "doubled end tags in an inner table are dropped" {
+  source = "[table][tr][td][table][tr][td]a[/td][/td][/tr][/tr][/table]b[/td][/tr][/table]"
+  expect outcome(source, strict_sealed_tags())
+    == ["<table <tr <td <table <tr <td a>>>b>>>", "td dropped at 36", "tr dropped at 46"]
+}
+
 test "the end tags of a cell and a row don't end an inner table that lacks its own" {
   source = "[table][tr][td][table][tr][td]a[/td][/tr][/td][/tr][/table]b"
   expect outcome(source, strict_sealed_tags()) == [
@@ -72,6 +78,11 @@ test "a cell's end tag ends an unfinished quote inside it" {
 test "a sealed element that's never ended keeps the rest of the post" {
   expect outcome("[list][*][quote]a[/list]b", sealed_tags())
     == ["<list <* <quote ab>>>", "list dropped at 17", "quote closed at 25", "list closed at 25"]
+}
+
+test "raw text that's never ended takes in the end tag of its quote" {
+  expect outcome("[quote][code]a[/quote]reply", every_feature_tags())
+    == ["<quote <code a[/quote]reply>>", "code closed at 27", "quote closed at 27"]
 }
 
 test "an implied element seals nothing" {

@@ -2,7 +2,7 @@
 import random
 import ./helpers { mended, outcome }
 import ./samples { pick }
-import ./tables { forum_tags }
+import ./tables { every_feature_tags, forum_tags }
 
 test "whitespace may follow a self-closing slash" {
   expect outcome("a<br / >b", forum_tags()) == ["a<br >b"]
@@ -56,6 +56,11 @@ test "other unreadable tags are text" {
   square =
     each("[br / ]", "[url=a[x-y]]", "[url=a[é]]", "[url=a[x[y]]]", "[url=a[x y]]", "[url x[1]=a]")
   expect outcome(square, forum_tags()) == [square]
+}
+
+test "an end tag with attributes is text" {
+  expect outcome("<font size=2>a</font size=2>b", every_feature_tags())
+    == ["<font(size=2) a</font size=2>b>", "font closed at 29"]
 }
 
 test "attributes between angle brackets mean the same however they're joined" (seed: u32) {

@@ -80,6 +80,14 @@ pub fn strict_sealed_tags() -> List<Tag> {
   sealed_tags().map(tag => if tag.is_sealed { Tag { ..tag, is_end_optional: false } } else { tag })
 }
 
+// The same, with raw text and an exclusive link.
+pub fn every_feature_tags() -> List<Tag> {
+  strict_sealed_tags() + [
+    Tag { name: "code", kind: :block, holds: :raw_text },
+    Tag { name: "a", kind: :formatting, holds: :anything, is_exclusive: true },
+  ]
+}
+
 // Here a can't be directly inside itself, so one can be left waiting while another is open.
 pub fn formatting_with_parent_tags() -> List<Tag> {
   [
