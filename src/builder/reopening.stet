@@ -1,0 +1,153 @@
+// Formatting that was cut short waits until it's reopened, or until the parser gives up on it.
+part of builder
+
+fn Builder.keep_waiting(edit self, formatting: Formatting) {
+  proved require @may_wait(formatting)
+  proved require @is_current(formatting) and not @is_open_past(0, formatting)
+  claim every other: Formatting {
+    if @waiting.has(other) { (old self).waiting.has(other) or other == formatting }
+  }
+
+  if @waiting.add(formatting) is some(earliest) {
+    @abandon(Formatting { id: formatting.id, original: earliest })
+  }
+}
+
+// It's written formatting that's in no sealed element that has ended, and won't be missed when one
+// does.
+spec fn Builder.may_wait(self, formatting: Formatting) -> Bool {
+  formatting.id < @schema.tags.size
+    and is_original(@draft.nodes, formatting.original, @schema.tags[formatting.id])
+    and are_seals_open(formatting.original, @draft.nodes, @draft.open)
+    and is_listed(formatting, @sealed_in, @draft)
+}
+
+// Formatting that can't go between the innermost element and this child keeps waiting.
+fn Builder.reopen_around(edit self, child: Child) {
+  proved require @draft.has_room_for(child)
+  proved require child is not :element(id) or @schema.tags[id].kind != :block
+  claim if (old @waiting).queues.size == 0 { identical(self, old self) }
+  claim @pieces() == (old self).pieces()
+  claim @draft.has_room_for(child)
+  claim @draft.keeps_seals(old @draft.open)
+
+  while @first_to_reopen(child) is some(index) {
+    decreases @waiting.count()
+    invariant @draft.has_room_for(child)
+    invariant @pieces() == (old self).pieces()
+
+    due = @waiting.take_first(index)
+    if @draft.can_afford(due.original) { @reopen(due) } else { @abandon(due) }
+  }
+}
+
+// Returns the queue with the earliest formatting that fits. The search starts afresh each time,
+// since what was just reopened may be the parent that earlier formatting was waiting for.
+fn Builder.first_to_reopen(self, child: Child) -> Size? {
+  require child is not :element(id) or id < @schema.tags.size
+  claim if result is some(index) { @can_reopen_from(index, child) }
+
+  var first: Size? = none, earliest = 0
+  for index, queue in @waiting.queues {
+    original = queue.order.peek() else continue
+    if first is not none and earliest < original { continue }
+    if @draft.accepts(:element(queue.id)) and @schema.allows(queue.id, child) {
+      first = index
+      earliest = original
+    }
+  }
+
+  first
+}
+
+spec fn Builder.can_reopen_from(self, index: Size, child: Child) -> Bool {
+  index < @waiting.queues.size
+    and @waiting.queues[index].order.size > 0
+    and @draft.has_room_for(:element(@waiting.queues[index].id))
+    and permits(@schema.tags, @waiting.queues[index].id, child)
+}
+
+fn Builder.reopen(edit self, formatting: Formatting) {
+  proved require @draft.has_room_for(:element(formatting.id))
+  proved require is_original(@draft.nodes, formatting.original, @schema.tags[formatting.id])
+  proved require @draft.can_afford(formatting.original)
+  proved require are_seals_open(formatting.original, @draft.nodes, @draft.open)
+  proved require is_listed(formatting, @sealed_in, @draft)
+  proved require @is_current(formatting) and not @is_open_past(0, formatting)
+  proved require not @waiting.has(formatting)
+  claim @draft.open.last()?.id == formatting.id
+  claim identical(@waiting, old @waiting)
+
+  :element(original) = @draft.nodes[formatting.original].item else never
+  @invent(formatting.id, :reopened(formatting.original), original.attributes())
+}
+
+// Returns this element's latest copy, or else the element itself.
+fn Builder.latest_node(self, original: NodeId) -> NodeId {
+  max(original, @latest_copies.get(original) else 0)
+}
+
+// Sees that no formatting from this sealed element is reopened later, or claims an end tag.
+fn Builder.end_formatting_in(edit self, sealed: NodeId) {
+  proved require @draft.open.last() is some(last) and last.node == sealed and @draft.is_sealed(last)
+  claim identical(@draft, old @draft)
+  claim every other: Formatting {
+    if @waiting.has(other) { (old self).waiting.has(other) and other.original <= sealed }
+  }
+
+  claim if (old self).has_nothing_to_end_in(sealed) {
+    @unended == old @unended and @waiting.queues.size == 0 and identical(@log, old @log)
+  }
+
+  first = @sealed_in.partition_point(formatting => formatting.original <= sealed)
+  prove every other: Formatting {
+    if @waiting.has(other) and other.original > sealed { @sealed_in.has(other) }
+  }
+
+  prove every index in 0..first { @sealed_in[index].original <= sealed }
+  for index in first..@sealed_in.size {
+    invariant every other: Formatting {
+      if @waiting.has(other) {
+        (old @waiting).has(other) and not @sealed_in[first..index].has(other)
+      }
+    }
+
+    invariant if (old self).has_nothing_to_end_in(sealed) { identical(self, old self) }
+
+    @abandon_sealed_in(@sealed_in[index])
+  }
+
+  prove every other: Formatting {
+    if @waiting.has(other) { other.original <= sealed }
+  }
+
+  // Whatever is unended in there has a turn of its own, so taking one off each time is enough.
+  for formatting in @sealed_in.split_off(first) {
+    invariant every id, originals in old @unended {
+      if (originals.last() else 0) <= sealed { @unended[id] == originals }
+    }
+
+    edit unended = @unended[formatting.id]
+    if unended.last() is some(latest) and latest > sealed { _ = unended.pop() }
+  }
+}
+
+// Abandons this formatting if it's waiting, since its sealed element is ending.
+fn Builder.abandon_sealed_in(edit self, formatting: Formatting) {
+  proved require formatting.id < @schema.tags.size
+  claim if old @waiting.queues.size == 0 { identical(self, old self) }
+  claim every other: Formatting {
+    if @waiting.has(other) { (old self).waiting.has(other) and other != formatting }
+  }
+
+  if @waiting.remove(formatting) {
+    name = @schema.tags[formatting.id].name
+    @log.add(:abandoned(formatting.original), name, @offset, is_sealed_in: true)
+  }
+}
+
+fn Builder.abandon(edit self, formatting: Formatting) {
+  require formatting.id < @schema.tags.size
+
+  @report(:abandoned(formatting.original), formatting.id)
+}
