@@ -15,7 +15,7 @@ import ./repairs { Action, Repair, RepairLog }
 import ./schema { Child, Schema, TagId, leads_in, leads_out, permits }
 import ./syntax { Syntax }
 import ./tokens { Span, StartTag, Token, tokenize }
-import ./tree { NodeId, Origin, Tree }
+import ./tree { NodeId, Tree }
 import ./waiting { Formatting, Waiting }
 
 // It borrows from the input and from the table.
@@ -319,6 +319,9 @@ fn Builder.finish(edit self) {
   @waiting = Waiting.new(0)  // What still waits has nothing left to cover, so it needs no repair.
   while not @draft.open.is_empty() { @report_closed(@draft.close_innermost()) }
 }
+
+// An element that the author didn't write takes up none of the input.
+fn Builder.empty_span(self) -> Span { Span { start: @offset, end: @offset } }
 
 fn Builder.report(edit self, action: Action, id: TagId) {
   require id < @schema.tags.size

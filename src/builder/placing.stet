@@ -119,31 +119,6 @@ fn Builder.imply(edit self, id: TagId) {
   claim @draft.open.last()?.id == id and @draft.open.last()?.origin == :implied
   claim @pieces() == (old self).pieces()
 
-  @invent(id, :implied, attributes_in("", @schema, @syntax))
-}
-
-// Opens an element that the author didn't write, and reports it.
-fn Builder.invent(edit self, id: TagId, origin: Origin, attributes: Attributes) {
-  from attributes
-  proved require @draft.has_room_for(:element(id)) and origin is not :written
-  proved require if origin is :reopened(original) {
-    is_original(@draft.nodes, original, @schema.tags[id])
-      and @draft.nodes[original].item is :element(first)
-      and identical(first.unread, attributes)
-      and @draft.can_afford(original)
-      and are_seals_open(original, @draft.nodes, @draft.open)
-      and is_listed(Formatting { id, original }, @sealed_in, @draft)
-      and @is_current(Formatting { id, original })
-      and not @is_open_past(0, Formatting { id, original })
-      and not @waiting.has(Formatting { id, original })
-  }
-
-  node = @draft.open_element(id, origin, attributes, Span { start: @offset, end: @offset })
-  if origin is :reopened(original) {
-    @latest_copies.grow_to(original + 1, 0)
-    @latest_copies[original] = node
-  }
-
-  action: Action = if origin is :implied { :implied(node) } else { :reopened(node) }
-  @log.add(action, @schema.tags[id].name, @offset)
+  node = @draft.open_element(id, :implied, attributes_in("", @schema, @syntax), @empty_span())
+  @log.add(:implied(node), @schema.tags[id].name, @offset)
 }

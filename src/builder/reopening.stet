@@ -68,18 +68,19 @@ spec fn Builder.can_reopen_from(self, index: Size, child: Child) -> Bool {
 }
 
 fn Builder.reopen(edit self, formatting: Formatting) {
-  proved require @draft.has_room_for(:element(formatting.id))
-  proved require is_original(@draft.nodes, formatting.original, @schema.tags[formatting.id])
-  proved require @draft.can_afford(formatting.original)
-  proved require are_seals_open(formatting.original, @draft.nodes, @draft.open)
-  proved require is_listed(formatting, @sealed_in, @draft)
+  proved require @may_wait(formatting) and not @waiting.has(formatting)
   proved require @is_current(formatting) and not @is_open_past(0, formatting)
-  proved require not @waiting.has(formatting)
+  proved require @draft.has_room_for(:element(formatting.id))
+  proved require @draft.can_afford(formatting.original)
   claim @draft.open.last()?.id == formatting.id
   claim identical(@waiting, old @waiting)
 
-  :element(original) = @draft.nodes[formatting.original].item else never
-  @invent(formatting.id, :reopened(formatting.original), original.attributes())
+  Formatting { id, original } = formatting
+  :element(written) = @draft.nodes[original].item else never
+  node = @draft.open_element(id, :reopened(original), written.attributes(), @empty_span())
+  @latest_copies.grow_to(original + 1, 0)
+  @latest_copies[original] = node
+  @log.add(:reopened(node), @schema.tags[id].name, @offset)
 }
 
 // Returns this element's latest copy, or else the element itself.
