@@ -1,6 +1,6 @@
 // Decides what to close, imply and reopen, so that each token has a place that the table allows.
 // This file hands each token to the parts, which do one job each.
-part builder/placing, builder/ending, builder/reopening, builder/valid_input
+part builder/placing, builder/ending, builder/reopening, builder/terms, builder/valid_input
 
 import ./attributes { Attributes, attributes_in }
 import ./draft { Draft, Open, are_copies_before, are_seals_open, has_room_in, is_latest }
@@ -44,11 +44,18 @@ type Builder {
   // that's still open is closed as soon as it's the innermost.
   overdue: Set<NodeId> = Set(),
 }
+  // The fields agree with each other, and no node or repair is ahead of the current token.
   claim identical(@schema, @draft.schema)
   claim @log.source == @source and @log.counted.offset <= @offset and @source.is_boundary(@offset)
   claim @unended.size == @schema.tags.size
+  claim every node in @draft.nodes { node.span.start <= @offset }
+
+  // Each implied or reopened element has its repair, and no repair is ever taken back.
   claim are_inventions_reported(@draft.nodes, @log.repairs)
   claim are_reports_true(@draft.nodes, @log.repairs)
+  claim every method { @log.repairs.size >= old @log.repairs.size }
+
+  // A copy is faithful, since only written formatting is ever waiting or unended.
   claim every queue in @waiting.queues {
     queue.id < @schema.tags.size and every original in queue.order.unordered() {
       is_original(@draft.nodes, original, @schema.tags[queue.id])
@@ -57,9 +64,18 @@ type Builder {
   claim every id, originals in @unended {
     every original in originals { is_original(@draft.nodes, original, @schema.tags[id]) }
   }
-  claim every id, originals in @unended { originals.size <= 1 or not @schema.tags[id].is_exclusive }
+
+  // Ending formatting or closing what's overdue never ends a sealed element, which is a block.
   claim every latest in @latest_copies { latest == 0 or is_formatting(@draft.nodes, latest) }
   claim every node in @overdue { is_formatting(@draft.nodes, node) }
+
+  // A tag finds the formatting that it ends, which is either waiting or open as its latest copy.
+  claim @latest_copies.size <= @draft.nodes.size
+  claim every entry in @draft.open { entry.node == @latest_node(entry.original()) }
+  claim every entry in @draft.open { not @waiting.has(formatting_of(entry)) }
+
+  // Formatting is never reopened outside a sealed element that it started in. Whatever is open or
+  // waiting in there is listed, in order, so none of it is left waiting when that element ends.
   claim every formatting in @sealed_in {
     formatting.id < @schema.tags.size and formatting.original < @draft.nodes.size
   }
@@ -67,9 +83,7 @@ type Builder {
     every i in 0..j { @sealed_in[i].original < @sealed_in[j].original }
   }
   claim every entry in @draft.open {
-    if entry.origin is not :implied and @schema.tags[entry.id].kind == :formatting {
-      is_listed(Formatting { id: entry.id, original: entry.original() }, @sealed_in, @draft)
-    }
+    if @is_reopenable(entry) { is_listed(formatting_of(entry), @sealed_in, @draft) }
   }
   claim every formatting: Formatting {
     if @waiting.has(formatting) { is_listed(formatting, @sealed_in, @draft) }
@@ -79,23 +93,29 @@ type Builder {
       are_seals_open(formatting.original, @draft.nodes, @draft.open)
     }
   }
-  claim every node in @draft.nodes { node.span.start <= @offset }
-  claim every entry in @draft.open { entry.node == @latest_node(entry.original()) }
-  claim @latest_copies.size <= @draft.nodes.size
+
+  // No link is reopened once the next has started. At most one is unended, it's the latest to have
+  // started, and no other is waiting or could be cut short.
+  claim every id, originals in @unended { originals.size <= 1 or not @schema.tags[id].is_exclusive }
   claim every id, originals in @unended {
     if @schema.tags[id].is_exclusive {
       every original in originals { is_latest(original, @schema.tags[id], @draft.nodes) }
     }
   }
   claim every entry in @draft.open {
-    if entry.origin is not :implied and @schema.tags[entry.id].kind == :formatting {
+    if @is_reopenable(entry) {
       @overdue.has(entry.node) or @is_current(formatting_of(entry))
     }
   }
   claim every formatting: Formatting {
     if @waiting.has(formatting) { @is_current(formatting) }
   }
-  claim every entry in @draft.open { not @waiting.has(formatting_of(entry)) }
+
+  // Nor is it reopened around the next. Once it has ended, no link with its tag is unended or gets
+  // a copy until the new one is opened.
+  claim every method except [add, start_element, open_written] {
+    every id, originals in @unended { (old @unended)[id].starts_with(originals) }
+  }
   claim every method except [add, start_element, open_written] {
     every id, tag in @schema.tags {
       if tag.is_exclusive
@@ -105,35 +125,6 @@ type Builder {
       }
     }
   }
-  claim every method { @log.repairs.size >= old @log.repairs.size }
-  claim every method except [add, start_element, open_written] {
-    every id, originals in @unended { (old @unended)[id].starts_with(originals) }
-  }
-
-// If its tag is exclusive, then it's what the next start tag with that name will end.
-spec fn Builder.is_current(self, formatting: Formatting) -> Bool {
-  formatting.id < @schema.tags.size
-    and formatting.id < @unended.size
-    and if @schema.tags[formatting.id].is_exclusive {
-      @unended[formatting.id].last() == formatting.original
-    }
-}
-
-// This element or its copy is open, deeper than this.
-spec fn Builder.is_open_past(self, depth: Size, formatting: Formatting) -> Bool {
-  any index in depth..@draft.open.size { formatting_of(@draft.open[index]) == formatting }
-}
-
-spec fn formatting_of(entry: Open) -> Formatting {
-  Formatting { id: entry.id, original: entry.original() }
-}
-
-// If it started after an open sealed element did, then it's in the list.
-spec fn is_listed(formatting: Formatting, sealed_in: [Formatting], draft: Draft) -> Bool {
-  sealed_in.has(formatting) or every entry in draft.open {
-    formatting.original <= entry.node or not draft.is_sealed(entry)
-  }
-}
 
 pub fn parse(
   source: Str,
@@ -191,12 +182,6 @@ pub fn parse(
   builder.finish()
   Builder { draft, log, .. } = take builder
   Parsed { tree: Tree.new(draft.into_nodes()), repairs: take log.repairs }
-}
-
-spec fn Builder.pieces(self) -> [(Piece, Span)] { pieces_in_tree(@draft.nodes) }
-
-spec fn Builder.is_before(self, offset: Size) -> Bool {
-  every node in @draft.nodes { node.span.start < offset }
 }
 
 fn Builder.add(edit self, token: Token) {

@@ -243,8 +243,8 @@ fn Builder.close_innermost(edit self) -> Open {
   require not @draft.open.is_empty()
   claim old @draft.open == @draft.open + [result] and (old @draft.open).last() == result
   claim identical(@draft.nodes, old @draft.nodes)
-  claim if result.origin is not :implied and @schema.tags[result.id].kind == :formatting {
-    @may_wait(Formatting { id: result.id, original: result.original() })
+  claim if @is_reopenable(result) {
+    @may_wait(formatting_of(result))
       and (@overdue.has(result.node) or @is_current(formatting_of(result)))
   }
 

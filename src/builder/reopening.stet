@@ -13,15 +13,6 @@ fn Builder.keep_waiting(edit self, formatting: Formatting) {
   }
 }
 
-// It's written formatting that's in no sealed element that has ended, and won't be missed when one
-// does.
-spec fn Builder.may_wait(self, formatting: Formatting) -> Bool {
-  formatting.id < @schema.tags.size
-    and is_original(@draft.nodes, formatting.original, @schema.tags[formatting.id])
-    and are_seals_open(formatting.original, @draft.nodes, @draft.open)
-    and is_listed(formatting, @sealed_in, @draft)
-}
-
 // Formatting that can't go between the innermost element and this child keeps waiting.
 fn Builder.reopen_around(edit self, child: Child) {
   proved require @draft.has_room_for(child)
@@ -58,13 +49,6 @@ fn Builder.first_to_reopen(self, child: Child) -> Size? {
   }
 
   first
-}
-
-spec fn Builder.can_reopen_from(self, index: Size, child: Child) -> Bool {
-  index < @waiting.queues.size
-    and @waiting.queues[index].order.size > 0
-    and @draft.has_room_for(:element(@waiting.queues[index].id))
-    and permits(@schema.tags, @waiting.queues[index].id, child)
 }
 
 fn Builder.reopen(edit self, formatting: Formatting) {
