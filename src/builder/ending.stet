@@ -17,55 +17,11 @@ fn Builder.end_element(edit self, id: TagId, ender: Ender) {
     @unended[id].size == 0
   }
 
-  claim if (old self).owes_repair() and @log.repairs.size == 0 { @owes_repair() }
-  claim if ender == :start_tag
-      and (old self).is_unrepaired()
-      and not (old self).has_link_to_end(id) {
-    identical(self, old self)
-  }
+  claim @ends_element_strictly(old self, id, ender)
 
-  claim if ender == :start_tag
-      and (old self).is_unrepaired()
-      and (old self).has_link_to_end(id)
-      and needs_every_end_tag(@schema.tags)
-      and @log.repairs.size == 0 {
-    @owes_repair()
-  }
-
-  claim if ender == :end_tag and (old self).is_unrepaired() and (old @draft.open).last()?.id == id {
-    @is_unrepaired() and @draft.open == (old @draft.open)[..old @draft.open.size - 1]
-  }
-
-  claim if ender == :end_tag
-      and (old self).is_unrepaired()
-      and needs_every_end_tag(@schema.tags)
-      and @log.repairs.size == 0 {
-    (old @draft.open).last()?.id == id
-  }
-
-  prove every other in 0..@unended.size {
-    (nodes_with_tag(@draft.open, other).last() else 0) <= (@draft.open.last()?.node else 0)
-  } by {
-    last_has_tag(@draft.open, other)
-  }
-
-  if @schema.tags[id].kind != :formatting {
-    proof inline_link_is_found(self, id)
-    return @end_at(@draft.depth_to_end(id), id, ender)
-  }
-
-  proof last_has_tag(@draft.open, id)
-  proof formatting_link_is_found(self, id)
+  proof strict_reader_finds_the_same(self, id)
+  if @schema.tags[id].kind != :formatting { return @end_at(@draft.depth_to_end(id), id, ender) }
   original = @unended[id].last() else return @end_at(@draft.depth_of_implied(id), id, ender)
-  spec is_valid = @is_unrepaired() and @draft.open.last()?.id == id
-  prove if is_valid {
-    @draft.open.last()?.node == original and @has_nothing_to_end_in(original)
-  }
-
-  prove if is_valid {
-    @unended[id] == nodes_with_tag(@draft.open[..@draft.open.size - 1], id) + [original]
-  }
-
   @end_formatting(Formatting { id, original }, ender)
   _ = @unended[id].pop()
 }
@@ -81,26 +37,7 @@ fn Builder.end_formatting(edit self, formatting: Formatting, ender: Ender) {
     if entry.original() == formatting.original { @overdue.has(entry.node) }
   }
 
-  claim if (old self).has_only_written() and @log.repairs.size == 0 {
-    @has_only_written()
-      and if ender == :start_tag {
-        @draft.open == old @draft.open
-      } else {
-        (old @draft.open).last()?.node == formatting.original
-          and @draft.open == (old @draft.open)[..old @draft.open.size - 1]
-      }
-  }
-
-  claim if ender == :end_tag
-      and (old self).is_unrepaired()
-      and (old @draft.open).last()?.node == formatting.original
-      and (old self).has_nothing_to_end_in(formatting.original) {
-    @draft.open == (old @draft.open)[..old @draft.open.size - 1]
-      and @unended == old @unended
-      and @waiting.queues.size == 0
-      and @overdue.size == 0
-      and identical(@log, old @log)
-  }
+  claim @ends_formatting_strictly(old self, formatting, ender)
 
   Formatting { id, original } = formatting
   if @waiting.remove(formatting) {
@@ -121,41 +58,14 @@ fn Builder.end_formatting(edit self, formatting: Formatting, ender: Ender) {
 fn Builder.end_at(edit self, depth: Size, id: TagId, ender: Ender) {
   require id < @schema.tags.size
   proved require depth <= @draft.open.size
-  claim if depth > 0 { @draft.open.size < depth }
-  claim @draft.open.size <= old @draft.open.size
-    and @draft.open == (old @draft.open)[..@draft.open.size]
-  claim every other: Formatting {
-    if @waiting.has(other) {
-      (old self).waiting.has(other) or (depth > 0 and (old self).is_open_past(depth, other))
-    }
-  }
-
-  claim if depth == 0 and ender == :start_tag { identical(self, old self) }
-  claim if (old self).must_report() and @log.repairs.size == 0 {
-    if ender == :start_tag {
-      depth == 0
-    } else {
-      0 < depth == old @draft.open.size
-        and @draft.open == (old @draft.open)[..depth - 1]
-        and (old @waiting.queues.size > 0 or @waiting.queues.size == 0)
-    }
-  }
-
+  claim @has_only_closed(old self) and (depth == 0 or @draft.open.size < depth)
+  claim if depth == 0 { @adds_no_waiting(old self) } else { @only_cuts_short_past(depth, old self) }
+  claim depth == 0 or @draft.keeps_seals((old @draft.open)[..depth - 1])
   claim if depth == 0 or depth > (old self).draft.seal_depth() {
     @draft.keeps_seals(old @draft.open)
   }
 
-  claim depth == 0 or @draft.keeps_seals((old @draft.open)[..depth - 1])
-
-  claim if ender == :end_tag
-      and 0 < depth == old @draft.open.size
-      and old @overdue.size == 0
-      and (old self).has_nothing_to_end_in((old @draft.open)[depth - 1].node) {
-    @draft.open == (old @draft.open)[..depth - 1]
-      and @unended == old @unended
-      and @waiting.queues.size == 0
-      and identical(@log, old @log)
-  }
+  claim @ends_strictly_at(depth, old self, ender)
 
   if depth == 0 {
     if ender == :end_tag { @report(:dropped_end_tag, id) }
@@ -171,14 +81,9 @@ fn Builder.end_at(edit self, depth: Size, id: TagId, ender: Ender) {
 fn Builder.close_down_to(edit self, depth: Size, ending: NodeId?) {
   proved require depth <= @draft.open.size
   claim @draft.open == (old @draft.open)[..depth]
-  claim every other: Formatting {
-    if @waiting.has(other) {
-      (old self).waiting.has(other) or (old self).is_open_past(depth, other)
-    }
-  }
-
+  claim @only_cuts_short_past(depth, old self)
   claim if depth == old @draft.open.size { identical(self, old self) }
-  claim if (old self).must_report() and @log.repairs.size == 0 { identical(self, old self) }
+  claim @reports_any_change(old self)
 
   while @draft.open.size > depth {
     decreases @draft.open.size
@@ -222,15 +127,11 @@ fn Builder.close_early(edit self, ending: NodeId? = none) {
 
 // Closes the overdue formatting that has nothing left open inside it.
 fn Builder.close_overdue(edit self) {
-  claim @draft.open.size <= old @draft.open.size
-  claim @draft.open == (old @draft.open)[..@draft.open.size]
+  claim @has_only_closed(old self)
   claim @draft.keeps_seals(old @draft.open)
-  claim every other: Formatting {
-    if @waiting.has(other) { (old self).waiting.has(other) }
-  }
-
+  claim @adds_no_waiting(old self)
   claim if old @overdue.size == 0 { identical(self, old self) }
-  claim if (old self).must_report() and @log.repairs.size == 0 { identical(self, old self) }
+  claim @reports_any_change(old self)
 
   while @draft.open.last() is some(innermost) and @overdue.has(innermost.node) {
     decreases @draft.open.size
@@ -249,13 +150,8 @@ fn Builder.close_innermost(edit self) -> Open {
   }
 
   claim not @is_open_past(0, formatting_of(result))
-  claim every other: Formatting {
-    if @waiting.has(other) { (old self).waiting.has(other) }
-  }
-
-  claim if (old self).has_nothing_to_end_in(result.node) {
-    @unended == old @unended and @waiting.queues.size == 0 and identical(@log, old @log)
-  }
+  claim @adds_no_waiting(old self)
+  claim if (old self).has_nothing_to_end_in(result.node) { @has_ended_no_formatting(old self) }
 
   innermost = @draft.open[@draft.open.size - 1]
   if @draft.is_sealed(innermost) { @end_formatting_in(innermost.node) }

@@ -6,7 +6,7 @@ part of builder
 fn Builder.make_room(edit self, child: Child) {
   proved require permits(@schema.tags, none, child)
   claim if (old self).draft.has_room_for(child) { identical(self, old self) }
-  claim if (old self).must_report() and @log.repairs.size == 0 { identical(self, old self) }
+  claim @reports_any_change(old self)
   claim @pieces() == (old self).pieces()
   claim @draft.has_room_for(child)
   claim @draft.keeps_seals(old @draft.open)
@@ -14,7 +14,7 @@ fn Builder.make_room(edit self, child: Child) {
   while not @draft.accepts(child) {
     decreases @draft.open.size
     invariant @draft.keeps_seals(old @draft.open)
-    invariant if (old self).must_report() and @log.repairs.size == 0 { identical(self, old self) }
+    invariant @reports_any_change(old self)
 
     innermost = @draft.open[@draft.open.size - 1]
     if innermost.origin is not :implied
@@ -51,7 +51,7 @@ fn Builder.imply_inward(edit self, chain: [TagId]) {
 fn Builder.make_room_for_element(edit self, id: TagId) {
   require id < @schema.tags.size
   claim if (old self).draft.has_room_for(:element(id)) { identical(self, old self) }
-  claim if (old self).must_report() and @log.repairs.size == 0 { identical(self, old self) }
+  claim @reports_any_change(old self)
   claim @pieces() == (old self).pieces()
   claim @draft.has_room_for(:element(id))
   claim @draft.keeps_seals(old @draft.open)
@@ -71,7 +71,7 @@ fn Builder.make_room_for_element(edit self, id: TagId) {
 // Makes room for an element or else for one of its usual ancestors, and returns that one's index.
 fn Builder.make_room_for_one_of(edit self, chain: [TagId]) -> Size {
   proved require chain.size > 0 and leads_out(chain, chain[0], @schema.tags)
-  claim if (old self).must_report() and @log.repairs.size == 0 { identical(self, old self) }
+  claim @reports_any_change(old self)
   claim @pieces() == (old self).pieces()
   claim result < chain.size and @draft.has_room_for(:element(chain[result]))
   claim @draft.keeps_seals(old @draft.open) or names_sealed_parent(chain, @schema.tags)

@@ -80,9 +80,7 @@ fn Builder.end_formatting_in(edit self, sealed: NodeId) {
     if @waiting.has(other) { (old self).waiting.has(other) and other.original <= sealed }
   }
 
-  claim if (old self).has_nothing_to_end_in(sealed) {
-    @unended == old @unended and @waiting.queues.size == 0 and identical(@log, old @log)
-  }
+  claim if (old self).has_nothing_to_end_in(sealed) { @has_ended_no_formatting(old self) }
 
   first = @sealed_in.partition_point(formatting => formatting.original <= sealed)
   prove every other: Formatting {

@@ -56,3 +56,24 @@ spec fn Builder.can_reopen_from(self, index: Size, child: Child) -> Bool {
     and @draft.has_room_for(:element(@waiting.queues[index].id))
     and permits(@schema.tags, @waiting.queues[index].id, child)
 }
+
+// What's open is the outer part of what was open before.
+spec fn Builder.has_only_closed(self, before: Builder) -> Bool {
+  @draft.open.size <= before.draft.open.size
+    and @draft.open == before.draft.open[..@draft.open.size]
+}
+
+spec fn Builder.adds_no_waiting(self, before: Builder) -> Bool {
+  every other: Formatting {
+    if @waiting.has(other) { before.waiting.has(other) }
+  }
+}
+
+// Whatever has begun to wait was open deeper than this.
+spec fn Builder.only_cuts_short_past(self, depth: Size, before: Builder) -> Bool {
+  every other: Formatting {
+    if @waiting.has(other) {
+      before.waiting.has(other) or before.is_open_past(depth, other)
+    }
+  }
+}
