@@ -11,7 +11,7 @@ import ./promises {
   parents_if_valid, parents_in_tree, read_all_strictly, read_strictly, pieces_in_input,
   pieces_in_tree, pieces_of_token, repeated_bytes,
 }
-import ./repairs { Action, Repair, RepairLog }
+import ./repairs { Action, Cause, Repair, RepairLog }
 import ./schema { Child, Schema, TagId, leads_in, leads_out, permits }
 import ./syntax { Syntax }
 import ./tokens { Span, StartTag, Token, tokenize }
@@ -308,9 +308,10 @@ fn Builder.finish(edit self) {
 // An element that the author didn't write takes up none of the input.
 fn Builder.empty_span(self) -> Span { Span { start: @offset, end: @offset } }
 
+// The other actions are reported by `imply`, `reopen` and `abandon`.
 fn Builder.report(edit self, action: Action, id: TagId) {
   require id < @schema.tags.size
-  proved require action is not (:implied(_) | :reopened(_))
+  proved require action is :closed(_) | :cut_short(_) | :dropped_end_tag
   claim @log.repairs.size > 0
 
   @log.add(action, @schema.tags[id].name, @offset)

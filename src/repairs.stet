@@ -43,6 +43,12 @@ Repair is Shown {
   }
 }
 
+// Why the parser gave up on reopening some formatting.
+internal type Cause =
+  | limit       // It's over max_reopened or the allowance.
+  | seal_ended  // A sealed element that it started in has ended.
+  | superseded  // It's exclusive, and another with its tag has started.
+
 // Collects repairs in the order of the input, so that lines and columns are only counted once.
 internal type RepairLog {
   internal readonly source: Str,
@@ -54,16 +60,39 @@ internal type RepairLog {
 
 internal fn RepairLog.new(source: Str) -> RepairLog { RepairLog { source } }
 
-internal fn RepairLog.add(
+internal fn RepairLog.add(edit self, action: Action, tag: Str, offset: Size) {
+  from tag
+  proved require @counted.offset <= offset and @source.is_boundary(offset)
+  claim @counted.offset == offset
+
+  @count_up_to(offset)
+  @repairs.push(Repair { action, tag, at: @counted })
+}
+
+internal fn RepairLog.add_abandoned(
   edit self,
-  action: Action,
+  original: NodeId,
+  cause: Cause,
   tag: Str,
   offset: Size,
-  is_sealed_in: Bool = false,
-  is_superseded: Bool = false,
 ) {
   from tag
   proved require @counted.offset <= offset and @source.is_boundary(offset)
+  claim @counted.offset == offset
+
+  @count_up_to(offset)
+  @repairs.push(Repair {
+    action: :abandoned(original),
+    tag,
+    at: @counted,
+    is_sealed_in: cause == :seal_ended,
+    is_superseded: cause == :superseded,
+  })
+}
+
+fn RepairLog.count_up_to(edit self, offset: Size) {
+  proved require @counted.offset <= offset and @source.is_boundary(offset)
+  claim @counted.offset == offset
 
   for character in @source[@counted.offset..offset].chars {
     invariant 1 <= @counted.line <= offset - _rest.size + 1
@@ -78,5 +107,4 @@ internal fn RepairLog.add(
   }
 
   @counted.offset = offset
-  @repairs.push(Repair { action, tag, at: @counted, is_sealed_in, is_superseded })
 }

@@ -39,19 +39,15 @@ fn Builder.end_formatting(edit self, formatting: Formatting, ender: Ender) {
 
   claim @ends_formatting_strictly(old self, formatting, ender)
 
-  Formatting { id, original } = formatting
   if @waiting.remove(formatting) {
-    if ender == :start_tag {
-      @log.add(:abandoned(original), @schema.tags[id].name, @offset, is_superseded: true)
-    }
-
+    if ender == :start_tag { @abandon(formatting, :superseded) }
     return
   }
 
-  node = @latest_node(original)
+  node = @latest_node(formatting.original)
   depth = @draft.depth_of_node(node)
   if depth == 0 { @overdue.add(node) }
-  @end_at(depth, id, ender)
+  @end_at(depth, formatting.id, ender)
 }
 
 // A depth of 0 means that the tag has nothing in reach to end.

@@ -9,7 +9,7 @@ fn Builder.keep_waiting(edit self, formatting: Formatting) {
   }
 
   if @waiting.add(formatting) is some(earliest) {
-    @abandon(Formatting { id: formatting.id, original: earliest })
+    @abandon(Formatting { id: formatting.id, original: earliest }, :limit)
   }
 }
 
@@ -28,7 +28,7 @@ fn Builder.reopen_around(edit self, child: Child) {
     invariant @pieces() == (old self).pieces()
 
     due = @waiting.take_first(index)
-    if @draft.can_afford(due.original) { @reopen(due) } else { @abandon(due) }
+    if @draft.can_afford(due.original) { @reopen(due) } else { @abandon(due, :limit) }
   }
 }
 
@@ -60,6 +60,10 @@ fn Builder.reopen(edit self, formatting: Formatting) {
   claim identical(@waiting, old @waiting)
 
   Formatting { id, original } = formatting
+
+  // The table has no tag twice, so this makes no copy of any other tag's link.
+  prove every other, tag in @schema.tags { other == id or tag != @schema.tags[id] }
+
   :element(written) = @draft.nodes[original].item else never
   node = @draft.open_element(id, :reopened(original), written.attributes(), @empty_span())
   @latest_copies.grow_to(original + 1, 0)
@@ -83,26 +87,13 @@ fn Builder.end_formatting_in(edit self, sealed: NodeId) {
   claim if (old self).has_nothing_to_end_in(sealed) { @has_ended_no_formatting(old self) }
 
   first = @sealed_in.partition_point(formatting => formatting.original <= sealed)
+
+  // The list is in order, and has all that's waiting in there, so that's all from `first` on.
   prove every other: Formatting {
-    if @waiting.has(other) and other.original > sealed { @sealed_in.has(other) }
+    if @waiting.has(other) and other.original > sealed { @sealed_in[first..].has(other) }
   }
 
-  prove every index in 0..first { @sealed_in[index].original <= sealed }
-  for index in first..@sealed_in.size {
-    invariant every other: Formatting {
-      if @waiting.has(other) {
-        (old @waiting).has(other) and not @sealed_in[first..index].has(other)
-      }
-    }
-
-    invariant if (old self).has_nothing_to_end_in(sealed) { identical(self, old self) }
-
-    @abandon_sealed_in(@sealed_in[index])
-  }
-
-  prove every other: Formatting {
-    if @waiting.has(other) { other.original <= sealed }
-  }
+  @abandon_listed_from(first)
 
   // Whatever is unended in there has a turn of its own, so taking one off each time is enough.
   for formatting in @sealed_in.split_off(first) {
@@ -115,22 +106,32 @@ fn Builder.end_formatting_in(edit self, sealed: NodeId) {
   }
 }
 
-// Abandons this formatting if it's waiting, since its sealed element is ending.
-fn Builder.abandon_sealed_in(edit self, formatting: Formatting) {
-  proved require formatting.id < @schema.tags.size
+// Abandons whatever is waiting in `sealed_in`, from this index on.
+fn Builder.abandon_listed_from(edit self, first: Size) {
+  require first <= @sealed_in.size
   claim if old @waiting.queues.size == 0 { identical(self, old self) }
   claim every other: Formatting {
-    if @waiting.has(other) { (old self).waiting.has(other) and other != formatting }
+    if @waiting.has(other) {
+      (old @waiting).has(other) and not @sealed_in[first..].has(other)
+    }
   }
 
-  if @waiting.remove(formatting) {
-    name = @schema.tags[formatting.id].name
-    @log.add(:abandoned(formatting.original), name, @offset, is_sealed_in: true)
+  for index in first..@sealed_in.size {
+    invariant if old @waiting.queues.size == 0 { identical(self, old self) }
+    invariant every other: Formatting {
+      if @waiting.has(other) {
+        (old @waiting).has(other) and not @sealed_in[first..index].has(other)
+      }
+    }
+
+    formatting = @sealed_in[index]
+    if @waiting.remove(formatting) { @abandon(formatting, :seal_ended) }
   }
 }
 
-fn Builder.abandon(edit self, formatting: Formatting) {
+// Reports that this formatting, which has just stopped waiting, won't be reopened.
+fn Builder.abandon(edit self, formatting: Formatting, cause: Cause) {
   require formatting.id < @schema.tags.size
 
-  @report(:abandoned(formatting.original), formatting.id)
+  @log.add_abandoned(formatting.original, cause, @schema.tags[formatting.id].name, @offset)
 }
