@@ -35,7 +35,7 @@ type Builder {
   waiting: Waiting,
 
   // This is the written formatting that will end with an open sealed element, with the latest last.
-  sealed_in: List<Formatting> = [],
+  started_in_seals: List<Formatting> = [],
 
   // For each node, this is its latest copy, or else 0. It's only grown when one is reopened.
   latest_copies: List<NodeId> = [],
@@ -76,17 +76,19 @@ type Builder {
 
   // Formatting is never reopened outside a sealed element that it started in. Whatever is open or
   // waiting in there is listed, in order, so none of it is left waiting when that element ends.
-  claim every formatting in @sealed_in {
+  claim every formatting in @started_in_seals {
     formatting.id < @schema.tags.size and formatting.original < @draft.nodes.size
   }
-  claim every j in 0..@sealed_in.size {
-    every i in 0..j { @sealed_in[i].original < @sealed_in[j].original }
+  claim every j in 0..@started_in_seals.size {
+    every i in 0..j {
+      @started_in_seals[i].original < @started_in_seals[j].original
+    }
   }
   claim every entry in @draft.open {
-    if @is_reopenable(entry) { is_listed(formatting_of(entry), @sealed_in, @draft) }
+    if @is_reopenable(entry) { is_listed(formatting_of(entry), @started_in_seals, @draft) }
   }
   claim every formatting: Formatting {
-    if @waiting.has(formatting) { is_listed(formatting, @sealed_in, @draft) }
+    if @waiting.has(formatting) { is_listed(formatting, @started_in_seals, @draft) }
   }
   claim every formatting: Formatting {
     if @waiting.has(formatting) {
@@ -291,7 +293,9 @@ fn Builder.open_written(edit self, start: StartTag, attributes: Attributes, span
     prove @draft.open == before.open
   } else if tag.kind == :formatting {
     @unended[start.id].push(node)
-    if @draft.seal_depth() > 0 { @sealed_in.push(Formatting { id: start.id, original: node }) }
+    if @draft.seal_depth() > 0 {
+      @started_in_seals.push(Formatting { id: start.id, original: node })
+    }
   }
 }
 

@@ -2,8 +2,8 @@
 import ./attributes { Attributes }
 import ./promises {
   are_copies_faithful, do_copies_keep_blocks_out, do_copies_stay_sealed_in, do_links_stay_ended,
-  encloses, is_in_reading_order, is_original, is_sealed_in, is_written_with, keeps_out, obeys_table,
-  repeated_bytes, seals,
+  encloses, is_in_reading_order, is_inside_seal, is_original, is_written_with, keeps_out,
+  obeys_table, repeated_bytes, seals,
 }
 import ./schema { Child, Schema, TagId, permits }
 import ./tags { Tag }
@@ -95,7 +95,7 @@ internal type Draft {
 // Every sealed element that this node is inside is still open.
 internal spec fn are_seals_open(node: NodeId, nodes: [Node], open: [Open]) -> Bool {
   node < nodes.size and every outer in 0..node {
-    if is_sealed_in(nodes, node, outer) {
+    if is_inside_seal(nodes, node, outer) {
       any entry in open { entry.node == outer }
     }
   }

@@ -107,7 +107,7 @@ pub spec fn do_copies_keep_blocks_out(nodes: [Node]) -> Bool {
 pub spec fn seals(tag: Tag, origin: Origin) -> Bool { tag.is_sealed and origin is :written }
 
 // The outer node is a sealed element, and the inner one is inside it, at any depth.
-pub spec fn is_sealed_in(nodes: [Node], inner: Int, outer: Int) -> Bool {
+pub spec fn is_inside_seal(nodes: [Node], inner: Int, outer: Int) -> Bool {
   0 <= outer < inner
     and encloses(nodes, outer, inner + 1)
     and nodes[outer].item is :element(element)
@@ -119,7 +119,7 @@ pub spec fn do_copies_stay_sealed_in(nodes: [Node]) -> Bool {
   every id, node in nodes {
     if node.item is :element(element) and element.origin is :reopened(original) {
       every outer in 0..original {
-        if is_sealed_in(nodes, original, outer) { is_sealed_in(nodes, id, outer) }
+        if is_inside_seal(nodes, original, outer) { is_inside_seal(nodes, id, outer) }
       }
     }
   }

@@ -94,7 +94,7 @@ fn Model.enter(edit self, tag: Tag, origin: Origin, attributes: Str) -> Entry {
   entry
 }
 
-fn Model.is_sealed_in(self, formatting: Entry, outer: Entry) -> Bool {
+fn Model.started_in_seal(self, formatting: Entry, outer: Entry) -> Bool {
   ancestors = @ancestors.get(formatting.original) else panic("every element was entered")
   outer.is_sealed() and ancestors.has(outer.node)
 }
@@ -104,12 +104,12 @@ fn Model.leave(edit self, is_input_over: Bool = false) -> Entry {
   entry = @open.pop() else panic("an element is open")
   if is_input_over { return entry }
 
-  for inner in @waiting.filter(other => @is_sealed_in(other, entry)) {
+  for inner in @waiting.filter(other => @started_in_seal(other, entry)) {
     @report(:abandoned(inner.original), inner.tag, Cause { is_sealed_in: true })
   }
 
-  @waiting = @waiting.filter(other => not @is_sealed_in(other, entry))
-  @unended = @unended.filter(other => not @is_sealed_in(other, entry))
+  @waiting = @waiting.filter(other => not @started_in_seal(other, entry))
+  @unended = @unended.filter(other => not @started_in_seal(other, entry))
   entry
 }
 
@@ -122,7 +122,7 @@ fn Model.close_without_end_tag(edit self, ending: [Entry] = [], is_input_over: B
     return
   }
 
-  if @overdue.has(entry) or ending.any(outer => @is_sealed_in(entry, outer)) {
+  if @overdue.has(entry) or ending.any(outer => @started_in_seal(entry, outer)) {
     return @report(:closed(entry.node), entry.tag)
   }
 

@@ -114,8 +114,8 @@ fn Builder.close_early(edit self, ending: NodeId? = none) {
     return @report_closed(closed)
   }
 
-  is_sealed_in = ending is some(sealed) and sealed < closed.original()
-  if is_sealed_in or @overdue.has(closed.node) { return @report(:closed(closed.node), closed.id) }
+  ends_with_seal = ending is some(sealed) and sealed < closed.original()
+  if ends_with_seal or @overdue.has(closed.node) { return @report(:closed(closed.node), closed.id) }
 
   @report(:cut_short(closed.node), closed.id)
   @keep_waiting(Formatting { id: closed.id, original: closed.original() })

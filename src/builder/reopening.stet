@@ -86,17 +86,17 @@ fn Builder.end_formatting_in(edit self, sealed: NodeId) {
 
   claim if (old self).has_nothing_to_end_in(sealed) { @has_ended_no_formatting(old self) }
 
-  first = @sealed_in.partition_point(formatting => formatting.original <= sealed)
+  first = @started_in_seals.partition_point(formatting => formatting.original <= sealed)
 
   // The list is in order, and has all that's waiting in there, so that's all from `first` on.
   prove every other: Formatting {
-    if @waiting.has(other) and other.original > sealed { @sealed_in[first..].has(other) }
+    if @waiting.has(other) and other.original > sealed { @started_in_seals[first..].has(other) }
   }
 
   @abandon_listed_from(first)
 
   // Whatever is unended in there has a turn of its own, so taking one off each time is enough.
-  for formatting in @sealed_in.split_off(first) {
+  for formatting in @started_in_seals.split_off(first) {
     invariant every id, originals in old @unended {
       if (originals.last() else 0) <= sealed { @unended[id] == originals }
     }
@@ -106,25 +106,25 @@ fn Builder.end_formatting_in(edit self, sealed: NodeId) {
   }
 }
 
-// Abandons whatever is waiting in `sealed_in`, from this index on.
+// Abandons whatever is waiting in `started_in_seals`, from this index on.
 fn Builder.abandon_listed_from(edit self, first: Size) {
-  require first <= @sealed_in.size
+  require first <= @started_in_seals.size
   claim if old @waiting.queues.size == 0 { identical(self, old self) }
   claim every other: Formatting {
     if @waiting.has(other) {
-      (old @waiting).has(other) and not @sealed_in[first..].has(other)
+      (old @waiting).has(other) and not @started_in_seals[first..].has(other)
     }
   }
 
-  for index in first..@sealed_in.size {
+  for index in first..@started_in_seals.size {
     invariant if old @waiting.queues.size == 0 { identical(self, old self) }
     invariant every other: Formatting {
       if @waiting.has(other) {
-        (old @waiting).has(other) and not @sealed_in[first..index].has(other)
+        (old @waiting).has(other) and not @started_in_seals[first..index].has(other)
       }
     }
 
-    formatting = @sealed_in[index]
+    formatting = @started_in_seals[index]
     if @waiting.remove(formatting) { @abandon(formatting, :seal_ended) }
   }
 }

@@ -34,8 +34,8 @@ spec fn Builder.is_current(self, formatting: Formatting) -> Bool {
 }
 
 // If it started after an open sealed element did, then it's in the list.
-spec fn is_listed(formatting: Formatting, sealed_in: [Formatting], draft: Draft) -> Bool {
-  sealed_in.has(formatting) or every entry in draft.open {
+spec fn is_listed(formatting: Formatting, started_in_seals: [Formatting], draft: Draft) -> Bool {
+  started_in_seals.has(formatting) or every entry in draft.open {
     formatting.original <= entry.node or not draft.is_sealed(entry)
   }
 }
@@ -46,7 +46,7 @@ spec fn Builder.may_wait(self, formatting: Formatting) -> Bool {
   formatting.id < @schema.tags.size
     and is_original(@draft.nodes, formatting.original, @schema.tags[formatting.id])
     and are_seals_open(formatting.original, @draft.nodes, @draft.open)
-    and is_listed(formatting, @sealed_in, @draft)
+    and is_listed(formatting, @started_in_seals, @draft)
 }
 
 // This queue has formatting that fits between the innermost element and the child.
