@@ -199,12 +199,12 @@ fn Builder.add(edit self, token: Token) {
   // parent, itself or through the parents that would be implied for it.
   claim @draft.keeps_seals(old @draft.open) or match token.kind {
     :end_tag(id) => @schema.tags[id].is_sealed
-    :start_tag(tag) => names_sealed_parent(@schema.with_usual_ancestors(tag.id), @schema.tags)
+    :start_tag(tag) => names_sealed_parent(@schema.with_first_parents(tag.id), @schema.tags)
     :text | :comment => false
   }
 
   // The end tag of a cell or a row never ends a sealed table.
-  claim if token.kind is :end_tag(id) { @draft.keeps_ancestors_of(id, old @draft.open) }
+  claim if token.kind is :end_tag(id) { @draft.keeps_first_parents_of(id, old @draft.open) }
 
   @offset = token.span.start
   match token.kind {
@@ -248,7 +248,7 @@ fn Builder.start_element(edit self, start: StartTag, span: Span) {
     @schema.tags,
   )
   claim @draft.keeps_seals(old @draft.open)
-    or names_sealed_parent(@schema.with_usual_ancestors(start.id), @schema.tags)
+    or names_sealed_parent(@schema.with_first_parents(start.id), @schema.tags)
   claim @follows_strictly(old self, Token { kind: :start_tag(start), span })
   claim @reports_fault(old self, Token { kind: :start_tag(start), span })
   claim @pieces() == (old self).pieces() + [(:start_tag(@schema.tags[start.id]), span)]

@@ -189,9 +189,9 @@ internal spec fn Draft.keeps_seals(self, before: [Open]) -> Bool {
 
 // Each sealed element that was open before is still open, if its tag is this one's first parent, or
 // that one's first parent, and so on up.
-internal spec fn Draft.keeps_ancestors_of(self, id: TagId, before: [Open]) -> Bool {
+internal spec fn Draft.keeps_first_parents_of(self, id: TagId, before: [Open]) -> Bool {
   id < @schema.tags.size and every index, entry in before {
-    if entry.id != id and @schema.with_usual_ancestors(id).has(entry.id) {
+    if entry.id != id and @schema.with_first_parents(id).has(entry.id) {
       not seals(@schema.tags[entry.id], entry.origin) or @open.get(index) == entry
     }
   }
@@ -233,15 +233,14 @@ internal fn Draft.depth_to_end(self, id: TagId) -> Size {
   claim result == 0 or result == @depth_of(id)
   claim if not @schema.tags[id].is_sealed or @open.last()?.id == id { result == @depth_of(id) }
   claim result == 0 or every index in result..@open.size {
-    not (@is_sealed(@open[index]) and @schema.with_usual_ancestors(id)[1..].has(@open[index].id))
+    not (@is_sealed(@open[index]) and @schema.first_parents(id).has(@open[index].id))
   }
 
   depth = @depth_of(id)
   if not @schema.tags[id].is_sealed { return depth }
 
   // A sealed tag's parents are sealed too.
-  ancestors = @schema.with_usual_ancestors(id)[1..]
-  if ancestors.any(ancestor => @written_depth(ancestor) > depth) { 0 } else { depth }
+  if @schema.first_parents(id).any(parent => @written_depth(parent) > depth) { 0 } else { depth }
 }
 
 // Returns the depth of the innermost open element with one of these tags, or 0 if none is in reach.

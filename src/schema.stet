@@ -170,8 +170,17 @@ internal fn Schema.parents_of(self, id: TagId) -> [TagId] {
   @links[id].parents
 }
 
-// Returns this tag, its first parent, that one's first parent, and so on.
-internal fn Schema.with_usual_ancestors(self, id: TagId) -> [TagId] {
+// Returns the tag's first parent, that one's first parent, and so on. For a cell, those are a row
+// and a table.
+internal fn Schema.first_parents(self, id: TagId) -> [TagId] {
+  require id < @tags.size
+  claim every parent in result { parent < @tags.size }
+
+  @chains[id].outward[1..]  // The chain starts with the tag itself.
+}
+
+// Returns the tag itself, and then its first parents.
+internal fn Schema.with_first_parents(self, id: TagId) -> [TagId] {
   require id < @tags.size
   claim leads_out(result, id, @tags)
   claim are_first_parents(result, @tags)

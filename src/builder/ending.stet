@@ -12,7 +12,7 @@ fn Builder.end_element(edit self, id: TagId, ender: Ender) {
   proved require ender == :end_tag or @schema.tags[id].is_exclusive
   claim identical(@draft.nodes, old @draft.nodes)
   claim @draft.keeps_seals(old @draft.open) or @schema.tags[id].is_sealed
-  claim @draft.keeps_ancestors_of(id, old @draft.open)
+  claim @draft.keeps_first_parents_of(id, old @draft.open)
   claim if @schema.tags[id].is_exclusive and @schema.tags[id].kind == :formatting {
     @unended[id].size == 0
   }

@@ -55,11 +55,11 @@ fn Builder.make_room_for_element(edit self, id: TagId) {
   claim @pieces() == (old self).pieces()
   claim @draft.has_room_for(:element(id))
   claim @draft.keeps_seals(old @draft.open)
-    or names_sealed_parent(@schema.with_usual_ancestors(id), @schema.tags)
+    or names_sealed_parent(@schema.with_first_parents(id), @schema.tags)
 
   if @draft.accepts(:element(id)) { return }
 
-  chain = @schema.with_usual_ancestors(id)
+  chain = @schema.with_first_parents(id)
   outermost = @make_room_for_one_of(chain)
   for index in reverse 0..outermost {
     invariant @pieces() == (old self).pieces()  // This saves the prover a long search.
@@ -68,7 +68,7 @@ fn Builder.make_room_for_element(edit self, id: TagId) {
   }
 }
 
-// Makes room for an element or else for one of its usual ancestors, and returns that one's index.
+// Makes room for an element or else for one of its first parents, and returns that one's index.
 fn Builder.make_room_for_one_of(edit self, chain: [TagId]) -> Size {
   proved require chain.size > 0 and leads_out(chain, chain[0], @schema.tags)
   claim @reports_any_change(old self)
@@ -108,7 +108,9 @@ fn Builder.find_parent(self, chain: [TagId]) -> (Size, Size)? {
     if @draft.accepts(:element(id)) { return (index, @draft.open.size) }
 
     depth = @draft.depth_of_any(@schema.parents_of(id))
-    if depth > 0 and depth >= @draft.depth_of_any(chain[index + 2..]) { return (index, depth) }
+    first_parent = chain[index + 1]
+    inner_table_depth = @draft.depth_of_any(@schema.first_parents(first_parent))
+    if depth > 0 and depth >= inner_table_depth { return (index, depth) }
   }
 
   none
