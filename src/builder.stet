@@ -3,7 +3,7 @@
 part builder/placing, builder/ending, builder/reopening, builder/terms, builder/valid_input
 
 import ./attributes { Attributes, attributes_in }
-import ./draft { Draft, Open, are_copies_before, are_seals_open, has_room_in, is_latest }
+import ./draft { Draft, Open, Target, are_copies_before, are_seals_open, has_room_in, is_latest }
 import ./promises {
   Piece, Strict, are_copies_faithful, is_formatting, is_original, is_text_or_markup,
   are_inventions_reported, are_reports_true, do_copies_keep_blocks_out, do_copies_stay_sealed_in,

@@ -15,19 +15,27 @@ internal data Open {
   id: TagId,
   origin: Origin,
 
-  // From this element outward, these are the depths of the first that's sealed, and of the first
-  // with this tag that's implied or that's written. Each is 0 if there's none.
+  // These are as they were just after this element was opened, so closing it needs no search.
   seal_depth: Size,
-  implied_depth: Size,
-  written_depth: Size,
+  tag_depths: TagDepths,
 }
+
+// The depths of the innermost implied element and the innermost written one that have some tag.
+internal data TagDepths { implied: Size = 0, written: Size = 0 }
 
 // Returns the element that this one carries on, or else this one.
 internal fn Open.original(self) -> NodeId {
   if @origin is :reopened(original) { original } else { @node }
 }
 
-// An open element's depth is 1 at the top level.
+// What a tag finds when it looks for an element to end.
+internal type Target =
+  | at_depth(Size)      // It can end the element that's open there.
+  | not_open            // There's no such element, or it has been closed.
+  | out_of_reach        // A sealed element is open inside it, and its own tag isn't sealed.
+  | around_inner_table  // It's like a cell with a sealed table open inside it.
+
+// An open element's depth is 1 at the top level, so a depth of 0 only says that none is open.
 internal type Draft {
   internal readonly schema: read Schema,
   internal readonly nodes: List<Node>,
@@ -66,17 +74,17 @@ internal type Draft {
     }
   }
   claim every index, entry in @open {
-    entry.seal_depth <= index + 1 and entry.implied_depth <= index + 1
+    entry.seal_depth <= index + 1 and entry.tag_depths.implied <= index + 1
   }
-  claim every index, entry in @open { entry.written_depth <= index + 1 }
+  claim every index, entry in @open { entry.tag_depths.written <= index + 1 }
   claim every j in 0..@open.size {
-    every i in @open[j].written_depth..=j {
+    every i in @open[j].tag_depths.written..=j {
       @open[i].id != @open[j].id or @open[i].origin is not :written
     }
   }
   claim every entry in @open {
-    entry.implied_depth == 0
-      or (@open.get(entry.implied_depth - 1) is some(outer)
+    entry.tag_depths.implied == 0
+      or (@open.get(entry.tag_depths.implied - 1) is some(outer)
         and outer.origin == :implied
         and outer.id == entry.id)
   }
@@ -208,84 +216,94 @@ internal fn Draft.first_sealed_past(self, depth: Size) -> NodeId? {
   @open[depth..].first_where(entry => @is_sealed(entry))?.node
 }
 
-// Returns the same depth, or 0 if a sealed element puts what's open there out of reach.
-fn Draft.if_in_reach(self, depth: Size) -> Size {
-  require depth <= @open.size
-
-  is_around_seal = 0 < depth < @seal_depth()
-  if is_around_seal and not @schema.tags[@open[depth - 1].id].is_sealed { 0 } else { depth }
-}
-
-// Returns the depth of the innermost open element with this tag, or 0 if none is in reach.
-internal fn Draft.depth_of(self, id: TagId) -> Size {
+// Returns the depth of the innermost open element with this tag, in reach or not.
+fn Draft.depth_of(self, id: TagId) -> Size {
   require id < @schema.tags.size
   claim result == 0 or (result <= @open.size and @open[result - 1].id == id)
   claim if @open.last()?.id == id { result == @open.size }
 
-  @if_in_reach(@depths[id].last() else 0)
+  @depths[id].last() else 0
 }
 
-// Returns the depth of the element that this end tag belongs to, or 0 if it can't end that. A
-// cell's end tag can't if a sealed table is open inside the cell, since it was likely meant for
-// that table.
-internal fn Draft.depth_to_end(self, id: TagId) -> Size {
+fn Draft.tag_depths(self, id: TagId) -> TagDepths {
   require id < @schema.tags.size
-  claim result == 0 or result == @depth_of(id)
-  claim if not @schema.tags[id].is_sealed or @open.last()?.id == id { result == @depth_of(id) }
-  claim result == 0 or every index in result..@open.size {
-    not (@is_sealed(@open[index]) and @schema.first_parents(id).has(@open[index].id))
-  }
-
-  depth = @depth_of(id)
-  if not @schema.tags[id].is_sealed { return depth }
-
-  // A sealed tag's parents are sealed too.
-  if @schema.first_parents(id).any(parent => @written_depth(parent) > depth) { 0 } else { depth }
-}
-
-// Returns the depth of the innermost open element with one of these tags, or 0 if none is in reach.
-internal fn Draft.depth_of_any(self, ids: [TagId]) -> Size {
-  proved require every id in ids { id < @schema.tags.size }
-  claim result == 0 or (result <= @open.size and ids.has(@open[result - 1].id))
-  claim result == @if_in_reach(result)
-
-  var depth = 0
-  for id in ids { depth = max(depth, @depth_of(id)) }
-  depth
-}
-
-// Returns the depth of the innermost implied element with this tag, or 0 if none is in reach.
-internal fn Draft.depth_of_implied(self, id: TagId) -> Size {
-  require id < @schema.tags.size
-
-  @if_in_reach(@implied_depth(id))
-}
-
-fn Draft.implied_depth(self, id: TagId) -> Size {
-  require id < @schema.tags.size
-
-  depth = @depths[id].last() else return 0
-  @open[depth - 1].implied_depth
-}
-
-fn Draft.written_depth(self, id: TagId) -> Size {
-  require id < @schema.tags.size
-  claim result <= @open.size
-  claim every index in result..@open.size {
+  claim result.written <= @open.size
+  claim every index in result.written..@open.size {
     @open[index].id != id or @open[index].origin is not :written
   }
 
-  depth = @depths[id].last() else return 0
-  @open[depth - 1].written_depth
+  depth = @depths[id].last() else return TagDepths {}
+  @open[depth - 1].tag_depths
 }
 
-// Returns the depth of this element, or 0 if it's closed or out of reach.
-internal fn Draft.depth_of_node(self, node: NodeId) -> Size {
-  claim result == 0 or (result <= @open.size and @open[result - 1].node == node)
-  claim if @open.last()?.node == node { result == @open.size }
+// A sealed element puts those around it out of reach, unless their tag is sealed too.
+fn Draft.target_at(self, depth: Size) -> Target {
+  require depth <= @open.size
+
+  if depth == 0 { return :not_open }
+  is_in_reach = depth >= @seal_depth() or @schema.tags[@open[depth - 1].id].is_sealed
+  if is_in_reach { :at_depth(depth) } else { :out_of_reach }
+}
+
+// Looks for the innermost open element with this tag. A cell's end tag can't end that if a sealed
+// table is open inside it, since it was likely meant for that table.
+internal fn Draft.find_innermost(self, id: TagId) -> Target {
+  require id < @schema.tags.size
+  claim if not @schema.tags[id].is_sealed or @open.last()?.id == id {
+    result == @target_at(@depth_of(id))
+  }
+
+  claim if result is :at_depth(depth) {
+    result == @target_at(@depth_of(id)) and every index in depth..@open.size {
+      not (@is_sealed(@open[index]) and @schema.first_parents(id).has(@open[index].id))
+    }
+  }
+
+  target = @target_at(@depth_of(id))
+  if target is :at_depth(depth) and @has_inner_table(id, depth) { return :around_inner_table }
+  target
+}
+
+// Returns whether the tag is sealed, and a sealed element that's one of its first parents is open
+// deeper than this. A sealed tag's parents are sealed too, so any written one counts.
+fn Draft.has_inner_table(self, id: TagId, depth: Size) -> Bool {
+  require id < @schema.tags.size
+
+  @schema.tags[id].is_sealed
+    and @schema.first_parents(id).any(parent => @tag_depths(parent).written > depth)
+}
+
+// Looks for the innermost implied element with this tag.
+internal fn Draft.find_implied(self, id: TagId) -> Target {
+  require id < @schema.tags.size
+
+  @target_at(@tag_depths(id).implied)
+}
+
+internal fn Draft.find_node(self, node: NodeId) -> Target {
+  claim if result is :at_depth(depth) { 0 < depth <= @open.size and @open[depth - 1].node == node }
+  claim if @open.last()?.node == node { result == :at_depth(@open.size) }
+  claim result is :at_depth(_) | :out_of_reach or every entry in @open { entry.node != node }
 
   index = @open.partition_point(entry => entry.node < node)
-  if @open.get(index)?.node == node { @if_in_reach(index + 1) } else { 0 }
+  if @open.get(index)?.node == node { @target_at(index + 1) } else { :not_open }
+}
+
+// Returns the depth of the innermost element that has one of these tags and is in reach.
+internal fn Draft.innermost_in_reach(self, ids: [TagId]) -> Size? {
+  proved require every id in ids { id < @schema.tags.size }
+  claim if result is some(depth) {
+    0 < depth <= @open.size
+      and ids.has(@open[depth - 1].id)
+      and @target_at(depth) == :at_depth(depth)
+  }
+
+  var innermost: Size? = none
+  for id in ids {
+    if @target_at(@depth_of(id)) is :at_depth(depth) { innermost = max(depth, innermost else 0) }
+  }
+
+  innermost
 }
 
 internal fn Draft.add_text(edit self, text: Str, span: Span) {
@@ -336,20 +354,13 @@ internal fn Draft.open_element(
   node = @nodes.size
   element = Element { tag: @schema.tags[id], origin, unread: attributes }
   @nodes.push(Node { parent: @open.last()?.node, item: :element(element), span })
-  var entry = Open {
-    node,
-    id,
-    origin,
-    seal_depth: @seal_depth(),
-    implied_depth: @implied_depth(id),
-    written_depth: @written_depth(id),
-  }
-
-  if @is_sealed(entry) { entry.seal_depth = @open.size + 1 }
-  if origin is :implied { entry.implied_depth = @open.size + 1 }
-  if origin is :written { entry.written_depth = @open.size + 1 }
+  var entry = Open { node, id, origin, seal_depth: @seal_depth(), tag_depths: @tag_depths(id) }
+  depth = @open.size + 1
+  if @is_sealed(entry) { entry.seal_depth = depth }
+  if origin is :implied { entry.tag_depths.implied = depth }
+  if origin is :written { entry.tag_depths.written = depth }
   @open.push(entry)
-  @depths[id].push(@open.size)
+  @depths[id].push(depth)
   node
 }
 

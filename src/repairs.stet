@@ -20,7 +20,9 @@ pub type Action =
   | cut_short(NodeId)  // The same happened to formatting, which then waits to be reopened.
   | reopened(NodeId)   // It carries on formatting that was cut short.
   | abandoned(NodeId)  // This written formatting won't be reopened.
-  | dropped_end_tag    // An end tag had nothing in reach to end.
+
+  // An end tag's element wasn't open, was out of reach, or had an inner table in the way.
+  | dropped_end_tag
 
 // The offset counts bytes from 0. Lines and columns count from 1, a line ends at a line feed, and
 // a column is one character.

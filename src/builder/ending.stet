@@ -20,8 +20,11 @@ fn Builder.end_element(edit self, id: TagId, ender: Ender) {
   claim @ends_element_strictly(old self, id, ender)
 
   proof strict_reader_finds_the_same(self, id)
-  if @schema.tags[id].kind != :formatting { return @end_at(@draft.depth_to_end(id), id, ender) }
-  original = @unended[id].last() else return @end_at(@draft.depth_of_implied(id), id, ender)
+  if @schema.tags[id].kind != :formatting {
+    return @end_target(@draft.find_innermost(id), id, ender)
+  }
+
+  original = @unended[id].last() else return @end_target(@draft.find_implied(id), id, ender)
   @end_formatting(Formatting { id, original }, ender)
   _ = @unended[id].pop()
 }
@@ -45,25 +48,29 @@ fn Builder.end_formatting(edit self, formatting: Formatting, ender: Ender) {
   }
 
   node = @latest_node(formatting.original)
-  depth = @draft.depth_of_node(node)
-  if depth == 0 { @overdue.add(node) }
-  @end_at(depth, formatting.id, ender)
+  target = @draft.find_node(node)
+  if target is :out_of_reach { @overdue.add(node) }
+  @end_target(target, formatting.id, ender)
 }
 
-// A depth of 0 means that the tag has nothing in reach to end.
-fn Builder.end_at(edit self, depth: Size, id: TagId, ender: Ender) {
+// Closes the element that a tag has found. If that isn't open, is out of reach or is around an
+// inner table, then an end tag is dropped, and a start tag ends nothing.
+fn Builder.end_target(edit self, target: Target, id: TagId, ender: Ender) {
   require id < @schema.tags.size
-  proved require depth <= @draft.open.size
-  claim @has_only_closed(old self) and (depth == 0 or @draft.open.size < depth)
-  claim if depth == 0 { @adds_no_waiting(old self) } else { @only_cuts_short_past(depth, old self) }
-  claim depth == 0 or @draft.keeps_seals((old @draft.open)[..depth - 1])
-  claim if depth == 0 or depth > (old self).draft.seal_depth() {
-    @draft.keeps_seals(old @draft.open)
+  proved require if target is :at_depth(depth) { 0 < depth <= @draft.open.size }
+  claim @has_only_closed(old self)
+  claim if target is :at_depth(depth) {
+    @draft.open.size < depth
+      and @only_cuts_short_past(depth, old self)
+      and @draft.keeps_seals((old @draft.open)[..depth - 1])
+      and (depth <= (old self).draft.seal_depth() or @draft.keeps_seals(old @draft.open))
+  } else {
+    @adds_no_waiting(old self) and @draft.keeps_seals(old @draft.open)
   }
 
-  claim @ends_strictly_at(depth, old self, ender)
+  claim @ends_target_strictly(old self, target, ender)
 
-  if depth == 0 {
+  :at_depth(depth) = target else {
     if ender == :end_tag { @report(:dropped_end_tag, id) }
     return
   }

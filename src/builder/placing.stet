@@ -107,10 +107,11 @@ fn Builder.find_parent(self, chain: [TagId]) -> (Size, Size)? {
   for index, id in chain[..chain.size - 1] {
     if @draft.accepts(:element(id)) { return (index, @draft.open.size) }
 
-    depth = @draft.depth_of_any(@schema.parents_of(id))
+    depth = @draft.innermost_in_reach(@schema.parents_of(id)) else continue
     first_parent = chain[index + 1]
-    inner_table_depth = @draft.depth_of_any(@schema.first_parents(first_parent))
-    if depth > 0 and depth >= inner_table_depth { return (index, depth) }
+    table_depth = @draft.innermost_in_reach(@schema.first_parents(first_parent))
+    is_in_inner_table = table_depth is some(inner) and inner > depth
+    if not is_in_inner_table { return (index, depth) }
   }
 
   none

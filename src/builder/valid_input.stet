@@ -123,15 +123,15 @@ spec fn Builder.ends_formatting_strictly(
   }
 }
 
-// The same goes for the element at this depth.
-spec fn Builder.ends_strictly_at(self, depth: Size, before: Builder, ender: Ender) -> Bool {
-  is_innermost = 0 < depth == before.draft.open.size
+// The same goes for any element that a tag has found.
+spec fn Builder.ends_target_strictly(self, before: Builder, target: Target, ender: Ender) -> Bool {
+  is_innermost = target is :at_depth(depth) and 0 < depth == before.draft.open.size
   is_silent = before.must_report() and @log.repairs.size == 0
   is_valid = is_innermost
     and before.overdue.size == 0
-    and before.has_nothing_to_end_in(before.draft.open[depth - 1].node)
+    and before.has_nothing_to_end_in(before.draft.open[before.draft.open.size - 1].node)
   match ender {
-    :start_tag => if depth == 0 { identical(self, before) } else { not is_silent }
+    :start_tag => if target is :at_depth(_) { not is_silent } else { identical(self, before) }
     :end_tag => (if is_valid { @has_closed_one(before) and @has_ended_no_formatting(before) })
       and if is_silent {
         is_innermost
@@ -150,7 +150,7 @@ proof fn strict_reader_finds_the_same(builder: Builder, id: TagId) {
 
   // It finds an earlier link just when there's one to end.
   claim if builder.is_unrepaired() and tag.is_exclusive and tag.kind != :formatting {
-    builder.has_link_to_end(id) == (builder.draft.depth_of(id) > 0)
+    builder.has_link_to_end(id) == (builder.draft.find_innermost(id) is :at_depth(_))
   }
 
   claim if tag.kind == :formatting {
