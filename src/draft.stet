@@ -1,4 +1,6 @@
 // A tree that's being built. Nodes are only ever added, inside the innermost open element.
+part draft/searches, draft/terms
+
 import ./attributes { Attributes }
 import ./promises {
   are_copies_faithful, do_copies_keep_blocks_out, do_copies_stay_sealed_in, do_links_stay_ended,
@@ -28,13 +30,6 @@ internal fn Open.original(self) -> NodeId {
   if @origin is :reopened(original) { original } else { @node }
 }
 
-// What a tag finds when it looks for an element to end.
-internal type Target =
-  | at_depth(Size)      // It can end the element that's open there.
-  | not_open            // There's no such element, or it has been closed.
-  | out_of_reach        // A sealed element is open inside it, and its own tag isn't sealed.
-  | around_inner_table  // It's like a cell with a sealed table open inside it.
-
 // An open element's depth is 1 at the top level, so a depth of 0 only says that none is open.
 internal type Draft {
   internal readonly schema: read Schema,
@@ -44,15 +39,20 @@ internal type Draft {
   internal readonly allowance: Size,
   spent: Int = 0,  // This is how much of the allowance the reopened elements have used.
 }
-  claim @depths.size == @schema.tags.size
+  // These are the promises that `parse` makes of its tree, and they hold after every node.
   claim obeys_table(@nodes)
   claim is_in_reading_order(@nodes)
   claim are_copies_faithful(@nodes)
   claim do_copies_keep_blocks_out(@nodes)
   claim do_copies_stay_sealed_in(@nodes)
   claim do_links_stay_ended(@nodes)
+
+  // The copies stay within the allowance, and no start tag has a negative cost.
   claim @spent == repeated_bytes(@nodes) and 0 <= @spent <= @allowance
   claim every node in @nodes { node.span.start <= node.span.end }
+
+  // Each open entry describes its node, which holds all the later ones. So a new node is checked
+  // against its true parent, and an open one can be found by a binary search.
   claim every entry in @open { encloses(@nodes, entry.node, @nodes.size) }
   claim every entry in @open {
     entry.node < @nodes.size
@@ -64,6 +64,9 @@ internal type Draft {
   claim every j in 0..@open.size {
     every i in 0..j { @open[i].node < @open[j].node }
   }
+
+  // `depths` lists every open element under its tag, in order, so the last is the innermost.
+  claim @depths.size == @schema.tags.size
   claim every id, depths in @depths {
     every depth in depths { 1 <= depth <= @open.size and @open[depth - 1].id == id }
   }
@@ -73,10 +76,12 @@ internal type Draft {
       every i in 0..j { depths[i] < depths[j] }
     }
   }
+
+  // No written element with an entry's tag is deeper than `tag_depths` says, so an inner table is
+  // never missed. The implied element that it gives is one, so ending that needs no repair.
   claim every index, entry in @open {
-    entry.seal_depth <= index + 1 and entry.tag_depths.implied <= index + 1
+    entry.tag_depths.implied <= index + 1 and entry.tag_depths.written <= index + 1
   }
-  claim every index, entry in @open { entry.tag_depths.written <= index + 1 }
   claim every j in 0..@open.size {
     every i in @open[j].tag_depths.written..=j {
       @open[i].id != @open[j].id or @open[i].origin is not :written
@@ -88,6 +93,9 @@ internal type Draft {
         and outer.origin == :implied
         and outer.id == entry.id)
   }
+
+  // `seal_depth` is that of the innermost sealed element, which decides what's out of reach.
+  claim every index, entry in @open { entry.seal_depth <= index + 1 }
   claim every j in 0..@open.size {
     every i in @open[j].seal_depth..=j { not seals(@schema.tags[@open[i].id], @open[i].origin) }
   }
@@ -97,31 +105,10 @@ internal type Draft {
         and outer.id < @schema.tags.size
         and seals(@schema.tags[outer.id], outer.origin))
   }
+
+  // Neither an open element nor its original is in a sealed element that has ended.
   claim every entry in @open { are_seals_open(entry.node, @nodes, @open) }
   claim every entry in @open { are_seals_open(entry.original(), @nodes, @open) }
-
-// Every sealed element that this node is inside is still open.
-internal spec fn are_seals_open(node: NodeId, nodes: [Node], open: [Open]) -> Bool {
-  node < nodes.size and every outer in 0..node {
-    if is_inside_seal(nodes, node, outer) {
-      any entry in open { entry.node == outer }
-    }
-  }
-}
-
-// No start tag with this name has come since this node.
-internal spec fn is_latest(node: NodeId, tag: Tag, nodes: [Node]) -> Bool {
-  every later in node + 1..nodes.size { not is_written_with(nodes[later], tag) }
-}
-
-// Nothing with this tag has been reopened at this offset, or after it.
-internal spec fn are_copies_before(offset: Size, tag: Tag, nodes: [Node]) -> Bool {
-  every node in nodes {
-    if node.item is :element(element) and element.origin is :reopened(_) and element.tag == tag {
-      node.span.start < offset
-    }
-  }
-}
 
 internal fn Draft.new(schema: Schema, allowance: Size) -> Draft {
   Draft {
@@ -155,17 +142,6 @@ fn Draft.is_block_in_copy(self, child: Child) -> Bool {
     and not @schema.tags[id].parents.has(holder.name)
 }
 
-internal spec fn Draft.has_room_for(self, child: Child) -> Bool {
-  has_room_in(@open, child, @schema.tags)
-}
-
-internal spec fn has_room_in(open: [Open], child: Child, tags: [Tag]) -> Bool {
-  permits(tags, open.last()?.id, child)
-    and if child is :element(id) and open.last() is some(innermost) {
-      not keeps_out(tags[innermost.id], innermost.origin, tags[id])
-    }
-}
-
 // Returns whether enough of the allowance is left to reopen this written element.
 internal fn Draft.can_afford(self, original: NodeId) -> Bool {
   require original < @nodes.size
@@ -186,25 +162,6 @@ internal fn Draft.is_sealed(self, entry: Open) -> Bool {
   entry.origin is :written and @schema.tags[entry.id].is_sealed
 }
 
-// Each sealed element that was open before is still open.
-internal spec fn Draft.keeps_seals(self, before: [Open]) -> Bool {
-  every index, entry in before {
-    if entry.id < @schema.tags.size and seals(@schema.tags[entry.id], entry.origin) {
-      index < @open.size and @open[index] == entry
-    }
-  }
-}
-
-// Each sealed element that was open before is still open, if its tag is this one's first parent, or
-// that one's first parent, and so on up.
-internal spec fn Draft.keeps_first_parents_of(self, id: TagId, before: [Open]) -> Bool {
-  id < @schema.tags.size and every index, entry in before {
-    if entry.id != id and @schema.with_first_parents(id).has(entry.id) {
-      not seals(@schema.tags[entry.id], entry.origin) or @open.get(index) == entry
-    }
-  }
-}
-
 // Returns the depth of the innermost sealed element, or 0 if none is open.
 internal fn Draft.seal_depth(self) -> Size { @open.last()?.seal_depth else 0 }
 
@@ -214,96 +171,6 @@ internal fn Draft.first_sealed_past(self, depth: Size) -> NodeId? {
   require depth <= @open.size
 
   @open[depth..].first_where(entry => @is_sealed(entry))?.node
-}
-
-// Returns the depth of the innermost open element with this tag, in reach or not.
-fn Draft.depth_of(self, id: TagId) -> Size {
-  require id < @schema.tags.size
-  claim result == 0 or (result <= @open.size and @open[result - 1].id == id)
-  claim if @open.last()?.id == id { result == @open.size }
-
-  @depths[id].last() else 0
-}
-
-fn Draft.tag_depths(self, id: TagId) -> TagDepths {
-  require id < @schema.tags.size
-  claim result.written <= @open.size
-  claim every index in result.written..@open.size {
-    @open[index].id != id or @open[index].origin is not :written
-  }
-
-  depth = @depths[id].last() else return TagDepths {}
-  @open[depth - 1].tag_depths
-}
-
-// A sealed element puts those around it out of reach, unless their tag is sealed too.
-fn Draft.target_at(self, depth: Size) -> Target {
-  require depth <= @open.size
-
-  if depth == 0 { return :not_open }
-  is_in_reach = depth >= @seal_depth() or @schema.tags[@open[depth - 1].id].is_sealed
-  if is_in_reach { :at_depth(depth) } else { :out_of_reach }
-}
-
-// Looks for the innermost open element with this tag. A cell's end tag can't end that if a sealed
-// table is open inside it, since it was likely meant for that table.
-internal fn Draft.find_innermost(self, id: TagId) -> Target {
-  require id < @schema.tags.size
-  claim if not @schema.tags[id].is_sealed or @open.last()?.id == id {
-    result == @target_at(@depth_of(id))
-  }
-
-  claim if result is :at_depth(depth) {
-    result == @target_at(@depth_of(id)) and every index in depth..@open.size {
-      not (@is_sealed(@open[index]) and @schema.first_parents(id).has(@open[index].id))
-    }
-  }
-
-  target = @target_at(@depth_of(id))
-  if target is :at_depth(depth) and @has_inner_table(id, depth) { return :around_inner_table }
-  target
-}
-
-// Returns whether the tag is sealed, and a sealed element that's one of its first parents is open
-// deeper than this. A sealed tag's parents are sealed too, so any written one counts.
-fn Draft.has_inner_table(self, id: TagId, depth: Size) -> Bool {
-  require id < @schema.tags.size
-
-  @schema.tags[id].is_sealed
-    and @schema.first_parents(id).any(parent => @tag_depths(parent).written > depth)
-}
-
-// Looks for the innermost implied element with this tag.
-internal fn Draft.find_implied(self, id: TagId) -> Target {
-  require id < @schema.tags.size
-
-  @target_at(@tag_depths(id).implied)
-}
-
-internal fn Draft.find_node(self, node: NodeId) -> Target {
-  claim if result is :at_depth(depth) { 0 < depth <= @open.size and @open[depth - 1].node == node }
-  claim if @open.last()?.node == node { result == :at_depth(@open.size) }
-  claim result is :at_depth(_) | :out_of_reach or every entry in @open { entry.node != node }
-
-  index = @open.partition_point(entry => entry.node < node)
-  if @open.get(index)?.node == node { @target_at(index + 1) } else { :not_open }
-}
-
-// Returns the depth of the innermost element that has one of these tags and is in reach.
-internal fn Draft.innermost_in_reach(self, ids: [TagId]) -> Size? {
-  proved require every id in ids { id < @schema.tags.size }
-  claim if result is some(depth) {
-    0 < depth <= @open.size
-      and ids.has(@open[depth - 1].id)
-      and @target_at(depth) == :at_depth(depth)
-  }
-
-  var innermost: Size? = none
-  for id in ids {
-    if @target_at(@depth_of(id)) is :at_depth(depth) { innermost = max(depth, innermost else 0) }
-  }
-
-  innermost
 }
 
 internal fn Draft.add_text(edit self, text: Str, span: Span) {
