@@ -128,6 +128,7 @@ type Builder {
     }
   }
 
+// The claims are those of `tagmend.parse`, which explains them.
 pub fn parse(
   source: Str,
   schema: Schema,
@@ -166,10 +167,12 @@ pub fn parse(
   }
 
   for index, token in tokens {
+    // The tree has the pieces of all the earlier tokens, and nothing from this one on.
     invariant builder.offset <= if index == 0 { 0 } else { tokens[index - 1].span.end }
     invariant builder.is_before(if index == 0 { 0 } else { tokens[index - 1].span.end })
     invariant builder.pieces() == pieces_in_input(tokens[..index], source.bytes, schema.tags)
 
+    // The builder agrees with a strict reader until there's a fault, which then gets a repair.
     invariant if read_all_strictly(tokens[..index], source, schema.tags) is some(strict) {
       builder.is_unrepaired() and builder.as_strict() == strict
     }
@@ -230,7 +233,7 @@ fn Builder.add_text(edit self, span: Span) {
   spec before = @draft.nodes
   @draft.add_text(text, span)
 
-  // This saves the prover a long search.
+  // Text isn't a start tag, so the latest link stays the latest.
   prove every tag in @schema.tags {
     every node in 0..before.size {
       if is_latest(node, tag, before) { is_latest(node, tag, @draft.nodes) }
@@ -278,10 +281,15 @@ fn Builder.open_written(edit self, start: StartTag, attributes: Attributes, span
   claim if (old self).is_unrepaired() { @is_unrepaired() }
 
   tag = @schema.tags[start.id]
+
+  // The new element supersedes no other tag's link, and nothing that's waiting has its node.
   prove every id, other in @schema.tags { id == start.id or other != tag }
   prove not @waiting.has(Formatting { id: start.id, original: @draft.nodes.size })
+
   spec before = @draft
   node = @draft.open_element(start.id, :written, attributes, span)
+
+  // It puts no earlier node inside a sealed element.
   prove every inner in 0..node {
     if are_seals_open(inner, before.nodes, before.open) {
       are_seals_open(inner, @draft.nodes, before.open)
@@ -290,7 +298,7 @@ fn Builder.open_written(edit self, start: StartTag, attributes: Attributes, span
 
   if start.is_self_closing or tag.holds is :nothing {
     _ = @draft.close_innermost()
-    prove @draft.open == before.open
+    prove @draft.open == before.open  // So all that was true of the open elements still is.
   } else if tag.kind == :formatting {
     @unended[start.id].push(node)
     if @draft.seal_depth() > 0 {

@@ -11,13 +11,16 @@ fn Builder.end_element(edit self, id: TagId, ender: Ender) {
   require id < @schema.tags.size
   proved require ender == :end_tag or @schema.tags[id].is_exclusive
   claim identical(@draft.nodes, old @draft.nodes)
+  claim @ends_element_strictly(old self, id, ender)
+
+  // Only a sealed tag ends a sealed element, and a cell's never ends a table.
   claim @draft.keeps_seals(old @draft.open) or @schema.tags[id].is_sealed
   claim @draft.keeps_first_parents_of(id, old @draft.open)
+
+  // No earlier link is left to be reopened.
   claim if @schema.tags[id].is_exclusive and @schema.tags[id].kind == :formatting {
     @unended[id].size == 0
   }
-
-  claim @ends_element_strictly(old self, id, ender)
 
   proof strict_reader_finds_the_same(self, id)
   if @schema.tags[id].kind != :formatting {
@@ -35,12 +38,13 @@ fn Builder.end_formatting(edit self, formatting: Formatting, ender: Ender) {
     and is_original(@draft.nodes, formatting.original, @schema.tags[formatting.id])
   claim identical(@draft.nodes, old @draft.nodes)
   claim @draft.keeps_seals(old @draft.open)
+  claim @ends_formatting_strictly(old self, formatting, ender)
+
+  // It won't be reopened: it isn't waiting, and it's only still open if it's overdue.
   claim not @waiting.has(formatting)
   claim every entry in @draft.open {
     if entry.original() == formatting.original { @overdue.has(entry.node) }
   }
-
-  claim @ends_formatting_strictly(old self, formatting, ender)
 
   if @waiting.remove(formatting) {
     if ender == :start_tag { @abandon(formatting, :superseded) }
@@ -59,6 +63,9 @@ fn Builder.end_target(edit self, target: Target, id: TagId, ender: Ender) {
   require id < @schema.tags.size
   proved require if target is :at_depth(depth) { 0 < depth <= @draft.open.size }
   claim @has_only_closed(old self)
+  claim @ends_target_strictly(old self, target, ender)
+
+  // The target ends, and no sealed element around it does.
   claim if target is :at_depth(depth) {
     @draft.open.size < depth
       and @only_cuts_short_past(depth, old self)
@@ -67,8 +74,6 @@ fn Builder.end_target(edit self, target: Target, id: TagId, ender: Ender) {
   } else {
     @adds_no_waiting(old self) and @draft.keeps_seals(old @draft.open)
   }
-
-  claim @ends_target_strictly(old self, target, ender)
 
   :at_depth(depth) = target else {
     if ender == :end_tag { @report(:dropped_end_tag, id) }
@@ -81,6 +86,7 @@ fn Builder.end_target(edit self, target: Target, id: TagId, ender: Ender) {
   @close_overdue()
 }
 
+// Closes all that's open deeper than this. `ending` is as for `close_early`.
 fn Builder.close_down_to(edit self, depth: Size, ending: NodeId?) {
   proved require depth <= @draft.open.size
   claim @draft.open == (old @draft.open)[..depth]
@@ -112,7 +118,7 @@ fn Builder.close_early(edit self, ending: NodeId? = none) {
 
   closed = @close_innermost()
 
-  // This saves the prover a long search.
+  // Each way out below then makes a repair.
   prove if (old self).must_report() {
     closed.origin is :written and not @schema.tags[closed.id].is_end_optional
   }
@@ -143,6 +149,8 @@ fn Builder.close_overdue(edit self) {
   }
 }
 
+// If the element is sealed, the formatting that started in it ends first. The caller reports the
+// element itself.
 fn Builder.close_innermost(edit self) -> Open {
   require not @draft.open.is_empty()
   claim old @draft.open == @draft.open + [result] and (old @draft.open).last() == result

@@ -42,12 +42,13 @@ fn Builder.imply_inward(edit self, chain: [TagId]) {
   for index in 1..chain.size {
     invariant @draft.open.last()?.id == chain[index - 1]
     invariant index == 1 or @draft.open.last()?.origin == :implied
-    invariant @pieces() == (old self).pieces()  // This saves the prover a long search.
+    invariant @pieces() == (old self).pieces()  // An implied element isn't one of the pieces.
 
     @imply(chain[index])
   }
 }
 
+// Makes room for an element, and implies the first parents that it lacks.
 fn Builder.make_room_for_element(edit self, id: TagId) {
   require id < @schema.tags.size
   claim if (old self).draft.has_room_for(:element(id)) { identical(self, old self) }
@@ -62,7 +63,7 @@ fn Builder.make_room_for_element(edit self, id: TagId) {
   chain = @schema.with_first_parents(id)
   outermost = @make_room_for_one_of(chain)
   for index in reverse 0..outermost {
-    invariant @pieces() == (old self).pieces()  // This saves the prover a long search.
+    invariant @pieces() == (old self).pieces()  // An implied element isn't one of the pieces.
 
     @imply(chain[index + 1])
   }
@@ -117,6 +118,7 @@ fn Builder.find_parent(self, chain: [TagId]) -> (Size, Size)? {
   none
 }
 
+// Opens an element that the author left out, and reports it.
 fn Builder.imply(edit self, id: TagId) {
   proved require @draft.has_room_for(:element(id))
   claim @draft.open.last()?.id == id and @draft.open.last()?.origin == :implied

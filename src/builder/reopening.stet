@@ -1,6 +1,7 @@
 // Formatting that was cut short waits until it's reopened, or until the parser gives up on it.
 part of builder
 
+// If that puts its tag over max_reopened, the earliest is abandoned.
 fn Builder.keep_waiting(edit self, formatting: Formatting) {
   proved require @may_wait(formatting)
   proved require @is_current(formatting) and not @is_open_past(0, formatting)
@@ -25,7 +26,7 @@ fn Builder.reopen_around(edit self, child: Child) {
   while @first_to_reopen(child) is some(index) {
     decreases @waiting.count()
     invariant @draft.has_room_for(child)
-    invariant @pieces() == (old self).pieces()
+    invariant @pieces() == (old self).pieces()  // A copy isn't one of the pieces.
 
     due = @waiting.take_first(index)
     if @draft.can_afford(due.original) { @reopen(due) } else { @abandon(due, :limit) }
@@ -51,6 +52,7 @@ fn Builder.first_to_reopen(self, child: Child) -> Size? {
   first
 }
 
+// Opens a copy of the formatting, which has just stopped waiting, and reports it.
 fn Builder.reopen(edit self, formatting: Formatting) {
   proved require @may_wait(formatting) and not @waiting.has(formatting)
   proved require @is_current(formatting) and not @is_open_past(0, formatting)
