@@ -1,7 +1,9 @@
 // Reads the part of a start tag that follows its name.
 import ./promises { ends_in_slash, has_no_loose_closer, has_only_paired_closers, is_pair }
-import ./schema { Schema, name_enders }
-import ./syntax { Syntax, spaces }
+import ./schema { Schema }
+import ./syntax {
+  Syntax, angle_word_enders, name_enders, spaces, spaces_in_line, square_word_enders,
+}
 
 // Both parts are as they were written, less any quotes. The value in [url=value] has an empty
 // name, and an attribute that's only a name, as in <td nowrap>, has an empty value.
@@ -18,9 +20,6 @@ pub type Attributes {
   allows_sloppy: Bool = true,
 } where text.is_boundary(at)
 
-const spaces_in_line = ascii_set(" \t")
-const angle_word_enders = ascii_set(" \t\r\n\u{c}<>")
-const square_word_enders = ascii_set(" \t\r\n\u{c}[]")
 const key_characters = ascii_set_where(c => c is 'a'..='z' | 'A'..='Z' | '0'..='9' | '_')
 
 // The text begins just after the tag's name, and may go on past the tag's end.

@@ -1,12 +1,10 @@
 // The caller's table of tags, checked so that every tag can be given a place in a tree.
 import ./promises { are_first_parents, permits_tag, permits_text }
+import ./syntax { name_enders }
 import ./tags { Tag }
 
 // A tag's position in its table.
 pub type TagId = Size
-
-// The characters that end a tag's name, in either syntax.
-internal const name_enders = ascii_set(" \t\r\n\u{c}<>[]/=\"'")
 
 pub type Schema {
   pub readonly tags: List<Tag>,

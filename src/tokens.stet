@@ -2,8 +2,8 @@
 // from the table, is text.
 import ./attributes { attributes_in }
 import ./promises { covers, has_name_at, is_comment, is_text_or_markup }
-import ./schema { Schema, TagId, name_enders }
-import ./syntax { Syntax, spaces }
+import ./schema { Schema, TagId }
+import ./syntax { Syntax, name_enders, spaces }
 
 // A range of bytes in the input.
 pub data Span { start: Size, end: Size }
