@@ -1,10 +1,11 @@
+import ./tag_text { Ending }
 import ./tags { Tag }
 
 fn just_bold() -> Schema { Schema.new([Tag { name: "b", kind: :formatting }]) }
 
 fn ending_of(text: Str, syntax: Syntax) -> Ending {
   schema = just_bold()
-  attributes_in(text, schema, syntax).ending()
+  TagText.new(text, schema, syntax).ending()
 }
 
 fn listed(text: Str, syntax: Syntax) -> Text {

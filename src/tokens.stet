@@ -1,9 +1,9 @@
 // Splits the input into tags, comments and text. Whatever isn't a whole comment, or a whole tag
 // from the table, is text.
-import ./attributes { attributes_in }
 import ./promises { covers, has_name_at, is_comment, is_text_or_markup }
 import ./schema { Schema, TagId }
 import ./syntax { Syntax, name_enders, spaces }
+import ./tag_text { TagText }
 
 // A range of bytes in the input.
 pub data Span { start: Size, end: Size }
@@ -111,7 +111,7 @@ fn Lexer.read_start_tag(self, start: Size) -> Reading {
   require @source.get(start) == @syntax.opener
 
   (id, name_end) = @name_at(start + 1) else return :text_until(start + 1)
-  (size, is_self_closing) = match attributes_in(@source[name_end..], @schema, @syntax).ending() {
+  (size, is_self_closing) = match TagText.new(@source[name_end..], @schema, @syntax).ending() {
     :open(size) => (size, false)
     :self_closing(size) => (size, true)
     // Looking for tags in its quoted values would read the same input again and again.

@@ -1,0 +1,281 @@
+// Reads the part of a start tag that follows its name. This file has how attributes are spelled.
+part tag_text/ending
+
+import ./promises { ends_in_slash, has_no_loose_closer, has_only_paired_closers, is_pair }
+import ./schema { Schema }
+import ./syntax {
+  Syntax, angle_word_enders, name_enders, spaces, spaces_in_line, square_word_enders,
+}
+
+// It begins just after the tag's name, and may go on past the tag's end.
+internal type TagText {
+  internal readonly text: Str,
+  schema: read Schema,
+  syntax: Syntax,
+
+  // The sloppy spellings are those of <br / >, <a x="1"y>, <a x="1", y=2> and [url=a[]].
+  allows_sloppy: Bool = true,
+}
+
+// An attribute, and where to look for the next.
+internal data Found { name: Str, value: Str, end: Size }
+
+// If an equals sign follows the name, then `end` is where the value starts.
+data Name { text: Str, end: Size, has_value: Bool }
+
+// The text leaves out any quotes, and `end` is where to look for the next attribute.
+data Value { text: Str, end: Size }
+
+const key_characters = ascii_set_where(c => c is 'a'..='z' | 'A'..='Z' | '0'..='9' | '_')
+
+internal fn TagText.new(text: Str, schema: Schema, syntax: Syntax) -> TagText {
+  TagText { text, schema, syntax }
+}
+
+// Returns the attribute that comes next, if one does.
+internal fn TagText.attribute_after(self, at: Size) -> Found? {
+  require @text.is_boundary(at)
+  claim if result is some(found) {
+    at < found.end
+      and @text.is_boundary(found.end)
+      and has_no_loose_closer(@text.bytes, at, found.end, @syntax)
+  }
+
+  name = try @name_after(at)
+  if not name.has_value { return Found { name: name.text, value: "", end: name.end } }
+  value = @value_at(name.end)
+  Found { name: name.text, value: value.text, end: value.end }
+}
+
+// Only the first attribute can do without a name, as in [url=value].
+fn TagText.name_after(self, at: Size) -> Name? {
+  require @text.is_boundary(at)
+  claim if result is some(name) {
+    at < name.end
+      and @text.is_boundary(name.end)
+      and every between in at..name.end { @text[between] != @syntax.closer }
+  }
+
+  start = @text.bytes.skip(at, spaces)
+  end = @name_end(start)
+  text = @text[start..end]
+  if text.is_empty() and at > 0 { return none }
+  if @after_equals(end) is some(value_start) {
+    return Name { text, end: value_start, has_value: true }
+  }
+
+  // Square brackets need a value, or else "[i think so]" would be a tag, and its words be hidden.
+  if text.is_empty() or @syntax == :square { none } else { Name { text, end, has_value: false } }
+}
+
+fn TagText.value_at(self, start: Size) -> Value {
+  require @text.is_boundary(start)
+  claim start <= result.end and @text.is_boundary(result.end)
+  claim has_no_loose_closer(@text.bytes, start, result.end, @syntax)
+
+  if @quoted_value(start) is some(value) { return value }
+  unquoted_end = @unquoted_end(start)
+  end = @lost_value_end(start, unquoted_end) else unquoted_end
+  Value { text: @text[start..end], end }
+}
+
+// The words after a tag's lost last quote are read as attributes if they can be. If they can't, as
+// in title="Tom and Ann's page>, they're all part of the value, and this returns where that ends.
+fn TagText.lost_value_end(self, start: Size, unquoted_end: Size) -> Size? {
+  require @text.is_boundary(unquoted_end)
+  claim if result is some(end) {
+    unquoted_end <= end
+      and @text.is_boundary(end)
+      and has_only_paired_closers(@text.bytes, unquoted_end, end, @syntax)
+  }
+
+  quote = try @text.get(start)
+  if quote is not ('"' | '\'') { return none }
+
+  // It's only a lost last quote if a closing bracket comes before any partner or opening bracket.
+  stops: [u8; 3] = [quote, @syntax.opener, @syntax.closer]
+  stop = start + 1 + try @text.bytes[start + 1..].find_where(byte => stops.has(byte))
+  if @text[stop] != @syntax.closer or @are_attributes(unquoted_end, stop) { return none }
+
+  var end = unquoted_end
+  while @tag_end(@text.bytes.skip(end, spaces)) is none {
+    decreases @text.size - end
+
+    word = @text.bytes.skip(end, if @syntax == :angle { spaces } else { spaces_in_line })
+    end = @word_end(word)
+    if end == word { return none }
+  }
+
+  end
+}
+
+// Returns whether all that's between these can be read as attributes. It stops at the bracket and
+// looks for no further lost quote, or else many tags in a row could each read to the input's end.
+fn TagText.are_attributes(self, start: Size, bracket: Size) -> Bool {
+  require @text.is_boundary(start)
+
+  var at = start
+  while at <= bracket and @name_after(at) is some(name) {
+    decreases @text.size - at
+
+    at = name.end
+    if name.has_value { at = @quoted_value(at)?.end else @unquoted_end(at) }
+  }
+
+  at > bracket or @tag_end(@text.bytes.skip(at, spaces)) is not none
+}
+
+fn TagText.name_end(self, start: Size) -> Size {
+  require start <= @text.size
+
+  start + @text.bytes[start..].find_in_or_end(name_enders)
+}
+
+// If an equals sign comes next, returns where its value starts.
+fn TagText.after_equals(self, at: Size) -> Size? {
+  require at <= @text.size
+
+  sign = @text.bytes.skip(at, spaces)
+  if @text.get(sign) == '=' { @text.bytes.skip(sign + 1, spaces) } else { none }
+}
+
+// Returns whether the tag ends here, or else another name and its equals sign begin.
+fn TagText.can_follow_value(self, at: Size) -> Bool {
+  require at <= @text.size
+
+  end = @name_end(at)
+  @tidy_tag_end(at) is not none or (end > at and @after_equals(end) is not none)
+}
+
+// A quote doesn't count if its partner belongs to a later tag's value, so that the one in
+// <a href="x> doesn't swallow the text up to the next link.
+fn TagText.quoted_value(self, start: Size) -> Value? {
+  value = try @between_quotes(start)
+  later = @later_value(start + 1, start + 1 + value.text.size) else return value
+
+  // With no closing bracket on the way, as in "a<b =", it takes a closed value to show a later tag.
+  if value.text.has(@syntax.closer) or @between_quotes(later) is not none { none } else { value }
+}
+
+// A quote's partner is the next of its kind, and has to be somewhere that a value could end.
+fn TagText.between_quotes(self, start: Size) -> Value? {
+  quote = try @text.get(start)
+  if quote is not ('"' | '\'') { return none }
+  end = start + 1 + try @text.bytes[start + 1..].find(quote)
+  text = @text[start + 1..end]
+  if @after_sloppy_join(text, end + 1) is some(next) { return Value { text, end: next } }
+  if not spaces.has(try @text.get(end + 1)) and not @can_follow_value(end + 1) { return none }
+  Value { text, end: end + 1 }
+}
+
+// Between angle brackets, any attribute or the tag's end may touch a closing quote, or come after a
+// comma that does. Returns where it starts, unless the value looks as if its own quote was lost.
+fn TagText.after_sloppy_join(self, value: Str, at: Size) -> Size? {
+  require @text.is_boundary(at)
+  claim if result is some(next) {
+    at <= next
+      and @text.is_boundary(next)
+      and every between in at..next { @text[between] != @syntax.closer }
+  }
+
+  if not @allows_sloppy or @syntax != :angle or value.has('>') { return none }
+  if @tag_end(at) is not none { return at }
+  if ends_in_equals(value) { return none }
+
+  next = if @text.get(at) == ',' { @text.bytes.skip(at + 1, spaces) } else { at }
+  end = @name_end(next)
+  follower = try @text.get(end)
+  is_attribute = end > next and (follower == '=' or spaces.has(follower))
+  if is_attribute or @tag_end(end) is not none { next } else { none }
+}
+
+fn ends_in_equals(text: [u8]) -> Bool { text.trim_end_chars(spaces).ends_with("=") }
+
+// Where a byte is, leaving aside quoted values. A tag is untidy once it has a quote that doesn't
+// open a value, and then no later one does. That keeps a<b && go('id=' + n) from ending in a value.
+type Place = outside_tags | in_tag | in_untidy_tag
+
+// If the partner opens a quoted value of a tag that begins after `start`, or is inside one, returns
+// where that value starts.
+//
+// Any opening bracket may begin that tag, even one that seems to be in quotes, since another quote
+// may have been lost too. So `place` follows the latest bracket, whatever `open_quote` says.
+fn TagText.later_value(self, start: Size, partner: Size) -> Size? {
+  require start <= partner < @text.size
+
+  text = @text.bytes[..partner]
+  var at = start + try text[start..].find(@syntax.opener)
+  var place = Place.outside_tags, open_quote: Size? = none
+  while at < partner {
+    decreases @text.size - at
+
+    if text[at] == @syntax.closer {
+      place = :outside_tags
+    } else if text[at] == @syntax.opener {
+      if @pair_end(at) is some(after) {
+        at = after
+        continue
+      }
+
+      place = if name_enders.has(@text[at + 1]) { :outside_tags } else { :in_tag }
+    } else if text[at] is '"' | '\'' {
+      opens_value = place == :in_tag and ends_in_equals(text[..at])
+      if place == :in_tag {
+        place = if opens_value { :outside_tags } else { :in_untidy_tag }
+      }
+
+      if open_quote is not none { place = :in_tag }
+      open_quote = if opens_value { at } else { none }
+    }
+
+    at += 1
+  }
+
+  if open_quote is none and place != :outside_tags and ends_in_equals(text) { return partner }
+  open_quote
+}
+
+// Between square brackets, a value can be several words on one line, as in [quote=Ann Lee].
+fn TagText.unquoted_end(self, start: Size) -> Size {
+  require @text.is_boundary(start)
+  claim start <= result and @text.is_boundary(result)
+  claim has_only_paired_closers(@text.bytes, start, result, @syntax)
+
+  var end = @word_end(start)
+  while @syntax == :square {
+    word = @text.bytes.skip(end, spaces_in_line)
+    if @word_end(word) == word or @can_follow_value(word) { break }
+    end = @word_end(word)
+  }
+
+  end
+}
+
+fn TagText.word_end(self, start: Size) -> Size {
+  require start <= @text.size
+  claim start <= result and @text.is_boundary(result)
+  claim has_only_paired_closers(@text.bytes, start, result, @syntax)
+
+  if @syntax == :angle {
+    return start + @text.bytes[start..].find_in_or_end(angle_word_enders)
+  }
+
+  var end = start + @text.bytes[start..].find_in_or_end(square_word_enders)
+  while @pair_end(end) is some(after) {
+    decreases @text.size - end
+
+    end = after + @text.bytes[after..].find_in_or_end(square_word_enders)
+  }
+
+  end
+}
+
+// If a pair such as [] or [id] starts here, and isn't a tag from the table, returns where it ends.
+fn TagText.pair_end(self, start: Size) -> Size? {
+  claim if result is some(end) { is_pair(@text.bytes, start, end - 1) }
+
+  if not @allows_sloppy or @text.get(start) != '[' { return none }
+  last = @text.bytes.skip(start + 1, key_characters)
+  if @text.get(last) != ']' or @schema.find(@text[start + 1..last]) is not none { return none }
+  last + 1
+}
