@@ -1,5 +1,5 @@
 // Reads the part of a start tag that follows its name. This file has how attributes are spelled.
-part tag_text/ending
+part tag_text/ending, tag_text/lost_quotes
 
 import ./promises { ends_in_slash, has_no_loose_closer, has_only_paired_closers, is_pair }
 import ./schema { Schema }
@@ -75,54 +75,8 @@ fn TagText.value_at(self, start: Size) -> Value {
 
   if @quoted_value(start) is some(value) { return value }
   unquoted_end = @unquoted_end(start)
-  end = @lost_value_end(start, unquoted_end) else unquoted_end
+  end = @end_with_lost_quote(start, unquoted_end) else unquoted_end
   Value { text: @text[start..end], end }
-}
-
-// The words after a tag's lost last quote are read as attributes if they can be. If they can't, as
-// in title="Tom and Ann's page>, they're all part of the value, and this returns where that ends.
-fn TagText.lost_value_end(self, start: Size, unquoted_end: Size) -> Size? {
-  require @text.is_boundary(unquoted_end)
-  claim if result is some(end) {
-    unquoted_end <= end
-      and @text.is_boundary(end)
-      and has_only_paired_closers(@text.bytes, unquoted_end, end, @syntax)
-  }
-
-  quote = try @text.get(start)
-  if quote is not ('"' | '\'') { return none }
-
-  // It's only a lost last quote if a closing bracket comes before any partner or opening bracket.
-  stops: [u8; 3] = [quote, @syntax.opener, @syntax.closer]
-  stop = start + 1 + try @text.bytes[start + 1..].find_where(byte => stops.has(byte))
-  if @text[stop] != @syntax.closer or @are_attributes(unquoted_end, stop) { return none }
-
-  var end = unquoted_end
-  while @tag_end(@text.bytes.skip(end, spaces)) is none {
-    decreases @text.size - end
-
-    word = @text.bytes.skip(end, if @syntax == :angle { spaces } else { spaces_in_line })
-    end = @word_end(word)
-    if end == word { return none }
-  }
-
-  end
-}
-
-// Returns whether all that's between these can be read as attributes. It stops at the bracket and
-// looks for no further lost quote, or else many tags in a row could each read to the input's end.
-fn TagText.are_attributes(self, start: Size, bracket: Size) -> Bool {
-  require @text.is_boundary(start)
-
-  var at = start
-  while at <= bracket and @name_after(at) is some(name) {
-    decreases @text.size - at
-
-    at = name.end
-    if name.has_value { at = @quoted_value(at)?.end else @unquoted_end(at) }
-  }
-
-  at > bracket or @tag_end(@text.bytes.skip(at, spaces)) is not none
 }
 
 fn TagText.name_end(self, start: Size) -> Size {
@@ -147,14 +101,9 @@ fn TagText.can_follow_value(self, at: Size) -> Bool {
   @tidy_tag_end(at) is not none or (end > at and @after_equals(end) is not none)
 }
 
-// A quote doesn't count if its partner belongs to a later tag's value, so that the one in
-// <a href="x> doesn't swallow the text up to the next link.
 fn TagText.quoted_value(self, start: Size) -> Value? {
   value = try @between_quotes(start)
-  later = @later_value(start + 1, start + 1 + value.text.size) else return value
-
-  // With no closing bracket on the way, as in "a<b =", it takes a closed value to show a later tag.
-  if value.text.has(@syntax.closer) or @between_quotes(later) is not none { none } else { value }
+  if @ends_in_half_a_tag(start + 1, value.text) { none } else { value }
 }
 
 // A quote's partner is the next of its kind, and has to be somewhere that a value could end.
@@ -178,61 +127,15 @@ fn TagText.after_sloppy_join(self, value: Str, at: Size) -> Size? {
       and every between in at..next { @text[between] != @syntax.closer }
   }
 
-  if not @allows_sloppy or @syntax != :angle or value.has('>') { return none }
+  if not @allows_sloppy or @syntax != :angle or may_run_past_its_tag(value) { return none }
   if @tag_end(at) is not none { return at }
-  if ends_in_equals(value) { return none }
+  if may_run_to_next_value(value) { return none }
 
   next = if @text.get(at) == ',' { @text.bytes.skip(at + 1, spaces) } else { at }
   end = @name_end(next)
   follower = try @text.get(end)
   is_attribute = end > next and (follower == '=' or spaces.has(follower))
   if is_attribute or @tag_end(end) is not none { next } else { none }
-}
-
-fn ends_in_equals(text: [u8]) -> Bool { text.trim_end_chars(spaces).ends_with("=") }
-
-// Where a byte is, leaving aside quoted values. A tag is untidy once it has a quote that doesn't
-// open a value, and then no later one does. That keeps a<b && go('id=' + n) from ending in a value.
-type Place = outside_tags | in_tag | in_untidy_tag
-
-// If the partner opens a quoted value of a tag that begins after `start`, or is inside one, returns
-// where that value starts.
-//
-// Any opening bracket may begin that tag, even one that seems to be in quotes, since another quote
-// may have been lost too. So `place` follows the latest bracket, whatever `open_quote` says.
-fn TagText.later_value(self, start: Size, partner: Size) -> Size? {
-  require start <= partner < @text.size
-
-  text = @text.bytes[..partner]
-  var at = start + try text[start..].find(@syntax.opener)
-  var place = Place.outside_tags, open_quote: Size? = none
-  while at < partner {
-    decreases @text.size - at
-
-    if text[at] == @syntax.closer {
-      place = :outside_tags
-    } else if text[at] == @syntax.opener {
-      if @pair_end(at) is some(after) {
-        at = after
-        continue
-      }
-
-      place = if name_enders.has(@text[at + 1]) { :outside_tags } else { :in_tag }
-    } else if text[at] is '"' | '\'' {
-      opens_value = place == :in_tag and ends_in_equals(text[..at])
-      if place == :in_tag {
-        place = if opens_value { :outside_tags } else { :in_untidy_tag }
-      }
-
-      if open_quote is not none { place = :in_tag }
-      open_quote = if opens_value { at } else { none }
-    }
-
-    at += 1
-  }
-
-  if open_quote is none and place != :outside_tags and ends_in_equals(text) { return partner }
-  open_quote
 }
 
 // Between square brackets, a value can be several words on one line, as in [quote=Ann Lee].
@@ -270,7 +173,8 @@ fn TagText.word_end(self, start: Size) -> Size {
   end
 }
 
-// If a pair such as [] or [id] starts here, and isn't a tag from the table, returns where it ends.
+// If a pair such as [] or [id] starts here, returns where it ends. A tag from the table isn't a
+// pair, or else [color=red[b] would hide that tag in its value.
 fn TagText.pair_end(self, start: Size) -> Size? {
   claim if result is some(end) { is_pair(@text.bytes, start, end - 1) }
 

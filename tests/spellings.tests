@@ -49,6 +49,11 @@ test "a tag with a closing bracket in quotes may be sloppy where that hides noth
   expect outcome(`[br=a[] x="[clan] Bob"]`, forum_tags()) == ["<br(=a[])(x=[clan] Bob) >"]
 }
 
+test "a tag from the table that's in quotes isn't taken for the end of a sloppy tag" {
+  expect outcome(`[br=a[] x="[b]"]`, forum_tags()) == ["<br(=a[])(x=[b]) >"]
+  expect outcome(`[br=a[] x="b]"]`, forum_tags()) == [`[br=a[] x="b]"]`]
+}
+
 test "other unreadable tags are text" {
   angle = each("<br / / >", "<br / x>", `<a x="1 2", "3">`, `<a x="1 2"y"z">`, `<a x[1]="a">`)
   expect outcome(angle, forum_tags()) == [angle]

@@ -13,25 +13,12 @@ spec fn TagText.is_sound(self, ending: Ending) -> Bool {
   }
 }
 
-// A closing bracket in quotes may really be the end of a tag that has lost a quote. So if a tag has
-// one, and takes a sloppy spelling to reach its end, then it's left as text and hides nothing.
 internal fn TagText.ending(self) -> Ending {
   claim @is_sound(result)
 
   ending = @read_to_end()
   :open(size) | :self_closing(size) = ending else return ending
-  if not has_quoted_closer(@text.bytes[..size - 1], @syntax) { return ending }
-
-  tidy = TagText { ..self, text: @text[..size], allows_sloppy: false }.read_to_end()
-  if tidy == :open(size) or tidy == :self_closing(size) { ending } else { :malformed(size) }
-}
-
-// Returns whether a tag has a closing bracket inside it, other than that of a pair such as [id].
-fn has_quoted_closer(inside: [u8], syntax: Syntax) -> Bool {
-  last = inside.find_last(syntax.closer) else return false
-  syntax == :angle
-    or inside[..last].split(']')
-      .any(before => not before.trim_end_chars(key_characters).ends_with("["))
+  if @may_hide_text(size) { :malformed(size) } else { ending }
 }
 
 fn TagText.read_to_end(self) -> Ending {
