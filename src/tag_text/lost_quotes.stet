@@ -66,48 +66,80 @@ fn TagText.ends_in_half_a_tag(self, start: Size, value: Str) -> Bool {
   value.has(@syntax.closer) or @between_quotes(later) is not none
 }
 
-// Where a byte is, leaving aside quoted values. A tag is untidy once it has a quote that doesn't
-// open a value, and then no later one does. That keeps a<b && go('id=' + n) from ending in a value.
-type Place = outside_tags | in_tag | in_untidy_tag
-
 // If the partner opens a quoted value of a tag that begins after `start`, or is inside one, returns
-// where that value starts.
-//
-// Any opening bracket may begin that tag, even one that seems to be in quotes, since another quote
-// may have been lost too. So `place` follows the latest bracket, whatever `open_quote` says.
+// where that value starts. The partner is the next of its kind, so any quote on the way is of the
+// other kind.
 fn TagText.later_value(self, start: Size, partner: Size) -> Size? {
   require start <= partner < @text.size
 
   text = @text.bytes[..partner]
   var at = start + try text[start..].find(@syntax.opener)
-  var place = Place.outside_tags, open_quote: Size? = none
+  var place = Place.outside_tags
   while at < partner {
     decreases @text.size - at
 
     if text[at] == @syntax.closer {
-      place = :outside_tags
+      place = place.after_tag_end()
     } else if text[at] == @syntax.opener {
       if @pair_end(at) is some(after) {
         at = after
         continue
       }
 
-      place = if name_enders.has(@text[at + 1]) { :outside_tags } else { :in_tag }
+      has_name = not name_enders.has(@text[at + 1])
+      place = if has_name { place.after_tag_start() } else { place.after_tag_end() }
     } else if text[at] is '"' | '\'' {
-      opens_value = place == :in_tag and ends_in_equals(text[..at])
-      if place == :in_tag {
-        place = if opens_value { :outside_tags } else { :in_untidy_tag }
-      }
-
-      if open_quote is not none { place = :in_tag }
-      open_quote = if opens_value { at } else { none }
+      place = place.after_quote(text[..at])
     }
 
     at += 1
   }
 
-  if open_quote is none and place != :outside_tags and ends_in_equals(text) { return partner }
-  open_quote
+  match place {
+    :outside_tags => none
+    :in_tag | :in_untidy_tag => if ends_in_equals(text) { partner } else { none }
+    :in_value(quote) | :in_value_or_tag(quote) => quote
+  }
+}
+
+// Where a byte would be if the quote before it had been lost. A Size is where its value starts.
+type Place =
+  | outside_tags
+  | in_tag
+  | in_value(Size)
+
+  // The tag has had a quote that didn't open a value, so no later one does. That keeps
+  // a<b && go('id=' + n) from ending in a value.
+  | in_untidy_tag
+
+  // A tag has begun inside the value. That may be a real tag, since another quote may be lost too.
+  | in_value_or_tag(Size)
+
+fn Place.after_tag_start(self) -> Place {
+  match self {
+    :outside_tags | :in_tag | :in_untidy_tag => :in_tag
+    :in_value(quote) | :in_value_or_tag(quote) => :in_value_or_tag(quote)
+  }
+}
+
+// A tag ends at a closing bracket, or at an opening one that no name follows.
+fn Place.after_tag_end(self) -> Place {
+  match self {
+    :outside_tags | :in_tag | :in_untidy_tag => :outside_tags
+    :in_value(quote) | :in_value_or_tag(quote) => :in_value(quote)
+  }
+}
+
+// `before` is all the text before the quote. One that follows an equals sign in a value's own tag
+// may either close the outer value or open a new one, so both stay possible.
+fn Place.after_quote(self, before: [u8]) -> Place {
+  match self {
+    :outside_tags | :in_untidy_tag => self
+    :in_tag => if ends_in_equals(before) { :in_value(before.size) } else { :in_untidy_tag }
+    :in_value(_) => :in_tag
+    :in_value_or_tag(_) if ends_in_equals(before) => :in_value_or_tag(before.size)
+    :in_value_or_tag(_) => :in_tag
+  }
 }
 
 // Rule 3. A closing bracket in quotes may really be the end of a tag that has lost a quote. So a
@@ -122,8 +154,8 @@ fn TagText.may_hide_text(self, size: Size) -> Bool {
 
 // Returns whether a tag has a closing bracket inside it that could be its real end.
 //
-// That of [id] couldn't, and here, unlike in `pair_end`, it doesn't matter whether id is in the
-// table. If it is, and a quote was lost before it, then that tag is text and doesn't end there.
+// That of a pair such as [id] couldn't. Unlike `pair_end`, this counts a [b] from the table as one
+// too: a tag that lost its quote before a [b] would be text, and so wouldn't end there either.
 fn could_end_sooner(inside: [u8], syntax: Syntax) -> Bool {
   last = inside.find_last(syntax.closer) else return false
   syntax == :angle
