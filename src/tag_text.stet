@@ -1,4 +1,5 @@
 // Reads the part of a start tag that follows its name. This file has how attributes are spelled.
+// The functions marked `inline` run for every attribute, and are measurably slower as calls.
 part tag_text/ending, tag_text/lost_quotes
 
 import ./promises { ends_in_slash, has_no_loose_closer, has_only_paired_closers, is_pair }
@@ -48,7 +49,7 @@ internal fn TagText.attribute_after(self, at: Size) -> Found? {
 }
 
 // Only the first attribute can do without a name, as in [url=value].
-fn TagText.name_after(self, at: Size) -> Name? {
+inline fn TagText.name_after(self, at: Size) -> Name? {
   require @text.is_boundary(at)
   claim if result is some(name) {
     at < name.end
@@ -86,7 +87,7 @@ fn TagText.name_end(self, start: Size) -> Size {
 }
 
 // If an equals sign comes next, returns where its value starts.
-fn TagText.after_equals(self, at: Size) -> Size? {
+inline fn TagText.after_equals(self, at: Size) -> Size? {
   require at <= @text.size
 
   sign = @text.bytes.skip(at, spaces)
@@ -94,7 +95,7 @@ fn TagText.after_equals(self, at: Size) -> Size? {
 }
 
 // Returns whether the tag ends here, or else another name and its equals sign begin.
-fn TagText.can_follow_value(self, at: Size) -> Bool {
+inline fn TagText.can_follow_value(self, at: Size) -> Bool {
   require at <= @text.size
 
   end = @name_end(at)
@@ -107,7 +108,7 @@ fn TagText.quoted_value(self, start: Size) -> Value? {
 }
 
 // A quote's partner is the next of its kind, and has to be somewhere that a value could end.
-fn TagText.between_quotes(self, start: Size) -> Value? {
+inline fn TagText.between_quotes(self, start: Size) -> Value? {
   quote = try @text.get(start)
   if quote is not ('"' | '\'') { return none }
   end = start + 1 + try @text.bytes[start + 1..].find(quote)
@@ -119,7 +120,7 @@ fn TagText.between_quotes(self, start: Size) -> Value? {
 
 // Between angle brackets, any attribute or the tag's end may touch a closing quote, or come after a
 // comma that does. Returns where it starts, unless the value looks as if its own quote was lost.
-fn TagText.after_sloppy_join(self, value: Str, at: Size) -> Size? {
+inline fn TagText.after_sloppy_join(self, value: Str, at: Size) -> Size? {
   require @text.is_boundary(at)
   claim if result is some(next) {
     at <= next

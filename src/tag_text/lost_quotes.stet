@@ -79,17 +79,19 @@ fn TagText.later_value(self, start: Size, partner: Size) -> Size? {
     decreases @text.size - at
 
     if text[at] == @syntax.closer {
-      place = place.after_tag_end()
+      place = place.tag_end
     } else if text[at] == @syntax.opener {
       if @pair_end(at) is some(after) {
         at = after
         continue
       }
 
+      // An opening bracket that no name follows starts no tag, but still ends the one before.
       has_name = not name_enders.has(@text[at + 1])
-      place = if has_name { place.after_tag_start() } else { place.after_tag_end() }
+      place = if has_name { place.tag_start } else { place.tag_end }
     } else if text[at] is '"' | '\'' {
-      place = place.after_quote(text[..at])
+      opens_value = place is :in_tag | :in_value_or_tag and ends_in_equals(text[..at])
+      place = if opens_value { place.value_quote } else { place.other_quote }
     }
 
     at += 1
@@ -98,48 +100,24 @@ fn TagText.later_value(self, start: Size, partner: Size) -> Size? {
   match place {
     :outside_tags => none
     :in_tag | :in_untidy_tag => if ends_in_equals(text) { partner } else { none }
-    :in_value(quote) | :in_value_or_tag(quote) => quote
+
+    // It's the latest quote that opened the value.
+    :in_value | :in_value_or_tag => text.find_last_where(byte => byte is '"' | '\'')
   }
 }
 
-// Where a byte would be if the quote before it had been lost. A Size is where its value starts.
-type Place =
-  | outside_tags
-  | in_tag
-  | in_value(Size)
-
-  // The tag has had a quote that didn't open a value, so no later one does. That keeps
-  // a<b && go('id=' + n) from ending in a value.
-  | in_untidy_tag
-
-  // A tag has begun inside the value. That may be a real tag, since another quote may be lost too.
-  | in_value_or_tag(Size)
-
-fn Place.after_tag_start(self) -> Place {
-  match self {
-    :outside_tags | :in_tag | :in_untidy_tag => :in_tag
-    :in_value(quote) | :in_value_or_tag(quote) => :in_value_or_tag(quote)
-  }
-}
-
-// A tag ends at a closing bracket, or at an opening one that no name follows.
-fn Place.after_tag_end(self) -> Place {
-  match self {
-    :outside_tags | :in_tag | :in_untidy_tag => :outside_tags
-    :in_value(quote) | :in_value_or_tag(quote) => :in_value(quote)
-  }
-}
-
-// `before` is all the text before the quote. One that follows an equals sign in a value's own tag
-// may either close the outer value or open a new one, so both stay possible.
-fn Place.after_quote(self, before: [u8]) -> Place {
-  match self {
-    :outside_tags | :in_untidy_tag => self
-    :in_tag => if ends_in_equals(before) { :in_value(before.size) } else { :in_untidy_tag }
-    :in_value(_) => :in_tag
-    :in_value_or_tag(_) if ends_in_equals(before) => :in_value_or_tag(before.size)
-    :in_value_or_tag(_) => :in_tag
-  }
+// Where a byte would be if the value's own quote had been lost. The columns give the place after a
+// tag's start, after its end, after a quote that opens a value, and after any other quote.
+//
+// A tag is untidy once it has a quote that doesn't open a value, and then no later one does. That
+// keeps a<b && go('id=' + n) from ending in a value. A tag that starts inside a value may be real,
+// since another quote may have been lost too, so then the place is either of the two.
+table Place       | tag_start: Place | tag_end: Place | value_quote: Place | other_quote: Place {
+  outside_tags    | :in_tag          | :outside_tags  | :outside_tags      | :outside_tags
+  in_tag          | :in_tag          | :outside_tags  | :in_value          | :in_untidy_tag
+  in_untidy_tag   | :in_tag          | :outside_tags  | :in_untidy_tag     | :in_untidy_tag
+  in_value        | :in_value_or_tag | :in_value      | :in_tag            | :in_tag
+  in_value_or_tag | :in_value_or_tag | :in_value      | :in_value_or_tag   | :in_tag
 }
 
 // Rule 3. A closing bracket in quotes may really be the end of a tag that has lost a quote. So a
