@@ -40,25 +40,6 @@ test "between square brackets, words alone aren't attributes" {
   expect ending_of(" think so]", :square) == :malformed(0)
 }
 
-test "a quote that's never closed doesn't swallow what follows" {
-  text = each(` href="x>one</a>`, ` href="x>one</a> <a href="/y">`)
-  expect listed(text, :angle) == `href:"x`
-  expect ending_of(text, :angle) == :open(9)
-}
-
-test "a quote that's never closed doesn't pair with the one that opens a later value" {
-  later = each(`<a href="page.php?id=3">`, `<input value=">>">`, `<img alt = " ">`)
-  text = ` href="x>one</a> ` + later
-  expect listed(text, :angle) == `href:"x`
-  expect ending_of(text, :angle) == :open(9)
-  expect ending_of(`="Ann]hello[/quote] [url="page?id=3"]`, :square) == :open(6)
-}
-
-test "a closed value may hold brackets and end in an equals sign" {
-  value = each(">=", "> or <=", "<b>a</b> + <b>b</b> =", "a<b =", "a>b and c<d")
-  expect listed(" x='{value}'y='1'>", :angle) == "x:{value}|y:1"
-}
-
 test "a tag that meets another bracket or the end of the input is malformed" {
   expect ending_of(" a=1 <b>", :angle) == :malformed(4)
   expect ending_of("=x[b]", :square) == :malformed(2)

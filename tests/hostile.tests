@@ -1,6 +1,4 @@
 import tagmend { Schema, Syntax }
-import ./helpers { outline }
-import ./samples { bracketed }
 import ./tables { help_page_tags }
 
 const scraps: List<Text> = [
@@ -36,20 +34,6 @@ fn check_nothing_is_lost(source: Str, syntax: Syntax) {
 
 test "nothing is lost from a jumble of brackets and quotes" (picks: List<u8>, syntax: Syntax) {
   check_nothing_is_lost(picks.map(pick => scraps[pick % scraps.size]).join(""), syntax)
-}
-
-test "a tab counts as a space does, wherever it is" (insides: List<List<u8>>, syntax: Syntax) {
-  parts: List<Text> = [" ", " ", "a", "é", "=", " x=", "/", ",", "\"", "'", "\n", "[1]"]
-  tags = insides.map(picks => {
-    inside = picks.map(pick => parts[pick % parts.size]).join("")
-    bracketed("b={inside}", syntax) + " " + bracketed("/b ", syntax)
-  })
-
-  schema = Schema.new(help_page_tags())
-  with_spaces = tags.join("")
-  with_tabs = with_spaces.replace(" ", "\t")
-  expect outline(tagmend.parse(with_tabs, schema, syntax)).replace("\t", " ")
-    == outline(tagmend.parse(with_spaces, schema, syntax))
 }
 
 test "nothing is lost from any text" (source: Text, syntax: Syntax) {

@@ -27,31 +27,8 @@ test "a tag from the table is never part of an unquoted value" {
   expect outcome("[color=red[{each("b", "B")}]x[/b]]", forum_tags()) == ["[color=red<b x>]"]
 }
 
-test "a word after a later quote doesn't make it the partner of a lost one" {
-  expect outcome(`<a href="x>one</a> said "hi there", ok`, forum_tags())
-    == [`<a(href="x) one> said "hi there", ok`]
-  expect outcome(`<a href="x title="two words">t</a>`, forum_tags())
-    == [`<a(href="x)(title=two words) t>`]
-}
-
 test "a slash that touches an unquoted value is part of it" {
   expect mended("<span x=1/ >a") == "<span(x=1/) a>"
-}
-
-test "a quote that's after an equals sign may touch the tag's end, but not a word or a comma" {
-  expect outcome(`<br x="QQ=="/ >`, forum_tags()) == ["<br(x=QQ==) >"]
-  expect outcome(`<br x="1 y= ", z">`, forum_tags()) == [`<br(x="1)(y=, z) >`]
-}
-
-test "a tag with a closing bracket in quotes may be sloppy where that hides nothing more" {
-  expect outcome(`<br x="a>b" y="1"z>`, forum_tags()) == ["<br(x=a>b)(y=1)(z=) >"]
-  expect outcome(`<br y="1",x="a>b">`, forum_tags()) == ["<br(y=1)(x=a>b) >"]
-  expect outcome(`[br=a[] x="[clan] Bob"]`, forum_tags()) == ["<br(=a[])(x=[clan] Bob) >"]
-}
-
-test "a tag from the table that's in quotes isn't taken for the end of a sloppy tag" {
-  expect outcome(`[br=a[] x="[b]"]`, forum_tags()) == ["<br(=a[])(x=[b]) >"]
-  expect outcome(`[br=a[] x="b]"]`, forum_tags()) == [`[br=a[] x="b]"]`]
 }
 
 test "other unreadable tags are text" {

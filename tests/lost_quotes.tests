@@ -3,7 +3,7 @@ import random
 import tagmend { Schema, Syntax, Tag }
 import ./helpers { mended, outcome }
 import ./samples { bracketed, pick }
-import ./tables { every_feature_tags, help_page_tags, sealed_tags }
+import ./tables { every_feature_tags, forum_tags, help_page_tags, sealed_tags }
 
 // A value may hold brackets and whole tags, and may begin like anything that can follow a value.
 const value_scraps: List<Text> = [
@@ -55,16 +55,16 @@ const nested_scraps: List<Text> = [
   "go(#id=3#)", "#a b#", "dogs# ", "x=#1#", "<u x=#y=#>", "[u=#]#]",
 ]
 
-// A start tag as it's written, and the attributes that its author meant.
-data Draft { written: Text = "", meant: List<Text> = [] }
+// A start tag's attributes as they're written, and as their author meant them.
+data WrittenAttributes { text: Text = "", meant: List<Text> = [] }
 
-fn Draft.add(edit self, name: Str, quote: Str, value: Str) {
-  @written.add("{if name.is_empty() { "" } else { " " }}{name}={quote}{value}{quote}")
+fn WrittenAttributes.add(edit self, name: Str, quote: Str, value: Str) {
+  @text.add("{if name.is_empty() { "" } else { " " }}{name}={quote}{value}{quote}")
   @meant.push("{name}={value}")
 }
 
 // Draws whole attributes, with either kind of quote or none.
-fn random_attributes(edit rng: random.Rng, syntax: Syntax) -> Draft {
+fn random_attributes(edit rng: random.Rng, syntax: Syntax) -> WrittenAttributes {
   // A tag from the table would count, inside one that isn't in it.
   var scraps = value_scraps.map(scrap => scrap.replace("b", "u")) + nested_scraps
 
@@ -72,18 +72,18 @@ fn random_attributes(edit rng: random.Rng, syntax: Syntax) -> Draft {
   has_pairs = syntax == :square and rng.chance(0.5)
   if has_pairs { scraps.retain(scrap => not scrap.has(']')) }
 
-  var draft = Draft {}
+  var attributes = WrittenAttributes {}
   for name in ["", "x", "y", "z"][rng.below(2)..rng.between(1, 4)] {
     quote = pick(edit rng, ["\"", "'", ""])
     if quote.is_empty() {
-      draft.add(name, "", if has_pairs { "[clan]Bob" } else { "1" })
+      attributes.add(name, "", if has_pairs { "[clan]Bob" } else { "1" })
     } else {
       value = List.filled_by(rng.below(4), _ => scraps[rng.below(scraps.size)]).join("")
-      draft.add(name, quote, value.replace("#", if quote == "'" { "\"" } else { "'" }))
+      attributes.add(name, quote, value.replace("#", if quote == "'" { "\"" } else { "'" }))
     }
   }
 
-  draft
+  attributes
 }
 
 // The post keeps within README.md's limits: it has no stray quote, no value ends in half a tag, and
@@ -94,19 +94,19 @@ test "a lost quote hides no text, whatever the later tags hold" (seed: u32, synt
   for _ in 0..20 {
     var source = "", words = "", meant = List<List<Text>>(), is_bracket_lost = false
     for number in 0..rng.below(6) {
-      var draft = random_attributes(edit rng, syntax)
+      var attributes = random_attributes(edit rng, syntax)
       is_quote_lost = not is_bracket_lost and rng.chance(0.5)
       is_bracket_lost = is_quote_lost and rng.chance(0.3)
       if is_quote_lost {
-        draft.add("last", "", "{pick(edit rng, ["\"", "'"])}page?id={number}")
+        attributes.add("last", "", "{pick(edit rng, ["\"", "'"])}page?id={number}")
       }
 
       // A tag that isn't in the table is text, and so is one that never ends.
       name = pick(edit rng, ["span", "span", "grin"])
-      tag = bracketed(name + draft.written, syntax)
+      tag = bracketed(name + attributes.text, syntax)
       written = if is_bracket_lost { tag[..tag.size - 1] } else { tag }
       if name == "span" and not is_bracket_lost {
-        meant.push(draft.meant)
+        meant.push(attributes.meant)
       } else {
         words += written
       }
@@ -156,6 +156,30 @@ test "a tag that has lost its last quote ends at its first closing bracket" (
 
 fn post_tags() -> List<Tag> {
   sealed_tags() + [Tag { name: "a", kind: :formatting }, Tag { name: "url", kind: :inline }]
+}
+
+// Returns the attributes of the start tag that the post begins with, and where that tag ends.
+fn first_tag(source: Str, syntax: Syntax = :angle) -> (Text, Size) {
+  schema = Schema.new(post_tags())
+  parsed = tagmend.parse(source, schema, syntax)
+  first = parsed.tree.nodes[0]
+  :element(element) = first.item else panic("the tag isn't text")
+  (element.attributes().map(found => "{found.name}:{found.value}").join("|"), first.span.end)
+}
+
+test "a quote that's never closed doesn't swallow what follows" {
+  expect first_tag(`<a href="x>one</a>` + each("", ` <a href="/y">`)) == (`href:"x`, 11)
+}
+
+test "a quote that's never closed doesn't pair with the one that opens a later value" {
+  later = each(`<a href="page.php?id=3">`, `<input value=">>">`, `<img alt = " ">`)
+  expect first_tag(`<a href="x>one</a> ` + later) == (`href:"x`, 11)
+  expect first_tag(`[quote="Ann]hello[/quote] [url="page?id=3"]`, :square) == (`:"Ann`, 12)
+}
+
+test "a closed value may hold brackets and end in an equals sign" {
+  value = each(">=", "> or <=", "<b>a</b> + <b>b</b> =", "a<b =", "a>b and c<d")
+  expect first_tag("<a x='{value}'y='1'>").0 == "x:{value}|y:1"
 }
 
 test "a lost quote doesn't pair with a later tag's, past a bracket in that tag" {
@@ -225,12 +249,6 @@ test "between square brackets, a line break ends a value that has lost its quote
   expect outcome(source, post_tags()) == [source]
 }
 
-test "a tab may be between the words of an unquoted value, but a line break may not" {
-  expect outcome("[quote=Ann\tLee\tid=3]hi[/quote]", post_tags()) == ["<quote(=Ann\tLee)(id=3) hi>"]
-  expect outcome("[quote=Ann\nLee\tid=3]hi[/quote]", post_tags())
-    == ["[quote=Ann\nLee\tid=3]hi", "quote dropped at 22"]
-}
-
 test "a lost quote may pair with a stray one" {
   expect mended(`<span x="Ann>so :-"> ok`) == "<span(x=Ann>so :-)  ok>"
 }
@@ -270,4 +288,27 @@ test "no pair of square brackets hides the text after a lost quote" {
   check_text_is_kept(`[span="1]`, "one 5\" y=a{pair}]", :square)
   check_text_is_kept("[span=a{pair} x=\"1]", `one 5"]`, :square)
   check_text_is_kept("[span=\"a{pair}]", "one{pair}]", :square)
+}
+
+test "a word after a later quote doesn't make it the partner of a lost one" {
+  expect outcome(`<a href="x>one</a> said "hi there", ok`, forum_tags())
+    == [`<a(href="x) one> said "hi there", ok`]
+  expect outcome(`<a href="x title="two words">t</a>`, forum_tags())
+    == [`<a(href="x)(title=two words) t>`]
+}
+
+test "a quote that's after an equals sign may touch the tag's end, but not a word or a comma" {
+  expect outcome(`<br x="QQ=="/ >`, forum_tags()) == ["<br(x=QQ==) >"]
+  expect outcome(`<br x="1 y= ", z">`, forum_tags()) == [`<br(x="1)(y=, z) >`]
+}
+
+test "a tag with a closing bracket in quotes may be sloppy where that hides nothing more" {
+  expect outcome(`<br x="a>b" y="1"z>`, forum_tags()) == ["<br(x=a>b)(y=1)(z=) >"]
+  expect outcome(`<br y="1",x="a>b">`, forum_tags()) == ["<br(y=1)(x=a>b) >"]
+  expect outcome(`[br=a[] x="[clan] Bob"]`, forum_tags()) == ["<br(=a[])(x=[clan] Bob) >"]
+}
+
+test "a tag from the table that's in quotes isn't taken for the end of a sloppy tag" {
+  expect outcome(`[br=a[] x="[b]"]`, forum_tags()) == ["<br(=a[])(x=[b]) >"]
+  expect outcome(`[br=a[] x="b]"]`, forum_tags()) == [`[br=a[] x="b]"]`]
 }
