@@ -66,12 +66,24 @@ test "every parent of a sealed tag has to be sealed" {
   others = [sealed(block("table")), row]
   expect Schema.new([block("tbody")] + others) fails :sealed_in_unsealed("tr")
   _ = Schema.new([sealed(block("tbody"))] + others)
+
+  only_row = sealed(block("tr", parents: ["table"]))
+  expect Schema.new([block("table", :only(["tr"])), only_row]) fails :sealed_in_unsealed("tr")
 }
 
 test "a sealed tag whose end tag is optional has to have a parent" {
   quote = Tag { ..sealed(block("quote")), is_end_optional: true }
   expect Schema.new([quote]) fails :sealed_without_end("quote")
   _ = Schema.new([sealed(block("post")), Tag { ..quote, parents: ["post"] }])
+}
+
+test "a tag that can't be sealed is found wherever it is in the table" {
+  before = [sealed(block("quote")), block("div")]
+  font = sealed(Tag { name: "font", kind: :formatting, holds: :anything })
+  note = Tag { ..sealed(block("note")), is_end_optional: true }
+  expect Schema.new(before + [font]) fails :sealed_non_block("font")
+  expect Schema.new(before + [sealed(block("h1", :inline))]) fails :sealed_without_room("h1")
+  expect Schema.new(before + [note]) fails :sealed_without_end("note")
 }
 
 test "an error about sealing names the tag, and says what's wrong with it" {
@@ -84,10 +96,12 @@ test "an error about sealing names the tag, and says what's wrong with it" {
 }
 
 test "any tag but a block may be exclusive" {
-  _ = Schema.new([Tag { name: "a", kind: each(:inline, :formatting), is_exclusive: true }])
+  link = Tag { name: "a", kind: each(:inline, :formatting), is_exclusive: true }
+  _ = Schema.new([link])
 
   div = Tag { ..block("div"), is_exclusive: true, is_sealed: each(false, true) }
   expect Schema.new([div]) fails :exclusive_block("div")
+  expect Schema.new([link, div]) fails :exclusive_block("div")
   expect "{SchemaError.exclusive_block("div")}" == "div is exclusive, but is a block"
 }
 

@@ -76,11 +76,6 @@ test "links that are ended need no repair, and other tags still nest" {
   expect outcome("<a><url>one</url></a>", link_tags()) == ["<a <url one>>"]
 }
 
-test "a table is refused if it marks a block" {
-  tags = link_tags().map(tag => Tag { ..tag, is_exclusive: tag.is_exclusive or tag.name == "div" })
-  expect Schema.new(tags) fails :exclusive_block("div")
-}
-
 test "a link that a limit abandoned gets no second repair, and claims no later end tag" {
   expect outcome("<div><a></div><a>one</a></a>", implied_link_tags(), max_reopened: 0)
     == ["<div <a >><a one>", "a cut short at 8", "a abandoned at 8", "a dropped at 24"]
