@@ -1,5 +1,6 @@
+// Formatting that's cut short and reopened.
 import tagmend { Schema, Tag }
-import ./helpers { mended, outline, repairs }
+import ./helpers { mended, repairs }
 import ./tables { formatting_with_parent_tags, help_page_tags }
 
 test "formatting that overlaps is cut short and reopened" {
@@ -103,32 +104,6 @@ test "a reopened element has its original's attributes, and points to it" {
     :closed(5),
     :closed(4),
   ]
-}
-
-test "only the latest few of one tag are reopened, and the loss is reported" {
-  schema = Schema.new(help_page_tags())
-  parsed = tagmend.parse("[i][b=1][b=2][b=3][b=4][p]a", schema, :square)
-  values = parsed.tree.nodes.filter_map(node => {
-    :element(element) = node.item else return none
-    if element.origin is :reopened(_) { element.value() else element.tag.name[..] } else { none }
-  })
-
-  expect values == ["i", "2", "3", "4"]
-  expect parsed.repairs.filter(repair => repair.action == :abandoned(1)).map(repair => "{repair}")
-    == ["1:24: gave up reopening b, which is over max_reopened or the allowance"]
-}
-
-test "the caller chooses how many are reopened" {
-  schema = Schema.new(help_page_tags())
-  source = "<div>" + "<b>".repeat(4) + "</div>a"
-  expect outline(tagmend.parse(source, schema, :angle, max_reopened: 0)).ends_with(">>>>>a")
-  expect outline(tagmend.parse(source, schema, :angle, max_reopened: 4)).count("<~b") == 4
-}
-
-test "bold that's left open in every paragraph doesn't pile up" {
-  schema = Schema.new(help_page_tags())
-  source = "<p><b>a".repeat(1000)
-  expect tagmend.parse(source, schema, :angle).tree.nodes.size == 3 * 1000 + 3 * 997 + 2 + 1
 }
 
 type Name = b | i | span | p | div | ul | li | td

@@ -1,3 +1,4 @@
+// Input that's jumbled or very deep.
 import tagmend { Schema, Syntax }
 import ./tables { help_page_tags }
 

@@ -1,3 +1,4 @@
+// Closing and implying elements so that everything has a place.
 import tagmend { Schema, Span, Tag }
 import ./helpers { mended, outline, repair_places, repairs }
 import ./tables { every_feature_tags, help_page_tags, tbody_tags }

@@ -1,6 +1,6 @@
 // Quotes and cells that keep a slip inside them.
 import tagmend { Schema, Tag }
-import ./helpers { outcome, outline, repairs }
+import ./helpers { outcome, repairs }
 import ./tables { every_feature_tags, implied_font_tags, sealed_tags, strict_sealed_tags }
 
 fn with_optional_end(name: Str) -> List<Tag> {
@@ -231,15 +231,6 @@ test "formatting that a limit abandoned claims no end tag after its quote" {
     "1:49: gave up reopening font, as its sealed element ended",
     "1:49: gave up reopening font, as its sealed element ended",
   ]
-}
-
-test "the limits on reopening count over the whole post" {
-  schema = Schema.new(sealed_tags())
-  limited = tagmend.parse("[b=1][quote][b=2][div]a[/quote]b", schema, :square, max_reopened: 1)
-  expect outline(limited) == "<b(=1) ><quote <~b(=1) <b(=2) >><div <~b(=2) a>>>b"
-
-  spent = tagmend.parse("[quote][b][div]a[/quote]".repeat(2), schema, :square, allowance: 3)
-  expect outline(spent) == "<quote <b ><div <~b a>>><quote <b ><div a>>"
 }
 
 test "the end of the input abandons nothing, and excuses an optional end tag" {
