@@ -1,11 +1,9 @@
-// Compares the parser with a slow, plain reading of NOTES.md, down to each repair and its place.
-// It shares no code with the parser, and has no indexes: every question is a search.
-import random
+// Compares the parser with a slow, plain reading of README.md and NOTES.md, down to each repair
+// and its place. It shares no code with the parser, and has no indexes, so every question is a
+// search.
 import tagmend { Action, NodeId, Origin, Schema, Tag }
 import ./helpers { can_hold_text, can_nest, first_parents, outline }
-import ./samples {
-  Piece, Post, Start, random_exclusive_schema, random_post, random_schema, random_sealed_schema,
-}
+import ./samples { Piece, Post, Start, check_posts }
 import ./tables {
   formatting_with_parent_tags, help_page_tags, implied_font_tags, implied_link_tags, link_tags,
   sealed_tags, tbody_tags,
@@ -299,51 +297,26 @@ fn check_against_model(post: Post, schema: Schema) {
 }
 
 test "the parser agrees with the model on any table" (seed: u32) {
-  var rng = random.new(seed)
-  schema = random_schema(edit rng)
-  for _ in 0..10 {
-    check_against_model(random_post(edit rng, schema.tags), schema)
-  }
+  check_posts(seed, :any_table, check_against_model)
 }
 
 test "the parser agrees with the model on tables with long chains of parents" (seed: u32) {
-  var rng = random.new(seed)
-  for tags in [help_page_tags(), formatting_with_parent_tags() + tbody_tags()] {
-    schema = Schema.new(tags)
-    for _ in 0..5 {
-      check_against_model(random_post(edit rng, schema.tags), schema)
-    }
-  }
+  tags = each(help_page_tags(), formatting_with_parent_tags() + tbody_tags())
+  check_posts(seed, :just(tags), check_against_model, count: 5)
 }
 
 test "the parser agrees with the model on sealed quotes and tables" (seed: u32) {
-  var rng = random.new(seed)
-  schema = Schema.new(each(sealed_tags(), implied_font_tags()))
-  for _ in 0..10 {
-    check_against_model(random_post(edit rng, schema.tags), schema)
-  }
+  check_posts(seed, :just(each(sealed_tags(), implied_font_tags())), check_against_model)
 }
 
 test "the parser agrees with the model on any table with sealed tags" (seed: u32) {
-  var rng = random.new(seed)
-  schema = random_sealed_schema(edit rng)
-  for _ in 0..10 {
-    check_against_model(random_post(edit rng, schema.tags), schema)
-  }
+  check_posts(seed, :any_with_seals, check_against_model)
 }
 
 test "the parser agrees with the model on exclusive links" (seed: u32) {
-  var rng = random.new(seed)
-  schema = Schema.new(each(link_tags(), implied_link_tags()))
-  for _ in 0..10 {
-    check_against_model(random_post(edit rng, schema.tags), schema)
-  }
+  check_posts(seed, :just(each(link_tags(), implied_link_tags())), check_against_model)
 }
 
 test "the parser agrees with the model on any table with exclusive tags" (seed: u32) {
-  var rng = random.new(seed)
-  schema = random_exclusive_schema(edit rng)
-  for _ in 0..10 {
-    check_against_model(random_post(edit rng, schema.tags), schema)
-  }
+  check_posts(seed, :any_with_links, check_against_model)
 }

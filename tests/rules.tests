@@ -1,12 +1,8 @@
 // Checks the rules in NOTES.md on generated tables and input. The checks share no code with the
 // parser, and work from the pieces that the input was written from.
-import random
 import tagmend { Node, NodeId, Parsed, Schema, Syntax, Tag }
 import ./helpers { can_hold_text, can_nest, first_parents, outline }
-import ./samples {
-  Piece, Post, Start, bracketed, post_of, random_exclusive_schema, random_post, random_schema,
-  random_sealed_schema,
-}
+import ./samples { Piece, Post, Start, bracketed, check_posts, post_of }
 import ./tables {
   formatting_with_parent_tags, help_page_tags, implied_font_tags, implied_link_tags, link_tags,
   sealed_tags,
@@ -324,46 +320,30 @@ fn check_rules(post: Post, schema: Schema) {
   expect outline(again) == outline(parsed).replace("<+", "<").replace("<~", "<")
 }
 
-test "the rules hold for any table" (seed: u32) {
-  var rng = random.new(seed)
-  schema = random_schema(edit rng)
-  for _ in 0..10 { check_rules(random_post(edit rng, schema.tags), schema) }
-}
+test "the rules hold for any table" (seed: u32) { check_posts(seed, :any_table, check_rules) }
 
 test "the rules hold for help pages" (seed: u32) {
-  var rng = random.new(seed)
-  schema = Schema.new(help_page_tags())
-  for _ in 0..10 { check_rules(random_post(edit rng, schema.tags), schema) }
+  check_posts(seed, :just(help_page_tags()), check_rules)
 }
 
 test "the rules hold for formatting that needs a parent" (seed: u32) {
-  var rng = random.new(seed)
-  schema = Schema.new(formatting_with_parent_tags())
-  for _ in 0..10 { check_rules(random_post(edit rng, schema.tags), schema) }
+  check_posts(seed, :just(formatting_with_parent_tags()), check_rules)
 }
 
 test "the rules hold for any table with sealed tags" (seed: u32) {
-  var rng = random.new(seed)
-  schema = random_sealed_schema(edit rng)
-  for _ in 0..10 { check_rules(random_post(edit rng, schema.tags), schema) }
+  check_posts(seed, :any_with_seals, check_rules)
 }
 
 test "the rules hold for sealed quotes and tables" (seed: u32) {
-  var rng = random.new(seed)
-  schema = Schema.new(each(sealed_tags(), implied_font_tags()))
-  for _ in 0..5 { check_rules(random_post(edit rng, schema.tags), schema) }
+  check_posts(seed, :just(each(sealed_tags(), implied_font_tags())), check_rules, count: 5)
 }
 
 test "the rules hold for any table with exclusive tags" (seed: u32) {
-  var rng = random.new(seed)
-  schema = random_exclusive_schema(edit rng)
-  for _ in 0..10 { check_rules(random_post(edit rng, schema.tags), schema) }
+  check_posts(seed, :any_with_links, check_rules)
 }
 
 test "the rules hold for exclusive links" (seed: u32) {
-  var rng = random.new(seed)
-  schema = Schema.new(each(link_tags(), implied_link_tags()))
-  for _ in 0..5 { check_rules(random_post(edit rng, schema.tags), schema) }
+  check_posts(seed, :just(each(link_tags(), implied_link_tags())), check_rules, count: 5)
 }
 
 test "the rules hold for every help page of three pieces" {

@@ -1,7 +1,7 @@
 // Generates tables and posts. A post keeps the pieces that it was written from, so that a check
 // knows what it says without asking the parser.
 import random
-import tagmend { Content, Kind, Schema, Syntax, Tag }
+import tagmend { Content, Kind, Schema, SchemaError, Syntax, Tag }
 
 // The attributes are written as an outline shows them.
 pub data Start { id: Size, is_self_closing: Bool = false, attributes: Text = "" }
@@ -111,7 +111,7 @@ fn random_content(edit rng: random.Rng, names: [Text]) -> Content {
 }
 
 // Draws tables until one is accepted. With fewer tags, a post uses each of them more often.
-pub fn random_schema(edit rng: random.Rng) -> Schema {
+fn random_schema(edit rng: random.Rng) -> Schema {
   all_names: List<Text> = ["a", "b", "c", "d", "e"]
   names = all_names[..rng.between(2, 5)]
   has_optional_ends = rng.chance(0.5)
@@ -128,7 +128,7 @@ pub fn random_schema(edit rng: random.Rng) -> Schema {
 }
 
 // Draws a table with or without sealed tags, and makes most of what isn't a block exclusive.
-pub fn random_exclusive_schema(edit rng: random.Rng) -> Schema {
+fn random_exclusive_schema(edit rng: random.Rng) -> Schema {
   schema = if rng.chance(0.5) { random_schema(edit rng) } else { random_sealed_schema(edit rng) }
   var tags = copy schema.tags
   for edit tag in tags { tag.is_exclusive = tag.kind != :block and rng.chance(0.7) }
@@ -137,7 +137,7 @@ pub fn random_exclusive_schema(edit rng: random.Rng) -> Schema {
 
 // Few tables that are drawn whole could seal anything. So this one starts with sealed tags, and
 // takes each of a series of random changes that leaves it acceptable.
-pub fn random_sealed_schema(edit rng: random.Rng) -> Schema {
+fn random_sealed_schema(edit rng: random.Rng) -> Schema {
   all: List<Tag> = [
     Tag { name: "a", kind: :block, holds: :anything, is_sealed: true },
     Tag { name: "b", kind: :formatting, holds: :anything },
@@ -164,4 +164,25 @@ pub fn random_sealed_schema(edit rng: random.Rng) -> Schema {
   }
 
   schema
+}
+
+// Where a test gets its table.
+pub type Family = any_table | any_with_seals | any_with_links | just(List<Tag>)
+
+// Draws a table from the family, and checks several random posts that use it.
+pub fn check_posts(
+  seed: u32,
+  family: Family,
+  check: fn(Post, Schema) fails SchemaError,
+  count: Size = 10,
+) {
+  var rng = random.new(seed)
+  schema = match family {
+    :any_table => random_schema(edit rng)
+    :any_with_seals => random_sealed_schema(edit rng)
+    :any_with_links => random_exclusive_schema(edit rng)
+    :just(tags) => Schema.new(tags)
+  }
+
+  for _ in 0..count { check(random_post(edit rng, schema.tags), schema) }
 }
