@@ -17,7 +17,7 @@ internal fn attributes_in(text: Str, schema: Schema, syntax: Syntax) -> Attribut
 
 pub Attributes is Iterator {
   fn next(edit self) -> Attribute? {
-    claim @tag.text == old @tag.text
+    claim identical(@tag, old @tag)
     claim result is none or @at > old @at
 
     found = try @tag.attribute_after(@at)

@@ -103,6 +103,8 @@ inline fn TagText.can_follow_value(self, at: Size) -> Bool {
 }
 
 fn TagText.quoted_value(self, start: Size) -> Value? {
+  claim if result is some(value) { start < value.end and @text.is_boundary(value.end) }
+
   value = try @between_quotes(start)
   if @ends_in_half_a_tag(start + 1, value.text) { none } else { value }
 }
