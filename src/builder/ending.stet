@@ -136,6 +136,7 @@ fn Builder.close_early(edit self, ending: NodeId? = none) {
 
 // Closes the overdue formatting that has nothing left open inside it.
 fn Builder.close_overdue(edit self) {
+  claim @draft.open.size <= old @draft.open.size  // This lets `stet add` see that make_room ends.
   claim @has_only_closed(old self)
   claim @draft.keeps_seals(old @draft.open)
   claim @adds_no_waiting(old self)
