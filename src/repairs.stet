@@ -97,6 +97,7 @@ fn RepairLog.count_up_to(edit self, offset: Size) {
   claim @counted.offset == offset
 
   for character in @source[@counted.offset..offset].chars {
+    // Neither count can overflow, since each grows by at most one for a byte.
     invariant 1 <= @counted.line <= offset - _rest.size + 1
     invariant 1 <= @counted.column <= offset - _rest.size + 1
 

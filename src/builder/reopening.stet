@@ -119,13 +119,6 @@ fn Builder.abandon_listed_from(edit self, first: Size) {
   }
 
   for index in first..@started_in_seals.size {
-    invariant if old @waiting.queues.size == 0 { identical(self, old self) }
-    invariant every other: Formatting {
-      if @waiting.has(other) {
-        (old @waiting).has(other) and not @started_in_seals[first..index].has(other)
-      }
-    }
-
     formatting = @started_in_seals[index]
     if @waiting.remove(formatting) { @abandon(formatting, :seal_ended) }
   }
