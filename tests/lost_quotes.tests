@@ -228,6 +228,11 @@ test "a lost quote doesn't pair with a later tag's, past a stray quote in that t
   ) == [`<quote(="Ann) hello> <quote(=[clan]O'Neil)(link=topic=3) hi>`]
 }
 
+// The quote after y= seems to open a value, but really closes the title.
+test "a lost quote doesn't pair with a later tag's, past a value that ends in half a tag" {
+  expect first_tag(`<a href="x>one</a> <u title='<u y=' z='go("id=3")'>`) == (`href:"x`, 11)
+}
+
 test "a tag that has lost its last quote ends at its bracket, past an apostrophe or a slash" {
   title = each("Tom and Ann's page", "Help / FAQ")
   expect outcome("<a href=x title=\"{title}>one</a>", post_tags())
